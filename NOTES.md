@@ -1,0 +1,15 @@
+# Notes
+
+## Open questions
+- **Does the copy count toward the "total estimated access cost"?** I count it, as one read and one write for every four bytes. So a block that's barely used stays where it is, though its accesses alone would be cheaper elsewhere.
+- **Should promotion push an idle block out to make room for a busy one?** The spec speaks only of promoting, so no block is ever moved to slower memory. A promoted block that goes idle keeps its place until it's freed.
+- **Who is "demanding"?** A request that requires a scarce ability of the zone, meaning one that some other zone lacks. If a zone has no scarce ability, its reserve is for requests that require any ability that it has.
+
+## What must always hold
+1. My block always has every ability that I required, wherever it's moved.
+2. A mere preference never eats into a zone's reserve, and nor does a promotion.
+3. No two blocks share a byte.
+4. Promotion never changes what's in a block, and never moves one that isn't movable.
+5. Promotion happens only when it lowers the total estimated access cost, in whole cycles.
+6. I'm refused only when no memory that I may use has room. The refusal says which requirement couldn't be met, and changes nothing.
+7. Bookkeeping stays small: a fixed few bytes for each block, and next to nothing for the size of a zone.
