@@ -1,0 +1,26 @@
+// What a zone's memory can do, or what a request asks of it. The `device` ability means that a
+// device such as a camera can reach the memory.
+pub table Abilities | is_fast: Bool | is_device: Bool | words: Str {
+  plain             | false         | false           | "plain"
+  fast              | true          | false           | "fast"
+  device            | false         | true            | "device-reachable"
+  fast_and_device   | true          | true            | "fast and device-reachable"
+}
+
+table abilities_of(is_fast: Bool, is_device: Bool) -> Abilities {
+  false | false => :plain
+  true  | false => :fast
+  false | true  => :device
+  true  | true  => :fast_and_device
+}
+
+// Whether these include every one of the wanted abilities.
+pub fn Abilities.has_all(self, wanted: Abilities) -> Bool { wanted.without(self) == :plain }
+
+internal fn Abilities.shared_with(self, other: Abilities) -> Abilities {
+  abilities_of(@is_fast and other.is_fast, @is_device and other.is_device)
+}
+
+internal fn Abilities.without(self, other: Abilities) -> Abilities {
+  abilities_of(@is_fast and not other.is_fast, @is_device and not other.is_device)
+}

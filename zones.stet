@@ -1,0 +1,94 @@
+// How a region is divided into zones, and who may use each zone's reserve.
+import ./abilities { Abilities }
+
+// Bookkeeping is kept small by storing an address in four bytes and a zone's number in one.
+pub const max_region_size = 0xffff_ffff
+pub const max_zones = 256
+
+// One memory of the controller, as the caller describes it.
+pub data Zone {
+  // Where its first byte is in the region.
+  start: Int,
+  size: Int,
+  abilities: Abilities = :plain,
+  // What one access costs.
+  cycles: u32,
+  // How many bytes at its end are kept for demanding requests. They're in one piece, so a block of
+  // this size always fits until another demanding request takes some of them.
+  reserve: Int = 0,
+}
+
+// Why a description was rejected. Each number is a position in the list of zones.
+pub type ZoneError =
+  | region_too_large
+  | too_many_zones
+  | empty(Int)
+  | outside_region(Int)
+  | overlap(Int, Int)
+  | reserve_outside_zone(Int)
+  | reserve_without_ability(Int)
+
+ZoneError is Shown {
+  fn text(self) -> Text {
+    match self {
+      :region_too_large => "a region can have at most {max_region_size} bytes"
+      :too_many_zones => "a region can have at most {max_zones} zones"
+      :empty(zone) => "zone {zone} needs a size of at least 1"
+      :outside_region(zone) => "zone {zone} isn't inside the region"
+      :overlap(first, second) => "zones {first} and {second} overlap"
+      :reserve_outside_zone(zone) => "zone {zone} needs a reserve from 0 to its size"
+      :reserve_without_ability(zone) => "zone {zone} has a reserve, but no ability to keep it for"
+    }
+  }
+}
+
+// A zone that has been checked. Its open part is start..reserve_start, and the rest is its reserve.
+internal data Memory {
+  start: u32,
+  reserve_start: u32,
+  end: u32,
+  cycles: u32,
+  abilities: Abilities,
+  reserved_for: Abilities,
+} where start <= reserve_start <= end
+
+// Whether a request with these requirements is demanding enough to use the reserve.
+internal fn Memory.opens_reserve_to(self, required: Abilities) -> Bool {
+  required.shared_with(@reserved_for) != :plain
+}
+
+internal fn check_zones(zones: [Zone], region_size: Size) -> List<Memory> fails ZoneError {
+  if region_size > max_region_size { fail :region_too_large }
+  if zones.size > max_zones { fail :too_many_zones }
+
+  var everywhere = Abilities.fast_and_device
+  for zone in zones { everywhere = everywhere.shared_with(zone.abilities) }
+
+  var memories = List<Memory>()
+  for index, zone in zones {
+    if zone.size < 1 { fail :empty(index) }
+    if not 0 <= zone.start <= region_size - zone.size { fail :outside_region(index) }
+    if not 0 <= zone.reserve <= zone.size { fail :reserve_outside_zone(index) }
+
+    // No request could ever use such a reserve.
+    if zone.reserve > 0 and zone.abilities == :plain { fail :reserve_without_ability(index) }
+
+    end = zone.start + zone.size
+    if memories.find_where(other => other.start < end and zone.start < other.end) is some(other) {
+      fail :overlap(other, index)
+    }
+
+    // A request that requires only what every zone has could go anywhere.
+    scarce = zone.abilities.without(everywhere)
+    memories.push(Memory {
+      start: u32(zone.start),
+      reserve_start: u32(end - zone.reserve),
+      end: u32(end),
+      cycles: zone.cycles,
+      abilities: zone.abilities,
+      reserved_for: if scarce == :plain { zone.abilities } else { scarce },
+    })
+  }
+
+  memories
+}
