@@ -1,0 +1,196 @@
+// Where each block is. This module carves blocks out of gaps and merges them back, and leaves the
+// choice of a zone to others.
+//
+// Each block owns the gap that follows it, so a gap needs no record of its own and freeing a block
+// takes constant time. Nothing is kept in the region, so no write to a block can spoil the heap.
+import ./abilities { Abilities }
+import ./gaps { Gaps, Link, Reach, no_slot }
+import ./zones { Memory }
+
+// Refers to a block for as long as it's allocated, wherever it's moved. Nothing ties it to one
+// heap, so use it only with the heap that it came from.
+pub type Block { internal readonly slot: u32, internal readonly generation: u32 }
+
+// A slot that reaches this generation is never used again, since starting over at 0 would revive
+// its old handles.
+const last_generation: u32 = 0xffff_ffff
+
+// An alignment of 2 to this power.
+internal type AlignmentBits = u8 where it <= 62
+
+// What a block was requested with.
+internal data Needs {
+  size: u32,
+  accesses: u32 = 0,
+  required: Abilities = :plain,
+  preferred: Abilities = :plain,
+  alignment_bits: AlignmentBits = 0,
+  is_movable: Bool = false,
+}
+
+// A block and the gap after it. A slot whose size is 0 has no block.
+internal data Slot {
+  start: u32 = 0,
+  gap_end: u32 = 0,
+  // How many of this slot's blocks have been freed.
+  generation: u32 = 0,
+  zone: u8 = 0,
+  needs: Needs = Needs { size: 0 },
+}
+
+internal fn Slot.end(self) -> u32 { @start + @needs.size }
+
+// A place for a block, in the gap of the slot `after`.
+internal data Spot { zone: u8, after: u32, start: u32 }
+
+// How many bytes of a zone are free, on each side of where its reserve starts.
+pub data FreeBytes { open: Int, reserved: Int }
+
+internal type Layout {
+  internal readonly memories: List<Memory>,
+  internal readonly free_bytes: List<FreeBytes>,
+  gaps: List<Gaps>,
+  // Slot n, for each zone n, has no block and owns the gap at the start of that zone.
+  internal readonly slots: List<Slot>,
+  // Each zone's slots form a ring, in order of address. Vacant slots are chained by `next`.
+  neighbors: List<Link>,
+  bin_links: List<Link>,
+  first_vacant: u32 = no_slot,
+}
+
+internal fn Layout.new(take memories: List<Memory>) -> Layout {
+  var gaps = memories.map(memory => Gaps.new(memory))
+  var bin_links = List.filled(memories.size, Link {})
+  for zone, memory in memories {
+    gaps[zone].add(edit bin_links, u32(zone), memory.start, memory.end)
+  }
+
+  Layout {
+    free_bytes: memories.map(memory => FreeBytes {
+      open: memory.reserve_start - memory.start,
+      reserved: memory.end - memory.reserve_start,
+    }),
+    gaps,
+    slots: List.filled_by(memories.size, zone => Slot {
+      start: memories[zone].start,
+      gap_end: memories[zone].end,
+      zone: u8(zone),
+    }),
+    neighbors: List.filled_by(memories.size, zone => Link { previous: u32(zone), next: u32(zone) }),
+    bin_links,
+    memories,
+  }
+}
+
+// Returns none if the block has been freed.
+internal fn Layout.slot_of(self, block: Block) -> Slot? {
+  slot = try @slots.get(block.slot)
+  if slot.generation == block.generation and slot.needs.size > 0 { slot } else { none }
+}
+
+// Finds a place in a zone, if there is one. A search of the reserve may return a place that begins
+// in the open part.
+internal inline fn Layout.find(self, zone: u8, reach: Reach, needs: Needs) -> Spot? {
+  memory = @memories[zone]
+  limit = if reach == :open_part { memory.reserve_start } else { memory.end }
+  after = try @gaps[zone].find(@bin_links, reach, needs.size, id => {
+    slot = @slots[id]
+    aligned(slot.end(), needs.alignment_bits) + needs.size <= min(slot.gap_end, limit)
+  })
+
+  Spot { zone, after, start: u32(aligned(@slots[after].end(), needs.alignment_bits)) }
+}
+
+fn aligned(address: u32, bits: AlignmentBits) -> Int {
+  alignment = 1 << bits
+  (address + alignment - 1) & ~(alignment - 1)
+}
+
+// Puts a new block at a spot that was just found for it.
+internal inline fn Layout.add(edit self, spot: Spot, needs: Needs) -> Block {
+  id = @take_vacant_slot()
+  @carve(id, spot, needs)
+  Block { slot: id, generation: @slots[id].generation }
+}
+
+// Returns false if the block had already been freed.
+internal inline fn Layout.remove(edit self, block: Block) -> Bool {
+  if @slot_of(block) is none { return false }
+  @merge(block.slot)
+  @slots[block.slot].generation += 1
+  if block.generation + 1 < last_generation {
+    @neighbors[block.slot].next = replace(edit @first_vacant, block.slot)
+  }
+
+  true
+}
+
+inline fn Layout.take_vacant_slot(edit self) -> u32 {
+  id = @first_vacant
+  if id != no_slot {
+    @first_vacant = @neighbors[id].next
+    return id
+  }
+
+  if @slots.size >= no_slot {
+    panic("the host's memory runs out long before the slots' numbers")
+  }
+
+  @slots.push(Slot {})
+  @neighbors.push(Link {})
+  @bin_links.push(Link {})
+  u32(@slots.size - 1)
+}
+
+// Splits a gap around a block, and gives the block and the gap after it to a vacant slot.
+inline fn Layout.carve(edit self, id: u32, spot: Spot, needs: Needs) {
+  Spot { zone, after, start } = spot
+  before = @slots[after]
+  end = start + needs.size
+  @slots[after].gap_end = start
+  @slots[id] = Slot {
+    start,
+    gap_end: before.gap_end,
+    generation: @slots[id].generation,
+    zone,
+    needs,
+  }
+
+  next = replace(edit @neighbors[after].next, id)
+  @neighbors[next].previous = id
+  @neighbors[id] = Link { previous: after, next }
+
+  edit gaps = @gaps[zone]
+  gaps.remove(edit @bin_links, after, before.end(), before.gap_end)
+  gaps.add(edit @bin_links, after, before.end(), start)
+  gaps.add(edit @bin_links, id, end, before.gap_end)
+
+  reserved = bytes_in_reserve(@memories[zone], start, end)
+  @free_bytes[zone].open -= needs.size - reserved
+  @free_bytes[zone].reserved -= reserved
+}
+
+// Adds a block and its gap to the gap before it, which leaves its slot vacant.
+inline fn Layout.merge(edit self, id: u32) {
+  Link { previous, next } = @neighbors[id]
+  slot = @slots[id]
+  before = @slots[previous]
+  @slots[previous].gap_end = slot.gap_end
+  @slots[id] = Slot { generation: slot.generation }
+
+  @neighbors[previous].next = next
+  @neighbors[next].previous = previous
+
+  edit gaps = @gaps[slot.zone]
+  gaps.remove(edit @bin_links, previous, before.end(), before.gap_end)
+  gaps.remove(edit @bin_links, id, slot.end(), slot.gap_end)
+  gaps.add(edit @bin_links, previous, before.end(), slot.gap_end)
+
+  reserved = bytes_in_reserve(@memories[slot.zone], slot.start, slot.end())
+  @free_bytes[slot.zone].open += slot.needs.size - reserved
+  @free_bytes[slot.zone].reserved += reserved
+}
+
+fn bytes_in_reserve(memory: Memory, start: u32, end: u32) -> Int {
+  Int(max(end, memory.reserve_start)) - max(start, memory.reserve_start)
+}
