@@ -17,6 +17,12 @@ table abilities_of(is_fast: Bool, is_device: Bool) -> Abilities {
 // Whether these include every one of the wanted abilities.
 pub fn Abilities.has_all(self, wanted: Abilities) -> Bool { wanted.without(self) == :plain }
 
+internal fn Abilities.count(self) -> Int { Int(@is_fast) + Int(@is_device) }
+
+internal fn Abilities.plus(self, other: Abilities) -> Abilities {
+  abilities_of(@is_fast or other.is_fast, @is_device or other.is_device)
+}
+
 internal fn Abilities.shared_with(self, other: Abilities) -> Abilities {
   abilities_of(@is_fast and other.is_fast, @is_device and other.is_device)
 }
