@@ -1,4 +1,4 @@
-// What a caller asks for, and why it may be refused.
+// What a caller asks for.
 import ./abilities { Abilities }
 import ./layout { Needs }
 
@@ -17,25 +17,15 @@ pub data Request {
   alignment: Int = 1,
 }
 
-pub data Refusal { request: Request, reason: Reason }
-
-pub type Reason =
-  // The size is less than 1.
-  | bad_size
-  // The alignment isn't a power of two.
-  | bad_alignment
-  | no_room
-
-internal inline fn needs_of(request: Request) -> Needs fails Refusal {
-  if request.size < 1 { fail Refusal { request, reason: :bad_size } }
-  if not request.alignment.is_power_of_two() { fail Refusal { request, reason: :bad_alignment } }
-
+// Returns none if no block could have the request's size or alignment.
+internal inline fn Request.needs(self) -> Needs? {
+  if @size < 1 or not @alignment.is_power_of_two() { return none }
   Needs {
-    size: u32.of(request.size) else fail Refusal { request, reason: :no_room },
-    accesses: request.accesses,
-    required: request.required,
-    preferred: request.preferred,
-    alignment_bits: u8(request.alignment.trailing_zeros()),
-    is_movable: request.is_movable,
+    size: try u32.of(@size),
+    accesses: @accesses,
+    required: @required,
+    preferred: @preferred,
+    alignment_bits: u8(@alignment.trailing_zeros()),
+    is_movable: @is_movable,
   }
 }

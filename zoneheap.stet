@@ -8,14 +8,15 @@ pub module
 import ./abilities
 import ./layout { Layout }
 import ./placement { Ranking }
+import ./refusals
 import ./requests
 import ./zones
 
 pub type Abilities = abilities.Abilities
 pub type Block = layout.Block
 pub type FreeBytes = layout.FreeBytes
-pub type Reason = requests.Reason
-pub type Refusal = requests.Refusal
+pub type Reason = refusals.Reason
+pub type Refusal = refusals.Refusal
 pub type Request = requests.Request
 pub type Zone = zones.Zone
 pub type ZoneError = zones.ZoneError
@@ -33,8 +34,8 @@ pub fn ZoneHeap.new(take region: List<u8>, described: [Zone]) -> ZoneHeap fails 
 
 // Returns a new block, whose bytes are whatever the region held there. A refusal changes nothing.
 pub fn ZoneHeap.allocate(edit self, request: Request) -> Block fails Refusal {
-  needs = requests.needs_of(request)
-  spot = @ranking.choose(@layout, needs) else fail Refusal { request, reason: :no_room }
+  needs = request.needs() else fail refusals.explain(@layout, request)
+  spot = @ranking.choose(@layout, needs) else fail refusals.explain(@layout, request)
   @layout.add(spot, needs)
 }
 

@@ -21,6 +21,7 @@ pub data Zone {
 // Why a description was rejected. Each number is a position in the list of zones.
 pub type ZoneError =
   | region_too_large
+  | no_zones
   | too_many_zones
   | empty(Int)
   | outside_region(Int)
@@ -32,6 +33,7 @@ ZoneError is Shown {
   fn text(self) -> Text {
     match self {
       :region_too_large => "a region can have at most {max_region_size} bytes"
+      :no_zones => "a heap needs at least one zone"
       :too_many_zones => "a region can have at most {max_zones} zones"
       :empty(zone) => "zone {zone} needs a size of at least 1"
       :outside_region(zone) => "zone {zone} isn't inside the region"
@@ -59,6 +61,7 @@ internal fn Memory.opens_reserve_to(self, required: Abilities) -> Bool {
 
 internal fn check_zones(zones: [Zone], region_size: Size) -> List<Memory> fails ZoneError {
   if region_size > max_region_size { fail :region_too_large }
+  if zones.is_empty() { fail :no_zones }
   if zones.size > max_zones { fail :too_many_zones }
 
   var everywhere = Abilities.fast_and_device

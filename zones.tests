@@ -27,6 +27,7 @@ test "a reserve has to fit its zone, and be of use to someone" {
 test "the region and the number of zones are limited" {
   expect check_zones([zone_at(0, max_region_size)], max_region_size) succeeds
   expect check_zones([], max_region_size + 1) fails :region_too_large
+  expect check_zones([], 300) fails :no_zones
   expect check_zones(List.filled_by(256, at => zone_at(at, 1)), 300) succeeds
   expect check_zones(List.filled_by(257, at => zone_at(at, 1)), 300) fails :too_many_zones
 }
