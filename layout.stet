@@ -40,6 +40,13 @@ internal data Slot {
 
 internal fn Slot.end(self) -> u32 { @start + @needs.size }
 
+// Where a block is. The zone is a position in the list that the heap was made from.
+pub data Location { zone: Int, start: Int, size: Int }
+
+internal fn Slot.location(self) -> Location {
+  Location { zone: @zone, start: @start, size: @needs.size }
+}
+
 // A place for a block, in the gap of the slot `after`.
 internal data Spot { zone: u8, after: u32, start: u32 }
 
@@ -122,6 +129,21 @@ internal inline fn Layout.remove(edit self, block: Block) -> Bool {
     @neighbors[block.slot].next = replace(edit @first_vacant, block.slot)
   }
 
+  true
+}
+
+// Moves a slot's block to a spot in another zone, and returns its handle, which hasn't changed.
+internal fn Layout.relocate(edit self, id: u32, spot: Spot) -> Block {
+  Slot { needs, generation, .. } = @slots[id]
+  @merge(id)
+  @carve(id, spot, needs)
+  Block { slot: id, generation }
+}
+
+// Returns false if the block has been freed.
+internal fn Layout.set_accesses(edit self, block: Block, accesses: u32) -> Bool {
+  if @slot_of(block) is none { return false }
+  @slots[block.slot].needs.accesses = accesses
   true
 }
 

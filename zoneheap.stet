@@ -8,6 +8,7 @@ pub module
 import ./abilities
 import ./layout { Layout }
 import ./placement { Ranking }
+import ./promotion
 import ./refusals
 import ./requests
 import ./zones
@@ -15,6 +16,8 @@ import ./zones
 pub type Abilities = abilities.Abilities
 pub type Block = layout.Block
 pub type FreeBytes = layout.FreeBytes
+pub type Location = layout.Location
+pub type Move = promotion.Move
 pub type Reason = refusals.Reason
 pub type Refusal = refusals.Refusal
 pub type Request = requests.Request
@@ -22,9 +25,6 @@ pub type Zone = zones.Zone
 pub type ZoneError = zones.ZoneError
 
 pub type ZoneHeap { region: List<u8>, layout: Layout, ranking: Ranking }
-
-// Where a block is now. The zone is a position in the list that the heap was made from.
-pub data Location { zone: Int, start: Int, size: Int }
 
 // Makes an empty heap in a region. Bytes that are in none of the zones are never used.
 pub fn ZoneHeap.new(take region: List<u8>, described: [Zone]) -> ZoneHeap fails ZoneError {
@@ -51,8 +51,21 @@ pub fn ZoneHeap.bytes(self, block: Block) -> edit [u8]? {
 // Returns none if the block has been freed.
 pub fn ZoneHeap.locate(self, block: Block) -> Location? {
   slot = try @layout.slot_of(block)
-  Location { zone: slot.zone, start: slot.start, size: slot.needs.size }
+  slot.location()
 }
 
 // Returns the free bytes of each zone, in the order that they were described.
 pub fn ZoneHeap.free_bytes(self) -> [FreeBytes] { @layout.free_bytes }
+
+// Changes how often a block is expected to be used. Returns false if it has been freed.
+pub fn ZoneHeap.set_accesses(edit self, block: Block, accesses: u32) -> Bool {
+  @layout.set_accesses(block, accesses)
+}
+
+// The sum, over all blocks, of their expected accesses times their zone's cycles.
+pub fn ZoneHeap.estimated_cost(self) -> i128 { promotion.estimated_cost(@layout) }
+
+// Moves movable blocks to cheaper zones, wherever that saves more cycles than the copy takes and
+// there's room outside the reserves. Their handles stay valid. Call it while no device is using the
+// address of a movable block, as between matches.
+pub fn ZoneHeap.promote(edit self) -> List<Move> { promotion.promote(edit @layout, edit @region) }

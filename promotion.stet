@@ -1,0 +1,63 @@
+// Moves busy blocks to cheaper memory.
+import ./layout { Block, Layout, Location, Needs }
+import ./zones { Memory }
+
+// A copy reads and writes this many bytes in each access.
+const word_size = 4
+
+// One block that was promoted, and the cycles that saves after paying for the copy.
+pub data Move { block: Block, from: Location, to: Location, saving: i128 }
+
+// The cycles that all blocks' expected accesses take, where they are now.
+internal fn estimated_cost(layout: Layout) -> i128 {
+  layout.slots.sum(slot => i128(slot.needs.accesses) * layout.memories[slot.zone].cycles)
+}
+
+// Returns the cycles that a move would save, or none if it isn't allowed or wouldn't save any.
+fn saving_of(needs: Needs, from: Memory, to: Memory) -> i128? {
+  // A block doesn't give up a preference that it has been granted.
+  kept = needs.required.plus(needs.preferred.shared_with(from.abilities))
+  if not needs.is_movable or not to.abilities.has_all(kept) { return none }
+
+  gain = i128(needs.accesses) * (Int(from.cycles) - to.cycles)
+  copying = i128(needs.size.ceil_div(word_size)) * (Int(from.cycles) + to.cycles)
+  if gain > copying { gain - copying } else { none }
+}
+
+data Candidate { id: u32, size: u32, saving: i128 }
+
+// The blocks that would gain by moving to a zone, starting with those that gain most for each byte.
+fn candidates_for(layout: Layout, zone: u8) -> List<Candidate> {
+  var candidates = List<Candidate>()
+  for id, slot in layout.slots {
+    saving = saving_of(slot.needs, layout.memories[slot.zone], layout.memories[zone]) else continue
+    candidates.push(Candidate { id: u32(id), size: slot.needs.size, saving })
+  }
+
+  candidates.sort_with((a, b) => a.saving * b.size > b.saving * a.size)
+  candidates
+}
+
+// Fills the zones from the cheapest on. By a zone's turn, every block that will leave it has left,
+// so no block is copied twice and a second call finds nothing to do.
+internal fn promote(edit layout: Layout, edit region: [u8]) -> List<Move> {
+  zones = List.filled_by(layout.memories.size, zone => u8(zone))
+  var moves = List<Move>()
+  for zone in zones.sorted_by(zone => layout.memories[zone].cycles) {
+    for candidate in candidates_for(layout, zone) {
+      if try_move(edit layout, edit region, candidate.id, zone) is some(move) { moves.push(move) }
+    }
+  }
+
+  moves
+}
+
+// Moves a block and its contents to the open part of a zone, if that pays and there's room.
+fn try_move(edit layout: Layout, edit region: [u8], id: u32, zone: u8) -> Move? {
+  slot = layout.slots[id]
+  saving = try saving_of(slot.needs, layout.memories[slot.zone], layout.memories[zone])
+  spot = try layout.find(zone, :open_part, slot.needs)
+  block = layout.relocate(id, spot)
+  region.copy_items(slot.start, spot.start, slot.needs.size)
+  Move { block, from: slot.location(), to: layout.slots[id].location(), saving }
+}
