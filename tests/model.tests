@@ -1,0 +1,130 @@
+// A plain version of the heap's rules, which keeps a flag for each byte and tries every address. It
+// doesn't choose among a zone's gaps, but judges the one that the heap chose.
+import zoneheap { Abilities, Block, FreeBytes, Location, Reason, Request, Zone }
+
+pub data Held { block: Block, request: Request, at: Location, contents: List<u8> }
+pub data Model { zones: List<Zone>, is_taken: List<Bool>, held: List<Held> = [] }
+
+fn names(abilities: Abilities) -> List<Str> {
+  match abilities {
+    :plain => []
+    :fast => ["fast"]
+    :device => ["device"]
+    :fast_and_device => ["fast", "device"]
+  }
+}
+
+fn has_all(zone: Zone, wanted: [Str]) -> Bool { wanted.all(it => names(zone.abilities).has(it)) }
+
+fn open_end(zone: Zone) -> Int { zone.start + zone.size - zone.reserve }
+
+fn Model.is_demanding(self, zone: Zone, request: Request) -> Bool {
+  own = names(zone.abilities)
+  scarce = own.filter(name => @zones.any(other => not has_all(other, [name])))
+  names(request.required)
+    .any(name => if scarce.is_empty() { own.has(name) } else { scarce.has(name) })
+}
+
+fn Model.usable_end(self, zone: Zone, request: Request) -> Int {
+  if @is_demanding(zone, request) { zone.start + zone.size } else { open_end(zone) }
+}
+
+pub fn Model.fits_at(self, request: Request, start: Int, end: Int) -> Bool {
+  start % request.alignment == 0
+    and start + request.size <= end
+    and not @is_taken[start..start + request.size].has(true)
+}
+
+fn Model.has_room(self, zone: Zone, request: Request, end: Int) -> Bool {
+  any start in zone.start..end { @fits_at(request, start, end) }
+}
+
+fn Model.count_free(self, start: Int, end: Int) -> Int { @is_taken[start..end].count(it => not it) }
+
+fn Model.best_zone(self, zones: [Zone], wanted: [Str]) -> Int? {
+  best = try zones.min_by(zone => {
+    lacking = ["fast", "device"].count(name => wanted.has(name) and not has_all(zone, [name]))
+    wasted = names(zone.abilities).filter(name => not wanted.has(name))
+    (lacking, -@zones.filter(other => has_all(other, wasted)).sum(other => other.size), zone.cycles)
+  })
+
+  @zones.find(best)
+}
+
+// The zone that a request should get, and the address that it has to end by.
+pub fn Model.choose(self, request: Request) -> (Int, Int)? {
+  required = names(request.required)
+  able = @zones.filter(zone => has_all(zone, required))
+  open = able.filter(zone => @has_room(zone, request, open_end(zone)))
+  if @best_zone(open, required + names(request.preferred)) is some(zone) {
+    return (zone, open_end(@zones[zone]))
+  }
+
+  reserves = able.filter(zone => @has_room(zone, request, @usable_end(zone, request)))
+  zone = try @best_zone(reserves, required)
+  (zone, @zones[zone].start + @zones[zone].size)
+}
+
+// Why a request that has no zone should be refused.
+pub fn Model.reason(self, request: Request) -> Reason {
+  able = @zones.filter(zone => has_all(zone, names(request.required)))
+  if able.is_empty() {
+    absent = names(request.required).filter(name => not @zones.any(zone => has_all(zone, [name])))
+    return :no_zone_has(
+      Abilities.all.first_where(it => it != :plain and names(it) == absent) else request.required
+    )
+  }
+
+  for index, zone in @zones {
+    if able.has(zone) and @has_room(zone, request, zone.start + zone.size) {
+      return :reserved(index)
+    }
+  }
+
+  usable = able.map(zone => @usable_end(zone, request) - zone.start).max() else 0
+  if request.size > usable { return :too_large(usable) }
+
+  unaligned = Request { ..request, alignment: 1 }
+  if able.any(zone => @has_room(zone, unaligned, @usable_end(zone, request))) { return :misaligned }
+
+  free = able.map(zone => @count_free(zone.start, @usable_end(zone, request))).max() else 0
+  if free >= request.size { :fragmented(free) } else { :full(free) }
+}
+
+// The cycles that a move saves after its copy, or 0 if the block may not go to that zone.
+pub fn Model.saving(self, held: Held, to: Zone) -> Int {
+  from = @zones[held.at.zone]
+  granted = names(held.request.preferred).filter(name => has_all(from, [name]))
+  if not held.request.is_movable or not has_all(to, names(held.request.required) + granted) {
+    return 0
+  }
+
+  var before = Int(held.request.accesses) * from.cycles
+  var after = Int(held.request.accesses) * to.cycles
+  for _ in 0..held.request.size by 4 { after += Int(from.cycles) + to.cycles }
+  before - after
+}
+
+pub fn Model.may_move_to(self, held: Held, to: Location) -> Bool {
+  zone = @zones[to.zone]
+  to.start >= zone.start and @fits_at(held.request, to.start, open_end(zone))
+}
+
+pub fn Model.could_promote(self, held: Held) -> Bool {
+  @zones.any(zone => @saving(held, zone) > 0 and @has_room(zone, held.request, open_end(zone)))
+}
+
+pub fn Model.mark(edit self, at: Location, is_taken: Bool) {
+  @is_taken[at.start..at.start + at.size].fill(is_taken)
+}
+
+pub fn Model.cost(self) -> Int {
+  @held.sum(held => Int(held.request.accesses) * @zones[held.at.zone].cycles)
+}
+
+pub fn Model.free_bytes(self) -> List<FreeBytes> {
+  @zones.map(zone => FreeBytes {
+    open: @count_free(zone.start, open_end(zone)),
+    reserved: @count_free(open_end(zone), zone.start + zone.size),
+  })
+}
