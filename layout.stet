@@ -15,6 +15,10 @@ pub type Block { internal readonly slot: u32, internal readonly generation: u32 
 // its old handles.
 const last_generation: u32 = 0xffff_ffff
 
+// What a slot and its two links take, and what a zone's records do. A test measures both.
+const bytes_per_slot = 44
+const bytes_per_zone = 168
+
 // An alignment of 2 to this power.
 internal type AlignmentBits = u8 where it <= 62
 
@@ -63,6 +67,8 @@ internal type Layout {
   neighbors: List<Link>,
   bin_links: List<Link>,
   first_vacant: u32 = no_slot,
+  // How many slots those three lists have memory for.
+  capacity: Size,
 }
 
 internal fn Layout.new(take memories: List<Memory>) -> Layout {
@@ -85,8 +91,13 @@ internal fn Layout.new(take memories: List<Memory>) -> Layout {
     }),
     neighbors: List.filled_by(memories.size, zone => Link { previous: u32(zone), next: u32(zone) }),
     bin_links,
+    capacity: memories.size,
     memories,
   }
+}
+
+internal fn Layout.table_bytes(self) -> Int {
+  @capacity * bytes_per_slot + @gaps.sum(gaps => bytes_per_zone + gaps.table_bytes())
 }
 
 // Returns none if the block has been freed.
@@ -158,10 +169,20 @@ inline fn Layout.take_vacant_slot(edit self) -> u32 {
     panic("the host's memory runs out long before the slots' numbers")
   }
 
+  if @slots.size == @capacity { @grow() }
   @slots.push(Slot {})
   @neighbors.push(Link {})
   @bin_links.push(Link {})
   u32(@slots.size - 1)
+}
+
+// Grows by an eighth, since doubling could leave half of the bookkeeping unused.
+fn Layout.grow(edit self) {
+  extra = @slots.size / 8 + 8
+  @slots.reserve_exact(extra)
+  @neighbors.reserve_exact(extra)
+  @bin_links.reserve_exact(extra)
+  @capacity = @slots.size + extra
 }
 
 // Splits a gap around a block, and gives the block and the gap after it to a vacant slot.

@@ -1,3 +1,5 @@
+import bytes
+
 // One zone of 100 bytes, whose last 20 are its reserve.
 fn small_layout() -> Layout {
   Layout.new([
@@ -82,4 +84,19 @@ test "a block can end at the last address" {
   expect layout.place(1, bits: 2) is none
   last = layout.place(1)
   expect layout.start_of(last) == end - 1 and layout.remove(first)
+}
+
+// `memory_size` rounds up to whole pages, so it's shared out among many items.
+fn item_size<T: Owned + Copy>(item: T) -> Int? {
+  (try bytes.memory_size(List.filled(10_000, item))) / 10_000
+}
+
+test "the sizes that bookkeeping is counted with are the real ones" {
+  expect item_size((Slot {}, Link {}, Link {})) == bytes_per_slot
+
+  // A zone's records are measured with four heads in each list of bins.
+  memory = Memory { ..small_layout().memories[0], reserve_start: 6, end: 9 }
+  gaps = Gaps.new(memory)
+  expect item_size((memory, FreeBytes { open: 0, reserved: 0 }, gaps))
+    == bytes_per_zone + gaps.table_bytes()
 }

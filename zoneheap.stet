@@ -57,6 +57,10 @@ pub fn ZoneHeap.locate(self, block: Block) -> Location? {
 // Returns the free bytes of each zone, in the order that they were described.
 pub fn ZoneHeap.free_bytes(self) -> [FreeBytes] { @layout.free_bytes }
 
+// The size of the heap's tables, which are outside the region. It depends on the most blocks that
+// there have been at once, and hardly at all on the size of the zones.
+pub fn ZoneHeap.bookkeeping_bytes(self) -> Int { @layout.table_bytes() }
+
 // Changes how often a block is expected to be used. Returns false if it has been freed.
 pub fn ZoneHeap.set_accesses(edit self, block: Block, accesses: u32) -> Bool {
   @layout.set_accesses(block, accesses)
