@@ -1,0 +1,75 @@
+// Times the heap on a controller's load, on a far larger one, and on its worst case.
+import random
+import zoneheap { Abilities, Block, Request, Zone, ZoneHeap }
+
+// A sixteenth of the region is fast, and three sixteenths can be reached by the camera.
+fn controller(size: Size) -> ZoneHeap {
+  part = size / 16
+  ZoneHeap.new(List.filled(size, u8(0)), [
+    Zone { start: 0, size: part, abilities: :fast, cycles: 1, reserve: part / 4 },
+    Zone { start: part, size: 3 * part, abilities: :device, cycles: 4, reserve: part },
+    Zone { start: 4 * part, size: 12 * part, cycles: 10 },
+  ])
+}
+
+fn any_request(edit rng: random.Rng) -> Request {
+  kind = rng.below(64)
+  Request {
+    size: 8 + 8 * rng.below(1 << rng.below(9)),
+    required: if kind == 0 { Abilities.fast } else if kind < 4 { :device } else { :plain },
+    preferred: if kind >= 60 { :fast } else { :plain },
+    accesses: u32(rng.below(1000)),
+    is_movable: kind % 2 == 0,
+    alignment: 8,
+  }
+}
+
+// Keeps replacing a block at random, and then promotes.
+fn time_turnover(region_size: Size, count: Size) {
+  var heap = controller(region_size), rng = random.new(1), refused = 0
+  requests = List.filled_by(1 << 12, _ => any_request(edit rng))
+  victims = List.filled_by(4_000_000, _ => u32(rng.below(count)))
+  var blocks = List<Block?>.filled_by(count, at => heap.allocate(requests[at % requests.size]))
+
+  start = Clock.monotonic()
+  for at, victim in victims {
+    if blocks[victim].take() is some(block) { _ = heap.free(block) }
+    blocks[victim] = heap.allocate(requests[at & 4095]) catch _ {
+      refused += 1
+      continue
+    }
+  }
+
+  turned = Clock.monotonic()
+  moves = heap.promote()
+  Console.print(
+    "{count} blocks in {region_size >> 20} MiB, with {heap.bookkeeping_bytes()} bytes of bookkeeping"
+  )
+  Console.print(
+    "  free and allocate: {(turned - start).micros() * 1000 / victims.size} ns, {refused} refused"
+  )
+  Console.print("  promote: {Clock.monotonic() - turned} for {moves.size} moves")
+}
+
+// Every gap is in the request's own bin and one byte too small, so each has to be tried.
+fn time_worst_refusal(count: Size) {
+  size = count * 1101
+  var heap = ZoneHeap.new(List.filled(size, u8(0)), [Zone { start: 0, size, cycles: 1 }])
+  blocks = List.filled_by(2 * count, at => heap.allocate(Request { size: [1100, 1][at % 2] }))
+  for at in 0..blocks.size by 2 { _ = heap.free(blocks[at]) }
+
+  start = Clock.monotonic()
+  for _ in 0..1000 {
+    _ = heap.allocate(Request { size: 1101 }) catch _ { continue }
+  }
+
+  Console.print(
+    "a refusal among {count} gaps that almost fit: {(Clock.monotonic() - start).micros()} ns"
+  )
+}
+
+fn main() {
+  time_turnover(1 << 20, 2000)
+  time_turnover(1 << 29, 1_000_000)
+  time_worst_refusal(1000)
+}

@@ -1,0 +1,38 @@
+// Uses the largest region and the most zones that a heap allows, with many blocks in them.
+import zoneheap { Request, Zone, ZoneHeap }
+
+const region_size = 0xffff_ffff
+const zone_size = 1 << 24
+
+fn check(is_true: Bool, what: Str) {
+  if not is_true { panic("expected that {what}") }
+}
+
+fn main() {
+  // The last zone is fast, and ends at the last address.
+  var zones = List.filled_by(255, at => Zone { start: at * zone_size, size: zone_size, cycles: 10 })
+  zones.push(Zone {
+    start: 255 * zone_size,
+    size: zone_size - 1,
+    abilities: :fast,
+    cycles: 1,
+    reserve: 9,
+  })
+
+  var heap = ZoneHeap.new(List.filled(region_size, u8(0)), zones)
+
+  request = Request { size: 200, accesses: 500, is_movable: true, alignment: 8 }
+  blocks = List.filled_by(100_000, _ => heap.allocate(request))
+  for number, block in blocks {
+    if edit heap.bytes(block) is some(bytes) { bytes.store_le32(196, u32(number)) }
+  }
+
+  check(heap.promote().size == (zone_size - 10) / 200, "promotion fills the fast zone's open part")
+  for number, block in blocks {
+    check(heap.bytes(block)?.le32(196) == u32(number), "a block keeps its contents")
+    check(heap.free(block), "a block can be freed")
+  }
+
+  whole = heap.allocate(Request { size: zone_size - 1, required: :fast })
+  check(heap.bytes(whole)?.size == zone_size - 1, "a block can end at the last address")
+}
