@@ -35,10 +35,10 @@ Refusal is Shown {
       :bad_alignment => "the alignment {alignment} isn't a power of two"
       :no_zone_has(missing) => "no zone is {missing.words}"
       :reserved(zone) => "zone {zone} has room only in its reserve, which is kept for other needs"
-      :too_large(most) => "no zone could ever give it more than {most}"
+      :too_large(most) => "no zone could ever give it more than {most.with_commas()}"
       :misaligned => "no gap holds it at a multiple of {alignment}"
-      :fragmented(free) => "a zone has {free} free for it, but not in one piece"
-      :full(free) => "no zone has more than {free} free for it"
+      :fragmented(free) => "a zone has {free.with_commas()} free for it, but not in one piece"
+      :full(free) => "no zone has more than {free.with_commas()} free for it"
     }
 
     "can't place {size.with_noun("byte", "bytes")} in {memory}: {why}"
