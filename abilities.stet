@@ -15,7 +15,11 @@ table abilities_of(is_fast: Bool, is_device: Bool) -> Abilities {
 }
 
 // Whether these include every one of the wanted abilities.
-pub fn Abilities.has_all(self, wanted: Abilities) -> Bool { wanted.without(self) == :plain }
+pub fn Abilities.has_all(self, wanted: Abilities) -> Bool {
+  claim result == ((@is_fast or not wanted.is_fast) and (@is_device or not wanted.is_device))
+
+  wanted.without(self) == :plain
+}
 
 internal fn Abilities.count(self) -> Int { Int(@is_fast) + Int(@is_device) }
 

@@ -70,6 +70,18 @@ internal type Layout {
   // How many slots those three lists have memory for.
   capacity: Size,
 }
+  claim every slot in @slots {
+    if slot.needs.size > 0 { is_allowed(@memories, slot.zone, slot.start, slot.needs) }
+  }
+
+// Whether a block may be at this address. It has to be inside a zone that has what it required,
+// and out of the reserve unless it's demanding.
+internal spec fn is_allowed(memories: [Memory], zone: Int, start: Int, needs: Needs) -> Bool {
+  if not 0 <= zone < memories.size { return false }
+  memory = memories[zone]
+  limit = if memory.opens_reserve_to(needs.required) { memory.end } else { memory.reserve_start }
+  memory.abilities.has_all(needs.required) and memory.start <= start and start + needs.size <= limit
+}
 
 internal fn Layout.new(take memories: List<Memory>) -> Layout {
   var gaps = memories.map(memory => Gaps.new(memory))
@@ -109,6 +121,14 @@ internal fn Layout.slot_of(self, block: Block) -> Slot? {
 // Finds a place in a zone, if there is one. A search of the reserve may return a place that begins
 // in the open part.
 internal inline fn Layout.find(self, zone: u8, reach: Reach, needs: Needs) -> Spot? {
+  claim if result is some(spot) {
+    spot.zone == zone
+      and zone < @memories.size
+      and @memories[zone].start <= spot.start
+      and spot.start + needs.size
+        <= if reach == :open_part { @memories[zone].reserve_start } else { @memories[zone].end }
+  }
+
   memory = @memories[zone]
   limit = if reach == :open_part { memory.reserve_start } else { memory.end }
   after = try @gaps[zone].find(@bin_links, reach, needs.size, id => {
@@ -116,7 +136,9 @@ internal inline fn Layout.find(self, zone: u8, reach: Reach, needs: Needs) -> Sp
     aligned(slot.end(), needs.alignment_bits) + needs.size <= min(slot.gap_end, limit)
   })
 
-  Spot { zone, after, start: u32(aligned(@slots[after].end(), needs.alignment_bits)) }
+  start = u32(aligned(@slots[after].end(), needs.alignment_bits))
+  if start < memory.start { panic("a zone's index has only its own gaps") }
+  Spot { zone, after, start }
 }
 
 fn aligned(address: u32, bits: AlignmentBits) -> Int {
@@ -126,6 +148,8 @@ fn aligned(address: u32, bits: AlignmentBits) -> Int {
 
 // Puts a new block at a spot that was just found for it.
 internal inline fn Layout.add(edit self, spot: Spot, needs: Needs) -> Block {
+  proved require is_allowed(@memories, spot.zone, spot.start, needs)
+
   id = @take_vacant_slot()
   @carve(id, spot, needs)
   Block { slot: id, generation: @slots[id].generation }
@@ -145,6 +169,8 @@ internal inline fn Layout.remove(edit self, block: Block) -> Bool {
 
 // Moves a slot's block to a spot in another zone, and returns its handle, which hasn't changed.
 internal fn Layout.relocate(edit self, id: u32, spot: Spot) -> Block {
+  proved require id < @slots.size and is_allowed(@memories, spot.zone, spot.start, @slots[id].needs)
+
   Slot { needs, generation, .. } = @slots[id]
   @merge(id)
   @carve(id, spot, needs)
@@ -187,6 +213,8 @@ fn Layout.grow(edit self) {
 
 // Splits a gap around a block, and gives the block and the gap after it to a vacant slot.
 inline fn Layout.carve(edit self, id: u32, spot: Spot, needs: Needs) {
+  proved require is_allowed(@memories, spot.zone, spot.start, needs)
+
   Spot { zone, after, start } = spot
   before = @slots[after]
   end = start + needs.size

@@ -1,6 +1,6 @@
 // Which zone a new block goes in.
 import ./abilities { Abilities }
-import ./layout { Layout, Needs, Spot }
+import ./layout { Layout, Needs, Spot, is_allowed }
 import ./zones { Memory }
 
 // For each set of abilities that a request may want, all the zones, with the best suited first.
@@ -24,6 +24,8 @@ fn rank(memories: [Memory], zone: u8, wanted: Abilities) -> (Int, Int, u32) {
 
 // Finds the best place for a block, if it may have any.
 internal inline fn Ranking.choose(self, layout: Layout, needs: Needs) -> Spot? {
+  claim if result is some(spot) { is_allowed(layout.memories, spot.zone, spot.start, needs) }
+
   for zone in @orders[Int(needs.required.plus(needs.preferred))] {
     if not layout.memories[zone].abilities.has_all(needs.required) { continue }
     if layout.find(zone, :open_part, needs) is some(spot) { return spot }
@@ -34,6 +36,8 @@ internal inline fn Ranking.choose(self, layout: Layout, needs: Needs) -> Spot? {
 
 // A reserve is the last resort, and preferences have no say in which one is used.
 fn Ranking.choose_reserve(self, layout: Layout, needs: Needs) -> Spot? {
+  claim if result is some(spot) { is_allowed(layout.memories, spot.zone, spot.start, needs) }
+
   for zone in @orders[Int(needs.required)] {
     memory = layout.memories[zone]
     if not memory.abilities.has_all(needs.required) { continue }

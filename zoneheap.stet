@@ -28,12 +28,32 @@ pub type ZoneHeap { region: List<u8>, layout: Layout, ranking: Ranking }
 
 // Makes an empty heap in a region. Bytes that are in none of the zones are never used.
 pub fn ZoneHeap.new(take region: List<u8>, described: [Zone]) -> ZoneHeap fails ZoneError {
+  claim if succeeds {
+    result.layout.memories.size == described.size
+      and every index, memory in result.layout.memories { memory.matches(described[index]) }
+  }
+
   memories = zones.check_zones(described, region.size)
   ZoneHeap { region, ranking: Ranking.new(memories), layout: Layout.new(memories) }
 }
 
 // Returns a new block, whose bytes are whatever the region held there. A refusal changes nothing.
 pub fn ZoneHeap.allocate(edit self, request: Request) -> Block fails Refusal {
+  claim if fails { identical(self, old self) }
+  claim @layout.memories == old @layout.memories
+  claim if succeeds {
+    @layout.slot_of(result) is some(slot)
+      and slot.needs.size == request.size
+      and slot.needs.required == request.required
+      and slot.needs.accesses == request.accesses
+      and slot.needs.is_movable == request.is_movable
+  }
+
+  // A request that requires nothing never gets a byte of a reserve, whatever it prefers.
+  claim if succeeds and request.required == :plain {
+    @locate(result) is some(at) and at.start + at.size <= @layout.memories[at.zone].reserve_start
+  }
+
   needs = request.needs() else fail refusals.explain(@layout, request)
   spot = @ranking.choose(@layout, needs) else fail refusals.explain(@layout, request)
   @layout.add(spot, needs)

@@ -59,7 +59,21 @@ internal fn Memory.opens_reserve_to(self, required: Abilities) -> Bool {
   required.shared_with(@reserved_for) != :plain
 }
 
+internal spec fn Memory.matches(self, zone: Zone) -> Bool {
+  @start == zone.start
+    and @end == zone.start + zone.size
+    and @end - @reserve_start == zone.reserve
+    and @cycles == zone.cycles
+    and @abilities == zone.abilities
+}
+
 internal fn check_zones(zones: [Zone], region_size: Size) -> List<Memory> fails ZoneError {
+  claim if succeeds {
+    result.size == zones.size and every index, memory in result {
+      memory.matches(zones[index]) and memory.end <= region_size
+    }
+  }
+
   if region_size > max_region_size { fail :region_too_large }
   if zones.is_empty() { fail :no_zones }
   if zones.size > max_zones { fail :too_many_zones }
