@@ -5,7 +5,7 @@
 // takes constant time. Nothing is kept in the region, so no write to a block can spoil the heap.
 import ./abilities { Abilities }
 import ./gaps { Gaps, Link, Reach, no_slot }
-import ./zones { Memory }
+import ./zones { Memory, are_apart }
 
 // Refers to a block for as long as it's allocated, wherever it's moved. Nothing ties it to one
 // heap, so use it only with the heap that it came from.
@@ -44,6 +44,11 @@ internal data Slot {
 
 internal fn Slot.end(self) -> u32 { @start + @needs.size }
 
+// Whether no byte belongs to both slots, counting their gaps.
+spec fn Slot.is_apart_from(self, other: Slot) -> Bool {
+  min(@gap_end, other.gap_end) <= max(@start, other.start)
+}
+
 // Where a block is. The zone is a position in the list that the heap was made from.
 pub data Location { zone: Int, start: Int, size: Int }
 
@@ -70,6 +75,10 @@ internal type Layout {
   // How many slots those three lists have memory for.
   capacity: Size,
 }
+  claim every slot in @slots { slot.start + slot.needs.size <= slot.gap_end }
+  claim every i, a in @slots {
+    every j, b in @slots { i == j or a.is_apart_from(b) }
+  }
   claim every slot in @slots {
     if slot.needs.size > 0 { is_allowed(@memories, slot.zone, slot.start, slot.needs) }
   }
@@ -84,6 +93,8 @@ internal spec fn is_allowed(memories: [Memory], zone: Int, start: Int, needs: Ne
 }
 
 internal fn Layout.new(take memories: List<Memory>) -> Layout {
+  proved require are_apart(memories)
+
   var gaps = memories.map(memory => Gaps.new(memory))
   var bin_links = List.filled(memories.size, Link {})
   for zone, memory in memories {
@@ -218,6 +229,9 @@ inline fn Layout.carve(edit self, id: u32, spot: Spot, needs: Needs) {
   Spot { zone, after, start } = spot
   before = @slots[after]
   end = start + needs.size
+  if start < before.end() or end > before.gap_end { panic("a spot is inside its gap") }
+  if @slots[id].needs.size > 0 { panic("a vacant slot has no block") }
+
   @slots[after].gap_end = start
   @slots[id] = Slot {
     start,
@@ -246,6 +260,10 @@ inline fn Layout.merge(edit self, id: u32) {
   Link { previous, next } = @neighbors[id]
   slot = @slots[id]
   before = @slots[previous]
+  if previous == id or before.gap_end != slot.start {
+    panic("a block starts where the gap before it ends")
+  }
+
   @slots[previous].gap_end = slot.gap_end
   @slots[id] = Slot { generation: slot.generation }
 

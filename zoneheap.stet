@@ -49,6 +49,13 @@ pub fn ZoneHeap.allocate(edit self, request: Request) -> Block fails Refusal {
       and slot.needs.is_movable == request.is_movable
   }
 
+  claim @region == old @region
+  claim if succeeds {
+    (old self).locate(result) is none and every other: Block {
+      other == result or @locate(other) == (old self).locate(other)
+    }
+  }
+
   // A request that requires nothing never gets a byte of a reserve, whatever it prefers.
   claim if succeeds and request.required == :plain {
     @locate(result) is some(at) and at.start + at.size <= @layout.memories[at.zone].reserve_start
@@ -60,7 +67,13 @@ pub fn ZoneHeap.allocate(edit self, request: Request) -> Block fails Refusal {
 }
 
 // Gives a block's bytes back. Returns false if it had already been freed.
-pub fn ZoneHeap.free(edit self, block: Block) -> Bool { @layout.remove(block) }
+pub fn ZoneHeap.free(edit self, block: Block) -> Bool {
+  claim result == ((old self).locate(block) is not none)
+  claim @locate(block) is none and @region == old @region
+  claim every other: Block { other == block or @locate(other) == (old self).locate(other) }
+
+  @layout.remove(block)
+}
 
 // Returns a block's bytes, to read or to change in place, or none if it has been freed.
 pub fn ZoneHeap.bytes(self, block: Block) -> edit [u8]? {
@@ -93,3 +106,10 @@ pub fn ZoneHeap.estimated_cost(self) -> i128 { promotion.estimated_cost(@layout)
 // there's room outside the reserves. Their handles stay valid. Call it while no device is using the
 // address of a movable block, as between matches.
 pub fn ZoneHeap.promote(edit self) -> List<Move> { promotion.promote(edit @layout, edit @region) }
+
+// No two blocks share a byte, in any heap.
+pub proof fn blocks_never_overlap(heap: ZoneHeap, first: Block, second: Block) {
+  claim if first != second and heap.locate(first) is some(a) and heap.locate(second) is some(b) {
+    a.start + a.size <= b.start or b.start + b.size <= a.start
+  }
+}

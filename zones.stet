@@ -67,7 +67,14 @@ internal spec fn Memory.matches(self, zone: Zone) -> Bool {
     and @abilities == zone.abilities
 }
 
+internal spec fn are_apart(memories: [Memory]) -> Bool {
+  every i, a in memories {
+    every j, b in memories { i == j or a.end <= b.start or b.end <= a.start }
+  }
+}
+
 internal fn check_zones(zones: [Zone], region_size: Size) -> List<Memory> fails ZoneError {
+  claim if succeeds { are_apart(result) }
   claim if succeeds {
     result.size == zones.size and every index, memory in result {
       memory.matches(zones[index]) and memory.end <= region_size
