@@ -1,5 +1,5 @@
 // Moves busy blocks to cheaper memory.
-import ./layout { Block, Layout, Location, Needs }
+import ./layout { Block, Layout, Location, Needs, Slot }
 import ./zones { Memory }
 
 // A copy reads and writes this many bytes in each access.
@@ -10,6 +10,8 @@ pub data Move { block: Block, from: Location, to: Location, saving: i128 }
 
 // The cycles that all blocks' expected accesses take, where they are now.
 internal fn estimated_cost(layout: Layout) -> i128 {
+  claim result == total_cost(layout)
+
   layout.slots.sum(slot => i128(slot.needs.accesses) * layout.memories[slot.zone].cycles)
 }
 
@@ -41,6 +43,12 @@ fn candidates_for(layout: Layout, zone: u8) -> List<Candidate> {
 // Fills the zones from the cheapest on. By a zone's turn, every block that will leave it has left,
 // so no block is copied twice and a second call finds nothing to do.
 internal fn promote(edit layout: Layout, edit region: [u8]) -> List<Move> {
+  claim if result.is_empty() { identical(layout, old layout) and region == old region }
+  claim every move in result { move.saving > 0 }
+  claim total_cost(layout) <= total_cost(old layout) - result.sum(move => move.saving)
+  claim only_promoted(old layout, layout)
+  claim keeps_contents(old layout, old region, layout, region)
+
   zones = List.filled_by(layout.memories.size, zone => u8(zone))
   var moves = List<Move>()
   for zone in zones.sorted_by(zone => layout.memories[zone].cycles) {
@@ -54,10 +62,52 @@ internal fn promote(edit layout: Layout, edit region: [u8]) -> List<Move> {
 
 // Moves a block and its contents to the open part of a zone, if that pays and there's room.
 fn try_move(edit layout: Layout, edit region: [u8], id: u32, zone: u8) -> Move? {
+  claim match result {
+    some(move) => move.saving > 0 and total_cost(layout) <= total_cost(old layout) - move.saving
+    none => identical(layout, old layout) and region == old region
+  }
+
+  claim only_promoted(old layout, layout)
+  claim keeps_contents(old layout, old region, layout, region)
+
   slot = layout.slots[id]
   saving = try saving_of(slot.needs, layout.memories[slot.zone], layout.memories[zone])
   spot = try layout.find(zone, :open_part, slot.needs)
   block = layout.relocate(id, spot)
   region.copy_items(slot.start, spot.start, slot.needs.size)
   Move { block, from: slot.location(), to: layout.slots[id].location(), saving }
+}
+
+// The claims above are written in terms of these definitions, which are never compiled.
+
+internal spec fn total_cost(layout: Layout) -> Int {
+  layout.slots.sum(slot => cost_of(layout.memories, slot))
+}
+
+spec fn cost_of(memories: [Memory], slot: Slot) -> Int {
+  if slot.zone < memories.size { Int(slot.needs.accesses) * memories[slot.zone].cycles } else { 0 }
+}
+
+// Whether the blocks are the same, and each has either stayed where it was, or is movable and is
+// now in the open part of a zone.
+spec fn only_promoted(before: Layout, after: Layout) -> Bool {
+  after.memories == before.memories
+    and after.slots.size == before.slots.size
+    and every id, slot in after.slots {
+      was = before.slots[id]
+      slot.generation == was.generation
+        and slot.needs == was.needs
+        and ((slot.zone == was.zone and slot.start == was.start)
+          or (slot.needs.is_movable
+            and slot.zone < after.memories.size
+            and slot.start + slot.needs.size <= after.memories[slot.zone].reserve_start))
+    }
+}
+
+spec fn keeps_contents(before: Layout, old_region: [u8], after: Layout, region: [u8]) -> Bool {
+  after.slots.size == before.slots.size and every id, was in before.slots {
+    every at in 0..was.needs.size {
+      region.get(after.slots[id].start + at) == old_region.get(was.start + at)
+    }
+  }
 }

@@ -25,6 +25,7 @@ pub type Zone = zones.Zone
 pub type ZoneError = zones.ZoneError
 
 pub type ZoneHeap { region: List<u8>, layout: Layout, ranking: Ranking }
+  claim every memory in @layout.memories { memory.end <= @region.size }
 
 // Makes an empty heap in a region. Bytes that are in none of the zones are never used.
 pub fn ZoneHeap.new(take region: List<u8>, described: [Zone]) -> ZoneHeap fails ZoneError {
@@ -100,16 +101,54 @@ pub fn ZoneHeap.set_accesses(edit self, block: Block, accesses: u32) -> Bool {
 }
 
 // The sum, over all blocks, of their expected accesses times their zone's cycles.
-pub fn ZoneHeap.estimated_cost(self) -> i128 { promotion.estimated_cost(@layout) }
+pub fn ZoneHeap.estimated_cost(self) -> i128 {
+  claim result == promotion.total_cost(@layout)
+
+  promotion.estimated_cost(@layout)
+}
 
 // Moves movable blocks to cheaper zones, wherever that saves more cycles than the copy takes and
 // there's room outside the reserves. Their handles stay valid. Call it while no device is using the
 // address of a movable block, as between matches.
-pub fn ZoneHeap.promote(edit self) -> List<Move> { promotion.promote(edit @layout, edit @region) }
+pub fn ZoneHeap.promote(edit self) -> List<Move> {
+  // Nothing moves unless that lowers the cost.
+  claim if result.is_empty() {
+    identical(self, old self)
+  } else {
+    promotion.total_cost(@layout) < promotion.total_cost(old @layout)
+  }
+
+  // No block is lost or changed.
+  claim every block: Block { @bytes(block) == (old self).bytes(block) }
+
+  // Only a movable block moves, and never into a reserve.
+  claim every block: Block {
+    if (old @layout).slot_of(block) is some(was) {
+      @locate(block) is some(at)
+        and (at == was.location()
+          or (was.needs.is_movable
+            and at.start + at.size <= @layout.memories[at.zone].reserve_start))
+    }
+  }
+
+  promotion.promote(edit @layout, edit @region)
+}
 
 // No two blocks share a byte, in any heap.
 pub proof fn blocks_never_overlap(heap: ZoneHeap, first: Block, second: Block) {
   claim if first != second and heap.locate(first) is some(a) and heap.locate(second) is some(b) {
     a.start + a.size <= b.start or b.start + b.size <= a.start
+  }
+}
+
+// A block is always inside a zone that has every ability that it required, in any heap.
+pub proof fn blocks_have_what_they_required(heap: ZoneHeap, block: Block) {
+  claim if heap.layout.slot_of(block) is some(slot) {
+    heap.locate(block) is some(at)
+      and heap.layout.memories.get(at.zone) is some(memory)
+      and memory.start <= at.start
+      and at.start + at.size <= memory.end
+      and (memory.abilities.is_fast or not slot.needs.required.is_fast)
+      and (memory.abilities.is_device or not slot.needs.required.is_device)
   }
 }
