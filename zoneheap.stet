@@ -6,7 +6,7 @@
 pub module
 
 import ./abilities
-import ./layout { Layout }
+import ./layout { Layout, Needs }
 import ./placement { Ranking }
 import ./promotion
 import ./refusals
@@ -26,6 +26,7 @@ pub type ZoneError = zones.ZoneError
 
 pub type ZoneHeap { region: List<u8>, layout: Layout, ranking: Ranking }
   claim every memory in @layout.memories { memory.end <= @region.size }
+  claim every pub method except [bytes] { @layout.memories == old @layout.memories }
 
 // Makes an empty heap in a region. Bytes that are in none of the zones are never used.
 pub fn ZoneHeap.new(take region: List<u8>, described: [Zone]) -> ZoneHeap fails ZoneError {
@@ -41,7 +42,6 @@ pub fn ZoneHeap.new(take region: List<u8>, described: [Zone]) -> ZoneHeap fails 
 // Returns a new block, whose bytes are whatever the region held there. A refusal changes nothing.
 pub fn ZoneHeap.allocate(edit self, request: Request) -> Block fails Refusal {
   claim if fails { identical(self, old self) }
-  claim @layout.memories == old @layout.memories
   claim if succeeds {
     @layout.slot_of(result) is some(slot)
       and slot.needs.size == request.size
@@ -52,9 +52,8 @@ pub fn ZoneHeap.allocate(edit self, request: Request) -> Block fails Refusal {
 
   claim @region == old @region
   claim if succeeds {
-    (old self).locate(result) is none and every other: Block {
-      other == result or @locate(other) == (old self).locate(other)
-    }
+    (old self).locate(result) is none
+      and every other: Block { other == result or @keeps(old self, other) }
   }
 
   // A request that requires nothing never gets a byte of a reserve, whatever it prefers.
@@ -71,7 +70,7 @@ pub fn ZoneHeap.allocate(edit self, request: Request) -> Block fails Refusal {
 pub fn ZoneHeap.free(edit self, block: Block) -> Bool {
   claim result == ((old self).locate(block) is not none)
   claim @locate(block) is none and @region == old @region
-  claim every other: Block { other == block or @locate(other) == (old self).locate(other) }
+  claim every other: Block { other == block or @keeps(old self, other) }
 
   @layout.remove(block)
 }
@@ -97,6 +96,11 @@ pub fn ZoneHeap.bookkeeping_bytes(self) -> Int { @layout.table_bytes() }
 
 // Changes how often a block is expected to be used. Returns false if it has been freed.
 pub fn ZoneHeap.set_accesses(edit self, block: Block, accesses: u32) -> Bool {
+  claim result == ((old self).locate(block) is not none)
+  claim @locate(block) == (old self).locate(block) and @region == old @region
+  claim if (old self).needs(block) is some(was) { @needs(block) == Needs { ..was, accesses } }
+  claim every other: Block { other == block or @keeps(old self, other) }
+
   @layout.set_accesses(block, accesses)
 }
 
@@ -119,7 +123,9 @@ pub fn ZoneHeap.promote(edit self) -> List<Move> {
   }
 
   // No block is lost or changed.
-  claim every block: Block { @bytes(block) == (old self).bytes(block) }
+  claim every block: Block {
+    @bytes(block) == (old self).bytes(block) and @needs(block) == (old self).needs(block)
+  }
 
   // Only a movable block moves, and never into a reserve.
   claim every block: Block {
@@ -132,6 +138,14 @@ pub fn ZoneHeap.promote(edit self) -> List<Move> {
   }
 
   promotion.promote(edit @layout, edit @region)
+}
+
+// What follows is only for proofs, and is never compiled.
+
+spec fn ZoneHeap.needs(self, block: Block) -> Needs? { @layout.slot_of(block)?.needs }
+
+spec fn ZoneHeap.keeps(self, before: ZoneHeap, block: Block) -> Bool {
+  @locate(block) == before.locate(block) and @needs(block) == before.needs(block)
 }
 
 // No two blocks share a byte, in any heap.
