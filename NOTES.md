@@ -13,3 +13,12 @@
 5. Promotion happens only when it lowers the total estimated access cost, in whole cycles.
 6. I'm refused only when no memory that I may use has room. The refusal says which requirement couldn't be met, and changes nothing.
 7. Bookkeeping stays small: a fixed few bytes for each block, and next to nothing for the size of a zone.
+
+## Other rules
+- A new block isn't zeroed. It holds whatever the region held there.
+- A `Block` belongs to the heap that made it. Another heap may take it for one of its own.
+- Expected use has no say in where a new block goes. It counts only in promotion and in the estimated cost.
+- A demanding block may lie across the start of the reserve. It then takes as little of the reserve as it can, and what's left of the reserve stays closed to other requests.
+- A zone with no abilities can't have a reserve, since no request could use it.
+- An alignment is counted from the start of the region, and not of the zone.
+- The bookkeeping grows with the most blocks that there have been at once, and never shrinks.
