@@ -11,6 +11,9 @@ import ./zones { Memory, are_apart }
 // heap, so use it only with the heap that it came from.
 pub type Block { internal readonly slot: u32, internal readonly generation: u32 }
 
+// Without this, an importing program couldn't tell which of its blocks a `Move` is about.
+pub Block is Equal
+
 // A slot that reaches this generation is never used again, since starting over at 0 would revive
 // its old handles.
 const last_generation: u32 = 0xffff_ffff

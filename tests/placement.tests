@@ -67,3 +67,12 @@ test "a block's bytes can be changed in place, until it's freed" {
   expect heap.bytes(first) is none and heap.locate(first) is none
   expect not heap.free(first)
 }
+
+test "a new block never equals a freed one, even at the same address" {
+  var heap = controller()
+  first = heap.allocate(Request { size: 3 })
+  at = heap.locate(first)
+  expect heap.free(first)
+  second = heap.allocate(Request { size: 3 })
+  expect heap.locate(second) == at and second != first
+}

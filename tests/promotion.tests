@@ -1,4 +1,4 @@
-import zoneheap { FreeBytes, Location, Move, Request, Zone }
+import zoneheap { Block, FreeBytes, Location, Move, Request, Zone }
 import ./club { camera_zone, controller, fast_zone, heap_of, slow_zone, zone_of }
 
 fn movable(size: Int, accesses: u32) -> Request { Request { size, accesses, is_movable: true } }
@@ -76,4 +76,15 @@ test "costs are exact at the largest numbers" {
   for _ in 0..2 { _ = heap.allocate(movable(4, most)) }
   expect heap.estimated_cost() == i128(most) * most * 2
   expect heap.promote().size == 2 and heap.estimated_cost() == 0
+}
+
+test "a driver can keep its addresses by block, and mend them from the moves" {
+  var heap = controller(), addresses = Map<Block, Int>()
+  blocks = [heap.allocate(movable(8, 0)), heap.allocate(movable(8, 1000))]
+  for block in blocks {
+    addresses[block] = heap.locate(block)?.start else panic("it's allocated")
+  }
+
+  for move in heap.promote() { addresses[move.block] = move.to.start }
+  expect blocks.map(block => addresses[block]) == [400, 0]
 }
