@@ -35,6 +35,8 @@ internal data Needs {
   is_movable: Bool = false,
 }
 
+internal spec fn Needs.alignment(self) -> Int { 1 << @alignment_bits }
+
 // A block and the gap after it. A slot whose size is 0 has no block.
 internal data Slot {
   start: u32 = 0,
@@ -86,13 +88,16 @@ internal type Layout {
     if slot.needs.size > 0 { is_allowed(@memories, slot.zone, slot.start, slot.needs) }
   }
 
-// Whether a block may be at this address. It has to be inside a zone that has what it required,
-// and out of the reserve unless it's demanding.
+// Whether a block may be at this address. It has to be at its alignment, inside a zone that has
+// what it required, and out of the reserve unless it's demanding.
 internal spec fn is_allowed(memories: [Memory], zone: Int, start: Int, needs: Needs) -> Bool {
   if not 0 <= zone < memories.size { return false }
   memory = memories[zone]
   limit = if memory.opens_reserve_to(needs.required) { memory.end } else { memory.reserve_start }
-  memory.abilities.has_all(needs.required) and memory.start <= start and start + needs.size <= limit
+  memory.abilities.has_all(needs.required)
+    and memory.start <= start
+    and start + needs.size <= limit
+    and start % needs.alignment() == 0
 }
 
 internal fn Layout.new(take memories: List<Memory>) -> Layout {
@@ -139,6 +144,7 @@ internal inline fn Layout.find(self, zone: u8, reach: Reach, needs: Needs) -> Sp
     spot.zone == zone
       and zone < @memories.size
       and @memories[zone].start <= spot.start
+      and spot.start % needs.alignment() == 0
       and spot.start + needs.size
         <= if reach == :open_part { @memories[zone].reserve_start } else { @memories[zone].end }
   }
@@ -156,6 +162,8 @@ internal inline fn Layout.find(self, zone: u8, reach: Reach, needs: Needs) -> Sp
 }
 
 fn aligned(address: u32, bits: AlignmentBits) -> Int {
+  claim result % (1 << bits) == 0 and address <= result < address + (1 << bits)
+
   alignment = 1 << bits
   (address + alignment - 1) & ~(alignment - 1)
 }

@@ -19,6 +19,8 @@ pub data Request {
 
 // Returns none if no block could have the request's size or alignment.
 internal inline fn Request.needs(self) -> Needs? {
+  claim if result is some(needs) { @is_kept_as(needs) }
+
   if @size < 1 or not @alignment.is_power_of_two() { return none }
   Needs {
     size: try u32.of(@size),
@@ -28,4 +30,14 @@ internal inline fn Request.needs(self) -> Needs? {
     alignment_bits: u8(@alignment.trailing_zeros()),
     is_movable: @is_movable,
   }
+}
+
+// Whether these needs say all that the request did.
+internal spec fn Request.is_kept_as(self, needs: Needs) -> Bool {
+  needs.size == @size
+    and needs.required == @required
+    and needs.preferred == @preferred
+    and needs.accesses == @accesses
+    and needs.is_movable == @is_movable
+    and needs.alignment() == @alignment
 }

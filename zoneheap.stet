@@ -42,12 +42,9 @@ pub fn ZoneHeap.new(take region: List<u8>, described: [Zone]) -> ZoneHeap fails 
 // Returns a new block, whose bytes are whatever the region held there. A refusal changes nothing.
 pub fn ZoneHeap.allocate(edit self, request: Request) -> Block fails Refusal {
   claim if fails { identical(self, old self) }
+  claim if succeeds { @needs(result) is some(needs) and request.is_kept_as(needs) }
   claim if succeeds {
-    @layout.slot_of(result) is some(slot)
-      and slot.needs.size == request.size
-      and slot.needs.required == request.required
-      and slot.needs.accesses == request.accesses
-      and slot.needs.is_movable == request.is_movable
+    @locate(result) is some(at) and at.size == request.size and at.start % request.alignment == 0
   }
 
   claim @region == old @region
@@ -164,5 +161,12 @@ pub proof fn blocks_have_what_they_required(heap: ZoneHeap, block: Block) {
       and at.start + at.size <= memory.end
       and (memory.abilities.is_fast or not slot.needs.required.is_fast)
       and (memory.abilities.is_device or not slot.needs.required.is_device)
+  }
+}
+
+// A block is always at its alignment, in any heap, and so after any move.
+pub proof fn blocks_are_aligned(heap: ZoneHeap, block: Block) {
+  claim if heap.needs(block) is some(needs) {
+    heap.locate(block) is some(at) and at.start % needs.alignment() == 0
   }
 }
