@@ -26,6 +26,8 @@ pub type ZoneError = zones.ZoneError
 
 pub type ZoneHeap { region: List<u8>, layout: Layout, ranking: Ranking }
   claim every memory in @layout.memories { memory.end <= @region.size }
+  claim zones.are_apart(@layout.memories)
+  claim zones.open_only_to_demanding(@layout.memories)
   claim every pub method except [bytes] { @layout.memories == old @layout.memories }
 
 // Makes an empty heap in a region. Bytes that are in none of the zones are never used.
@@ -168,5 +170,17 @@ pub proof fn blocks_have_what_they_required(heap: ZoneHeap, block: Block) {
 pub proof fn blocks_are_aligned(heap: ZoneHeap, block: Block) {
   claim if heap.needs(block) is some(needs) {
     heap.locate(block) is some(at) and at.start % needs.alignment() == 0
+  }
+}
+
+// A block that has a byte of a reserve is demanding by what it required, whatever it preferred.
+pub proof fn only_demanding_blocks_are_in_reserves(heap: ZoneHeap, block: Block) {
+  spec memories = heap.layout.memories
+
+  claim every memory in memories {
+    if heap.locate(block) is some(at) and memory.reserve_holds_any(at.start, at.size) {
+      heap.needs(block) is some(needs)
+        and zones.is_demanding(memories, memory.abilities, needs.required)
+    }
   }
 }

@@ -59,12 +59,37 @@ internal fn Memory.opens_reserve_to(self, required: Abilities) -> Bool {
   required.shared_with(@reserved_for) != :plain
 }
 
+internal spec fn Memory.reserve_holds_any(self, start: Int, size: Int) -> Bool {
+  max(start, @reserve_start) < min(start + size, @end)
+}
+
 internal spec fn Memory.matches(self, zone: Zone) -> Bool {
   @start == zone.start
     and @end == zone.start + zone.size
     and @end - @reserve_start == zone.reserve
     and @cycles == zone.cycles
     and @abilities == zone.abilities
+}
+
+// Whether a request is demanding for a zone, from the zones' abilities alone. It requires an
+// ability that this zone has and another lacks, or, if there's no such ability, any that this zone
+// has. This is what `opens_reserve_to` is proved against, so neither may be written with the other.
+internal spec fn is_demanding(memories: [Memory], own: Abilities, required: Abilities) -> Bool {
+  fast_is_scarce = own.is_fast and any other in memories { not other.abilities.is_fast }
+  device_is_scarce = own.is_device and any other in memories { not other.abilities.is_device }
+  if fast_is_scarce or device_is_scarce {
+    (fast_is_scarce and required.is_fast) or (device_is_scarce and required.is_device)
+  } else {
+    (own.is_fast and required.is_fast) or (own.is_device and required.is_device)
+  }
+}
+
+internal spec fn open_only_to_demanding(memories: [Memory]) -> Bool {
+  every memory in memories {
+    every required: Abilities {
+      memory.opens_reserve_to(required) == is_demanding(memories, memory.abilities, required)
+    }
+  }
 }
 
 internal spec fn are_apart(memories: [Memory]) -> Bool {
@@ -74,7 +99,7 @@ internal spec fn are_apart(memories: [Memory]) -> Bool {
 }
 
 internal fn check_zones(zones: [Zone], region_size: Size) -> List<Memory> fails ZoneError {
-  claim if succeeds { are_apart(result) }
+  claim if succeeds { are_apart(result) and open_only_to_demanding(result) }
   claim if succeeds {
     result.size == zones.size and every index, memory in result {
       memory.matches(zones[index]) and memory.end <= region_size
@@ -88,8 +113,20 @@ internal fn check_zones(zones: [Zone], region_size: Size) -> List<Memory> fails 
   var everywhere = Abilities.fast_and_device
   for zone in zones { everywhere = everywhere.shared_with(zone.abilities) }
 
+  prove everywhere.is_fast == every zone in zones { zone.abilities.is_fast }
+  prove everywhere.is_device == every zone in zones { zone.abilities.is_device }
+
   var memories = List<Memory>()
   for index, zone in zones {
+    invariant every memory in memories {
+      memory.reserved_for
+        == if memory.abilities.without(everywhere) == :plain {
+          memory.abilities
+        } else {
+          memory.abilities.without(everywhere)
+        }
+    }
+
     if zone.size < 1 { fail :empty(index) }
     if not 0 <= zone.start <= region_size - zone.size { fail :outside_region(index) }
     if not 0 <= zone.reserve <= zone.size { fail :reserve_outside_zone(index) }
@@ -114,5 +151,9 @@ internal fn check_zones(zones: [Zone], region_size: Size) -> List<Memory> fails 
     })
   }
 
+  prove memories.size == zones.size
+    and every i in 0..zones.size { memories[i].abilities == zones[i].abilities }
+  prove everywhere.is_fast == not any other in memories { not other.abilities.is_fast }
+  prove everywhere.is_device == not any other in memories { not other.abilities.is_device }
   memories
 }
