@@ -85,13 +85,17 @@ internal type Layout {
     every j, b in @slots { i == j or a.is_apart_from(b) }
   }
   claim every slot in @slots {
-    if slot.needs.size > 0 { is_allowed(@memories, slot.zone, slot.start, slot.needs) }
+    if slot.needs.size > 0 {
+      is_allowed(@memories, slot.zone, slot.start, slot.needs)
+    } else {
+      not slot.needs.is_movable
+    }
   }
 
 // Whether a block may be at this address. It has to be at its alignment, inside a zone that has
 // what it required, and out of the reserve unless it's demanding.
 internal spec fn is_allowed(memories: [Memory], zone: Int, start: Int, needs: Needs) -> Bool {
-  if not 0 <= zone < memories.size { return false }
+  if needs.size == 0 or not 0 <= zone < memories.size { return false }
   memory = memories[zone]
   limit = if memory.opens_reserve_to(needs.required) { memory.end } else { memory.reserve_start }
   memory.abilities.has_all(needs.required)

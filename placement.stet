@@ -24,6 +24,7 @@ fn rank(memories: [Memory], zone: u8, wanted: Abilities) -> (Int, Int, u32) {
 
 // Finds the best place for a block, if it may have any.
 internal inline fn Ranking.choose(self, layout: Layout, needs: Needs) -> Spot? {
+  proved require needs.size > 0
   claim if result is some(spot) { is_allowed(layout.memories, spot.zone, spot.start, needs) }
 
   for zone in @orders[Int(needs.required.plus(needs.preferred))] {
@@ -36,6 +37,7 @@ internal inline fn Ranking.choose(self, layout: Layout, needs: Needs) -> Spot? {
 
 // A reserve is the last resort, and preferences have no say in which one is used.
 fn Ranking.choose_reserve(self, layout: Layout, needs: Needs) -> Spot? {
+  proved require needs.size > 0
   claim if result is some(spot) { is_allowed(layout.memories, spot.zone, spot.start, needs) }
 
   for zone in @orders[Int(needs.required)] {

@@ -45,15 +45,33 @@ fn candidates_for(layout: Layout, zone: u8) -> List<Candidate> {
 internal fn promote(edit layout: Layout, edit region: [u8]) -> List<Move> {
   claim if result.is_empty() { identical(layout, old layout) and region == old region }
   claim every move in result { move.saving > 0 }
+  claim lists_the_moves(result, old layout, layout)
   claim total_cost(layout) <= total_cost(old layout) - result.sum(move => move.saving)
   claim only_promoted(old layout, layout)
   claim keeps_contents(old layout, old region, layout, region)
 
   zones = List.filled_by(layout.memories.size, zone => u8(zone))
   var moves = List<Move>()
-  for zone in zones.sorted_by(zone => layout.memories[zone].cycles) {
+  order = zones.sorted_by(zone => layout.memories[zone].cycles)
+  for turn, zone in order {
+    invariant layout.memories == old layout.memories
+    invariant lists_the_moves(moves, old layout, layout)
+    invariant every move in moves {
+      turn > 0 and layout.memories[move.to.zone].cycles <= layout.memories[order[turn - 1]].cycles
+    }
+
     for candidate in candidates_for(layout, zone) {
-      if try_move(edit layout, edit region, candidate.id, zone) is some(move) { moves.push(move) }
+      invariant layout.memories == old layout.memories
+      invariant lists_the_moves(moves, old layout, layout)
+      invariant every move in moves {
+        layout.memories[move.to.zone].cycles <= layout.memories[zone].cycles
+      }
+
+      spec before = layout
+      if try_move(edit layout, edit region, candidate.id, zone) is some(move) {
+        proof one_more_move(moves, move, old layout, before, layout)
+        moves.push(move)
+      }
     }
   }
 
@@ -65,6 +83,14 @@ fn try_move(edit layout: Layout, edit region: [u8], id: u32, zone: u8) -> Move? 
   claim match result {
     some(move) => move.saving > 0 and total_cost(layout) <= total_cost(old layout) - move.saving
     none => identical(layout, old layout) and region == old region
+  }
+
+  claim if result is some(move) {
+    move.block.slot == id and move.to.zone == zone and is_made(move, old layout, layout)
+  }
+
+  claim every other, slot in layout.slots {
+    other == id or slot.location() == (old layout).slots[other].location()
   }
 
   claim only_promoted(old layout, layout)
@@ -110,4 +136,57 @@ spec fn keeps_contents(before: Layout, old_region: [u8], after: Layout, region: 
       region.get(after.slots[id].start + at) == old_region.get(was.start + at)
     }
   }
+}
+
+// The cycles that a block's accesses save in another zone, less a read and a write for each four
+// bytes that are copied.
+spec fn net_saving(needs: Needs, from: Memory, to: Memory) -> Int {
+  Int(needs.accesses) * (Int(from.cycles) - to.cycles)
+    - (Int(needs.size) + 3) / 4 * (Int(from.cycles) + to.cycles)
+}
+
+// Whether the move says truly where its block was, where it is, and what that saved.
+internal spec fn is_made(move: Move, before: Layout, after: Layout) -> Bool {
+  before.slot_of(move.block) is some(was)
+    and after.slot_of(move.block) is some(slot)
+    and move.from == was.location()
+    and move.to == slot.location()
+    and before.memories.get(was.zone) is some(from)
+    and before.memories.get(slot.zone) is some(to)
+    and to.cycles < from.cycles
+    and move.saving == net_saving(was.needs, from, to)
+}
+
+// Whether there's one move for each block that has changed its place, and no other.
+spec fn lists_the_moves(moves: [Move], before: Layout, after: Layout) -> Bool {
+  opaque
+  after.slots.size == before.slots.size
+    and (every move in moves { is_made(move, before, after) })
+    and (every j in 0..moves.size {
+      every i in 0..j { moves[i].block.slot != moves[j].block.slot }
+    })
+    and every id, slot in after.slots {
+      slot.location() == before.slots[id].location() or any move in moves { move.block.slot == id }
+    }
+}
+
+// A block that has already moved is in a zone that's no dearer than this move's, so it isn't the
+// one that moves now.
+proof fn one_more_move(moves: [Move], move: Move, first: Layout, before: Layout, after: Layout) {
+  require lists_the_moves(moves, first, before), is_made(move, before, after)
+  require only_promoted(first, before), only_promoted(before, after)
+  require every id, slot in after.slots {
+    id == move.block.slot or slot.location() == before.slots[id].location()
+  }
+
+  require every earlier in moves {
+    first.memories.get(earlier.to.zone) is some(memory)
+      and memory.cycles <= first.memories[move.to.zone].cycles
+  }
+
+  claim lists_the_moves(moves + [move], first, after)
+
+  prove every earlier in moves { earlier.block.slot != move.block.slot }
+  prove every earlier in moves { is_made(earlier, first, after) }
+  prove is_made(move, first, after)
 }

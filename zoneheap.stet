@@ -136,6 +136,26 @@ pub fn ZoneHeap.promote(edit self) -> List<Move> {
     }
   }
 
+  // Each move that's returned was made, and each that was made is returned once.
+  claim every move in result {
+    (old self).locate(move.block) == move.from
+      and @locate(move.block) == move.to
+      and move.from != move.to
+  }
+
+  claim every block: Block {
+    @locate(block) == (old self).locate(block) or any move in result { move.block == block }
+  }
+
+  claim every j in 0..result.size {
+    every i in 0..j { result[i].block != result[j].block }
+  }
+
+  // Each move pays for its own copy, and says by how much.
+  claim every move in result {
+    move.saving > 0 and promotion.is_made(move, old @layout, @layout)
+  }
+
   promotion.promote(edit @layout, edit @region)
 }
 
