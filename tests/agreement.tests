@@ -3,16 +3,34 @@ import random
 import zoneheap { Abilities, Block, Refusal, Request, Zone, ZoneHeap }
 import ./model { Held, Model }
 
-data Run { heap: ZoneHeap, model: Model, freed: List<Block> = [], rng: random.Rng }
+// The most zones that a run has, and the most bytes in one.
+table Scale | zones: Int | zone_size: Int {
+  // Small enough that blocks often touch, and zones fill up.
+  small     | 4          | 200
+  // Gaps of different sizes share a bin.
+  medium    | 4          | 20_000
+  // Many zones have the same abilities and cycles.
+  wide      | 256        | 300
+  // Addresses, gaps and alignments use all 32 bits.
+  huge      | 3          | 1_400_000_000
+}
+
+// Only this many bytes at the end of a block are filled in, so a huge one takes no real memory.
+const filled_size = 256
+
+// For the same reason, a block that's larger than this is never movable.
+const largest_movable = 1 << 20
+
+data Run { scale: Scale, heap: ZoneHeap, model: Model, freed: List<Block> = [], rng: random.Rng }
 
 fn any_abilities(edit rng: random.Rng) -> Abilities { Abilities.all[rng.below(4)] }
 
-// Makes up to four small zones, in any order, with a few unused bytes between some of them.
-fn start_run(seed: Int) -> Run {
+// Makes zones in any order, with a few unused bytes between some of them.
+fn start_run(scale: Scale, seed: Int) -> Run {
   var rng = random.new(seed), zones = List<Zone>(), end = 0
-  for _ in 0..1 + rng.below(4) {
+  for _ in 0..1 + rng.below(scale.zones) {
     abilities = any_abilities(edit rng)
-    size = 1 + rng.below(200)
+    size = 1 + rng.below(scale.zone_size)
     reserve = if abilities == :plain {
       0
     } else {
@@ -26,18 +44,21 @@ fn start_run(seed: Int) -> Run {
 
   rng.shuffle(edit zones)
   heap = ZoneHeap.new(List.filled(end, u8(0)), zones)
-  Run { heap, model: Model { zones, is_taken: List.filled(end, false) }, rng }
+  Run { scale, heap, model: Model { zones }, rng }
 }
 
 fn Run.any_request(edit self) -> Request {
-  largest = [4, 20, 40, 220][@rng.below(4)]
+  most = @scale.zone_size
+  bits = most.bit_width()
+  largest = [4, most / 10, most / 5, most + most / 10, 1 << @rng.below(bits)][@rng.below(5)]
+  size = 1 + @rng.below(largest)
   Request {
-    size: 1 + @rng.below(largest),
+    size,
     required: if @rng.below(2) == 0 { :plain } else { any_abilities(edit @rng) },
     preferred: if @rng.below(2) == 0 { :plain } else { any_abilities(edit @rng) },
-    accesses: u32(@rng.below(60)),
-    is_movable: @rng.below(4) > 0,
-    alignment: [1, 1, 1, 2, 8, 64][@rng.below(6)],
+    accesses: u32(@rng.below(max(60, min(size, largest_movable)))),
+    is_movable: @rng.below(4) > 0 and size <= largest_movable,
+    alignment: [1, 1, 1, 2, 8, 64, 1 << @rng.below(bits + 3), 1 << @rng.below(63)][@rng.below(8)],
   }
 }
 
@@ -58,9 +79,11 @@ fn Run.allocate(edit self) {
   expect at.zone == zone and at.size == request.size
   expect at.start >= @model.zones[zone].start and @model.fits_at(request, at.start, end)
 
-  contents = List.filled_by(request.size, _ => u8(@rng.below(256)))
-  if edit @heap.bytes(block) is some(bytes) { bytes.copy_from(contents) }
-  @model.mark(at, true)
+  contents = List.filled_by(min(request.size, filled_size), _ => u8(@rng.below(256)))
+  if edit @heap.bytes(block) is some(bytes) {
+    bytes[request.size - contents.size..].copy_from(contents)
+  }
+
   @model.held.push(Held { block, request, at, contents })
 }
 
@@ -68,7 +91,6 @@ fn Run.free(edit self) {
   if @model.held.is_empty() { return }
   held = @model.held.swap_remove(@rng.below(@model.held.size))
   expect @heap.free(held.block)
-  @model.mark(held.at, false)
   @freed.push(held.block)
 }
 
@@ -94,16 +116,14 @@ fn Run.promote(edit self) {
     expect move.saving > 0 and move.saving == @model.saving(held, @model.zones[move.to.zone])
     expect @model.may_move_to(held, move.to)
     expect moves.count(other => other.block == move.block) == 1
-    @model.mark(move.from, false)
-    @model.mark(move.to, true)
     @model.held[index].at = move.to
   }
 
   expect not @model.held.any(held => @model.could_promote(held))
 }
 
-fn run_steps(seed: Int, steps: Int) {
-  var run = start_run(seed)
+fn run_steps(scale: Scale, seed: Int, steps: Int) -> Model {
+  var run = start_run(scale, seed)
   for _ in 0..steps {
     match run.rng.below(16) {
       0..=7 => run.allocate()
@@ -116,14 +136,41 @@ fn run_steps(seed: Int, steps: Int) {
     expect run.heap.free_bytes() == run.model.free_bytes()
     expect run.heap.estimated_cost() == run.model.cost()
     for held in run.model.held {
-      expect run.heap.locate(held.block) == held.at and run.heap.bytes(held.block) == held.contents
+      expect run.heap.locate(held.block) == held.at
+      bytes = run.heap.bytes(held.block) else panic("a block has bytes")
+      expect bytes.size == held.request.size and bytes.last_items(filled_size) == held.contents
     }
   }
+
+  run.model
 }
 
-test "the heap agrees with the model on any zones" (seed: Int) { run_steps(seed, 150) }
+test "the heap agrees with the model on any zones" (seed: Int) { _ = run_steps(:small, seed, 150) }
+
+test "the heap agrees with the model on larger zones and alignments" (seed: Int) {
+  set_time_limit(120s)
+  _ = run_steps(each(:medium, :huge), seed, 150)
+}
+
+test "the heap agrees with the model on many zones" {
+  set_time_limit(120s)
+  _ = run_steps(:wide, each(0..4), 300)
+}
 
 test "the heap still agrees with the model after long use" {
   set_time_limit(120s)
-  run_steps(each(0..8), 3000)
+  _ = run_steps(each(:small, :medium), each(0..8), 3000)
+}
+
+test "the model finds room just when trying every address does" (seed: Int) {
+  model = run_steps(:small, seed, 40)
+  var rng = random.new(seed)
+  for zone in model.zones {
+    for _ in 0..20 {
+      request = Request { size: 1 + rng.below(40), alignment: 1 << rng.below(7) }
+      end = zone.start + rng.below(zone.size + 1)
+      expect model.has_room(zone, request, end)
+        == any start in zone.start..end { model.fits_at(request, start, end) }
+    }
+  }
 }

@@ -1,9 +1,9 @@
-// A plain version of the heap's rules, which keeps a flag for each byte and tries every address. It
-// doesn't choose among a zone's gaps, but judges the one that the heap chose.
+// A plain version of the heap's rules, which keeps only a list of blocks and works out the rest
+// from it. It doesn't choose among a zone's gaps, but judges the one that the heap chose.
 import zoneheap { Abilities, Block, FreeBytes, Location, Reason, Request, Zone }
 
 pub data Held { block: Block, request: Request, at: Location, contents: List<u8> }
-pub data Model { zones: List<Zone>, is_taken: List<Bool>, held: List<Held> = [] }
+pub data Model { zones: List<Zone>, held: List<Held> = [] }
 
 fn names(abilities: Abilities) -> List<Str> {
   match abilities {
@@ -32,14 +32,26 @@ fn Model.usable_end(self, zone: Zone, request: Request) -> Int {
 pub fn Model.fits_at(self, request: Request, start: Int, end: Int) -> Bool {
   start % request.alignment == 0
     and start + request.size <= end
-    and not @is_taken[start..start + request.size].has(true)
+    and @count_free(start, start + request.size) == request.size
 }
 
-fn Model.has_room(self, zone: Zone, request: Request, end: Int) -> Bool {
-  any start in zone.start..end { @fits_at(request, start, end) }
+// A block that fits somewhere also fits at the first aligned address of the same gap.
+pub fn Model.has_room(self, zone: Zone, request: Request, end: Int) -> Bool {
+  inside = @held.filter_map(held => if zone.start <= held.at.start < end { held.at } else { none })
+  var gap_start = zone.start
+  for at in inside.sorted_by(at => at.start) {
+    if gap_start.round_up(request.alignment) + request.size <= at.start { return true }
+    gap_start = at.start + at.size
+  }
+
+  gap_start.round_up(request.alignment) + request.size <= end
 }
 
-fn Model.count_free(self, start: Int, end: Int) -> Int { @is_taken[start..end].count(it => not it) }
+fn Model.count_free(self, start: Int, end: Int) -> Int {
+  taken =
+    @held.sum(held => max(0, min(end, held.at.start + held.at.size) - max(start, held.at.start)))
+  end - start - taken
+}
 
 fn Model.best_zone(self, zones: [Zone], wanted: [Str]) -> Int? {
   best = try zones.min_by(zone => {
@@ -99,10 +111,10 @@ pub fn Model.saving(self, held: Held, to: Zone) -> Int {
     return 0
   }
 
-  var before = Int(held.request.accesses) * from.cycles
-  var after = Int(held.request.accesses) * to.cycles
-  for _ in 0..held.request.size by 4 { after += Int(from.cycles) + to.cycles }
-  before - after
+  before = Int(held.request.accesses) * from.cycles
+  after = Int(held.request.accesses) * to.cycles
+  words = held.request.size.round_up(4) / 4
+  before - after - words * from.cycles - words * to.cycles
 }
 
 pub fn Model.may_move_to(self, held: Held, to: Location) -> Bool {
@@ -112,10 +124,6 @@ pub fn Model.may_move_to(self, held: Held, to: Location) -> Bool {
 
 pub fn Model.could_promote(self, held: Held) -> Bool {
   @zones.any(zone => @saving(held, zone) > 0 and @has_room(zone, held.request, open_end(zone)))
-}
-
-pub fn Model.mark(edit self, at: Location, is_taken: Bool) {
-  @is_taken[at.start..at.start + at.size].fill(is_taken)
 }
 
 pub fn Model.cost(self) -> Int {
