@@ -115,6 +115,7 @@ fn Run.promote(edit self) {
     expect move.from == held.at and move.to.size == held.at.size
     expect move.saving > 0 and move.saving == @model.saving(held, @model.zones[move.to.zone])
     expect @model.may_move_to(held, move.to)
+    expect not @model.has_better_move(move)
     expect moves.count(other => other.block == move.block) == 1
     @model.held[index].at = move.to
   }

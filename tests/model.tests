@@ -1,6 +1,6 @@
 // A plain version of the heap's rules, which keeps only a list of blocks and works out the rest
 // from it. It doesn't choose among a zone's gaps, but judges the one that the heap chose.
-import zoneheap { Abilities, Block, FreeBytes, Location, Reason, Request, Zone }
+import zoneheap { Abilities, Block, FreeBytes, Location, Move, Reason, Request, Zone }
 
 pub data Held { block: Block, request: Request, at: Location, contents: List<u8> }
 pub data Model { zones: List<Zone>, held: List<Held> = [] }
@@ -124,6 +124,19 @@ pub fn Model.may_move_to(self, held: Held, to: Location) -> Bool {
 
 pub fn Model.could_promote(self, held: Held) -> Bool {
   @zones.any(zone => @saving(held, zone) > 0 and @has_room(zone, held.request, open_end(zone)))
+}
+
+// Whether another move should have come before this one: to a cheaper zone, or to the same zone
+// with a larger saving for each byte.
+pub fn Model.has_better_move(self, move: Move) -> Bool {
+  cycles = @zones[move.to.zone].cycles
+  any index, zone in @zones {
+    (zone.cycles < cycles or index == move.to.zone) and @held.any(held => {
+      saving = @saving(held, zone)
+      to_beat = if index == move.to.zone { move.saving * held.at.size } else { 0 }
+      i128(saving) * move.to.size > to_beat and @has_room(zone, held.request, open_end(zone))
+    })
+  }
 }
 
 pub fn Model.cost(self) -> Int {
