@@ -5,7 +5,7 @@
 // takes constant time. Nothing is kept in the region, so no write to a block can spoil the heap.
 import ./abilities { Abilities }
 import ./gaps { Gaps, Link, Reach, no_slot }
-import ./zones { Memory, are_apart }
+import ./zones { Memory, are_apart, max_zones }
 
 // Refers to a block for as long as it's allocated, wherever it's moved. Nothing ties it to one
 // heap, so use it only with the heap that it came from.
@@ -77,9 +77,14 @@ internal type Layout {
   neighbors: List<Link>,
   bin_links: List<Link>,
   first_vacant: u32 = no_slot,
+  // The chain of vacant slots, from its end to `first_vacant`.
+  vacant: ProofOnly<List<u32>> = proof_only([]),
   // How many slots those three lists have memory for.
   capacity: Size,
 }
+  claim @memories.size <= min(@slots.size, max_zones) and are_apart(@memories)
+  claim @free_bytes.size == @memories.size and @gaps.size == @memories.size
+  claim @neighbors.size == @slots.size and @bin_links.size == @slots.size and @slots.size <= no_slot
   claim every slot in @slots { slot.start + slot.needs.size <= slot.gap_end }
   claim every i, a in @slots {
     every j, b in @slots { i == j or a.is_apart_from(b) }
@@ -91,6 +96,55 @@ internal type Layout {
       not slot.needs.is_movable
     }
   }
+  claim every zone, memory in @memories {
+    @slots[zone].zone == zone
+      and @slots[zone].start == memory.start
+      and @slots[zone].needs.size == 0
+  }
+  claim every id, slot in @slots {
+    if @is_in_use(id) { @is_in_ring(id) } else { slot.gap_end == 0 }
+  }
+  claim every at, id in @vacant {
+    @memories.size <= id < @slots.size
+      and @slots[id].needs.size == 0
+      and @slots[id].generation < last_generation
+      and @neighbors[id].next == if at == 0 { no_slot } else { @vacant[at - 1] }
+  }
+  claim every j in 0..@vacant.size {
+    every i in 0..j { @vacant[i] != @vacant[j] }
+  }
+  claim @first_vacant == (@vacant.last() else no_slot)
+
+// Whether a slot has a block, or is the first of its zone.
+spec fn Layout.is_in_use(self, id: Int) -> Bool {
+  0 <= id < @slots.size and (id < @memories.size or @slots[id].needs.size > 0)
+}
+
+// Whether a slot is inside its zone, its neighbors link back to it, and its gap reaches the next
+// block or the end of the zone. So each byte of a zone is in a block or a gap.
+spec fn Layout.is_in_ring(self, id: Int) -> Bool {
+  @slots.get(id) is some(slot)
+    and @memories.get(slot.zone) is some(memory)
+    and memory.start <= slot.start
+    and slot.gap_end <= memory.end
+    and slot.generation < last_generation
+    and @neighbors.get(id) is some(Link { previous, next })
+    and @is_in_use(previous)
+    and @slots[previous].zone == slot.zone
+    and @neighbors.get(previous)?.next == id
+    and @is_in_use(next)
+    and @slots[next].zone == slot.zone
+    and @neighbors.get(next)?.previous == id
+    and slot.gap_end == if next == slot.zone { memory.end } else { @slots[next].start }
+}
+
+// Whether a slot can be given a block, having been taken off the chain of vacant ones.
+spec fn Layout.is_spare(self, id: u32) -> Bool {
+  @memories.size <= id < @slots.size
+    and @slots[id].needs.size == 0
+    and @slots[id].generation < last_generation
+    and not @vacant.has(id)
+}
 
 // Whether a block may be at this address. It has to be at its alignment, inside a zone that has
 // what it required, and out of the reserve unless it's demanding.
@@ -105,7 +159,7 @@ internal spec fn is_allowed(memories: [Memory], zone: Int, start: Int, needs: Ne
 }
 
 internal fn Layout.new(take memories: List<Memory>) -> Layout {
-  proved require are_apart(memories)
+  proved require are_apart(memories) and memories.size <= max_zones
 
   var gaps = memories.map(memory => Gaps.new(memory))
   var bin_links = List.filled(memories.size, Link {})
@@ -188,6 +242,7 @@ internal inline fn Layout.remove(edit self, block: Block) -> Bool {
   @slots[block.slot].generation += 1
   if block.generation + 1 < last_generation {
     @neighbors[block.slot].next = replace(edit @first_vacant, block.slot)
+    @vacant = proof_only(@vacant + [block.slot])
   }
 
   true
@@ -196,6 +251,15 @@ internal inline fn Layout.remove(edit self, block: Block) -> Bool {
 // Moves a slot's block to a spot in another zone, and returns its handle, which hasn't changed.
 internal fn Layout.relocate(edit self, id: u32, spot: Spot) -> Block {
   proved require id < @slots.size and is_allowed(@memories, spot.zone, spot.start, @slots[id].needs)
+  claim result == Block { slot: id, generation: old @slots[id].generation }
+  claim @memories == old @memories and @slots.size == old @slots.size
+  claim @slots[id].zone == spot.zone and @slots[id].start == spot.start
+  claim every other, slot in @slots {
+    was = (old @slots)[other]
+    slot.needs == was.needs
+      and slot.generation == was.generation
+      and (other == id or slot.location() == was.location())
+  }
 
   Slot { needs, generation, .. } = @slots[id]
   @merge(id)
@@ -211,9 +275,12 @@ internal fn Layout.set_accesses(edit self, block: Block, accesses: u32) -> Bool 
 }
 
 inline fn Layout.take_vacant_slot(edit self) -> u32 {
+  claim @is_spare(result)
+
   id = @first_vacant
   if id != no_slot {
     @first_vacant = @neighbors[id].next
+    @vacant = proof_only(@vacant[..@vacant.size - 1])
     return id
   }
 
@@ -239,7 +306,7 @@ fn Layout.grow(edit self) {
 
 // Splits a gap around a block, and gives the block and the gap after it to a vacant slot.
 inline fn Layout.carve(edit self, id: u32, spot: Spot, needs: Needs) {
-  proved require is_allowed(@memories, spot.zone, spot.start, needs)
+  proved require is_allowed(@memories, spot.zone, spot.start, needs) and @is_spare(id)
 
   Spot { zone, after, start } = spot
   before = @slots[after]
@@ -272,6 +339,9 @@ inline fn Layout.carve(edit self, id: u32, spot: Spot, needs: Needs) {
 
 // Adds a block and its gap to the gap before it, which leaves its slot vacant.
 inline fn Layout.merge(edit self, id: u32) {
+  proved require id < @slots.size and @slots[id].needs.size > 0
+  claim @is_spare(id)
+
   Link { previous, next } = @neighbors[id]
   slot = @slots[id]
   before = @slots[previous]

@@ -100,6 +100,13 @@ fn try_move(edit layout: Layout, edit region: [u8], id: u32, zone: u8) -> Move? 
   saving = try saving_of(slot.needs, layout.memories[slot.zone], layout.memories[zone])
   spot = try layout.find(zone, :open_part, slot.needs)
   block = layout.relocate(id, spot)
+  prove every other, it in layout.slots {
+    other == id
+      or it.needs.size == 0
+      or it.start + it.needs.size <= spot.start
+      or spot.start + slot.needs.size <= it.start
+  }
+
   region.copy_items(slot.start, spot.start, slot.needs.size)
   Move { block, from: slot.location(), to: layout.slots[id].location(), saving }
 }

@@ -26,7 +26,6 @@ pub type ZoneError = zones.ZoneError
 
 pub type ZoneHeap { region: List<u8>, layout: Layout, ranking: Ranking }
   claim every memory in @layout.memories { memory.end <= @region.size }
-  claim zones.are_apart(@layout.memories)
   claim zones.open_only_to_demanding(@layout.memories)
   claim every pub method except [bytes] { @layout.memories == old @layout.memories }
 

@@ -99,7 +99,10 @@ internal spec fn are_apart(memories: [Memory]) -> Bool {
 }
 
 internal fn check_zones(zones: [Zone], region_size: Size) -> List<Memory> fails ZoneError {
-  claim if succeeds { are_apart(result) and open_only_to_demanding(result) }
+  claim if succeeds {
+    result.size <= max_zones and are_apart(result) and open_only_to_demanding(result)
+  }
+
   claim if succeeds {
     result.size == zones.size and every index, memory in result {
       memory.matches(zones[index]) and memory.end <= region_size
