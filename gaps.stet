@@ -13,18 +13,42 @@ internal data Link { previous: u32 = no_slot, next: u32 = no_slot }
 
 // Sizes below 16 have a bin each. From there on, there are eight bins for each power of two.
 fn bin_of(size: u32) -> Int {
+  claim 0 <= result < 240
+
   shift = (size | 8).bit_width() - 4
   shift * 8 + Int(size >> shift)
 }
 
-type Bins { heads: List<u32>, filled: [u64; 4] = [0; 4] }
+type Bins {
+  heads: List<u32>,
+  filled: [u64; 4] = [0; 4],
+  listed: ProofOnly<Listed> = proof_only(Listed { gaps: SpecMap(), turns: 0 }),
+}
+  claim @heads.size <= 240 and @listed.turns >= 0
+  claim every bin in 0..256 { has_bit(@filled[bin / 64], bin % 64) == @is_filled(bin) }
 
 fn Bins.new(largest_gap: u32) -> Bins {
+  claim result.heads.size == bin_of(largest_gap) + 1
+  claim every id: u32 { result.bin_with(id) is none }
+  claim every links: List<Link> { result.is_linked_by(links) }
+
   Bins { heads: List.filled(bin_of(largest_gap) + 1, no_slot) }
 }
 
 inline fn Bins.add(edit self, edit links: [Link], slot: u32, size: u32) {
+  proved require @is_linked_by(links) and slot < min(links.size, no_slot)
+  proved require @bin_with(slot) is none and bin_of(size) < @heads.size
+  claim @is_linked_by(links) and @heads.size == old @heads.size and links.size == old links.size
+  claim every id: u32 {
+    @bin_with(id) == if id == slot { bin_of(size) } else { (old self).bin_with(id) }
+  }
+
+  claim every id: u32 {
+    links.get(id) == (old links).get(id) or @bin_with(id) is not none
+  }
+
   bin = bin_of(size)
+  @listed = proof_only(@listed.with_gap(slot, bin))
   next = replace(edit @heads[bin], slot)
   links[slot] = Link { next }
   if next != no_slot { links[next].previous = slot }
@@ -32,6 +56,17 @@ inline fn Bins.add(edit self, edit links: [Link], slot: u32, size: u32) {
 }
 
 inline fn Bins.remove(edit self, edit links: [Link], slot: u32, size: u32) {
+  proved require @is_linked_by(links) and @bin_with(slot) == bin_of(size)
+  claim @is_linked_by(links) and @heads.size == old @heads.size and links.size == old links.size
+  claim every id: u32 {
+    @bin_with(id) == if id == slot { none } else { (old self).bin_with(id) }
+  }
+
+  claim every id: u32 {
+    links.get(id) == (old links).get(id) or @bin_with(id) is not none
+  }
+
+  @listed = proof_only(Listed { ..@listed, gaps: @listed.gaps.without(slot) })
   Link { previous, next } = links[slot]
   if next != no_slot { links[next].previous = previous }
   if previous != no_slot {
@@ -89,9 +124,16 @@ internal type Gaps {
   // The one gap that may run from the open part up to or into the reserve.
   border: u32 = no_slot,
 }
+  claim every id: u32 { @open.bin_with(id) is none or @reserved.bin_with(id) is none }
+  claim @border == no_slot
+    or (@open.bin_with(@border) is none and @reserved.bin_with(@border) is none)
 
 // Returns an index with no gaps in it.
 internal fn Gaps.new(memory: Memory) -> Gaps {
+  claim result.is_for(memory)
+  claim every id: u32 { result.place_of(id) is none }
+  claim every links: List<Link> { result.is_linked_by(links) }
+
   Gaps {
     reserve_start: memory.reserve_start,
     open: Bins.new(memory.reserve_start - memory.start),
@@ -100,25 +142,40 @@ internal fn Gaps.new(memory: Memory) -> Gaps {
 }
 
 internal inline fn Gaps.add(edit self, edit links: [Link], slot: u32, start: u32, end: u32) {
+  proved require @is_linked_by(links)
+    and slot < min(links.size, no_slot)
+    and @place_of(slot) is none
+  proved require start <= end and @has_room_for(@place_for(start, end))
+  claim @is_linked_by(links) and @changes_only(slot, links, old self, old links)
+  claim @place_of(slot) == @place_for(start, end)
+
   if start == end { return }
   if end < @reserve_start {
     @open.add(edit links, slot, end - start)
+    proof bins_stay_linked(@reserved, old links, links)
   } else if start < @reserve_start {
     @border = slot
   } else {
     @reserved.add(edit links, slot, end - start)
+    proof bins_stay_linked(@open, old links, links)
   }
 }
 
 // The bounds have to be the ones that the gap was added with.
 internal inline fn Gaps.remove(edit self, edit links: [Link], slot: u32, start: u32, end: u32) {
+  proved require @is_linked_by(links) and start <= end and @place_of(slot) == @place_for(start, end)
+  claim @is_linked_by(links) and @changes_only(slot, links, old self, old links)
+  claim @place_of(slot) is none
+
   if start == end { return }
   if end < @reserve_start {
     @open.remove(edit links, slot, end - start)
+    proof bins_stay_linked(@reserved, old links, links)
   } else if start < @reserve_start {
     @border = no_slot
   } else {
     @reserved.remove(edit links, slot, end - start)
+    proof bins_stay_linked(@open, old links, links)
   }
 }
 
@@ -140,3 +197,156 @@ internal inline fn Gaps.find(
 
 // The bytes that its lists' heads take, apart from the record itself.
 internal fn Gaps.table_bytes(self) -> Int { 4 * (@open.heads.size + @reserved.heads.size) }
+
+// What follows is only for proofs, and is never compiled.
+
+// The gaps that are in some bins. Each list runs from the latest turn to the earliest.
+spec data Listed { gaps: SpecMap<u32, Listing>, turns: Int }
+spec data Listing { bin: Int, turn: Int }
+
+spec fn Listed.with_gap(self, id: u32, bin: Int) -> Listed {
+  Listed { gaps: @gaps.with_entry(id, Listing { bin, turn: @turns }), turns: @turns + 1 }
+}
+
+spec fn Bins.bin_with(self, id: u32) -> Int? { @listed.gaps.get(id)?.bin }
+
+spec fn Bins.is_filled(self, bin: Int) -> Bool { 0 <= bin < @heads.size and @heads[bin] != no_slot }
+
+// Whether following a bin's links from its head visits just the gaps that are listed in it.
+spec fn Bins.is_linked_by(self, links: [Link]) -> Bool {
+  opaque
+  (every bin, head in @heads {
+    head == no_slot or (@bin_with(head) == bin and links.get(head)?.previous == no_slot)
+  })
+    and (every id: u32 { @is_in_list(links, id) })
+    and (every a: u32 {
+      every b: u32 { @is_in_turn(links, a, b) }
+    })
+}
+
+// Whether a listed gap's neighbors are in its bin, and link back to it.
+spec fn Bins.is_in_list(self, links: [Link], id: u32) -> Bool {
+  Listing { bin, turn } = @listed.gaps.get(id) else return true
+  Link { previous, next } = links.get(id) else return false
+  id != no_slot
+    and 0 <= turn < @listed.turns
+    and @is_filled(bin)
+    and turn <= @turn_of(@heads[bin])
+    and (if previous == no_slot {
+      @heads[bin] == id
+    } else {
+      @bin_with(previous) == bin and links.get(previous)?.next == id
+    })
+    and (next == no_slot
+      or (@bin_with(next) == bin and links.get(next)?.previous == id and @turn_of(next) < turn))
+}
+
+// Whether, if two gaps are in one bin, the link from the later one doesn't skip the earlier.
+spec fn Bins.is_in_turn(self, links: [Link], a: u32, b: u32) -> Bool {
+  if a == b or @bin_with(a) is none or @bin_with(a) != @bin_with(b) or @turn_of(a) < @turn_of(b) {
+    return true
+  }
+
+  @turn_of(a) != @turn_of(b) and links.get(a) is some(link) and @turn_of(b) <= @turn_of(link.next)
+}
+
+spec fn Bins.turn_of(self, id: u32) -> Int { @listed.gaps.get(id)?.turn else -1 }
+
+// Where a zone's index keeps a gap.
+internal spec type Place = open(Int) | border | reserved(Int)
+
+internal spec fn Gaps.place_of(self, id: u32) -> Place? {
+  if @open.bin_with(id) is some(bin) { return :open(bin) }
+  if @reserved.bin_with(id) is some(bin) { return :reserved(bin) }
+  if id != no_slot and id == @border { :border } else { none }
+}
+
+// Where a gap with these bounds belongs. An empty one isn't kept.
+internal spec fn Gaps.place_for(self, start: Int, end: Int) -> Place? {
+  if start >= end { return none }
+  bin = bin_of(try u32.of(end - start))
+  if end < @reserve_start {
+    :open(bin)
+  } else if start < @reserve_start {
+    :border
+  } else {
+    :reserved(bin)
+  }
+}
+
+internal spec fn Gaps.has_room_for(self, place: Place?) -> Bool {
+  match place {
+    some(:open(bin)) => bin < @open.heads.size
+    some(:border) => @border == no_slot
+    some(:reserved(bin)) => bin < @reserved.heads.size
+    none => true
+  }
+}
+
+// Whether it has a bin for any gap of this zone.
+internal spec fn Gaps.is_for(self, memory: Memory) -> Bool {
+  @reserve_start == memory.reserve_start
+    and @open.heads.size == bin_of(memory.reserve_start - memory.start) + 1
+    and @reserved.heads.size == bin_of(memory.end - memory.reserve_start) + 1
+}
+
+internal spec fn Gaps.is_linked_by(self, links: [Link]) -> Bool {
+  @open.is_linked_by(links) and @reserved.is_linked_by(links)
+}
+
+// Whether every other gap is where it was, and no link has changed but those of this zone's gaps.
+spec fn Gaps.changes_only(self, slot: u32, links: [Link], before: Gaps, old_links: [Link]) -> Bool {
+  @reserve_start == before.reserve_start
+    and @open.heads.size == before.open.heads.size
+    and @reserved.heads.size == before.reserved.heads.size
+    and links.size == old_links.size
+    and (every id: u32 { id == slot or @place_of(id) == before.place_of(id) })
+    and (every id: u32 {
+      links.get(id) == old_links.get(id) or @place_of(id) is not none
+    })
+}
+
+// A larger gap is never in an earlier bin.
+proof fn bins_are_in_order(smaller: u32, larger: u32) {
+  require smaller <= larger
+  claim bin_of(smaller) <= bin_of(larger)
+}
+
+// Bins don't depend on the links of gaps that are listed elsewhere.
+proof fn bins_stay_linked(bins: Bins, before: [Link], after: [Link]) {
+  require bins.is_linked_by(before)
+  require every id: u32 {
+    bins.bin_with(id) is none or id >= before.size or after.get(id) == before.get(id)
+  }
+
+  claim bins.is_linked_by(after)
+}
+
+internal proof fn gaps_stay_linked(gaps: Gaps, before: [Link], after: [Link]) {
+  require gaps.is_linked_by(before)
+  require every id: u32 {
+    gaps.place_of(id) is none or id >= before.size or after.get(id) == before.get(id)
+  }
+
+  claim gaps.is_linked_by(after)
+
+  bins_stay_linked(gaps.open, before, after)
+  bins_stay_linked(gaps.reserved, before, after)
+}
+
+// A gap inside the zone can be added, unless it's the border and there already is one.
+internal proof fn has_room_for_gap(gaps: Gaps, memory: Memory, start: u32, end: u32) {
+  require gaps.is_for(memory), memory.start <= start <= end <= memory.end
+  require gaps.place_for(start, end) != :border or every id: u32 { gaps.place_of(id) != :border }
+  claim gaps.has_room_for(gaps.place_for(start, end))
+
+  prove gaps.border == no_slot or gaps.place_of(gaps.border) == :border
+
+  if end < memory.reserve_start {
+    bins_are_in_order(end - start, memory.reserve_start - memory.start)
+  }
+
+  if start >= memory.reserve_start {
+    bins_are_in_order(end - start, memory.end - memory.reserve_start)
+  }
+}

@@ -4,7 +4,7 @@
 // Each block owns the gap that follows it, so a gap needs no record of its own and freeing a block
 // takes constant time. Nothing is kept in the region, so no write to a block can spoil the heap.
 import ./abilities { Abilities }
-import ./gaps { Gaps, Link, Reach, no_slot }
+import ./gaps { Gaps, Link, Place, Reach, gaps_stay_linked, has_room_for_gap, no_slot }
 import ./zones { Memory, are_apart, max_zones }
 
 // Refers to a block for as long as it's allocated, wherever it's moved. Nothing ties it to one
@@ -20,7 +20,7 @@ const last_generation: u32 = 0xffff_ffff
 
 // What a slot and its two links take, and what a zone's records do. A test measures both.
 const bytes_per_slot = 44
-const bytes_per_zone = 168
+const bytes_per_zone = 184
 
 // An alignment of 2 to this power.
 internal type AlignmentBits = u8 where it <= 62
@@ -114,6 +114,19 @@ internal type Layout {
     every i in 0..j { @vacant[i] != @vacant[j] }
   }
   claim @first_vacant == (@vacant.last() else no_slot)
+  // Each zone's index has just that zone's gaps, each in the right place.
+  claim every zone, gaps in @gaps {
+    gaps.is_for(@memories[zone]) and gaps.is_linked_by(@bin_links)
+  }
+  claim every zone, gaps in @gaps {
+    every id: u32 { gaps.place_of(id) == @place_for(zone, id) }
+  }
+
+spec fn Layout.place_for(self, zone: Int, id: u32) -> Place? {
+  slot = try @slots.get(id)
+  if slot.zone != zone { return none }
+  (try @gaps.get(zone)).place_for(slot.start + slot.needs.size, slot.gap_end)
+}
 
 // Whether a slot has a block, or is the first of its zone.
 spec fn Layout.is_in_use(self, id: Int) -> Bool {
@@ -164,7 +177,27 @@ internal fn Layout.new(take memories: List<Memory>) -> Layout {
   var gaps = memories.map(memory => Gaps.new(memory))
   var bin_links = List.filled(memories.size, Link {})
   for zone, memory in memories {
+    invariant gaps.size == memories.size and bin_links.size == memories.size
+    invariant every at, it in gaps { it.is_for(memories[at]) and it.is_linked_by(bin_links) }
+    invariant every at, it in gaps {
+      every id: u32 {
+        it.place_of(id)
+          == if id == at and at < zone {
+            it.place_for(memories[at].start, memories[at].end)
+          } else {
+            none
+          }
+      }
+    }
+
+    spec (old_gaps, old_links) = (gaps, bin_links)
+    proof has_room_for_gap(gaps[zone], memory, memory.start, memory.end)
     gaps[zone].add(edit bin_links, u32(zone), memory.start, memory.end)
+    prove every at, it in old_gaps {
+      if at != zone { it.is_linked_by(bin_links) }
+    } by {
+      gaps_stay_linked(it, old_links, bin_links)
+    }
   }
 
   Layout {
@@ -292,6 +325,10 @@ inline fn Layout.take_vacant_slot(edit self) -> u32 {
   @slots.push(Slot {})
   @neighbors.push(Link {})
   @bin_links.push(Link {})
+  prove every gaps in @gaps { gaps.is_linked_by(@bin_links) } by {
+    gaps_stay_linked(gaps, old @bin_links, @bin_links)
+  }
+
   u32(@slots.size - 1)
 }
 
@@ -329,8 +366,15 @@ inline fn Layout.carve(edit self, id: u32, spot: Spot, needs: Needs) {
 
   edit gaps = @gaps[zone]
   gaps.remove(edit @bin_links, after, before.end(), before.gap_end)
+  proof has_room_for_gap(gaps, @memories[zone], before.end(), start)
   gaps.add(edit @bin_links, after, before.end(), start)
+  proof has_room_for_gap(gaps, @memories[zone], end, before.gap_end)
   gaps.add(edit @bin_links, id, end, before.gap_end)
+  prove every at, it in old @gaps {
+    if at != zone { it.is_linked_by(@bin_links) }
+  } by {
+    gaps_stay_linked(it, old @bin_links, @bin_links)
+  }
 
   reserved = bytes_in_reserve(@memories[zone], start, end)
   @free_bytes[zone].open -= needs.size - reserved
@@ -358,7 +402,13 @@ inline fn Layout.merge(edit self, id: u32) {
   edit gaps = @gaps[slot.zone]
   gaps.remove(edit @bin_links, previous, before.end(), before.gap_end)
   gaps.remove(edit @bin_links, id, slot.end(), slot.gap_end)
+  proof has_room_for_gap(gaps, @memories[slot.zone], before.end(), slot.gap_end)
   gaps.add(edit @bin_links, previous, before.end(), slot.gap_end)
+  prove every at, it in old @gaps {
+    if at != slot.zone { it.is_linked_by(@bin_links) }
+  } by {
+    gaps_stay_linked(it, old @bin_links, @bin_links)
+  }
 
   reserved = bytes_in_reserve(@memories[slot.zone], slot.start, slot.end())
   @free_bytes[slot.zone].open += slot.needs.size - reserved
