@@ -81,9 +81,20 @@ inline fn Bins.remove(edit self, edit links: [Link], slot: u32, size: u32) {
 
 // Returns the first bin from this one on that holds a gap.
 inline fn Bins.filled_from(self, bin: Int) -> Int? {
+  proved require 0 <= bin <= 240
+  claim if result is some(found) { bin <= found and @is_filled(found) }
+  claim every skipped in bin..(result else 256) { not @is_filled(skipped) }
+
   var word = bin >> 6
   var bits = @filled[word] & (u64.max_value() <<% (bin & 63))
   while bits == 0 {
+    invariant bin / 64 <= word < 4
+    invariant every bit in 0..64 {
+      has_bit(bits, bit) == (word * 64 + bit >= bin and @is_filled(word * 64 + bit))
+    }
+
+    invariant every skipped in bin..word * 64 { not @is_filled(skipped) }
+
     word += 1
     if word >= @filled.size { return none }
     bits = @filled[word]
@@ -94,17 +105,50 @@ inline fn Bins.filled_from(self, bin: Int) -> Int? {
 
 // Tries the first gap of each bin that's large enough, which almost always settles it.
 inline fn Bins.find_quickly(self, size: u32, fits: fn(u32) -> Bool) -> u32? {
+  claim if result is some(slot) { slot != no_slot and @heads.has(slot) and fits(slot) }
+  claim if result is none {
+    every bin in bin_of(size)..@heads.size {
+      if @is_filled(bin) { not fits(@heads[bin]) }
+    }
+  }
+
   var bin = try @filled_from(bin_of(size))
-  while not fits(@heads[bin]) { bin = try @filled_from(bin + 1) }
+  while not fits(@heads[bin]) {
+    invariant @is_filled(bin)
+    invariant every tried in bin_of(size)..bin {
+      if @is_filled(tried) { not fits(@heads[tried]) }
+    }
+
+    bin = try @filled_from(bin + 1)
+  }
+
   @heads[bin]
 }
 
 // Tries the gaps that `find_quickly` leaves out.
 fn Bins.find_slowly(self, links: [Link], size: u32, fits: fn(u32) -> Bool) -> u32? {
+  proved require @is_linked_by(links)
+  claim if result is some(slot) { @bin_with(slot) is not none and fits(slot) }
+  claim if result is none {
+    every id: u32 {
+      if @is_behind_head(id, bin_of(size), 256) { not fits(id) }
+    }
+  }
+
   var bin = try @filled_from(bin_of(size))
   loop {
+    invariant @is_filled(bin)
+    invariant every id: u32 {
+      if @is_behind_head(id, bin_of(size), bin) { not fits(id) }
+    }
+
     var slot = links[@heads[bin]].next
     while slot != no_slot {
+      invariant slot == no_slot or @bin_with(slot) == bin
+      invariant every id: u32 {
+        if @is_behind_head(id, bin, bin + 1) and @turn_of(id) > @turn_of(slot) { not fits(id) }
+      }
+
       if fits(slot) { return slot }
       slot = links[slot].next
     }
@@ -189,6 +233,14 @@ internal inline fn Gaps.find(
   size: u32,
   fits: fn(u32) -> Bool,
 ) -> u32? {
+  proved require @is_linked_by(links)
+  claim if result is some(slot) { @place_of(slot) is not none and fits(slot) }
+  claim if result is none {
+    every id: u32 {
+      if is_searched(@place_of(id), reach, size) { not fits(id) }
+    }
+  }
+
   bins = if reach == :open_part { @open } else { @reserved }
   if bins.find_quickly(size, fits) is some(slot) { return slot }
   if @border != no_slot and fits(@border) { return @border }
@@ -209,6 +261,11 @@ spec fn Listed.with_gap(self, id: u32, bin: Int) -> Listed {
 }
 
 spec fn Bins.bin_with(self, id: u32) -> Int? { @listed.gaps.get(id)?.bin }
+
+// Whether a gap is in one of these bins, and isn't its first.
+spec fn Bins.is_behind_head(self, id: u32, from: Int, to: Int) -> Bool {
+  @bin_with(id) is some(bin) and from <= bin < to and @heads.get(bin) != id
+}
 
 spec fn Bins.is_filled(self, bin: Int) -> Bool { 0 <= bin < @heads.size and @heads[bin] != no_slot }
 
@@ -274,6 +331,15 @@ internal spec fn Gaps.place_for(self, start: Int, end: Int) -> Place? {
   }
 }
 
+internal spec fn is_searched(place: Place?, reach: Reach, size: u32) -> Bool {
+  match place {
+    some(:open(bin)) => reach == :open_part and bin >= bin_of(size)
+    some(:border) => true
+    some(:reserved(bin)) => reach == :reserve and bin >= bin_of(size)
+    none => false
+  }
+}
+
 internal spec fn Gaps.has_room_for(self, place: Place?) -> Bool {
   match place {
     some(:open(bin)) => bin < @open.heads.size
@@ -307,7 +373,7 @@ spec fn Gaps.changes_only(self, slot: u32, links: [Link], before: Gaps, old_link
 }
 
 // A larger gap is never in an earlier bin.
-proof fn bins_are_in_order(smaller: u32, larger: u32) {
+internal proof fn bins_are_in_order(smaller: u32, larger: u32) {
   require smaller <= larger
   claim bin_of(smaller) <= bin_of(larger)
 }
