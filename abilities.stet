@@ -34,3 +34,8 @@ internal fn Abilities.shared_with(self, other: Abilities) -> Abilities {
 internal fn Abilities.without(self, other: Abilities) -> Abilities {
   abilities_of(@is_fast and not other.is_fast, @is_device and not other.is_device)
 }
+
+// How many of the wanted abilities aren't among these.
+internal spec fn Abilities.lacks(self, wanted: Abilities) -> Int {
+  Int(wanted.is_fast and not @is_fast) + Int(wanted.is_device and not @is_device)
+}

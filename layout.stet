@@ -4,7 +4,10 @@
 // Each block owns the gap that follows it, so a gap needs no record of its own and freeing a block
 // takes constant time. Nothing is kept in the region, so no write to a block can spoil the heap.
 import ./abilities { Abilities }
-import ./gaps { Gaps, Link, Place, Reach, gaps_stay_linked, has_room_for_gap, no_slot }
+import ./gaps {
+  Gaps, Link, Place, Reach, bins_are_in_order, is_searched, gaps_stay_linked, has_room_for_gap,
+  no_slot,
+}
 import ./zones { Memory, are_apart, max_zones }
 
 // Refers to a block for as long as it's allocated, wherever it's moved. Nothing ties it to one
@@ -231,6 +234,7 @@ internal fn Layout.slot_of(self, block: Block) -> Slot? {
 // Finds a place in a zone, if there is one. A search of the reserve may return a place that begins
 // in the open part.
 internal inline fn Layout.find(self, zone: u8, reach: Reach, needs: Needs) -> Spot? {
+  proved require zone < @memories.size and needs.size > 0
   claim if result is some(spot) {
     spot.zone == zone
       and zone < @memories.size
@@ -240,7 +244,22 @@ internal inline fn Layout.find(self, zone: u8, reach: Reach, needs: Needs) -> Sp
         <= if reach == :open_part { @memories[zone].reserve_start } else { @memories[zone].end }
   }
 
+  claim if result is some(spot) {
+    @is_in_gap(spot.after, spot.start, needs.size) and @slots[spot.after].zone == zone
+  }
+
+  // It never misses room.
+  claim if result is none { not @has_room(zone, reach, needs) }
+
   memory = @memories[zone]
+  prove every start: Int {
+    if @has_room_at(zone, reach, needs, start) {
+      any id: u32 { @is_found_in(id, zone, reach, needs) }
+    }
+  } by {
+    room_is_in_a_searched_gap(self, zone, reach, needs, start)
+  }
+
   limit = if reach == :open_part { memory.reserve_start } else { memory.end }
   after = try @gaps[zone].find(@bin_links, reach, needs.size, id => {
     slot = @slots[id]
@@ -417,4 +436,79 @@ inline fn Layout.merge(edit self, id: u32) {
 
 fn bytes_in_reserve(memory: Memory, start: u32, end: u32) -> Int {
   Int(max(end, memory.reserve_start)) - max(start, memory.reserve_start)
+}
+
+// What follows is only for proofs, and is never compiled.
+
+// Whether no block has any of these bytes.
+internal spec fn Layout.is_free(self, start: Int, size: Int) -> Bool {
+  every slot in @slots {
+    slot.needs.size == 0 or slot.start + slot.needs.size <= start or start + size <= slot.start
+  }
+}
+
+// Whether a block would fit at this address, and end in that part of the zone.
+internal spec fn Layout.has_room_at(
+  self,
+  zone: Int,
+  reach: Reach,
+  needs: Needs,
+  start: Int,
+) -> Bool {
+  memory = @memories.get(zone) else return false
+  end = start + needs.size
+  memory.start <= start
+    and end <= memory.end
+    and (end <= memory.reserve_start) == (reach == :open_part)
+    and start % needs.alignment() == 0
+    and @is_free(start, needs.size)
+}
+
+internal spec fn Layout.has_room(self, zone: Int, reach: Reach, needs: Needs) -> Bool {
+  any start: Int { @has_room_at(zone, reach, needs, start) }
+}
+
+internal spec fn Layout.is_in_gap(self, id: Int, start: Int, size: Int) -> Bool {
+  @slots.get(id) is some(slot)
+    and slot.start + slot.needs.size <= start
+    and start + size <= slot.gap_end
+}
+
+// Whether a search tries this slot's gap, and accepts it.
+spec fn Layout.is_found_in(self, id: u32, zone: u8, reach: Reach, needs: Needs) -> Bool {
+  @slots.get(id) is some(slot)
+    and @memories.get(zone) is some(memory)
+    and @gaps.get(zone) is some(gaps)
+    and is_searched(gaps.place_of(id), reach, needs.size)
+    and aligned(slot.end(), needs.alignment_bits) + needs.size
+      <= min(slot.gap_end, if reach == :open_part { memory.reserve_start } else { memory.end })
+}
+
+// Follows a zone's ring from a slot, to the last one that starts at or before an address.
+spec fn Layout.slot_with(self, id: u32, address: Int) -> u32 {
+  require @is_in_use(id) and @slots[id].start <= address
+  require @memories.get(@slots[id].zone) is some(memory) and address < memory.end
+  decreases (address - @slots[id].start, Int(id < @memories.size))
+  claim @is_in_use(result) and @slots[result].zone == @slots[id].zone
+  claim @slots[result].start <= address < @slots[result].gap_end
+
+  if address < @slots[id].gap_end { id } else { @slot_with(@neighbors[id].next, address) }
+}
+
+proof fn room_is_in_a_searched_gap(
+  layout: Layout,
+  zone: u8,
+  reach: Reach,
+  needs: Needs,
+  start: Int,
+) {
+  require needs.size > 0, layout.has_room_at(zone, reach, needs, start)
+  claim any id: u32 { layout.is_found_in(id, zone, reach, needs) }
+
+  id = layout.slot_with(zone, start)
+  slot = layout.slots[id]
+  prove layout.is_in_gap(id, start, needs.size)
+  bins_are_in_order(needs.size, slot.gap_end - slot.end())
+  prove aligned(slot.end(), needs.alignment_bits) <= start
+  prove layout.is_found_in(id, zone, reach, needs)
 }

@@ -1,21 +1,41 @@
 // Which zone a new block goes in.
 import ./abilities { Abilities }
 import ./layout { Layout, Needs, Spot, is_allowed }
-import ./zones { Memory }
+import ./zones { Memory, max_zones }
 
 // For each set of abilities that a request may want, all the zones, with the best suited first.
 internal type Ranking { orders: List<List<u8>> }
 
 internal fn Ranking.new(memories: [Memory]) -> Ranking {
+  proved require memories.size <= max_zones
+  claim result.is_for(memories)
+
+  Ranking { orders: Abilities.all.map(wanted => order_for(memories, wanted)) }
+}
+
+fn order_for(memories: [Memory], wanted: Abilities) -> List<u8> {
+  proved require memories.size <= max_zones
+  claim is_order_for(result, memories, wanted)
+
   zones = List.filled_by(memories.size, zone => u8(zone))
-  Ranking {
-    orders: Abilities.all.map(wanted => zones.sorted_by(zone => rank(memories, zone, wanted))),
+  order = zones.sorted_by(zone => rank(memories, zone, wanted))
+  prove every zone in order { zone < memories.size }
+  prove every j in 0..order.size {
+    every i in 0..j {
+      rank(memories, order[i], wanted) <= rank(memories, order[j], wanted)
+    }
   }
+
+  order
 }
 
 // The best zone lacks the fewest wanted abilities. After that, it's the one whose other abilities
 // are the least scarce, since the block would waste those, and then the cheapest.
 fn rank(memories: [Memory], zone: u8, wanted: Abilities) -> (Int, Int, u32) {
+  require zone < memories.size <= max_zones
+  claim never panics
+  claim result.0 == memories[zone].abilities.lacks(wanted)
+
   memory = memories[zone]
   wasted = memory.abilities.without(wanted)
   supply = memories.sum(it => if it.abilities.has_all(wasted) { Int(it.end - it.start) } else { 0 })
@@ -24,7 +44,7 @@ fn rank(memories: [Memory], zone: u8, wanted: Abilities) -> (Int, Int, u32) {
 
 // Finds the best place for a block, if it may have any.
 internal inline fn Ranking.choose(self, layout: Layout, needs: Needs) -> Spot? {
-  proved require needs.size > 0
+  proved require needs.size > 0 and @is_for(layout.memories)
   claim if result is some(spot) { is_allowed(layout.memories, spot.zone, spot.start, needs) }
 
   for zone in @orders[Int(needs.required.plus(needs.preferred))] {
@@ -37,7 +57,7 @@ internal inline fn Ranking.choose(self, layout: Layout, needs: Needs) -> Spot? {
 
 // A reserve is the last resort, and preferences have no say in which one is used.
 fn Ranking.choose_reserve(self, layout: Layout, needs: Needs) -> Spot? {
-  proved require needs.size > 0
+  proved require needs.size > 0 and @is_for(layout.memories)
   claim if result is some(spot) { is_allowed(layout.memories, spot.zone, spot.start, needs) }
 
   for zone in @orders[Int(needs.required)] {
@@ -48,4 +68,25 @@ fn Ranking.choose_reserve(self, layout: Layout, needs: Needs) -> Spot? {
   }
 
   none
+}
+
+// What follows is only for proofs, and is never compiled.
+
+internal spec fn Ranking.is_for(self, memories: [Memory]) -> Bool {
+  every wanted: Abilities {
+    @orders.get(Int(wanted)) is some(order) and is_order_for(order, memories, wanted)
+  }
+}
+
+// Whether it has just these zones, starting with those that lack the fewest wanted abilities.
+spec fn is_order_for(order: [u8], memories: [Memory], wanted: Abilities) -> Bool {
+  (every zone in order { zone < memories.size })
+    and (every zone in 0..memories.size {
+      any it in order { it == zone }
+    })
+    and every j in 0..order.size {
+      every i in 0..j {
+        memories[order[i]].abilities.lacks(wanted) <= memories[order[j]].abilities.lacks(wanted)
+      }
+    }
 }

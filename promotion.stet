@@ -30,6 +30,9 @@ data Candidate { id: u32, size: u32, saving: i128 }
 
 // The blocks that would gain by moving to a zone, starting with those that gain most for each byte.
 fn candidates_for(layout: Layout, zone: u8) -> List<Candidate> {
+  proved require zone < layout.memories.size
+  claim every candidate in result { candidate.id < layout.slots.size }
+
   var candidates = List<Candidate>()
   for id, slot in layout.slots {
     saving = saving_of(slot.needs, layout.memories[slot.zone], layout.memories[zone]) else continue
@@ -80,6 +83,7 @@ internal fn promote(edit layout: Layout, edit region: [u8]) -> List<Move> {
 
 // Moves a block and its contents to the open part of a zone, if that pays and there's room.
 fn try_move(edit layout: Layout, edit region: [u8], id: u32, zone: u8) -> Move? {
+  proved require id < layout.slots.size and zone < layout.memories.size
   claim match result {
     some(move) => move.saving > 0 and total_cost(layout) <= total_cost(old layout) - move.saving
     none => identical(layout, old layout) and region == old region

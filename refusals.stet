@@ -80,6 +80,8 @@ fn reason_for(layout: Layout, request: Request) -> Reason {
 }
 
 fn fits(layout: Layout, zone: Int, reach: Reach, needs: Needs) -> Bool {
+  proved require 0 <= zone < layout.memories.size and needs.size > 0
+
   layout.find(u8(zone), reach, needs) is not none
 }
 

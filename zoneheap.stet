@@ -26,6 +26,7 @@ pub type ZoneError = zones.ZoneError
 
 pub type ZoneHeap { region: List<u8>, layout: Layout, ranking: Ranking }
   claim every memory in @layout.memories { memory.end <= @region.size }
+  claim @ranking.is_for(@layout.memories)
   claim zones.open_only_to_demanding(@layout.memories)
   claim every pub method except [bytes] { @layout.memories == old @layout.memories }
 
