@@ -244,9 +244,7 @@ internal inline fn Layout.find(self, zone: u8, reach: Reach, needs: Needs) -> Sp
         <= if reach == :open_part { @memories[zone].reserve_start } else { @memories[zone].end }
   }
 
-  claim if result is some(spot) {
-    @is_in_gap(spot.after, spot.start, needs.size) and @slots[spot.after].zone == zone
-  }
+  claim if result is some(spot) { @is_spot_for(spot, needs) }
 
   // It never misses room.
   claim if result is none { not @has_room(zone, reach, needs) }
@@ -281,6 +279,16 @@ fn aligned(address: u32, bits: AlignmentBits) -> Int {
 // Puts a new block at a spot that was just found for it.
 internal inline fn Layout.add(edit self, spot: Spot, needs: Needs) -> Block {
   proved require is_allowed(@memories, spot.zone, spot.start, needs)
+  claim @memories == old @memories and (old self).slot_of(result) is none
+  claim @slot_of(result) is some(slot)
+    and slot.zone == spot.zone
+    and slot.start == spot.start
+    and slot.needs == needs
+  claim every other: Block {
+    other == result
+      or (@slot_of(other)?.location() == (old self).slot_of(other)?.location()
+        and @slot_of(other)?.needs == (old self).slot_of(other)?.needs)
+  }
 
   id = @take_vacant_slot()
   @carve(id, spot, needs)
@@ -468,7 +476,11 @@ internal spec fn Layout.has_room(self, zone: Int, reach: Reach, needs: Needs) ->
   any start: Int { @has_room_at(zone, reach, needs, start) }
 }
 
-internal spec fn Layout.is_in_gap(self, id: Int, start: Int, size: Int) -> Bool {
+internal spec fn Layout.is_spot_for(self, spot: Spot, needs: Needs) -> Bool {
+  @is_in_gap(spot.after, spot.start, needs.size) and @slots[spot.after].zone == spot.zone
+}
+
+spec fn Layout.is_in_gap(self, id: Int, start: Int, size: Int) -> Bool {
   @slots.get(id) is some(slot)
     and slot.start + slot.needs.size <= start
     and start + size <= slot.gap_end

@@ -45,9 +45,30 @@ fn rank(memories: [Memory], zone: u8, wanted: Abilities) -> (Int, Int, u32) {
 // Finds the best place for a block, if it may have any.
 internal inline fn Ranking.choose(self, layout: Layout, needs: Needs) -> Spot? {
   proved require needs.size > 0 and @is_for(layout.memories)
-  claim if result is some(spot) { is_allowed(layout.memories, spot.zone, spot.start, needs) }
+  claim if result is some(spot) {
+    is_allowed(layout.memories, spot.zone, spot.start, needs) and layout.is_spot_for(spot, needs)
+  }
 
-  for zone in @orders[Int(needs.required.plus(needs.preferred))] {
+  claim if result is none {
+    every zone in 0..layout.memories.size {
+      not has_open_room(layout, zone, needs) and not has_reserve_room(layout, zone, needs)
+    }
+  }
+
+  // If any open part will do, the block gets one, and none with room meets more of its preferences.
+  claim every zone, memory in layout.memories {
+    if has_open_room(layout, zone, needs) {
+      result is some(spot)
+        and layout.memories.get(spot.zone) is some(chosen)
+        and spot.start + needs.size <= chosen.reserve_start
+        and chosen.abilities.lacks(needs.preferred) <= memory.abilities.lacks(needs.preferred)
+    }
+  }
+
+  order = @orders[Int(needs.required.plus(needs.preferred))]
+  for tried, zone in order {
+    invariant every at in 0..tried { not has_open_room(layout, order[at], needs) }
+
     if not layout.memories[zone].abilities.has_all(needs.required) { continue }
     if layout.find(zone, :open_part, needs) is some(spot) { return spot }
   }
@@ -58,9 +79,18 @@ internal inline fn Ranking.choose(self, layout: Layout, needs: Needs) -> Spot? {
 // A reserve is the last resort, and preferences have no say in which one is used.
 fn Ranking.choose_reserve(self, layout: Layout, needs: Needs) -> Spot? {
   proved require needs.size > 0 and @is_for(layout.memories)
-  claim if result is some(spot) { is_allowed(layout.memories, spot.zone, spot.start, needs) }
+  claim if result is some(spot) {
+    is_allowed(layout.memories, spot.zone, spot.start, needs) and layout.is_spot_for(spot, needs)
+  }
 
-  for zone in @orders[Int(needs.required)] {
+  claim if result is none {
+    every zone in 0..layout.memories.size { not has_reserve_room(layout, zone, needs) }
+  }
+
+  order = @orders[Int(needs.required)]
+  for tried, zone in order {
+    invariant every at in 0..tried { not has_reserve_room(layout, order[at], needs) }
+
     memory = layout.memories[zone]
     if not memory.abilities.has_all(needs.required) { continue }
     if not memory.opens_reserve_to(needs.required) { continue }
@@ -71,6 +101,19 @@ fn Ranking.choose_reserve(self, layout: Layout, needs: Needs) -> Spot? {
 }
 
 // What follows is only for proofs, and is never compiled.
+
+internal spec fn has_open_room(layout: Layout, zone: Int, needs: Needs) -> Bool {
+  layout.memories.get(zone) is some(memory)
+    and memory.abilities.has_all(needs.required)
+    and layout.has_room(zone, :open_part, needs)
+}
+
+internal spec fn has_reserve_room(layout: Layout, zone: Int, needs: Needs) -> Bool {
+  layout.memories.get(zone) is some(memory)
+    and memory.abilities.has_all(needs.required)
+    and memory.opens_reserve_to(needs.required)
+    and layout.has_room(zone, :reserve, needs)
+}
 
 internal spec fn Ranking.is_for(self, memories: [Memory]) -> Bool {
   every wanted: Abilities {

@@ -20,6 +20,7 @@ pub data Request {
 // Returns none if no block could have the request's size or alignment.
 internal inline fn Request.needs(self) -> Needs? {
   claim if result is some(needs) { @is_kept_as(needs) }
+  claim (result is not none) == (1 <= @size < 1 << 32 and @alignment.is_power_of_two())
 
   if @size < 1 or not @alignment.is_power_of_two() { return none }
   Needs {

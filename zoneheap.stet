@@ -6,8 +6,8 @@
 pub module
 
 import ./abilities
-import ./layout { Layout, Needs }
-import ./placement { Ranking }
+import ./layout { Layout, Needs, Spot, is_allowed }
+import ./placement { Ranking, has_open_room, has_reserve_room }
 import ./promotion
 import ./refusals
 import ./requests
@@ -60,8 +60,39 @@ pub fn ZoneHeap.allocate(edit self, request: Request) -> Block fails Refusal {
     @locate(result) is some(at) and at.start + at.size <= @layout.memories[at.zone].reserve_start
   }
 
+  // It's refused just when no memory that it may use has room.
+  claim if fails {
+    every zone in 0..@layout.memories.size {
+      every start: Int { not @may_place(request, zone, start) }
+    }
+  }
+
+  claim if succeeds {
+    @locate(result) is some(at) and (old self).may_place(request, at.zone, at.start)
+  }
+
+  // If it could go in some open part, it gets no byte of a reserve, whatever it requires or
+  // prefers. It also gets as many of its preferences as it could have had there.
+  claim every zone, memory in @layout.memories {
+    every start: Int {
+      if (old self).may_place(request, zone, start)
+          and start + request.size <= memory.reserve_start {
+        succeeds
+          and @locate(result) is some(at)
+          and @layout.memories.get(at.zone) is some(chosen)
+          and at.start + at.size <= chosen.reserve_start
+          and chosen.abilities.lacks(request.preferred) <= memory.abilities.lacks(request.preferred)
+      }
+    }
+  }
+
   needs = request.needs() else fail refusals.explain(@layout, request)
+  proof places_are_room(self, request, needs)
   spot = @ranking.choose(@layout, needs) else fail refusals.explain(@layout, request)
+  prove @may_place(request, spot.zone, spot.start) by {
+    spot_is_a_place(self, request, needs, spot)
+  }
+
   @layout.add(spot, needs)
 }
 
@@ -163,8 +194,55 @@ pub fn ZoneHeap.promote(edit self) -> List<Move> {
 
 spec fn ZoneHeap.needs(self, block: Block) -> Needs? { @layout.slot_of(block)?.needs }
 
+// Whether the rules let a request have this address. Its preferences have no part in that.
+spec fn ZoneHeap.may_place(self, request: Request, zone: Int, start: Int) -> Bool {
+  memory = @layout.memories.get(zone) else return false
+  is_demanding = zones.is_demanding(@layout.memories, memory.abilities, request.required)
+  request.size >= 1
+    and request.alignment.is_power_of_two()
+    and start % request.alignment == 0
+    and memory.abilities.lacks(request.required) == 0
+    and memory.start <= start
+    and start + request.size <= (if is_demanding { memory.end } else { memory.reserve_start })
+    and @layout.is_free(start, request.size)
+}
+
 spec fn ZoneHeap.keeps(self, before: ZoneHeap, block: Block) -> Bool {
   @locate(block) == before.locate(block) and @needs(block) == before.needs(block)
+}
+
+// These two translate between the caller's words, in `may_place`, and those of the search.
+proof fn places_are_room(heap: ZoneHeap, request: Request, needs: Needs) {
+  require request.is_kept_as(needs)
+  claim every zone, memory in heap.layout.memories {
+    every start: Int {
+      if heap.may_place(request, zone, start) {
+        if start + request.size <= memory.reserve_start {
+          has_open_room(heap.layout, zone, needs)
+        } else {
+          has_reserve_room(heap.layout, zone, needs)
+        }
+      }
+    }
+  }
+
+  prove every zone in 0..heap.layout.memories.size {
+    every start: Int {
+      if heap.may_place(request, zone, start) {
+        heap.layout.has_room_at(zone, :open_part, needs, start)
+          or heap.layout.has_room_at(zone, :reserve, needs, start)
+      }
+    }
+  }
+}
+
+proof fn spot_is_a_place(heap: ZoneHeap, request: Request, needs: Needs, spot: Spot) {
+  require request.is_kept_as(needs), heap.layout.is_spot_for(spot, needs)
+  require is_allowed(heap.layout.memories, spot.zone, spot.start, needs)
+  claim heap.may_place(request, spot.zone, spot.start)
+
+  prove heap.layout.is_free(spot.start, needs.size)
+  prove request.alignment.is_power_of_two()
 }
 
 // No two blocks share a byte, in any heap.
