@@ -65,15 +65,22 @@ internal inline fn Ranking.choose(self, layout: Layout, needs: Needs) -> Spot? {
     }
   }
 
+  claim (any zone in 0..layout.memories.size { has_open_room(layout, zone, needs) })
+    or result == @choose_reserve(layout, Needs { ..needs, preferred: :plain })
+
   order = @orders[Int(needs.required.plus(needs.preferred))]
   for tried, zone in order {
     invariant every at in 0..tried { not has_open_room(layout, order[at], needs) }
 
     if not layout.memories[zone].abilities.has_all(needs.required) { continue }
-    if layout.find(zone, :open_part, needs) is some(spot) { return spot }
+    if layout.find(zone, :open_part, needs) is some(spot) {
+      prove layout.has_room_at(zone, :open_part, needs, spot.start)
+      prove has_open_room(layout, zone, needs)
+      return spot
+    }
   }
 
-  @choose_reserve(layout, needs)
+  @choose_reserve(layout, Needs { ..needs, preferred: :plain })
 }
 
 // A reserve is the last resort, and preferences have no say in which one is used.

@@ -207,6 +207,10 @@ spec fn ZoneHeap.may_place(self, request: Request, zone: Int, start: Int) -> Boo
     and @layout.is_free(start, request.size)
 }
 
+internal spec fn ZoneHeap.is_in_a_reserve(self, at: Location) -> Bool {
+  @layout.memories.any(memory => memory.reserve_holds_any(at.start, at.size))
+}
+
 spec fn ZoneHeap.keeps(self, before: ZoneHeap, block: Block) -> Bool {
   @locate(block) == before.locate(block) and @needs(block) == before.needs(block)
 }
