@@ -4,6 +4,7 @@
 - **Does the copy count toward the "total estimated access cost"?** I count it, as one read and one write for every four bytes. So a block that's barely used stays where it is, though its accesses alone would be cheaper elsewhere.
 - **Should promotion push an idle block out to make room for a busy one?** The spec speaks only of promoting, so no block is ever moved to slower memory. A promoted block that goes idle keeps its place until it's freed.
 - **Who is "demanding"?** A request that requires a scarce ability of the zone, meaning one that some other zone lacks. If a zone has no scarce ability, its reserve is for requests that require any ability that it has.
+- **Should a reserve allow for alignment?** It doesn't: it's exactly the zone's last `reserve` bytes, since a zone doesn't say what alignments will be asked for. So an untouched reserve that starts off a block's alignment can refuse a block of its own size, as `:misaligned`.
 
 ## What must always hold
 1. My block always has every ability that I required, wherever it's moved.

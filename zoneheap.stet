@@ -286,3 +286,22 @@ pub proof fn only_demanding_blocks_are_in_reserves(heap: ZoneHeap, block: Block)
     }
   }
 }
+
+// While a zone has no block that's demanding for it, a demanding request has a place in its reserve
+// if it fits after the first multiple of its alignment. So `allocate` won't refuse it.
+pub proof fn a_reserve_keeps_its_room(heap: ZoneHeap, request: Request, zone: Size) {
+  spec memories = heap.layout.memories
+
+  require zone < memories.size, request.size >= 1, request.alignment.is_power_of_two()
+  require memories[zone].abilities.lacks(request.required) == 0
+  require zones.is_demanding(memories, memories[zone].abilities, request.required)
+  require every slot in heap.layout.slots {
+    slot.needs.size == 0
+      or slot.zone != zone
+      or not zones.is_demanding(memories, memories[zone].abilities, slot.needs.required)
+  }
+
+  claim every start in memories[zone].reserve_start..=memories[zone].end - request.size {
+    if start % request.alignment == 0 { heap.may_place(request, zone, start) }
+  }
+}

@@ -13,8 +13,10 @@ pub data Zone {
   abilities: Abilities = :plain,
   // What one access costs.
   cycles: u32,
-  // How many bytes at its end are kept for demanding requests. They're in one piece, so a block of
-  // this size always fits until another demanding request takes some of them.
+  // How many bytes at its end are kept for demanding requests. They're in one piece, but a block
+  // can count only on those from the first multiple of its alignment. So to be sure of room for a
+  // block, make the reserve at least its size, and have the reserve start at a multiple of its
+  // alignment. That room is there until another demanding request takes some of it.
   reserve: Int = 0,
 }
 

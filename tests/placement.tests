@@ -1,4 +1,4 @@
-import zoneheap { FreeBytes, Refusal, Request, Zone }
+import zoneheap { FreeBytes, Refusal, Request, Zone, ZoneHeap }
 import ./club { camera_zone, controller, fast_zone, heap_of, place, slow_zone }
 
 test "a block goes where its requirements and preferences say" {
@@ -75,4 +75,31 @@ test "a new block never equals a freed one, even at the same address" {
   expect heap.free(first)
   second = heap.allocate(Request { size: 3 })
   expect heap.locate(second) == at and second != first
+}
+
+// The README's zones, with the camera zone's open part full.
+fn heap_with_camera_reserve(reserve: Int) -> ZoneHeap {
+  var heap = ZoneHeap.new(List.filled(65_536, u8(0)), [
+    Zone { start: 0, size: 2048, abilities: :fast, cycles: 1, reserve: 1024 },
+    Zone { start: 2048, size: 14_336, abilities: :device, cycles: 4, reserve },
+    Zone { start: 16_384, size: 49_152, cycles: 12 },
+  ])
+
+  _ = heap.allocate(Request { size: 14_336 - reserve, preferred: :device })
+  expect heap.free_bytes()[camera_zone] == FreeBytes { open: 0, reserved: reserve }
+  heap
+}
+
+test "a reserve holds a block of its own size only if it starts at the block's alignment" {
+  // It starts at 6,784, which is a multiple of 128 but not of 256.
+  var heap = heap_with_camera_reserve(9600)
+  frame = Request { size: 9600, required: :device, alignment: 256 }
+  expect heap.allocate(frame) fails Refusal { reason: :misaligned, .. }
+  fitting = each(Request { ..frame, alignment: 128 }, Request { ..frame, size: 9472 })
+  expect place(edit heap, fitting) == camera_zone
+}
+
+test "a reserve that's grown back to the alignment holds the block" {
+  var heap = heap_with_camera_reserve(9728)
+  expect place(edit heap, Request { size: 9600, required: :device, alignment: 256 }) == camera_zone
 }
