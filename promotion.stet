@@ -17,6 +17,9 @@ internal fn estimated_cost(layout: Layout) -> i128 {
 
 // Returns the cycles that a move would save, or none if it isn't allowed or wouldn't save any.
 fn saving_of(needs: Needs, from: Memory, to: Memory) -> i128? {
+  claim (result is not none) == would_gain(needs, from, to)
+  claim if result is some(saving) { saving == net_saving(needs, from, to) }
+
   // A block doesn't give up a preference that it has been granted.
   kept = needs.required.plus(needs.preferred.shared_with(from.abilities))
   if not needs.is_movable or not to.abilities.has_all(kept) { return none }
@@ -32,9 +35,20 @@ data Candidate { id: u32, size: u32, saving: i128 }
 fn candidates_for(layout: Layout, zone: u8) -> List<Candidate> {
   proved require zone < layout.memories.size
   claim every candidate in result { candidate.id < layout.slots.size }
+  claim every id in 0..layout.slots.size {
+    if could_move(layout, id, zone) {
+      any candidate in result { candidate.id == id }
+    }
+  }
 
   var candidates = List<Candidate>()
   for id, slot in layout.slots {
+    invariant every done in 0..id {
+      if could_move(layout, done, zone) {
+        any candidate in candidates { candidate.id == done }
+      }
+    }
+
     saving = saving_of(slot.needs, layout.memories[slot.zone], layout.memories[zone]) else continue
     candidates.push(Candidate { id: u32(id), size: slot.needs.size, saving })
   }
@@ -49,6 +63,7 @@ internal fn promote(edit layout: Layout, edit region: [u8]) -> List<Move> {
   claim if result.is_empty() { identical(layout, old layout) and region == old region }
   claim every move in result { move.saving > 0 }
   claim lists_the_moves(result, old layout, layout)
+  claim every zone in 0..layout.memories.size { is_settled(layout, zone) }
   claim total_cost(layout) <= total_cost(old layout) - result.sum(move => move.saving)
   claim only_promoted(old layout, layout)
   claim keeps_contents(old layout, old region, layout, region)
@@ -63,7 +78,17 @@ internal fn promote(edit layout: Layout, edit region: [u8]) -> List<Move> {
       turn > 0 and layout.memories[move.to.zone].cycles <= layout.memories[order[turn - 1]].cycles
     }
 
-    for candidate in candidates_for(layout, zone) {
+    invariant every earlier in 0..turn { is_settled(layout, order[earlier]) }
+
+    candidates = candidates_for(layout, zone)
+    for tried, candidate in candidates {
+      invariant every earlier in 0..turn { is_settled(layout, order[earlier]) }
+      invariant every id in 0..layout.slots.size {
+        if could_move(layout, id, zone) {
+          any at in tried..candidates.size { candidates[at].id == id }
+        }
+      }
+
       invariant layout.memories == old layout.memories
       invariant lists_the_moves(moves, old layout, layout)
       invariant every move in moves {
@@ -73,6 +98,7 @@ internal fn promote(edit layout: Layout, edit region: [u8]) -> List<Move> {
       spec before = layout
       if try_move(edit layout, edit region, candidate.id, zone) is some(move) {
         proof one_more_move(moves, move, old layout, before, layout)
+        proof move_makes_no_chances(move, before, layout)
         moves.push(move)
       }
     }
@@ -93,6 +119,7 @@ fn try_move(edit layout: Layout, edit region: [u8], id: u32, zone: u8) -> Move? 
     move.block.slot == id and move.to.zone == zone and is_made(move, old layout, layout)
   }
 
+  claim (result is not none) == could_move(old layout, id, zone)
   claim every other, slot in layout.slots {
     other == id or slot.location() == (old layout).slots[other].location()
   }
@@ -103,6 +130,7 @@ fn try_move(edit layout: Layout, edit region: [u8], id: u32, zone: u8) -> Move? 
   slot = layout.slots[id]
   saving = try saving_of(slot.needs, layout.memories[slot.zone], layout.memories[zone])
   spot = try layout.find(zone, :open_part, slot.needs)
+  prove layout.has_room_at(zone, :open_part, slot.needs, spot.start)
   block = layout.relocate(id, spot)
   prove every other, it in layout.slots {
     other == id
@@ -156,6 +184,30 @@ spec fn net_saving(needs: Needs, from: Memory, to: Memory) -> Int {
     - (Int(needs.size) + 3) / 4 * (Int(from.cycles) + to.cycles)
 }
 
+// Whether a block is movable, would keep what it required and each preference that it has been
+// granted, and would save more than its copy takes.
+spec fn would_gain(needs: Needs, from: Memory, to: Memory) -> Bool {
+  needs.is_movable
+    and to.abilities.lacks(needs.required) == 0
+    and (to.abilities.is_fast or not (needs.preferred.is_fast and from.abilities.is_fast))
+    and (to.abilities.is_device or not (needs.preferred.is_device and from.abilities.is_device))
+    and net_saving(needs, from, to) > 0
+}
+
+// Whether a slot's block would gain by a move to a zone whose open part has room for it.
+internal spec fn could_move(layout: Layout, id: Int, zone: Int) -> Bool {
+  opaque
+  layout.slots.get(id) is some(slot)
+    and layout.memories.get(slot.zone) is some(from)
+    and layout.memories.get(zone) is some(to)
+    and would_gain(slot.needs, from, to)
+    and layout.has_room(zone, :open_part, slot.needs)
+}
+
+spec fn is_settled(layout: Layout, zone: Int) -> Bool {
+  every id in 0..layout.slots.size { not could_move(layout, id, zone) }
+}
+
 // Whether the move says truly where its block was, where it is, and what that saved.
 internal spec fn is_made(move: Move, before: Layout, after: Layout) -> Bool {
   before.slot_of(move.block) is some(was)
@@ -165,6 +217,7 @@ internal spec fn is_made(move: Move, before: Layout, after: Layout) -> Bool {
     and before.memories.get(was.zone) is some(from)
     and before.memories.get(slot.zone) is some(to)
     and to.cycles < from.cycles
+    and would_gain(was.needs, from, to)
     and move.saving == net_saving(was.needs, from, to)
 }
 
@@ -200,4 +253,46 @@ proof fn one_more_move(moves: [Move], move: Move, first: Layout, before: Layout,
   prove every earlier in moves { earlier.block.slot != move.block.slot }
   prove every earlier in moves { is_made(earlier, first, after) }
   prove is_made(move, first, after)
+}
+
+// A move frees room only in a dearer zone, and a block that would gain by a second move would have
+// gained by going straight there. So no zone that has had its turn needs another.
+proof fn move_makes_no_chances(move: Move, before: Layout, after: Layout) {
+  require is_made(move, before, after), only_promoted(before, after)
+  require every id, slot in after.slots {
+    id == move.block.slot or slot.location() == before.slots[id].location()
+  }
+
+  claim not could_move(after, move.block.slot, move.to.zone)
+  claim every zone, memory in before.memories {
+    every id in 0..before.slots.size {
+      if memory.cycles <= before.memories[move.to.zone].cycles and could_move(after, id, zone) {
+        could_move(before, id, zone)
+      }
+    }
+  }
+
+  was = before.slots[move.block.slot]
+  from = before.memories[was.zone]
+  to = before.memories[move.to.zone]
+  prove every memory in before.memories {
+    if would_gain(was.needs, to, memory) { would_gain(was.needs, from, memory) }
+  } by {
+    gains_add_up(was.needs, from, to, memory)
+  }
+
+  prove every zone in 0..before.memories.size {
+    every slot in before.slots {
+      every start: Int {
+        if zone != was.zone and after.has_room_at(zone, :open_part, slot.needs, start) {
+          before.has_room_at(zone, :open_part, slot.needs, start)
+        }
+      }
+    }
+  }
+}
+
+proof fn gains_add_up(needs: Needs, first: Memory, second: Memory, third: Memory) {
+  require would_gain(needs, first, second), would_gain(needs, second, third)
+  claim would_gain(needs, first, third)
 }

@@ -182,9 +182,14 @@ pub fn ZoneHeap.promote(edit self) -> List<Move> {
     every i in 0..j { result[i].block != result[j].block }
   }
 
-  // Each move pays for its own copy, and says by how much.
+  // Each move pays for its own copy, says by how much, and keeps the preferences that were granted.
   claim every move in result {
     move.saving > 0 and promotion.is_made(move, old @layout, @layout)
+  }
+
+  // No block is left that would gain by a move, and has room to make it.
+  claim every id in 0..@layout.slots.size {
+    every zone in 0..@layout.memories.size { not promotion.could_move(@layout, id, zone) }
   }
 
   promotion.promote(edit @layout, edit @region)
