@@ -124,6 +124,29 @@ internal type Layout {
   claim every zone, gaps in @gaps {
     every id: u32 { gaps.place_of(id) == @place_for(zone, id) }
   }
+  // The free bytes are those that no block has, which are those of the gaps.
+  claim every zone, memory in @memories {
+    @free_bytes[zone].open
+        == memory.reserve_start - memory.start - @taken(zone, memory.start, memory.reserve_start)
+      and @free_bytes[zone].reserved
+        == memory.end - memory.reserve_start - @taken(zone, memory.reserve_start, memory.end)
+  }
+  claim every zone, free in @free_bytes {
+    free.open + free.reserved == @slots.sum(slot => if slot.zone == zone {
+      Int(slot.gap_end) - slot.start - slot.needs.size
+    } else {
+      0
+    })
+  }
+
+// How many of the bytes start..end are in a zone's blocks.
+internal spec fn Layout.taken(self, zone: Int, start: Int, end: Int) -> Int {
+  @slots.sum(slot => if slot.zone == zone {
+    max(0, min(end, slot.start + slot.needs.size) - max(start, slot.start))
+  } else {
+    0
+  })
+}
 
 spec fn Layout.place_for(self, zone: Int, id: u32) -> Place? {
   slot = try @slots.get(id)

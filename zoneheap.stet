@@ -118,7 +118,17 @@ pub fn ZoneHeap.locate(self, block: Block) -> Location? {
 }
 
 // Returns the free bytes of each zone, in the order that they were described.
-pub fn ZoneHeap.free_bytes(self) -> [FreeBytes] { @layout.free_bytes }
+pub fn ZoneHeap.free_bytes(self) -> [FreeBytes] {
+  claim result.size == @layout.memories.size
+  claim every zone, memory in @layout.memories {
+    result[zone].open + @layout.taken(zone, memory.start, memory.reserve_start)
+        == memory.reserve_start - memory.start
+      and result[zone].reserved + @layout.taken(zone, memory.reserve_start, memory.end)
+        == memory.end - memory.reserve_start
+  }
+
+  @layout.free_bytes
+}
 
 // The size of the heap's tables, which are outside the region. It depends on the most blocks that
 // there have been at once, and hardly at all on the size of the zones.
