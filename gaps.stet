@@ -25,6 +25,7 @@ type Bins {
   listed: ProofOnly<Listed> = proof_only(Listed { gaps: SpecMap(), turns: 0 }),
 }
   claim @heads.size <= 240 and @listed.turns >= 0
+  claim every bin, head in @heads { head == no_slot or @bin_with(head) == bin }
   claim every bin in 0..256 { has_bit(@filled[bin / 64], bin % 64) == @is_filled(bin) }
 
 fn Bins.new(largest_gap: u32) -> Bins {
@@ -114,6 +115,7 @@ inline fn Bins.find_quickly(self, size: u32, fits: fn(u32) -> Bool) -> u32? {
 
   var bin = try @filled_from(bin_of(size))
   while not fits(@heads[bin]) {
+    decreases 256 - bin
     invariant @is_filled(bin)
     invariant every tried in bin_of(size)..bin {
       if @is_filled(tried) { not fits(@heads[tried]) }
@@ -137,19 +139,23 @@ fn Bins.find_slowly(self, links: [Link], size: u32, fits: fn(u32) -> Bool) -> u3
 
   var bin = try @filled_from(bin_of(size))
   loop {
+    decreases 256 - bin
     invariant @is_filled(bin)
     invariant every id: u32 {
       if @is_behind_head(id, bin_of(size), bin) { not fits(id) }
     }
 
+    prove @heads[bin] < links.size
     var slot = links[@heads[bin]].next
     while slot != no_slot {
+      decreases @turn_of(slot) + 1
       invariant slot == no_slot or @bin_with(slot) == bin
       invariant every id: u32 {
         if @is_behind_head(id, bin, bin + 1) and @turn_of(id) > @turn_of(slot) { not fits(id) }
       }
 
       if fits(slot) { return slot }
+      prove slot < links.size
       slot = links[slot].next
     }
 

@@ -85,10 +85,12 @@ internal type Layout {
   // How many slots those three lists have memory for.
   capacity: Size,
 }
-  claim @memories.size <= min(@slots.size, max_zones) and are_apart(@memories)
+  claim 1 <= @memories.size <= min(@slots.size, max_zones) and are_apart(@memories)
   claim @free_bytes.size == @memories.size and @gaps.size == @memories.size
   claim @neighbors.size == @slots.size and @bin_links.size == @slots.size and @slots.size <= no_slot
-  claim every slot in @slots { slot.start + slot.needs.size <= slot.gap_end }
+  claim every slot in @slots {
+    slot.zone < @memories.size and slot.start + slot.needs.size <= slot.gap_end
+  }
   claim every i, a in @slots {
     every j, b in @slots { i == j or a.is_apart_from(b) }
   }
@@ -198,7 +200,7 @@ internal spec fn is_allowed(memories: [Memory], zone: Int, start: Int, needs: Ne
 }
 
 internal fn Layout.new(take memories: List<Memory>) -> Layout {
-  proved require are_apart(memories) and memories.size <= max_zones
+  proved require are_apart(memories) and 1 <= memories.size <= max_zones
 
   var gaps = memories.map(memory => Gaps.new(memory))
   var bin_links = List.filled(memories.size, Link {})
@@ -258,6 +260,8 @@ internal fn Layout.slot_of(self, block: Block) -> Slot? {
 // in the open part.
 internal inline fn Layout.find(self, zone: u8, reach: Reach, needs: Needs) -> Spot? {
   proved require zone < @memories.size and needs.size > 0
+  claim never panics
+  claim terminates
   claim if result is some(spot) {
     spot.zone == zone
       and zone < @memories.size
@@ -281,15 +285,51 @@ internal inline fn Layout.find(self, zone: u8, reach: Reach, needs: Needs) -> Sp
     room_is_in_a_searched_gap(self, zone, reach, needs, start)
   }
 
-  limit = if reach == :open_part { memory.reserve_start } else { memory.end }
-  after = try @gaps[zone].find(@bin_links, reach, needs.size, id => {
-    slot = @slots[id]
-    aligned(slot.end(), needs.alignment_bits) + needs.size <= min(slot.gap_end, limit)
-  })
+  prove every id: u32 {
+    @gaps[zone].place_of(id) is none
+      or (id < @slots.size and @slots[id].zone == zone and @is_in_use(id))
+  }
 
+  limit = if reach == :open_part { memory.reserve_start } else { memory.end }
+  after = try find_gap(@gaps[zone], @bin_links, @slots, reach, needs, limit)
   start = u32(aligned(@slots[after].end(), needs.alignment_bits))
+  prove @slots[after].zone == zone and memory.start <= @slots[after].start
+  prove memory.start <= start
   if start < memory.start { panic("a zone's index has only its own gaps") }
   Spot { zone, after, start }
+}
+
+// Returns a slot whose gap holds the block before the limit.
+inline fn find_gap(
+  gaps: Gaps,
+  links: [Link],
+  slots: [Slot],
+  reach: Reach,
+  needs: Needs,
+  limit: u32,
+) -> u32? {
+  proved require gaps.is_linked_by(links)
+  proved require every id: u32 { gaps.place_of(id) is none or id < slots.size }
+  proved require every slot in slots { slot.start + slot.needs.size <= slot.gap_end }
+  claim never panics
+  claim terminates
+  claim if result is some(id) {
+    gaps.place_of(id) is not none and slots[id].has_gap_for(needs, limit)
+  }
+
+  claim if result is none {
+    every id: u32 {
+      if is_searched(gaps.place_of(id), reach, needs.size) {
+        not slots[id].has_gap_for(needs, limit)
+      }
+    }
+  }
+
+  gaps.find(links, reach, needs.size, id => slots[id].has_gap_for(needs, limit))
+}
+
+inline fn Slot.has_gap_for(self, needs: Needs, limit: u32) -> Bool {
+  aligned(@end(), needs.alignment_bits) + needs.size <= min(@gap_end, limit)
 }
 
 fn aligned(address: u32, bits: AlignmentBits) -> Int {
@@ -301,7 +341,7 @@ fn aligned(address: u32, bits: AlignmentBits) -> Int {
 
 // Puts a new block at a spot that was just found for it.
 internal inline fn Layout.add(edit self, spot: Spot, needs: Needs) -> Block {
-  proved require is_allowed(@memories, spot.zone, spot.start, needs)
+  proved require is_allowed(@memories, spot.zone, spot.start, needs) and @is_spot_for(spot, needs)
   claim @memories == old @memories and (old self).slot_of(result) is none
   claim @slot_of(result) is some(slot)
     and slot.zone == spot.zone
@@ -334,6 +374,8 @@ internal inline fn Layout.remove(edit self, block: Block) -> Bool {
 // Moves a slot's block to a spot in another zone, and returns its handle, which hasn't changed.
 internal fn Layout.relocate(edit self, id: u32, spot: Spot) -> Block {
   proved require id < @slots.size and is_allowed(@memories, spot.zone, spot.start, @slots[id].needs)
+  proved require @is_spot_for(spot, @slots[id].needs) and spot.zone != @slots[id].zone
+  claim never panics
   claim result == Block { slot: id, generation: old @slots[id].generation }
   claim @memories == old @memories and @slots.size == old @slots.size
   claim @slots[id].zone == spot.zone and @slots[id].start == spot.start
@@ -367,10 +409,7 @@ inline fn Layout.take_vacant_slot(edit self) -> u32 {
     return id
   }
 
-  if @slots.size >= no_slot {
-    panic("the host's memory runs out long before the slots' numbers")
-  }
-
+  if @slots.size >= no_slot { out_of_slots() }
   if @slots.size == @capacity { @grow() }
   @slots.push(Slot {})
   @neighbors.push(Link {})
@@ -380,6 +419,11 @@ inline fn Layout.take_vacant_slot(edit self) -> u32 {
   }
 
   u32(@slots.size - 1)
+}
+
+// The only panic that a call can reach. It takes 2^32 slots, which is 176 GiB of bookkeeping.
+internal fn out_of_slots() -> never {
+  panic("the host's memory runs out long before the slots' numbers")
 }
 
 // Grows by an eighth, since doubling could leave half of the bookkeeping unused.
@@ -394,6 +438,8 @@ fn Layout.grow(edit self) {
 // Splits a gap around a block, and gives the block and the gap after it to a vacant slot.
 inline fn Layout.carve(edit self, id: u32, spot: Spot, needs: Needs) {
   proved require is_allowed(@memories, spot.zone, spot.start, needs) and @is_spare(id)
+  proved require @is_spot_for(spot, needs)
+  claim never panics
 
   Spot { zone, after, start } = spot
   before = @slots[after]
@@ -434,6 +480,7 @@ inline fn Layout.carve(edit self, id: u32, spot: Spot, needs: Needs) {
 // Adds a block and its gap to the gap before it, which leaves its slot vacant.
 inline fn Layout.merge(edit self, id: u32) {
   proved require id < @slots.size and @slots[id].needs.size > 0
+  claim never panics
   claim @is_spare(id)
 
   Link { previous, next } = @neighbors[id]

@@ -29,11 +29,14 @@ fn saving_of(needs: Needs, from: Memory, to: Memory) -> i128? {
   if gain > copying { gain - copying } else { none }
 }
 
-data Candidate { id: u32, size: u32, saving: i128 }
+// A saving is at most a u32 times a u32, so it can be multiplied by a size.
+data Candidate { id: u32, size: u32, saving: i128 } where 0 < saving <= u64.max_value()
 
 // The blocks that would gain by moving to a zone, starting with those that gain most for each byte.
 fn candidates_for(layout: Layout, zone: u8) -> List<Candidate> {
   proved require zone < layout.memories.size
+  claim never panics
+  claim terminates
   claim every candidate in result { candidate.id < layout.slots.size }
   claim every id in 0..layout.slots.size {
     if could_move(layout, id, zone) {
@@ -60,6 +63,9 @@ fn candidates_for(layout: Layout, zone: u8) -> List<Candidate> {
 // Fills the zones from the cheapest on. By a zone's turn, every block that will leave it has left,
 // so no block is copied twice and a second call finds nothing to do.
 internal fn promote(edit layout: Layout, edit region: [u8]) -> List<Move> {
+  proved require every memory in layout.memories { memory.end <= region.size }
+  claim never panics
+  claim terminates
   claim if result.is_empty() { identical(layout, old layout) and region == old region }
   claim every move in result { move.saving > 0 }
   claim lists_the_moves(result, old layout, layout)
@@ -110,6 +116,9 @@ internal fn promote(edit layout: Layout, edit region: [u8]) -> List<Move> {
 // Moves a block and its contents to the open part of a zone, if that pays and there's room.
 fn try_move(edit layout: Layout, edit region: [u8], id: u32, zone: u8) -> Move? {
   proved require id < layout.slots.size and zone < layout.memories.size
+  proved require every memory in layout.memories { memory.end <= region.size }
+  claim never panics
+  claim terminates
   claim match result {
     some(move) => move.saving > 0 and total_cost(layout) <= total_cost(old layout) - move.saving
     none => identical(layout, old layout) and region == old region

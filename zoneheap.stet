@@ -6,7 +6,7 @@
 pub module
 
 import ./abilities
-import ./layout { Layout, Needs, Spot, is_allowed }
+import ./layout { Layout, Needs, Spot, is_allowed, out_of_slots }
 import ./placement { Ranking, has_open_room, has_reserve_room }
 import ./promotion
 import ./refusals
@@ -32,6 +32,8 @@ pub type ZoneHeap { region: List<u8>, layout: Layout, ranking: Ranking }
 
 // Makes an empty heap in a region. Bytes that are in none of the zones are never used.
 pub fn ZoneHeap.new(take region: List<u8>, described: [Zone]) -> ZoneHeap fails ZoneError {
+  claim never panics
+  claim terminates
   claim if succeeds {
     result.layout.memories.size == described.size
       and every index, memory in result.layout.memories { memory.matches(described[index]) }
@@ -43,6 +45,8 @@ pub fn ZoneHeap.new(take region: List<u8>, described: [Zone]) -> ZoneHeap fails 
 
 // Returns a new block, whose bytes are whatever the region held there. A refusal changes nothing.
 pub fn ZoneHeap.allocate(edit self, request: Request) -> Block fails Refusal {
+  claim never panics except [out_of_slots]
+  claim terminates
   claim if fails { identical(self, old self) }
   claim if succeeds { @needs(result) is some(needs) and request.is_kept_as(needs) }
   claim if succeeds {
@@ -98,6 +102,8 @@ pub fn ZoneHeap.allocate(edit self, request: Request) -> Block fails Refusal {
 
 // Gives a block's bytes back. Returns false if it had already been freed.
 pub fn ZoneHeap.free(edit self, block: Block) -> Bool {
+  claim never panics
+  claim terminates
   claim result == ((old self).locate(block) is not none)
   claim @locate(block) is none and @region == old @region
   claim every other: Block { other == block or @keeps(old self, other) }
@@ -113,6 +119,8 @@ pub fn ZoneHeap.bytes(self, block: Block) -> edit [u8]? {
 
 // Returns none if the block has been freed.
 pub fn ZoneHeap.locate(self, block: Block) -> Location? {
+  claim never panics
+
   slot = try @layout.slot_of(block)
   slot.location()
 }
@@ -136,6 +144,8 @@ pub fn ZoneHeap.bookkeeping_bytes(self) -> Int { @layout.table_bytes() }
 
 // Changes how often a block is expected to be used. Returns false if it has been freed.
 pub fn ZoneHeap.set_accesses(edit self, block: Block, accesses: u32) -> Bool {
+  claim never panics
+  claim terminates
   claim result == ((old self).locate(block) is not none)
   claim @locate(block) == (old self).locate(block) and @region == old @region
   claim if (old self).needs(block) is some(was) { @needs(block) == Needs { ..was, accesses } }
@@ -146,6 +156,8 @@ pub fn ZoneHeap.set_accesses(edit self, block: Block, accesses: u32) -> Bool {
 
 // The sum, over all blocks, of their expected accesses times their zone's cycles.
 pub fn ZoneHeap.estimated_cost(self) -> i128 {
+  claim never panics
+  claim terminates
   claim result == promotion.total_cost(@layout)
 
   promotion.estimated_cost(@layout)
@@ -155,6 +167,9 @@ pub fn ZoneHeap.estimated_cost(self) -> i128 {
 // there's room outside the reserves. Their handles stay valid. Call it while no device is using the
 // address of a movable block, as between matches.
 pub fn ZoneHeap.promote(edit self) -> List<Move> {
+  claim never panics
+  claim terminates
+
   // Nothing moves unless that lowers the cost.
   claim if result.is_empty() {
     identical(self, old self)

@@ -102,7 +102,7 @@ internal spec fn are_apart(memories: [Memory]) -> Bool {
 
 internal fn check_zones(zones: [Zone], region_size: Size) -> List<Memory> fails ZoneError {
   claim if succeeds {
-    result.size <= max_zones and are_apart(result) and open_only_to_demanding(result)
+    1 <= result.size <= max_zones and are_apart(result) and open_only_to_demanding(result)
   }
 
   claim if succeeds {
