@@ -272,6 +272,9 @@ internal inline fn Layout.find(self, zone: u8, reach: Reach, needs: Needs) -> Sp
   }
 
   claim if result is some(spot) { @is_spot_for(spot, needs) }
+  claim if result is not none {
+    @has_room(zone, reach, needs) or @has_room(zone, :open_part, needs)
+  }
 
   // It never misses room.
   claim if result is none { not @has_room(zone, reach, needs) }
@@ -296,6 +299,7 @@ internal inline fn Layout.find(self, zone: u8, reach: Reach, needs: Needs) -> Sp
   prove @slots[after].zone == zone and memory.start <= @slots[after].start
   prove memory.start <= start
   if start < memory.start { panic("a zone's index has only its own gaps") }
+  prove @has_room_at(zone, reach, needs, start) or @has_room_at(zone, :open_part, needs, start)
   Spot { zone, after, start }
 }
 

@@ -2,6 +2,7 @@
 import ./abilities { Abilities }
 import ./gaps { Reach }
 import ./layout { Layout, Needs }
+import ./placement { has_open_room, has_reserve_room }
 import ./requests { Request }
 
 pub data Refusal { request: Request, reason: Reason }
@@ -47,16 +48,33 @@ Refusal is Shown {
 
 // Explains a request that there's no place for.
 internal fn explain(layout: Layout, request: Request) -> Refusal {
+  proved require has_no_open_room(layout, request)
+  claim result.request == request and is_true_reason(result.reason, layout, request)
+
   Refusal { request, reason: reason_for(layout, request) }
 }
 
 fn reason_for(layout: Layout, request: Request) -> Reason {
+  proved require has_no_open_room(layout, request)
+  claim never panics
+  claim is_true_reason(result, layout, request)
+
   if request.size < 1 { return :bad_size }
   if not request.alignment.is_power_of_two() { return :bad_alignment }
   if missing_abilities(layout, request.required) is some(missing) { return :no_zone_has(missing) }
 
   var most_usable = 0, most_free = 0, has_gap = false
   for zone, memory in layout.memories {
+    invariant is_most(most_usable, zone, layout, request.required, :usable)
+    invariant is_most(most_free, zone, layout, request.required, :free)
+    invariant if request.needs() is some(needs) {
+      has_gap
+        == (needs.alignment_bits > 0
+          and any done in 0..zone { has_unaligned_room(layout, done, needs) })
+    } else {
+      not has_gap
+    }
+
     if not memory.abilities.has_all(request.required) { continue }
     is_demanding = memory.opens_reserve_to(request.required)
     if request.needs() is some(needs) {
@@ -70,6 +88,8 @@ fn reason_for(layout: Layout, request: Request) -> Reason {
 
     limit = if is_demanding { memory.end } else { memory.reserve_start }
     free = layout.free_bytes[zone]
+    prove bytes_for(layout, zone, request.required, :free)
+      == free.open + if is_demanding { free.reserved } else { 0 }
     most_usable = max(most_usable, Int(limit - memory.start))
     most_free = max(most_free, free.open + if is_demanding { free.reserved } else { 0 })
   }
@@ -81,6 +101,11 @@ fn reason_for(layout: Layout, request: Request) -> Reason {
 
 fn fits(layout: Layout, zone: Int, reach: Reach, needs: Needs) -> Bool {
   proved require 0 <= zone < layout.memories.size and needs.size > 0
+  claim if result {
+    layout.has_room(zone, reach, needs) or layout.has_room(zone, :open_part, needs)
+  } else {
+    not layout.has_room(zone, reach, needs)
+  }
 
   layout.find(u8(zone), reach, needs) is not none
 }
@@ -88,11 +113,85 @@ fn fits(layout: Layout, zone: Int, reach: Reach, needs: Needs) -> Bool {
 // Returns the required abilities that no zone has at all, or else all of them if no zone has them
 // together.
 fn missing_abilities(layout: Layout, required: Abilities) -> Abilities? {
+  claim (result is none) == any memory in layout.memories { memory.abilities.lacks(required) == 0 }
+  claim if result is some(missing) {
+    required.lacks(missing) == 0
+      and every memory in layout.memories { memory.abilities.lacks(missing) > 0 }
+  }
+
   var missing = required
-  for memory in layout.memories {
+  for at, memory in layout.memories {
+    invariant required.lacks(missing) == 0
+    invariant every done in layout.memories[..at] {
+      done.abilities.lacks(required) > 0 and done.abilities.shared_with(missing) == :plain
+    }
+
     if memory.abilities.has_all(required) { return none }
     missing = missing.without(memory.abilities)
   }
 
   if missing == :plain { required } else { missing }
+}
+
+// What follows is only for proofs, and is never compiled.
+
+// Whether what a reason says is so, for a request that has no place.
+internal spec fn is_true_reason(reason: Reason, layout: Layout, request: Request) -> Bool {
+  opaque
+  Request { size, required, alignment, .. } = request
+  zones = layout.memories.size
+  has_gap = request.needs() is some(needs)
+    and needs.alignment_bits > 0
+    and any zone in 0..zones { has_unaligned_room(layout, zone, needs) }
+  match reason {
+    :bad_size => size < 1
+    :bad_alignment => not alignment.is_power_of_two()
+    :no_zone_has(missing) => required.lacks(missing) == 0
+      and every memory in layout.memories { memory.abilities.lacks(missing) > 0 }
+    :reserved(zone) => layout.memories.get(zone) is some(memory)
+      and memory.abilities.lacks(required) == 0
+      and not memory.opens_reserve_to(required)
+      and request.needs() is some(needs)
+      and layout.has_room(zone, :reserve, needs)
+    :too_large(most) => size > most and is_most(most, zones, layout, required, :usable)
+    :misaligned => has_gap
+    :fragmented(free) =>
+      size <= free and is_most(free, zones, layout, required, :free) and not has_gap
+    :full(free) => size > free and is_most(free, zones, layout, required, :free)
+  }
+}
+
+internal spec fn has_no_open_room(layout: Layout, request: Request) -> Bool {
+  needs = request.needs() else return true
+  every zone in 0..layout.memories.size { not has_open_room(layout, zone, needs) }
+}
+
+spec fn has_unaligned_room(layout: Layout, zone: Int, needs: Needs) -> Bool {
+  unaligned = Needs { ..needs, alignment_bits: 0 }
+  has_open_room(layout, zone, unaligned) or has_reserve_room(layout, zone, unaligned)
+}
+
+spec type Counted = usable | free
+
+// Whether this is the most bytes that one of the first few zones has for such a request.
+spec fn is_most(
+  most: Int,
+  zones: Int,
+  layout: Layout,
+  required: Abilities,
+  counted: Counted,
+) -> Bool {
+  most >= 0
+    and (every zone in 0..zones { bytes_for(layout, zone, required, counted) <= most })
+    and (most == 0 or any zone in 0..zones { bytes_for(layout, zone, required, counted) == most })
+}
+
+// How many of a zone's bytes a request may use, or how many of those are free.
+spec fn bytes_for(layout: Layout, zone: Int, required: Abilities, counted: Counted) -> Int {
+  memory = layout.memories.get(zone) else return 0
+  free = layout.free_bytes.get(zone) else return 0
+  if memory.abilities.lacks(required) > 0 { return 0 }
+  open = if counted == :free { free.open } else { Int(memory.reserve_start) - memory.start }
+  reserved = if counted == :free { free.reserved } else { Int(memory.end) - memory.reserve_start }
+  if memory.opens_reserve_to(required) { open + reserved } else { open }
 }

@@ -75,6 +75,10 @@ pub fn ZoneHeap.allocate(edit self, request: Request) -> Block fails Refusal {
     @locate(result) is some(at) and (old self).may_place(request, at.zone, at.start)
   }
 
+  claim if fails refusal {
+    refusal.request == request and refusals.is_true_reason(refusal.reason, @layout, request)
+  }
+
   // If it could go in some open part, it gets no byte of a reserve, whatever it requires or
   // prefers. It also gets as many of its preferences as it could have had there.
   claim every zone, memory in @layout.memories {
