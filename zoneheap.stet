@@ -29,11 +29,22 @@ pub type ZoneHeap { region: List<u8>, layout: Layout, ranking: Ranking }
   claim @ranking.is_for(@layout.memories)
   claim zones.open_only_to_demanding(@layout.memories)
   claim every pub method except [bytes] { @layout.memories == old @layout.memories }
+  // A freed block's handle never finds anything again.
+  claim every pub method except [bytes] {
+    every block: Block {
+      if (old self).was_freed(block) { @was_freed(block) }
+    }
+  }
 
 // Makes an empty heap in a region. Bytes that are in none of the zones are never used.
 pub fn ZoneHeap.new(take region: List<u8>, described: [Zone]) -> ZoneHeap fails ZoneError {
   claim never panics
   claim terminates
+  claim succeeds == zones.is_valid_description(described, old region.size)
+  claim if succeeds {
+    result.region == old region and every block: Block { result.locate(block) is none }
+  }
+
   claim if succeeds {
     result.layout.memories.size == described.size
       and every index, memory in result.layout.memories { memory.matches(described[index]) }
@@ -109,6 +120,7 @@ pub fn ZoneHeap.free(edit self, block: Block) -> Bool {
   claim never panics
   claim terminates
   claim result == ((old self).locate(block) is not none)
+  claim if result { @was_freed(block) }
   claim @locate(block) is none and @region == old @region
   claim every other: Block { other == block or @keeps(old self, other) }
 
@@ -245,6 +257,12 @@ internal spec fn ZoneHeap.is_in_a_reserve(self, at: Location) -> Bool {
   @layout.memories.any(memory => memory.reserve_holds_any(at.start, at.size))
 }
 
+spec fn ZoneHeap.was_freed(self, block: Block) -> Bool {
+  claim if result { @locate(block) is none }
+
+  @layout.slots.get(block.slot) is some(slot) and slot.generation > block.generation
+}
+
 spec fn ZoneHeap.keeps(self, before: ZoneHeap, block: Block) -> Bool {
   @locate(block) == before.locate(block) and @needs(block) == before.needs(block)
 }
@@ -337,5 +355,13 @@ pub proof fn a_reserve_keeps_its_room(heap: ZoneHeap, request: Request, zone: Si
 
   claim every start in memories[zone].reserve_start..=memories[zone].end - request.size {
     if start % request.alignment == 0 { heap.may_place(request, zone, start) }
+  }
+}
+
+// A block's bytes are the ones at its address, which are those that a device sees.
+pub proof fn bytes_are_at_the_address(heap: ZoneHeap, block: Block) {
+  claim match heap.locate(block) {
+    some(at) => heap.bytes(block) == heap.region[at.start..at.start + at.size]
+    none => heap.bytes(block) is none
   }
 }

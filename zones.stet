@@ -100,7 +100,25 @@ internal spec fn are_apart(memories: [Memory]) -> Bool {
   }
 }
 
+internal spec fn is_valid_description(zones: [Zone], region_size: Int) -> Bool {
+  region_size < 1 << 32
+    and 1 <= zones.size <= 256
+    and (every zone in zones {
+      zone.start >= 0
+        and zone.size >= 1
+        and zone.start + zone.size <= region_size
+        and 0 <= zone.reserve <= zone.size
+        and (zone.reserve == 0 or zone.abilities != :plain)
+    })
+    and every j, b in zones {
+      every i in 0..j {
+        zones[i].start + zones[i].size <= b.start or b.start + b.size <= zones[i].start
+      }
+    }
+}
+
 internal fn check_zones(zones: [Zone], region_size: Size) -> List<Memory> fails ZoneError {
+  claim succeeds == is_valid_description(zones, region_size)
   claim if succeeds {
     1 <= result.size <= max_zones and are_apart(result) and open_only_to_demanding(result)
   }
