@@ -1,7 +1,7 @@
 // Runs the same steps on the heap and on the plain model, and compares them after each one.
 import random
 import zoneheap { Abilities, Block, Refusal, Request, Zone, ZoneHeap }
-import ./model { Held, Model }
+import ./model { Held, Model, open_end }
 
 // The most zones that a run has, and the most bytes in one.
 table Scale | zones: Int | zone_size: Int {
@@ -78,6 +78,12 @@ fn Run.allocate(edit self) {
   at = @heap.locate(block) else panic("a new block has a place")
   expect at.zone == zone and at.size == request.size
   expect at.start >= @model.zones[zone].start and @model.fits_at(request, at.start, end)
+
+  // One that lies across the start of a reserve couldn't have started sooner.
+  if at.start < open_end(@model.zones[zone]) < at.start + at.size {
+    sooner = at.start - request.alignment
+    expect sooner < @model.zones[zone].start or not @model.fits_at(request, sooner, end)
+  }
 
   contents = List.filled_by(min(request.size, filled_size), _ => u8(@rng.below(256)))
   if edit @heap.bytes(block) is some(bytes) {

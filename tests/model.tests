@@ -16,7 +16,7 @@ fn names(abilities: Abilities) -> List<Str> {
 
 fn has_all(zone: Zone, wanted: [Str]) -> Bool { wanted.all(it => names(zone.abilities).has(it)) }
 
-fn open_end(zone: Zone) -> Int { zone.start + zone.size - zone.reserve }
+pub fn open_end(zone: Zone) -> Int { zone.start + zone.size - zone.reserve }
 
 fn Model.is_demanding(self, zone: Zone, request: Request) -> Bool {
   own = names(zone.abilities)

@@ -62,3 +62,13 @@ test message {
   Request { size: 8 }, :fragmented(9)                 => "can't place 8 bytes in memory: a zone has 9 free for it, but not in one piece"
   Request { size: 8 }, :full(7)                       => "can't place 8 bytes in memory: no zone has more than 7 free for it"
 }
+
+test "any request at all is placed, or refused in words" (request: Request) {
+  var heap = controller()
+  if refusal(edit heap, request) is some(it) { expect "{it}".starts_with("can't place ") }
+}
+
+test "the most extreme numbers can be put in words" {
+  extreme = each(Int.min_value(), Int.max_value())
+  expect message(Request { size: extreme }, :bad_size).contains(extreme.with_commas())
+}
