@@ -3,6 +3,8 @@
 //
 // Each block owns the gap that follows it, so a gap needs no record of its own and freeing a block
 // takes constant time. Nothing is kept in the region, so no write to a block can spoil the heap.
+part proofs/layout
+
 import ./abilities { Abilities }
 import ./gaps {
   Gaps, Link, Place, Reach, bins_are_in_order, is_searched, gaps_stay_linked, has_room_for_gap,
@@ -38,8 +40,6 @@ internal data Needs {
   is_movable: Bool = false,
 }
 
-internal spec fn Needs.alignment(self) -> Int { 1 << @alignment_bits }
-
 // A block and the gap after it. A slot whose size is 0 has no block.
 internal data Slot {
   start: u32 = 0,
@@ -51,11 +51,6 @@ internal data Slot {
 }
 
 internal fn Slot.end(self) -> u32 { @start + @needs.size }
-
-// Whether no byte belongs to both slots, counting their gaps.
-spec fn Slot.is_apart_from(self, other: Slot) -> Bool {
-  min(@gap_end, other.gap_end) <= max(@start, other.start)
-}
 
 // Where a block is. The zone is a position in the list that the heap was made from.
 pub data Location { zone: Int, start: Int, size: Int }
@@ -80,10 +75,10 @@ internal type Layout {
   neighbors: List<Link>,
   bin_links: List<Link>,
   first_vacant: u32 = no_slot,
-  // The chain of vacant slots, from its end to `first_vacant`.
-  vacant: ProofOnly<List<u32>> = proof_only([]),
   // How many slots those three lists have memory for.
   capacity: Size,
+  // The chain of vacant slots, from its end to `first_vacant`.
+  vacant: ProofOnly<List<u32>> = proof_only([]),
 }
   claim 1 <= @memories.size <= min(@slots.size, max_zones) and are_apart(@memories)
   claim @free_bytes.size == @memories.size and @gaps.size == @memories.size
@@ -91,6 +86,7 @@ internal type Layout {
   claim every slot in @slots {
     slot.zone < @memories.size and slot.start + slot.needs.size <= slot.gap_end
   }
+  // No byte belongs to two slots, and each block is where it's allowed to be.
   claim every i, a in @slots {
     every j, b in @slots { i == j or a.is_apart_from(b) }
   }
@@ -101,6 +97,7 @@ internal type Layout {
       not slot.needs.is_movable
     }
   }
+  // Each zone's ring starts at its first byte, and covers it.
   claim every zone, memory in @memories {
     @slots[zone].zone == zone
       and @slots[zone].start == memory.start
@@ -109,6 +106,7 @@ internal type Layout {
   claim every id, slot in @slots {
     if @is_in_use(id) { @is_in_ring(id) } else { slot.gap_end == 0 }
   }
+  // The chain has only vacant slots, and has none twice.
   claim every at, id in @vacant {
     @memories.size <= id < @slots.size
       and @slots[id].needs.size == 0
@@ -140,64 +138,6 @@ internal type Layout {
       0
     })
   }
-
-// How many of the bytes start..end are in a zone's blocks.
-internal spec fn Layout.taken(self, zone: Int, start: Int, end: Int) -> Int {
-  @slots.sum(slot => if slot.zone == zone {
-    max(0, min(end, slot.start + slot.needs.size) - max(start, slot.start))
-  } else {
-    0
-  })
-}
-
-spec fn Layout.place_for(self, zone: Int, id: u32) -> Place? {
-  slot = try @slots.get(id)
-  if slot.zone != zone { return none }
-  (try @gaps.get(zone)).place_for(slot.start + slot.needs.size, slot.gap_end)
-}
-
-// Whether a slot has a block, or is the first of its zone.
-spec fn Layout.is_in_use(self, id: Int) -> Bool {
-  0 <= id < @slots.size and (id < @memories.size or @slots[id].needs.size > 0)
-}
-
-// Whether a slot is inside its zone, its neighbors link back to it, and its gap reaches the next
-// block or the end of the zone. So each byte of a zone is in a block or a gap.
-spec fn Layout.is_in_ring(self, id: Int) -> Bool {
-  @slots.get(id) is some(slot)
-    and @memories.get(slot.zone) is some(memory)
-    and memory.start <= slot.start
-    and slot.gap_end <= memory.end
-    and slot.generation < last_generation
-    and @neighbors.get(id) is some(Link { previous, next })
-    and @is_in_use(previous)
-    and @slots[previous].zone == slot.zone
-    and @neighbors.get(previous)?.next == id
-    and @is_in_use(next)
-    and @slots[next].zone == slot.zone
-    and @neighbors.get(next)?.previous == id
-    and slot.gap_end == if next == slot.zone { memory.end } else { @slots[next].start }
-}
-
-// Whether a slot can be given a block, having been taken off the chain of vacant ones.
-spec fn Layout.is_spare(self, id: u32) -> Bool {
-  @memories.size <= id < @slots.size
-    and @slots[id].needs.size == 0
-    and @slots[id].generation < last_generation
-    and not @vacant.has(id)
-}
-
-// Whether a block may be at this address. It has to be at its alignment, inside a zone that has
-// what it required, and out of the reserve unless it's demanding.
-internal spec fn is_allowed(memories: [Memory], zone: Int, start: Int, needs: Needs) -> Bool {
-  if needs.size == 0 or not 0 <= zone < memories.size { return false }
-  memory = memories[zone]
-  limit = if memory.opens_reserve_to(needs.required) { memory.end } else { memory.reserve_start }
-  memory.abilities.has_all(needs.required)
-    and memory.start <= start
-    and start + needs.size <= limit
-    and start % needs.alignment() == 0
-}
 
 internal fn Layout.new(take memories: List<Memory>) -> Layout {
   proved require are_apart(memories) and 1 <= memories.size <= max_zones
@@ -303,7 +243,8 @@ internal inline fn Layout.find(self, zone: u8, reach: Reach, needs: Needs) -> Sp
   Spot { zone, after, start }
 }
 
-// Returns a slot whose gap holds the block before the limit.
+// Returns a slot whose gap holds the block before the limit. It's given only these fields, since
+// its proof is out of reach with all of a Layout's claims in view.
 inline fn find_gap(
   gaps: Gaps,
   links: [Link],
@@ -522,6 +463,29 @@ fn bytes_in_reserve(memory: Memory, start: u32, end: u32) -> Int {
 
 // What follows is only for proofs, and is never compiled.
 
+internal spec fn Needs.alignment(self) -> Int { 1 << @alignment_bits }
+
+// Whether a block may be at this address. It has to be at its alignment, inside a zone that has
+// what it required, and out of the reserve unless it's demanding.
+internal spec fn is_allowed(memories: [Memory], zone: Int, start: Int, needs: Needs) -> Bool {
+  if needs.size == 0 or not 0 <= zone < memories.size { return false }
+  memory = memories[zone]
+  limit = if memory.opens_reserve_to(needs.required) { memory.end } else { memory.reserve_start }
+  memory.abilities.has_all(needs.required)
+    and memory.start <= start
+    and start + needs.size <= limit
+    and start % needs.alignment() == 0
+}
+
+// How many of the bytes start..end are in a zone's blocks.
+internal spec fn Layout.taken(self, zone: Int, start: Int, end: Int) -> Int {
+  @slots.sum(slot => if slot.zone == zone {
+    max(0, min(end, slot.start + slot.needs.size) - max(start, slot.start))
+  } else {
+    0
+  })
+}
+
 // Whether no block has any of these bytes.
 internal spec fn Layout.is_free(self, start: Int, size: Int) -> Bool {
   every slot in @slots {
@@ -558,43 +522,4 @@ spec fn Layout.is_in_gap(self, id: Int, start: Int, size: Int) -> Bool {
   @slots.get(id) is some(slot)
     and slot.start + slot.needs.size <= start
     and start + size <= slot.gap_end
-}
-
-// Whether a search tries this slot's gap, and accepts it.
-spec fn Layout.is_found_in(self, id: u32, zone: u8, reach: Reach, needs: Needs) -> Bool {
-  @slots.get(id) is some(slot)
-    and @memories.get(zone) is some(memory)
-    and @gaps.get(zone) is some(gaps)
-    and is_searched(gaps.place_of(id), reach, needs.size)
-    and aligned(slot.end(), needs.alignment_bits) + needs.size
-      <= min(slot.gap_end, if reach == :open_part { memory.reserve_start } else { memory.end })
-}
-
-// Follows a zone's ring from a slot, to the last one that starts at or before an address.
-spec fn Layout.slot_with(self, id: u32, address: Int) -> u32 {
-  require @is_in_use(id) and @slots[id].start <= address
-  require @memories.get(@slots[id].zone) is some(memory) and address < memory.end
-  decreases (address - @slots[id].start, Int(id < @memories.size))
-  claim @is_in_use(result) and @slots[result].zone == @slots[id].zone
-  claim @slots[result].start <= address < @slots[result].gap_end
-
-  if address < @slots[id].gap_end { id } else { @slot_with(@neighbors[id].next, address) }
-}
-
-proof fn room_is_in_a_searched_gap(
-  layout: Layout,
-  zone: u8,
-  reach: Reach,
-  needs: Needs,
-  start: Int,
-) {
-  require needs.size > 0, layout.has_room_at(zone, reach, needs, start)
-  claim any id: u32 { layout.is_found_in(id, zone, reach, needs) }
-
-  id = layout.slot_with(zone, start)
-  slot = layout.slots[id]
-  prove layout.is_in_gap(id, start, needs.size)
-  bins_are_in_order(needs.size, slot.gap_end - slot.end())
-  prove aligned(slot.end(), needs.alignment_bits) <= start
-  prove layout.is_found_in(id, zone, reach, needs)
 }

@@ -1,0 +1,35 @@
+// Translates between the caller's words, in `may_place`, and those of the search.
+part of zoneheap
+
+proof fn places_are_room(heap: ZoneHeap, request: Request, needs: Needs) {
+  require request.is_kept_as(needs)
+  claim every zone, memory in heap.layout.memories {
+    every start: Int {
+      if heap.may_place(request, zone, start) {
+        if start + request.size <= memory.reserve_start {
+          has_open_room(heap.layout, zone, needs)
+        } else {
+          has_reserve_room(heap.layout, zone, needs)
+        }
+      }
+    }
+  }
+
+  prove every zone in 0..heap.layout.memories.size {
+    every start: Int {
+      if heap.may_place(request, zone, start) {
+        heap.layout.has_room_at(zone, :open_part, needs, start)
+          or heap.layout.has_room_at(zone, :reserve, needs, start)
+      }
+    }
+  }
+}
+
+proof fn spot_is_a_place(heap: ZoneHeap, request: Request, needs: Needs, spot: Spot) {
+  require request.is_kept_as(needs), heap.layout.is_spot_for(spot, needs)
+  require is_allowed(heap.layout.memories, spot.zone, spot.start, needs)
+  claim heap.may_place(request, spot.zone, spot.start)
+
+  prove heap.layout.is_free(spot.start, needs.size)
+  prove request.alignment.is_power_of_two()
+}
