@@ -91,7 +91,6 @@ inline fn Bins.filled_from(self, bin: Int) -> Int? {
   var word = bin >> 6
   var bits = @filled[word] & (u64.max_value() <<% (bin & 63))
   while bits == 0 {
-    invariant bin / 64 <= word < 4
     invariant every bit in 0..64 {
       has_bit(bits, bit) == (word * 64 + bit >= bin and @is_filled(word * 64 + bit))
     }
@@ -209,6 +208,8 @@ internal inline fn Gaps.add(edit self, edit links: [Link], slot: u32, start: u32
     @border = slot
   } else {
     @reserved.add(edit links, slot, end - start)
+
+    // The open part's lists share the table, but none of their links has changed.
     proof bins_stay_linked(@open, old links, links)
   }
 }
@@ -227,6 +228,8 @@ internal inline fn Gaps.remove(edit self, edit links: [Link], slot: u32, start: 
     @border = no_slot
   } else {
     @reserved.remove(edit links, slot, end - start)
+
+    // The open part's lists share the table, but none of their links has changed.
     proof bins_stay_linked(@open, old links, links)
   }
 }

@@ -236,8 +236,6 @@ internal inline fn Layout.find(self, zone: u8, reach: Reach, needs: Needs) -> Sp
   limit = if reach == :open_part { memory.reserve_start } else { memory.end }
   after = try find_gap(@gaps[zone], @bin_links, @slots, reach, needs, limit)
   start = u32(aligned(@slots[after].end(), needs.alignment_bits))
-  prove @slots[after].zone == zone and memory.start <= @slots[after].start
-  prove memory.start <= start
   if start < memory.start { panic("a zone's index has only its own gaps") }
   prove @has_room_at(zone, reach, needs, start) or @has_room_at(zone, :open_part, needs, start)
   Spot { zone, after, start }

@@ -18,15 +18,7 @@ fn order_for(memories: [Memory], wanted: Abilities) -> List<u8> {
   claim is_order_for(result, memories, wanted)
 
   zones = List.filled_by(memories.size, zone => u8(zone))
-  order = zones.sorted_by(zone => rank(memories, zone, wanted))
-  prove every zone in order { zone < memories.size }
-  prove every j in 0..order.size {
-    every i in 0..j {
-      rank(memories, order[i], wanted) <= rank(memories, order[j], wanted)
-    }
-  }
-
-  order
+  zones.sorted_by(zone => rank(memories, zone, wanted))
 }
 
 // The best zone lacks the fewest wanted abilities. After that, it's the one whose other abilities
@@ -73,11 +65,7 @@ internal inline fn Ranking.choose(self, layout: Layout, needs: Needs) -> Spot? {
     invariant every at in 0..tried { not has_open_room(layout, order[at], needs) }
 
     if not layout.memories[zone].abilities.has_all(needs.required) { continue }
-    if layout.find(zone, :open_part, needs) is some(spot) {
-      prove layout.has_room_at(zone, :open_part, needs, spot.start)
-      prove has_open_room(layout, zone, needs)
-      return spot
-    }
+    if layout.find(zone, :open_part, needs) is some(spot) { return spot }
   }
 
   @choose_reserve(layout, Needs { ..needs, preferred: :plain })

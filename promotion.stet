@@ -80,7 +80,6 @@ internal fn promote(edit layout: Layout, edit region: [u8]) -> List<Move> {
   var moves = List<Move>()
   order = zones.sorted_by(zone => layout.memories[zone].cycles)
   for turn, zone in order {
-    invariant layout.memories == old layout.memories
     invariant lists_the_moves(moves, old layout, layout)
     invariant every move in moves {
       turn > 0 and layout.memories[move.to.zone].cycles <= layout.memories[order[turn - 1]].cycles

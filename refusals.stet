@@ -65,6 +65,7 @@ fn reason_for(layout: Layout, request: Request) -> Reason {
 
   var most_usable = 0, most_free = 0, has_gap = false
   for zone, memory in layout.memories {
+    // Both maximums cover the zones so far.
     invariant is_most(most_usable, zone, layout, request.required, :usable)
     invariant is_most(most_free, zone, layout, request.required, :free)
     invariant if request.needs() is some(needs) {
@@ -88,8 +89,6 @@ fn reason_for(layout: Layout, request: Request) -> Reason {
 
     limit = if is_demanding { memory.end } else { memory.reserve_start }
     free = layout.free_bytes[zone]
-    prove bytes_for(layout, zone, request.required, :free)
-      == free.open + if is_demanding { free.reserved } else { 0 }
     most_usable = max(most_usable, Int(limit - memory.start))
     most_free = max(most_free, free.open + if is_demanding { free.reserved } else { 0 })
   }
@@ -121,7 +120,6 @@ fn missing_abilities(layout: Layout, required: Abilities) -> Abilities? {
 
   var missing = required
   for at, memory in layout.memories {
-    invariant required.lacks(missing) == 0
     invariant every done in layout.memories[..at] {
       done.abilities.lacks(required) > 0 and done.abilities.shared_with(missing) == :plain
     }

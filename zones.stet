@@ -141,15 +141,6 @@ internal fn check_zones(zones: [Zone], region_size: Size) -> List<Memory> fails 
 
   var memories = List<Memory>()
   for index, zone in zones {
-    invariant every memory in memories {
-      memory.reserved_for
-        == if memory.abilities.without(everywhere) == :plain {
-          memory.abilities
-        } else {
-          memory.abilities.without(everywhere)
-        }
-    }
-
     if zone.size < 1 { fail :empty(index) }
     if not 0 <= zone.start <= region_size - zone.size { fail :outside_region(index) }
     if not 0 <= zone.reserve <= zone.size { fail :reserve_outside_zone(index) }
@@ -174,9 +165,5 @@ internal fn check_zones(zones: [Zone], region_size: Size) -> List<Memory> fails 
     })
   }
 
-  prove memories.size == zones.size
-    and every i in 0..zones.size { memories[i].abilities == zones[i].abilities }
-  prove everywhere.is_fast == not any other in memories { not other.abilities.is_fast }
-  prove everywhere.is_device == not any other in memories { not other.abilities.is_device }
   memories
 }

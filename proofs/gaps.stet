@@ -94,9 +94,6 @@ internal proof fn gaps_stay_linked(gaps: Gaps, before: [Link], after: [Link]) {
   }
 
   claim gaps.is_linked_by(after)
-
-  bins_stay_linked(gaps.open, before, after)
-  bins_stay_linked(gaps.reserved, before, after)
 }
 
 // A gap inside the zone can be added, unless it's the border and there already is one.
@@ -104,8 +101,6 @@ internal proof fn has_room_for_gap(gaps: Gaps, memory: Memory, start: u32, end: 
   require gaps.is_for(memory), memory.start <= start <= end <= memory.end
   require gaps.place_for(start, end) != :border or every id: u32 { gaps.place_of(id) != :border }
   claim gaps.has_room_for(gaps.place_for(start, end))
-
-  prove gaps.border == no_slot or gaps.place_of(gaps.border) == :border
 
   if end < memory.reserve_start {
     bins_are_in_order(end - start, memory.reserve_start - memory.start)

@@ -79,5 +79,4 @@ proof fn room_is_in_a_searched_gap(
   prove layout.is_in_gap(id, start, needs.size)
   bins_are_in_order(needs.size, slot.gap_end - slot.end())
   prove aligned(slot.end(), needs.alignment_bits) <= start
-  prove layout.is_found_in(id, zone, reach, needs)
 }

@@ -44,8 +44,6 @@ proof fn move_makes_no_chances(move: Move, before: Layout, after: Layout) {
   to = before.memories[move.to.zone]
   prove every memory in before.memories {
     if would_gain(was.needs, to, memory) { would_gain(was.needs, from, memory) }
-  } by {
-    gains_add_up(was.needs, from, to, memory)
   }
 
   prove every zone in 0..before.memories.size {
@@ -57,9 +55,4 @@ proof fn move_makes_no_chances(move: Move, before: Layout, after: Layout) {
       }
     }
   }
-}
-
-proof fn gains_add_up(needs: Needs, first: Memory, second: Memory, third: Memory) {
-  require would_gain(needs, first, second), would_gain(needs, second, third)
-  claim would_gain(needs, first, third)
 }

@@ -14,15 +14,6 @@ proof fn places_are_room(heap: ZoneHeap, request: Request, needs: Needs) {
       }
     }
   }
-
-  prove every zone in 0..heap.layout.memories.size {
-    every start: Int {
-      if heap.may_place(request, zone, start) {
-        heap.layout.has_room_at(zone, :open_part, needs, start)
-          or heap.layout.has_room_at(zone, :reserve, needs, start)
-      }
-    }
-  }
 }
 
 proof fn spot_is_a_place(heap: ZoneHeap, request: Request, needs: Needs, spot: Spot) {
@@ -31,5 +22,4 @@ proof fn spot_is_a_place(heap: ZoneHeap, request: Request, needs: Needs, spot: S
   claim heap.may_place(request, spot.zone, spot.start)
 
   prove heap.layout.is_free(spot.start, needs.size)
-  prove request.alignment.is_power_of_two()
 }
