@@ -7,10 +7,10 @@
 - **Should a reserve allow for alignment?** It doesn't: it's exactly the zone's last `reserve` bytes, since a zone doesn't say what alignments will be asked for. So an untouched reserve that starts off a block's alignment can refuse a block of its own size, as `:misaligned`.
 
 ## What must always hold
-1. My block always has every ability that I required, wherever it's moved.
+1. My block always has every ability that I required, and is at its alignment, wherever it's moved.
 2. A mere preference never eats into a zone's reserve, and nor does a promotion.
 3. No two blocks share a byte.
-4. Promotion never changes what's in a block, and never moves one that isn't movable.
+4. Promotion never changes what's in a block, and never moves one that isn't movable. It tells me of just the moves that it made.
 5. Promotion happens only when it lowers the total estimated access cost, in whole cycles.
 6. I'm refused only when no memory that I may use has room. The refusal says which requirement couldn't be met, and changes nothing.
 7. Bookkeeping stays small: a fixed few bytes for each block, and next to nothing for the size of a zone.

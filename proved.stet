@@ -34,6 +34,7 @@ pub fn a_write_stays_in_its_block(
   byte: u8,
 ) -> ProofOnly<Bool> {
   claim never panics
+  claim terminates
   claim result
 
   spec before = heap

@@ -138,6 +138,7 @@ pub fn ZoneHeap.bytes(self, block: Block) -> edit [u8]? {
 // Returns none if the block has been freed.
 pub fn ZoneHeap.locate(self, block: Block) -> Location? {
   claim never panics
+  claim terminates
 
   slot = try @layout.slot_of(block)
   slot.location()
