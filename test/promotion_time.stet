@@ -1,9 +1,11 @@
-// Promotes many blocks, and fails if that takes far longer than sorting and copying them would.
+// Promotes many more blocks than fit in the cheaper zones, and fails if that takes far longer than
+// sorting and copying them would. Their padding leaves gaps there that almost hold the rest.
+import random
 import zoneheap { Request, Zone, ZoneHeap }
 
-const count = 60_000
+const count = 100_000
 
-// Promotion needs about 50 ms. One that tries every gap for each block needs over 10 s.
+// Promotion needs about 0.1 s. One that tries every gap for each block needs up to a minute.
 const time_limit = 3s
 
 fn controller() -> ZoneHeap {
@@ -15,15 +17,36 @@ fn controller() -> ZoneHeap {
   ])
 }
 
-fn main() {
-  var heap = controller()
-  for at in 0..count {
-    accesses = u32(100 + at * 7919 % 5000)
-    _ = heap.allocate(Request { size: 16, alignment: 64, accesses, is_movable: true })
+// Each block's size and alignment are drawn from these.
+fn time_promotion(sizes: [Int], alignments: [Int]) {
+  var heap = controller(), rng = random.new(1)
+  for _ in 0..count {
+    _ = heap.allocate(Request {
+      size: sizes[rng.below(sizes.size)],
+      alignment: alignments[rng.below(alignments.size)],
+      accesses: u32(rng.below(5000)),
+      is_movable: true,
+    })
   }
 
   start = Clock.monotonic()
   moves = heap.promote()
   time = Clock.monotonic() - start
-  if time > time_limit { panic("{moves.size} moves took {time}") }
+  if moves.is_empty() or time > time_limit {
+    Log.line("{moves.size} moves took {time}, for sizes to {sizes.max() else 0} at {alignments}")
+    panic("expected that promotion moves blocks in time")
+  }
+}
+
+fn main() {
+  size_mixes: List<List<Int>> = [
+    List.filled_by(128, at => at + 1),
+    List.filled_by(24, at => at + 1),
+    [16],
+    [64],
+  ]
+  alignment_mixes: List<List<Int>> = [[1], [8], [64], [8, 16, 128], [1, 2, 4, 8, 16, 32, 64]]
+  for sizes in size_mixes {
+    for alignments in alignment_mixes { time_promotion(sizes, alignments) }
+  }
 }
