@@ -62,6 +62,12 @@ fn candidates_for(layout: Layout, zone: u8) -> List<Candidate> {
   candidates
 }
 
+// For each alignment, the smallest size that a zone's open part has had no room for. A search that
+// fails may try every gap, so it isn't repeated for a block that's at least as large.
+data Misses { smallest: [Int; 63] = [Int.max_value(); 63] }
+
+fn Misses.rules_out(self, needs: Needs) -> Bool { needs.size >= @smallest[needs.alignment_bits] }
+
 // Fills the zones from the cheapest on. By a zone's turn, every block that will leave it has left,
 // so no block is copied twice and a second call finds nothing to do.
 internal fn promote(edit layout: Layout, edit region: [u8]) -> List<Move> {
@@ -88,6 +94,7 @@ internal fn promote(edit layout: Layout, edit region: [u8]) -> List<Move> {
     invariant every earlier in 0..turn { is_settled(layout, order[earlier]) }
 
     candidates = candidates_for(layout, zone)
+    var misses = Misses {}
     for tried, candidate in candidates {
       invariant every earlier in 0..turn { is_settled(layout, order[earlier]) }
       invariant every id in 0..layout.slots.size {
@@ -96,6 +103,7 @@ internal fn promote(edit layout: Layout, edit region: [u8]) -> List<Move> {
         }
       }
 
+      invariant misses.are_true(layout, zone)
       invariant layout.memories == old layout.memories
       invariant lists_the_moves(moves, old layout, layout)
       invariant every move in moves {
@@ -103,7 +111,7 @@ internal fn promote(edit layout: Layout, edit region: [u8]) -> List<Move> {
       }
 
       spec before = layout
-      if try_move(edit layout, edit region, candidate.id, zone) is some(move) {
+      if try_move(edit layout, edit region, edit misses, candidate.id, zone) is some(move) {
         proof one_more_move(moves, move, old layout, before, layout)
         proof move_makes_no_chances(move, before, layout)
         moves.push(move)
@@ -115,8 +123,15 @@ internal fn promote(edit layout: Layout, edit region: [u8]) -> List<Move> {
 }
 
 // Moves a block and its contents to the open part of a zone, if that pays and there's room.
-fn try_move(edit layout: Layout, edit region: [u8], id: u32, zone: u8) -> Move? {
+fn try_move(
+  edit layout: Layout,
+  edit region: [u8],
+  edit misses: Misses,
+  id: u32,
+  zone: u8,
+) -> Move? {
   proved require id < layout.slots.size and zone < layout.memories.size
+  proved require misses.are_true(layout, zone)
   proved require every memory in layout.memories { memory.end <= region.size }
   claim never panics
   claim terminates
@@ -130,6 +145,7 @@ fn try_move(edit layout: Layout, edit region: [u8], id: u32, zone: u8) -> Move? 
   }
 
   claim (result is not none) == could_move(old layout, id, zone)
+  claim if result is none { misses.are_true(layout, zone) } else { misses == old misses }
   claim every other, slot in layout.slots {
     other == id or slot.location() == (old layout).slots[other].location()
   }
@@ -139,7 +155,13 @@ fn try_move(edit layout: Layout, edit region: [u8], id: u32, zone: u8) -> Move? 
 
   slot = layout.slots[id]
   saving = try saving_of(slot.needs, layout.memories[slot.zone], layout.memories[zone])
-  spot = try layout.find(zone, :open_part, slot.needs)
+  if misses.rules_out(slot.needs) { return none }
+  spot = layout.find(zone, :open_part, slot.needs) else {
+    proof larger_blocks_miss_too(layout, zone, slot.needs)
+    misses.smallest[slot.needs.alignment_bits] = slot.needs.size
+    return none
+  }
+
   prove layout.has_room_at(zone, :open_part, slot.needs, spot.start)
   block = layout.relocate(id, spot)
   prove every other, it in layout.slots {
@@ -212,6 +234,13 @@ internal spec fn could_move(layout: Layout, id: Int, zone: Int) -> Bool {
     and layout.memories.get(zone) is some(to)
     and would_gain(slot.needs, from, to)
     and layout.has_room(zone, :open_part, slot.needs)
+}
+
+// Whether no block that these misses rule out could move to the zone.
+spec fn Misses.are_true(self, layout: Layout, zone: Int) -> Bool {
+  every id, slot in layout.slots {
+    if @rules_out(slot.needs) { not could_move(layout, id, zone) }
+  }
 }
 
 spec fn is_settled(layout: Layout, zone: Int) -> Bool {

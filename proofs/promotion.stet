@@ -56,3 +56,23 @@ proof fn move_makes_no_chances(move: Move, before: Layout, after: Layout) {
     }
   }
 }
+
+// Where a block has no room, nor has a larger one of the same alignment.
+proof fn larger_blocks_miss_too(layout: Layout, zone: Int, needs: Needs) {
+  require not layout.has_room(zone, :open_part, needs)
+  claim every id, slot in layout.slots {
+    if slot.needs.alignment_bits == needs.alignment_bits and slot.needs.size >= needs.size {
+      not could_move(layout, id, zone)
+    }
+  }
+
+  prove every slot in layout.slots {
+    every start: Int {
+      if slot.needs.alignment_bits == needs.alignment_bits
+          and slot.needs.size >= needs.size
+          and layout.has_room_at(zone, :open_part, slot.needs, start) {
+        layout.has_room_at(zone, :open_part, needs, start)
+      }
+    }
+  }
+}
