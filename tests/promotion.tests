@@ -88,3 +88,16 @@ test "a driver can keep its addresses by block, and mend them from the moves" {
   for move in heap.promote() { addresses[move.block] = move.to.start }
   expect blocks.map(block => addresses[block]) == [400, 0]
 }
+
+test "of two zones that cost the same, a block is promoted to the less scarce one" {
+  both = Zone { start: 0, size: 100, abilities: :fast_and_device, cycles: 1 }
+  fast = Zone { start: 100, size: 100, abilities: :fast, cycles: 1 }
+  slow = Zone { start: 200, size: 1000, cycles: 10 }
+  zones: List<Zone> = each([both, fast, slow], [fast, both, slow])
+  var heap = heap_of(zones)
+  _ = heap.allocate(movable(50, 1000))
+  expect heap.promote().map(move => move.to.start) == [100]
+
+  frame = heap.allocate(Request { size: 100, required: :device })
+  expect heap.locate(frame)?.start == 0
+}
