@@ -122,6 +122,7 @@ fn Run.promote(edit self) {
     expect move.saving > 0 and move.saving == @model.saving(held, @model.zones[move.to.zone])
     expect @model.may_move_to(held, move.to)
     expect not @model.has_better_move(move)
+    expect not @model.wastes_scarce_memory(held, @model.zones[move.to.zone])
     expect moves.count(other => other.block == move.block) == 1
     @model.held[index].at = move.to
   }

@@ -53,11 +53,15 @@ fn Model.count_free(self, start: Int, end: Int) -> Int {
   end - start - taken
 }
 
+fn Model.supply(self, abilities: [Str]) -> Int {
+  @zones.filter(zone => has_all(zone, abilities)).sum(zone => zone.size)
+}
+
 fn Model.best_zone(self, zones: [Zone], wanted: [Str]) -> Int? {
   best = try zones.min_by(zone => {
     lacking = ["fast", "device"].count(name => wanted.has(name) and not has_all(zone, [name]))
     wasted = names(zone.abilities).filter(name => not wanted.has(name))
-    (lacking, -@zones.filter(other => has_all(other, wasted)).sum(other => other.size), zone.cycles)
+    (lacking, -@supply(wasted), zone.cycles)
   })
 
   @zones.find(best)
@@ -137,6 +141,13 @@ pub fn Model.has_better_move(self, move: Move) -> Bool {
       i128(saving) * move.to.size > to_beat and @has_room(zone, held.request, open_end(zone))
     })
   }
+}
+
+// Whether the block could have saved as much in memory that's less scarce than this zone's.
+pub fn Model.wastes_scarce_memory(self, held: Held, to: Zone) -> Bool {
+  @zones.any(zone => @saving(held, zone) >= @saving(held, to)
+    and @supply(names(zone.abilities)) > @supply(names(to.abilities))
+    and @has_room(zone, held.request, open_end(zone)))
 }
 
 pub fn Model.cost(self) -> Int {
