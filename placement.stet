@@ -1,7 +1,7 @@
 // Which zone a new block goes in.
 import ./abilities { Abilities }
 import ./layout { Layout, Needs, Spot, is_allowed }
-import ./zones { Memory, max_zones }
+import ./zones { Memory, max_zones, supply_of }
 
 // For each set of abilities that a request may want, all the zones, with the best suited first.
 internal type Ranking { orders: List<List<u8>> }
@@ -30,8 +30,7 @@ fn rank(memories: [Memory], zone: u8, wanted: Abilities) -> (Int, Int, u32) {
 
   memory = memories[zone]
   wasted = memory.abilities.without(wanted)
-  supply = memories.sum(it => if it.abilities.has_all(wasted) { Int(it.end - it.start) } else { 0 })
-  (wanted.without(memory.abilities).count(), -supply, memory.cycles)
+  (wanted.without(memory.abilities).count(), -supply_of(memories, wasted), memory.cycles)
 }
 
 // Finds the best place for a block, if it may have any.

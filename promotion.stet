@@ -2,7 +2,7 @@
 part proofs/promotion
 
 import ./layout { Block, Layout, Location, Needs, Slot }
-import ./zones { Memory }
+import ./zones { Memory, supply_of }
 
 // A copy reads and writes this many bytes in each access.
 const word_size = 4
@@ -68,8 +68,9 @@ data Misses { smallest: [Int; 63] = [Int.max_value(); 63] }
 
 fn Misses.rules_out(self, needs: Needs) -> Bool { needs.size >= @smallest[needs.alignment_bits] }
 
-// Fills the zones from the cheapest on. By a zone's turn, every block that will leave it has left,
-// so no block is copied twice and a second call finds nothing to do.
+// Fills the zones from the cheapest on, and the least scarce first where they cost the same. By a
+// zone's turn, every block that will leave it has left, so no block is copied twice and a second
+// call finds nothing to do.
 internal fn promote(edit layout: Layout, edit region: [u8]) -> List<Move> {
   proved require every memory in layout.memories { memory.end <= region.size }
   claim never panics
@@ -84,7 +85,11 @@ internal fn promote(edit layout: Layout, edit region: [u8]) -> List<Move> {
 
   zones = List.filled_by(layout.memories.size, zone => u8(zone))
   var moves = List<Move>()
-  order = zones.sorted_by(zone => layout.memories[zone].cycles)
+  order = zones.sorted_by(zone => {
+    memory = layout.memories[zone]
+    (memory.cycles, -supply_of(layout.memories, memory.abilities))
+  })
+
   for turn, zone in order {
     invariant lists_the_moves(moves, old layout, layout)
     invariant every move in moves {

@@ -61,6 +61,15 @@ internal fn Memory.opens_reserve_to(self, required: Abilities) -> Bool {
   required.shared_with(@reserved_for) != :plain
 }
 
+// How many bytes have all of these abilities. The fewer there are, the scarcer those are.
+internal fn supply_of(memories: [Memory], abilities: Abilities) -> Int {
+  require memories.size <= max_zones
+  claim never panics
+  claim result >= 0
+
+  memories.sum(it => if it.abilities.has_all(abilities) { Int(it.end - it.start) } else { 0 })
+}
+
 internal spec fn Memory.reserve_holds_any(self, start: Int, size: Int) -> Bool {
   max(start, @reserve_start) < min(start + size, @end)
 }

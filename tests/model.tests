@@ -145,9 +145,11 @@ pub fn Model.has_better_move(self, move: Move) -> Bool {
 
 // Whether the block could have saved as much in memory that's less scarce than this zone's.
 pub fn Model.wastes_scarce_memory(self, held: Held, to: Zone) -> Bool {
-  @zones.any(zone => @saving(held, zone) >= @saving(held, to)
-    and @supply(names(zone.abilities)) > @supply(names(to.abilities))
-    and @has_room(zone, held.request, open_end(zone)))
+  @zones.any(
+    zone => @saving(held, zone) >= @saving(held, to)
+      and @supply(names(zone.abilities)) > @supply(names(to.abilities))
+      and @has_room(zone, held.request, open_end(zone))
+  )
 }
 
 pub fn Model.cost(self) -> Int {
