@@ -50,6 +50,16 @@ test "a full zone, a fragmented one and a gap that's out of line are told apart"
   expect reason(edit heap, Request { size: 20, required: :fast, alignment: 4 }) is none
 }
 
+test "an alignment that even an empty heap couldn't meet is blamed, whatever else is there" {
+  var heap = controller()
+
+  // The camera's zone is 100..400, so it has only 144 bytes from a multiple of 256.
+  frame = Request { size: 200, required: :device, alignment: 256 }
+  expect reason(edit heap, frame) == :misaligned
+  _ = heap.allocate(each(Request { ..frame, size: 1 }, Request { size: 300, required: :device }))
+  expect reason(edit heap, frame) == :misaligned
+}
+
 fn message(request: Request, why: Reason) -> Text { "{Refusal { request, reason: why }}" }
 
 test message {
