@@ -141,6 +141,7 @@ internal spec fn is_true_reason(reason: Reason, layout: Layout, request: Request
   has_gap = request.needs() is some(needs)
     and needs.alignment_bits > 0
     and any zone in 0..zones { has_unaligned_room(layout, zone, needs) }
+  could_fit = fits_when_empty(layout, request, zones)
   match reason {
     :bad_size => size < 1
     :bad_alignment => not alignment.is_power_of_two()
@@ -154,8 +155,20 @@ internal spec fn is_true_reason(reason: Reason, layout: Layout, request: Request
     :too_large(most) => size > most and is_most(most, zones, layout, required, :usable)
     :misaligned => has_gap
     :fragmented(free) =>
-      size <= free and is_most(free, zones, layout, required, :free) and not has_gap
-    :full(free) => size > free and is_most(free, zones, layout, required, :free)
+      could_fit and size <= free and is_most(free, zones, layout, required, :free) and not has_gap
+    :full(free) => could_fit and size > free and is_most(free, zones, layout, required, :free)
+  }
+}
+
+// Whether one of the first few zones would have a place for the request, if every block were freed.
+spec fn fits_when_empty(layout: Layout, request: Request, zones: Int) -> Bool {
+  request.alignment >= 1 and any zone in 0..zones {
+    layout.memories.get(zone) is some(memory) and any start: Int {
+      start % request.alignment == 0
+        and memory.start <= start
+        and start + request.size
+          <= memory.start + bytes_for(layout, zone, request.required, :usable)
+    }
   }
 }
 

@@ -100,6 +100,9 @@ pub fn Model.reason(self, request: Request) -> Reason {
   usable = able.map(zone => @usable_end(zone, request) - zone.start).max() else 0
   if request.size > usable { return :too_large(usable) }
 
+  empty = Model { zones: @zones }
+  if empty.choose(request) is none { return :misaligned }
+
   unaligned = Request { ..request, alignment: 1 }
   if able.any(zone => @has_room(zone, unaligned, @usable_end(zone, request))) { return :misaligned }
 
