@@ -275,7 +275,7 @@ inline fn Slot.has_gap_for(self, needs: Needs, limit: u32) -> Bool {
   aligned(@end(), needs.alignment_bits) + needs.size <= min(@gap_end, limit)
 }
 
-fn aligned(address: u32, bits: AlignmentBits) -> Int {
+internal fn aligned(address: u32, bits: AlignmentBits) -> Int {
   claim result % (1 << bits) == 0 and address <= result < address + (1 << bits)
 
   alignment = 1 << bits

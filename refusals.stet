@@ -1,7 +1,7 @@
 // Why a request was refused.
 import ./abilities { Abilities }
 import ./gaps { Reach }
-import ./layout { Layout, Needs }
+import ./layout { Layout, Needs, aligned }
 import ./placement { has_open_room, has_reserve_room }
 import ./requests { Request }
 
@@ -18,11 +18,13 @@ pub type Reason =
   | no_zone_has(Abilities)
   // The block would fit in this zone, but only by using a reserve that's kept for others.
   | reserved(Int)
-  // Even an empty heap would have room for only this many bytes.
+  // Even an empty heap would have room for only this many bytes, or fewer at an alignment.
   | too_large(Int)
-  // There's a gap of the size, but not at the alignment.
+  // There's a gap of the size, but not at the alignment. Or an empty heap would have such a gap,
+  // and none at the alignment.
   | misaligned
-  // A zone has this many bytes free, which would be enough if they were in one piece.
+  // A zone has this many bytes free, which is enough, but not in one piece. With this reason and
+  // the next, freeing blocks can always make room.
   | fragmented(Int)
   // No zone has more than this many bytes free.
   | full(Int)
@@ -87,15 +89,36 @@ fn reason_for(layout: Layout, request: Request) -> Reason {
       }
     }
 
-    limit = if is_demanding { memory.end } else { memory.reserve_start }
     free = layout.free_bytes[zone]
-    most_usable = max(most_usable, Int(limit - memory.start))
+    most_usable = max(most_usable, Int(memory.end_for(request.required) - memory.start))
     most_free = max(most_free, free.open + if is_demanding { free.reserved } else { 0 })
   }
 
   if request.size > most_usable { return :too_large(most_usable) }
-  if has_gap { return :misaligned }
+  if has_gap or not could_ever_fit(layout, request) { return :misaligned }
   if request.size <= most_free { :fragmented(most_free) } else { :full(most_free) }
+}
+
+fn could_ever_fit(layout: Layout, request: Request) -> Bool {
+  proved require request.size >= 1 and request.alignment.is_power_of_two()
+  claim never panics
+  claim result == fits_when_empty(layout, request)
+
+  needs = request.needs() else return false
+  for zone, memory in layout.memories {
+    invariant every done in 0..zone {
+      every start: Int { not fits_when_empty_at(layout, request, done, start) }
+    }
+
+    if not memory.abilities.has_all(needs.required) { continue }
+    first = aligned(memory.start, needs.alignment_bits)
+    if first + needs.size <= memory.end_for(needs.required) {
+      prove fits_when_empty_at(layout, request, zone, first)
+      return true
+    }
+  }
+
+  false
 }
 
 fn fits(layout: Layout, zone: Int, reach: Reach, needs: Needs) -> Bool {
@@ -141,7 +164,7 @@ internal spec fn is_true_reason(reason: Reason, layout: Layout, request: Request
   has_gap = request.needs() is some(needs)
     and needs.alignment_bits > 0
     and any zone in 0..zones { has_unaligned_room(layout, zone, needs) }
-  could_fit = fits_when_empty(layout, request, zones)
+  could_fit = fits_when_empty(layout, request)
   match reason {
     :bad_size => size < 1
     :bad_alignment => not alignment.is_power_of_two()
@@ -154,22 +177,27 @@ internal spec fn is_true_reason(reason: Reason, layout: Layout, request: Request
       and layout.has_room(zone, :reserve, needs)
     :too_large(most) => size > most and is_most(most, zones, layout, required, :usable)
     :misaligned => has_gap
+      or (not could_fit
+        and any zone in 0..zones { size <= bytes_for(layout, zone, required, :usable) })
     :fragmented(free) =>
       could_fit and size <= free and is_most(free, zones, layout, required, :free) and not has_gap
     :full(free) => could_fit and size > free and is_most(free, zones, layout, required, :free)
   }
 }
 
-// Whether one of the first few zones would have a place for the request, if every block were freed.
-spec fn fits_when_empty(layout: Layout, request: Request, zones: Int) -> Bool {
-  request.alignment >= 1 and any zone in 0..zones {
-    layout.memories.get(zone) is some(memory) and any start: Int {
-      start % request.alignment == 0
-        and memory.start <= start
-        and start + request.size
-          <= memory.start + bytes_for(layout, zone, request.required, :usable)
-    }
+// Whether a zone would have a place for the request, if every block were freed.
+spec fn fits_when_empty(layout: Layout, request: Request) -> Bool {
+  any zone in 0..layout.memories.size {
+    any start: Int { fits_when_empty_at(layout, request, zone, start) }
   }
+}
+
+spec fn fits_when_empty_at(layout: Layout, request: Request, zone: Int, start: Int) -> Bool {
+  memory = layout.memories.get(zone) else return false
+  request.alignment >= 1
+    and start % request.alignment == 0
+    and memory.start <= start
+    and start + request.size <= memory.start + bytes_for(layout, zone, request.required, :usable)
 }
 
 internal spec fn has_no_open_room(layout: Layout, request: Request) -> Bool {

@@ -61,6 +61,11 @@ internal fn Memory.opens_reserve_to(self, required: Abilities) -> Bool {
   required.shared_with(@reserved_for) != :plain
 }
 
+// Where the bytes that a request with these requirements may use end.
+internal fn Memory.end_for(self, required: Abilities) -> u32 {
+  if @opens_reserve_to(required) { @end } else { @reserve_start }
+}
+
 // How many bytes have all of these abilities. The fewer there are, the scarcer those are.
 internal fn supply_of(memories: [Memory], abilities: Abilities) -> Int {
   require memories.size <= max_zones
