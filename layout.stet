@@ -86,7 +86,8 @@ internal type Layout {
   claim every slot in @slots {
     slot.zone < @memories.size and slot.start + slot.needs.size <= slot.gap_end
   }
-  // No byte belongs to two slots, and each block is where it's allowed to be.
+  // No byte belongs to two slots, and each block is where it's allowed to be. A freed block is
+  // never moved, and costs nothing.
   claim every i, a in @slots {
     every j, b in @slots { i == j or a.is_apart_from(b) }
   }
@@ -94,7 +95,7 @@ internal type Layout {
     if slot.needs.size > 0 {
       is_allowed(@memories, slot.zone, slot.start, slot.needs)
     } else {
-      not slot.needs.is_movable
+      not slot.needs.is_movable and slot.needs.accesses == 0
     }
   }
   // Each zone's ring starts at its first byte, and covers it.
