@@ -108,7 +108,9 @@ internal fn promote(edit layout: Layout, edit region: [u8]) -> List<Move> {
         }
       }
 
+      // During a zone's turn its room only shrinks, so a miss stays a miss.
       invariant misses.are_true(layout, zone)
+
       invariant layout.memories == old layout.memories
       invariant lists_the_moves(moves, old layout, layout)
       invariant every move in moves {

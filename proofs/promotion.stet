@@ -65,14 +65,4 @@ proof fn larger_blocks_miss_too(layout: Layout, zone: Int, needs: Needs) {
       not could_move(layout, id, zone)
     }
   }
-
-  prove every slot in layout.slots {
-    every start: Int {
-      if slot.needs.alignment_bits == needs.alignment_bits
-          and slot.needs.size >= needs.size
-          and layout.has_room_at(zone, :open_part, slot.needs, start) {
-        layout.has_room_at(zone, :open_part, needs, start)
-      }
-    }
-  }
 }
