@@ -17,6 +17,16 @@ pub fn controller() -> ZoneHeap {
   ])
 }
 
+// The README's controller, or one like it with another zone for the camera.
+pub fn full_size_controller(camera_size: Int = 14_336, reserve: Int = 9600) -> ZoneHeap {
+  slow_start = 2048 + camera_size
+  ZoneHeap.new(List.filled(65_536, u8(0)), [
+    Zone { start: 0, size: 2048, abilities: :fast, cycles: 1, reserve: 1024 },
+    Zone { start: 2048, size: camera_size, abilities: :device, cycles: 4, reserve },
+    Zone { start: slow_start, size: 65_536 - slow_start, cycles: 12 },
+  ])
+}
+
 pub fn zone_of(heap: ZoneHeap, block: Block) -> Int? { heap.locate(block)?.zone }
 
 // Allocates a block, and returns the zone that it went in.

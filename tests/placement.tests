@@ -1,5 +1,7 @@
 import zoneheap { FreeBytes, Refusal, Request, Zone, ZoneHeap }
-import ./club { camera_zone, controller, fast_zone, heap_of, place, slow_zone }
+import ./club {
+  camera_zone, controller, fast_zone, full_size_controller, heap_of, place, slow_zone,
+}
 
 test "a block goes where its requirements and preferences say" {
   var heap = controller()
@@ -79,12 +81,7 @@ test "a new block never equals a freed one, even at the same address" {
 
 // The README's zones, with the camera zone's open part full.
 fn heap_with_camera_reserve(reserve: Int) -> ZoneHeap {
-  var heap = ZoneHeap.new(List.filled(65_536, u8(0)), [
-    Zone { start: 0, size: 2048, abilities: :fast, cycles: 1, reserve: 1024 },
-    Zone { start: 2048, size: 14_336, abilities: :device, cycles: 4, reserve },
-    Zone { start: 16_384, size: 49_152, cycles: 12 },
-  ])
-
+  var heap = full_size_controller(reserve: reserve)
   _ = heap.allocate(Request { size: 14_336 - reserve, preferred: :device })
   expect heap.free_bytes()[camera_zone] == FreeBytes { open: 0, reserved: reserve }
   heap
