@@ -107,6 +107,25 @@ pub fn ZoneHeap.allocate(edit self, request: Request) -> Block fails Refusal {
     }
   }
 
+  // It lies across a reserve's start only if every place in that zone does, and gets the first.
+  claim if succeeds and @locate(result) is some(at) {
+    reserve_start = @layout.memories[at.zone].reserve_start
+    every start: Int {
+      if at.start < reserve_start < at.start + at.size
+          and (old self).may_place(request, at.zone, start) {
+        at.start <= start < reserve_start
+      }
+    }
+  }
+
+  // Inside a reserve, it's at the first multiple of its alignment in a free stretch of that
+  // reserve.
+  claim if succeeds and @locate(result) is some(at) {
+    sooner = at.start - request.alignment
+    sooner < @layout.memories[at.zone].reserve_start
+      or not (old @layout).is_free(sooner, request.alignment)
+  }
+
   needs = request.needs() else fail refusals.explain(@layout, request)
   proof places_are_room(self, request, needs)
   spot = @ranking.choose(@layout, needs) else fail refusals.explain(@layout, request)

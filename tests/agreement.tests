@@ -79,10 +79,8 @@ fn Run.allocate(edit self) {
   expect at.zone == zone and at.size == request.size
   expect at.start >= @model.zones[zone].start and @model.fits_at(request, at.start, end)
 
-  // One that lies across the start of a reserve couldn't have started sooner.
-  if at.start < open_end(@model.zones[zone]) < at.start + at.size {
-    sooner = at.start - request.alignment
-    expect sooner < @model.zones[zone].start or not @model.fits_at(request, sooner, end)
+  if at.start + at.size > open_end(@model.zones[zone]) {
+    expect @model.reserve_starts(@model.zones[zone], request).has(at.start)
   }
 
   contents = List.filled_by(min(request.size, filled_size), _ => u8(@rng.below(256)))

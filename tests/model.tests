@@ -47,6 +47,22 @@ pub fn Model.has_room(self, zone: Zone, request: Request, end: Int) -> Bool {
   gap_start.round_up(request.alignment) + request.size <= end
 }
 
+// Where a request that no open part holds may start in this zone. That's the first multiple of its
+// alignment in any free stretch of the reserve that holds it, or else the soonest that it fits.
+pub fn Model.reserve_starts(self, zone: Zone, request: Request) -> List<Int> {
+  inside = @starts_between(open_end(zone), zone.start + zone.size, request)
+  if not inside.is_empty() { return inside }
+  copy @starts_between(zone.start, zone.start + zone.size, request).sorted().first_items(1)
+}
+
+// The first aligned address of each free stretch of these bytes that holds the request.
+fn Model.starts_between(self, start: Int, end: Int, request: Request) -> List<Int> {
+  block_ends = @held.map(held => held.at.start + held.at.size).filter(it => start < it < end)
+  (block_ends + [start])
+    .map(it => it.round_up(request.alignment))
+    .filter(it => @fits_at(request, it, end))
+}
+
 fn Model.count_free(self, start: Int, end: Int) -> Int {
   taken =
     @held.sum(held => max(0, min(end, held.at.start + held.at.size) - max(start, held.at.start)))

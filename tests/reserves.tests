@@ -1,6 +1,7 @@
 // Where a demanding block goes in a reserve, and what a reserve is sure to hold.
-import zoneheap { FreeBytes, Request, ZoneHeap }
-import ./club { camera_zone, full_size_controller }
+import random
+import zoneheap { Abilities, Block, FreeBytes, Request, Zone, ZoneHeap }
+import ./club { camera_zone, full_size_controller, heap_of, zone_of }
 
 const frame = Request { size: 9600, required: :device, alignment: 64 }
 
@@ -40,4 +41,56 @@ test "a block that's promoted to the camera's memory doesn't keep a frame out" {
     == 25_984
   expect heap.promote().map(move => (move.to.start, move.saving)) == [(2048, 391_808)]
   expect address_for(edit heap, frame) == 6784
+}
+
+// The camera's reserve starts anywhere, and has room for this many blocks and perhaps part of
+// another. The cheapest zone may be able to take them too.
+fn any_heap_for(edit rng: random.Rng, count: Int, kept: Request) -> ZoneHeap {
+  stride = kept.size.round_up(kept.alignment)
+  start = 1 + rng.below(70)
+  reserve_start = start + rng.below(3 * stride)
+  last_start = reserve_start.round_up(kept.alignment) + (count - 1) * stride
+  end = last_start + kept.size + rng.below(2) * rng.below(stride)
+  heap_of([
+    Zone { start: 0, size: start, abilities: Abilities.all[rng.below(4)], cycles: 1 },
+    Zone { start, size: end - start, abilities: :device, cycles: 4, reserve: end - reserve_start },
+    Zone { start: end, size: 1 + rng.below(200), cycles: 12 },
+  ])
+}
+
+fn with_any_use(edit rng: random.Rng, request: Request) -> Request {
+  Request {
+    ..request,
+    preferred: Abilities.all[rng.below(4)],
+    accesses: u32(rng.below(200)),
+    is_movable: rng.below(2) == 0,
+  }
+}
+
+fn free_any(edit rng: random.Rng, edit heap: ZoneHeap, edit blocks: List<Block>) {
+  if not blocks.is_empty() { expect heap.free(blocks.swap_remove(rng.below(blocks.size))) }
+}
+
+test "a reserve holds all the equal blocks that it has room for, whatever else happens" (
+  seed: Int,
+) {
+  var rng = random.new(seed)
+  count = 1 + rng.below(5)
+  kept = Request { size: 1 + rng.below(40), required: :device, alignment: 1 << rng.below(7) }
+  var heap = any_heap_for(edit rng, count, kept), equals = List<Block>(), others = List<Block>()
+  for _ in 0..300 {
+    match rng.below(12) {
+      0..=3 => {
+        held = equals.count(block => zone_of(heap, block) == camera_zone)
+        equals.push(heap.allocate(with_any_use(edit rng, kept))) catch _ { expect held >= count }
+      }
+      4..=5 => {
+        other = Request { size: 1 + rng.below(kept.size + 8), alignment: 1 << rng.below(4) }
+        others.push(heap.allocate(with_any_use(edit rng, other))) catch _ {}
+      }
+      6..=8 => free_any(edit rng, edit heap, edit equals)
+      9..=10 => free_any(edit rng, edit heap, edit others)
+      else => _ = heap.promote()
+    }
+  }
 }
