@@ -254,8 +254,13 @@ internal inline fn Gaps.find(
 
   bins = if reach == :open_part { @open } else { @reserved }
   if bins.find_quickly(size, fits) is some(slot) { return slot }
-  if @border != no_slot and fits(@border) { return @border }
+  if @find_at_border(fits) is some(slot) { return slot }
   bins.find_slowly(links, size, fits)
+}
+
+// Returns the gap that runs up to or into the reserve, if there is one and `fits` accepts it.
+internal inline fn Gaps.find_at_border(self, fits: fn(u32) -> Bool) -> u32? {
+  if @border != no_slot and fits(@border) { @border } else { none }
 }
 
 // The bytes that its lists' heads take, apart from the record itself.

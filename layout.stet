@@ -197,8 +197,8 @@ internal fn Layout.slot_of(self, block: Block) -> Slot? {
   if slot.generation == block.generation and slot.needs.size > 0 { slot } else { none }
 }
 
-// Finds a place in a zone, if there is one. A search of the reserve may return a place that begins
-// in the open part.
+// Finds a place in a zone, if there is one. A search of the reserve returns a place that begins in
+// the open part only if there's none wholly inside the reserve.
 internal inline fn Layout.find(self, zone: u8, reach: Reach, needs: Needs) -> Spot? {
   proved require zone < @memories.size and needs.size > 0
   claim never panics
@@ -213,6 +213,7 @@ internal inline fn Layout.find(self, zone: u8, reach: Reach, needs: Needs) -> Sp
   }
 
   claim if result is some(spot) { @is_spot_for(spot, needs) }
+  claim if result is some(spot) { @packs_reserve(spot, needs) }
   claim if result is not none {
     @has_room(zone, reach, needs) or @has_room(zone, :open_part, needs)
   }
@@ -223,7 +224,7 @@ internal inline fn Layout.find(self, zone: u8, reach: Reach, needs: Needs) -> Sp
   memory = @memories[zone]
   prove every start: Int {
     if @has_room_at(zone, reach, needs, start) {
-      any id: u32 { @is_found_in(id, zone, reach, needs) }
+      any id: u32 { @is_found_in(id, zone, reach, needs, start) }
     }
   } by {
     room_is_in_a_searched_gap(self, zone, reach, needs, start)
@@ -234,15 +235,33 @@ internal inline fn Layout.find(self, zone: u8, reach: Reach, needs: Needs) -> Sp
       or (id < @slots.size and @slots[id].zone == zone and @is_in_use(id))
   }
 
-  limit = if reach == :open_part { memory.reserve_start } else { memory.end }
-  after = try find_gap(@gaps[zone], @bin_links, @slots, reach, needs, limit)
-  start = u32(aligned(@slots[after].end(), needs.alignment_bits))
-  if start < memory.start { panic("a zone's index has only its own gaps") }
+  var bounds = bounds_of(memory, reach)
+  var found = find_gap(@gaps[zone], @bin_links, @slots, reach, needs, bounds)
+
+  // This comes last, since a block across the reserve's start shifts those after it, and can leave
+  // a reserve that's sized for several without room for them all.
+  if found is none and reach == :reserve {
+    bounds.start = memory.start
+    found = @gaps[zone].find_at_border(id => @slots[id].has_gap_for(needs, bounds))
+  }
+
+  after = try found
+  start = u32(@slots[after].first_start(needs, bounds))
   prove @has_room_at(zone, reach, needs, start) or @has_room_at(zone, :open_part, needs, start)
   Spot { zone, after, start }
 }
 
-// Returns a slot whose gap holds the block before the limit. It's given only these fields, since
+// The bytes start..end, which a block has to lie within.
+data Bounds { start: u32, end: u32 }
+
+fn bounds_of(memory: Memory, reach: Reach) -> Bounds {
+  match reach {
+    :open_part => Bounds { start: memory.start, end: memory.reserve_start }
+    :reserve => Bounds { start: memory.reserve_start, end: memory.end }
+  }
+}
+
+// Returns a slot whose gap holds the block within the bounds. It's given only these fields, since
 // its proof is out of reach with all of a Layout's claims in view.
 inline fn find_gap(
   gaps: Gaps,
@@ -250,7 +269,7 @@ inline fn find_gap(
   slots: [Slot],
   reach: Reach,
   needs: Needs,
-  limit: u32,
+  bounds: Bounds,
 ) -> u32? {
   proved require gaps.is_linked_by(links)
   proved require every id: u32 { gaps.place_of(id) is none or id < slots.size }
@@ -258,22 +277,27 @@ inline fn find_gap(
   claim never panics
   claim terminates
   claim if result is some(id) {
-    gaps.place_of(id) is not none and slots[id].has_gap_for(needs, limit)
+    gaps.place_of(id) is not none and slots[id].has_gap_for(needs, bounds)
   }
 
   claim if result is none {
     every id: u32 {
       if is_searched(gaps.place_of(id), reach, needs.size) {
-        not slots[id].has_gap_for(needs, limit)
+        not slots[id].has_gap_for(needs, bounds)
       }
     }
   }
 
-  gaps.find(links, reach, needs.size, id => slots[id].has_gap_for(needs, limit))
+  gaps.find(links, reach, needs.size, id => slots[id].has_gap_for(needs, bounds))
 }
 
-inline fn Slot.has_gap_for(self, needs: Needs, limit: u32) -> Bool {
-  aligned(@end(), needs.alignment_bits) + needs.size <= min(@gap_end, limit)
+inline fn Slot.has_gap_for(self, needs: Needs, bounds: Bounds) -> Bool {
+  @first_start(needs, bounds) + needs.size <= min(@gap_end, bounds.end)
+}
+
+// Where a block would start in this slot's gap.
+inline fn Slot.first_start(self, needs: Needs, bounds: Bounds) -> Int {
+  aligned(max(@end(), bounds.start), needs.alignment_bits)
 }
 
 internal fn aligned(address: u32, bits: AlignmentBits) -> Int {
@@ -511,6 +535,19 @@ internal spec fn Layout.has_room_at(
 
 internal spec fn Layout.has_room(self, zone: Int, reach: Reach, needs: Needs) -> Bool {
   any start: Int { @has_room_at(zone, reach, needs, start) }
+}
+
+// Whether a spot inside a reserve is the first of its free stretch, and one across a reserve's
+// start is the first of all that end in the reserve, none of which is wholly inside it.
+internal spec fn Layout.packs_reserve(self, spot: Spot, needs: Needs) -> Bool {
+  Memory { reserve_start, .. } = @memories.get(spot.zone) else return false
+  sooner = spot.start - needs.alignment()
+  (sooner < reserve_start or not @is_free(sooner, needs.alignment())) and every start: Int {
+    if spot.start < reserve_start < spot.start + needs.size
+        and @has_room_at(spot.zone, :reserve, needs, start) {
+      spot.start <= start < reserve_start
+    }
+  }
 }
 
 internal spec fn Layout.is_spot_for(self, spot: Spot, needs: Needs) -> Bool {

@@ -40,6 +40,7 @@ internal inline fn Ranking.choose(self, layout: Layout, needs: Needs) -> Spot? {
     is_allowed(layout.memories, spot.zone, spot.start, needs) and layout.is_spot_for(spot, needs)
   }
 
+  claim if result is some(spot) { layout.packs_reserve(spot, needs) }
   claim if result is none {
     every zone in 0..layout.memories.size {
       not has_open_room(layout, zone, needs) and not has_reserve_room(layout, zone, needs)
@@ -77,6 +78,7 @@ fn Ranking.choose_reserve(self, layout: Layout, needs: Needs) -> Spot? {
     is_allowed(layout.memories, spot.zone, spot.start, needs) and layout.is_spot_for(spot, needs)
   }
 
+  claim if result is some(spot) { layout.packs_reserve(spot, needs) }
   claim if result is none {
     every zone in 0..layout.memories.size { not has_reserve_room(layout, zone, needs) }
   }

@@ -14,9 +14,9 @@ pub data Zone {
   // What one access costs.
   cycles: u32,
   // How many bytes at its end are kept for demanding requests. They're in one piece, but a block
-  // can count only on those from the first multiple of its alignment. So to be sure of room for a
-  // block, make the reserve at least its size, and have the reserve start at a multiple of its
-  // alignment. That room is there until another demanding request takes some of it.
+  // can count only on those from the first multiple of its alignment. So to be sure of room for
+  // several equal blocks, start the reserve at a multiple of their alignment, and give each its
+  // size rounded up to that. A demanding block of another size or alignment can spoil this.
   reserve: Int = 0,
 }
 

@@ -43,14 +43,25 @@ spec fn Layout.place_for(self, zone: Int, id: u32) -> Place? {
   (try @gaps.get(zone)).place_for(slot.start + slot.needs.size, slot.gap_end)
 }
 
-// Whether a search tries this slot's gap, and accepts it.
-spec fn Layout.is_found_in(self, id: u32, zone: u8, reach: Reach, needs: Needs) -> Bool {
+// Whether a search tries this slot's gap, and finds a place there that's no later than this one.
+spec fn Layout.is_found_in(
+  self,
+  id: u32,
+  zone: u8,
+  reach: Reach,
+  needs: Needs,
+  start: Int,
+) -> Bool {
   @slots.get(id) is some(slot)
     and @memories.get(zone) is some(memory)
     and @gaps.get(zone) is some(gaps)
-    and is_searched(gaps.place_of(id), reach, needs.size)
-    and aligned(slot.end(), needs.alignment_bits) + needs.size
-      <= min(slot.gap_end, if reach == :open_part { memory.reserve_start } else { memory.end })
+    and start + needs.size <= slot.gap_end
+    and if start >= bounds_of(memory, reach).start {
+      is_searched(gaps.place_of(id), reach, needs.size)
+        and slot.first_start(needs, bounds_of(memory, reach)) <= start
+    } else {
+      gaps.place_of(id) == :border and aligned(slot.end(), needs.alignment_bits) <= start
+    }
 }
 
 // Follows a zone's ring from a slot, to the last one that starts at or before an address.
@@ -72,11 +83,14 @@ proof fn room_is_in_a_searched_gap(
   start: Int,
 ) {
   require needs.size > 0, layout.has_room_at(zone, reach, needs, start)
-  claim any id: u32 { layout.is_found_in(id, zone, reach, needs) }
+  claim any id: u32 { layout.is_found_in(id, zone, reach, needs, start) }
 
   id = layout.slot_with(zone, start)
   slot = layout.slots[id]
   prove layout.is_in_gap(id, start, needs.size)
   bins_are_in_order(needs.size, slot.gap_end - slot.end())
   prove aligned(slot.end(), needs.alignment_bits) <= start
+  bounds = bounds_of(layout.memories[zone], reach)
+  prove if start >= bounds.start { slot.first_start(needs, bounds) <= start }
+  prove layout.is_found_in(id, zone, reach, needs, start)
 }

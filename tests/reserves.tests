@@ -1,9 +1,11 @@
 // Where a demanding block goes in a reserve, and what a reserve is sure to hold.
 import random
-import zoneheap { Abilities, Block, FreeBytes, Request, Zone, ZoneHeap }
+import zoneheap { Abilities, Block, FreeBytes, Refusal, Request, Zone, ZoneHeap }
 import ./club { camera_zone, full_size_controller, heap_of, zone_of }
 
 const frame = Request { size: 9600, required: :device, alignment: 64 }
+
+fn for_device(size: Int) -> Request { Request { size, required: :device } }
 
 // Its camera's reserve starts at 6,784, as the README's does.
 fn two_frame_controller() -> ZoneHeap { full_size_controller(camera_size: 23_936, reserve: 19_200) }
@@ -41,6 +43,65 @@ test "a block that's promoted to the camera's memory doesn't keep a frame out" {
     == 25_984
   expect heap.promote().map(move => (move.to.start, move.saving)) == [(2048, 391_808)]
   expect address_for(edit heap, frame) == 6784
+}
+
+test "a frame in the reserve leaves the whole open part to others" {
+  var heap = full_size_controller()
+  expect address_for(edit heap, frame) == 6784
+  expect heap.free_bytes()[camera_zone] == FreeBytes { open: 4736, reserved: 0 }
+  expect address_for(edit heap, Request { size: 4736, preferred: :device }) == 2048
+  expect heap.allocate(for_device(64)) fails Refusal { reason: :full(0), .. }
+}
+
+test "the open part comes first" {
+  var heap = full_size_controller()
+  expect address_for(edit heap, for_device(4736)) == 2048
+}
+
+test "a block that's a byte too large for the open part goes wholly in the reserve" {
+  var heap = full_size_controller()
+  expect address_for(edit heap, for_device(4737)) == 6784
+  expect heap.free_bytes()[camera_zone] == FreeBytes { open: 4736, reserved: 4863 }
+}
+
+test "a block that's too large for the reserve takes as little of it as it can" {
+  var heap = full_size_controller()
+  expect address_for(edit heap, Request { ..frame, size: 12_000 }) == 2048
+  expect heap.free_bytes()[camera_zone] == FreeBytes { open: 0, reserved: 2336 }
+}
+
+test "a block that the reserve can't hold at its alignment lies across the start" {
+  var heap = full_size_controller()
+  expect address_for(edit heap, Request { ..frame, alignment: 256 }) == 2048
+  expect heap.free_bytes()[camera_zone] == FreeBytes { open: 0, reserved: 4736 }
+}
+
+test "a block starts at the reserve's first multiple of its alignment" {
+  var heap = full_size_controller()
+  expect address_for(edit heap, Request { ..frame, size: 9472, alignment: 256 }) == 6912
+  expect heap.free_bytes()[camera_zone] == FreeBytes { open: 4736, reserved: 128 }
+}
+
+test "the best zone is used, even if only another's reserve would hold the whole block" {
+  var heap = ZoneHeap.new(List.filled(300, u8(0)), [
+    Zone { start: 0, size: 100, abilities: :device, cycles: 1, reserve: 50 },
+    Zone { start: 100, size: 100, abilities: :device, cycles: 2, reserve: 80 },
+    Zone { start: 200, size: 100, cycles: 9 },
+  ])
+
+  expect address_for(edit heap, for_device(60)) == 0
+}
+
+test "a gap in the reserve is used, even if it's listed behind one that almost fits" {
+  var heap = ZoneHeap.new(List.filled(300, u8(0)), [
+    Zone { start: 0, size: 200, abilities: :device, cycles: 1, reserve: 180 },
+    Zone { start: 200, size: 100, cycles: 9 },
+  ])
+
+  blocks = [21, 21, 35, 21, 32, 21].map(size => heap.allocate(for_device(size)))
+  expect blocks.filter_map(block => heap.locate(block)?.start) == [20, 41, 62, 97, 118, 150]
+  for index in [0, 2, 4] { expect heap.free(blocks[index]) }
+  expect address_for(edit heap, for_device(35)) == 62
 }
 
 // The camera's reserve starts anywhere, and has room for this many blocks and perhaps part of
