@@ -1,5 +1,7 @@
 // Rules that compare calls which change a heap.
-import ./zoneheap { Abilities, Block, Location, Request, ZoneHeap }
+import ./zoneheap {
+  Abilities, Block, Location, Request, ZoneHeap, a_new_block_is_in_step, some_cell_is_free,
+}
 
 // Whatever a request takes of a reserve, it would have taken with any other preference, or none. So
 // no byte of a reserve is ever taken because of a preference. Nor does one cause a refusal.
@@ -50,4 +52,59 @@ pub fn a_write_stays_in_its_block(
         and (other == block or heap.bytes(other) == before.bytes(other))
     }
   )
+}
+
+// A call that changes a heap.
+pub type Call =
+  | allocate(Request)
+  | free(Block)
+  | write(Block, Size, u8)
+  | set_accesses(Block, u32)
+  | promote
+
+// Takes an empty heap in which a zone's reserve has room for `count` blocks like `kept`, and makes
+// any calls at all. Then `kept` is placed, unless the zone already holds that many demanding blocks
+// or was ever given one of another size or alignment.
+pub fn a_reserve_holds_its_equal_blocks(
+  take heap: ZoneHeap,
+  zone: Int,
+  count: Int,
+  kept: Request,
+  calls: [Call],
+) -> ProofOnly<Bool> {
+  proved require heap.has_reserve_for(zone, count, kept)
+  proved require every block: Block { heap.locate(block) is none }
+  claim result
+
+  spec var is_spoiled = false
+  for call in calls {
+    invariant is_spoiled or heap.is_in_step(zone, count, kept)
+
+    match call {
+      :allocate(request) => {
+        spec before = heap
+        block = heap.allocate(request) catch _ { continue }
+        if heap.locate(block) is some(at) {
+          spec is_spoiled = is_spoiled or before.spoils(zone, kept, request, at)
+          prove if not is_spoiled { heap.is_in_step(zone, count, kept) } by {
+            a_new_block_is_in_step(before, zone, count, kept, request, at)
+          }
+        }
+      }
+      :free(block) => _ = heap.free(block)
+      :write(block, at, byte) => {
+        if edit heap.bytes(block) is some(bytes) and at < bytes.size { bytes[at] = byte }
+      }
+      :set_accesses(block, accesses) => _ = heap.set_accesses(block, accesses)
+      :promote => _ = heap.promote()
+    }
+  }
+
+  proof {
+    if not is_spoiled { some_cell_is_free(heap, zone, count, kept) }
+  }
+
+  spec held = heap.demanding_blocks(zone)
+  is_placed = place_in(heap, kept) is not none
+  proof_only(is_placed or is_spoiled or held >= count)
 }

@@ -5,7 +5,7 @@
 
 pub module
 
-part proofs/zoneheap
+part proofs/equal_blocks, proofs/zoneheap
 
 import ./abilities
 import ./layout { Layout, Needs, Spot, is_allowed, out_of_slots }
@@ -107,23 +107,9 @@ pub fn ZoneHeap.allocate(edit self, request: Request) -> Block fails Refusal {
     }
   }
 
-  // It lies across a reserve's start only if every place in that zone does, and gets the first.
-  claim if succeeds and @locate(result) is some(at) {
-    reserve_start = @layout.memories[at.zone].reserve_start
-    every start: Int {
-      if at.start < reserve_start < at.start + at.size
-          and (old self).may_place(request, at.zone, start) {
-        at.start <= start < reserve_start
-      }
-    }
-  }
-
-  // Inside a reserve, it's at the first multiple of its alignment in a free stretch of that
-  // reserve.
-  claim if succeeds and @locate(result) is some(at) {
-    sooner = at.start - request.alignment
-    sooner < @layout.memories[at.zone].reserve_start
-      or not (old @layout).is_free(sooner, request.alignment)
+  // It goes wholly inside a reserve if it fits there, and leaves no needless gap before it.
+  claim if succeeds {
+    @locate(result) is some(at) and (old self).packs_reserve(request, at)
   }
 
   needs = request.needs() else fail refusals.explain(@layout, request)
@@ -275,8 +261,74 @@ spec fn ZoneHeap.may_place(self, request: Request, zone: Int, start: Int) -> Boo
     and @layout.is_free(start, request.size)
 }
 
+// Whether a new block lies across a reserve's start only if every place in that zone does, and then
+// has the first. And whether, inside a reserve, it's at the first multiple of its alignment in a
+// free stretch of that reserve.
+spec fn ZoneHeap.packs_reserve(self, request: Request, at: Location) -> Bool {
+  reserve_start = @layout.memories.get(at.zone)?.reserve_start else return false
+  if at.start < reserve_start < at.start + at.size {
+    every start: Int {
+      if @may_place(request, at.zone, start) { at.start <= start < reserve_start }
+    }
+  } else {
+    sooner = at.start - request.alignment
+    sooner < reserve_start or not @layout.is_free(sooner, request.alignment)
+  }
+}
+
 internal spec fn ZoneHeap.is_in_a_reserve(self, at: Location) -> Bool {
   @layout.memories.any(memory => memory.reserve_holds_any(at.start, at.size))
+}
+
+// Whether a zone has all that the request requires, and its reserve is open to the request and is
+// large enough for this many such blocks, each at its alignment.
+internal spec fn ZoneHeap.has_reserve_for(self, zone: Int, count: Int, request: Request) -> Bool {
+  Request { size, alignment, required, .. } = request
+  memory = @layout.memories.get(zone) else return false
+  memory.abilities.lacks(required) == 0
+    and @is_demanding_for(zone, required)
+    and count >= 1
+    and size >= 1
+    and alignment.is_power_of_two()
+    and next_multiple(memory.reserve_start, alignment)
+        + (count - 1) * next_multiple(size, alignment)
+        + size
+      <= memory.end
+}
+
+// The first multiple of the step from this number on.
+spec fn next_multiple(number: Int, step: Int) -> Int {
+  require number >= 0, step >= 1
+  claim result % step == 0 and number <= result < number + step
+
+  (number + step - 1) / step * step
+}
+
+spec fn ZoneHeap.is_demanding_for(self, zone: Int, required: Abilities) -> Bool {
+  @layout.memories.get(zone) is some(memory)
+    and zones.is_demanding(@layout.memories, memory.abilities, required)
+}
+
+// Whether a new block is in this zone and demanding for it, but differs from those it's kept for.
+internal spec fn ZoneHeap.spoils(
+  self,
+  zone: Int,
+  kept: Request,
+  request: Request,
+  at: Location,
+) -> Bool {
+  at.zone == zone
+    and @is_demanding_for(zone, request.required)
+    and (request.size != kept.size or request.alignment != kept.alignment)
+}
+
+// How many of a zone's blocks are demanding for it.
+internal spec fn ZoneHeap.demanding_blocks(self, zone: Int) -> Int {
+  @layout.slots.count(
+    slot => slot.needs.size > 0
+      and slot.zone == zone
+      and @is_demanding_for(zone, slot.needs.required)
+  )
 }
 
 spec fn ZoneHeap.was_freed(self, block: Block) -> Bool {

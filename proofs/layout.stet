@@ -94,3 +94,13 @@ proof fn room_is_in_a_searched_gap(
   prove if start >= bounds.start { slot.first_start(needs, bounds) <= start }
   prove layout.is_found_in(id, zone, reach, needs, start)
 }
+
+internal proof fn blocks_have_handles(layout: Layout) {
+  claim every id, slot in layout.slots {
+    if slot.needs.size > 0 {
+      any block: Block { layout.slot_of(block) == slot }
+    }
+  } by {
+    prove layout.slot_of(Block { slot: u32(id), generation: slot.generation }) == slot
+  }
+}
