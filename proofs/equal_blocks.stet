@@ -25,6 +25,7 @@ spec fn Cells.admits(self, at: Location) -> Bool {
   at.zone != @zone or at.start + at.size <= @first or (at.size == @size and @has_one_at(at.start))
 }
 
+// What every call keeps true, until the zone is given a demanding block of another kind.
 internal spec fn ZoneHeap.is_in_step(self, zone: Int, count: Int, kept: Request) -> Bool {
   @has_reserve_for(zone, count, kept) and every block: Block {
     if @locate(block) is some(at) { @cells_for(zone, kept).admits(at) }
@@ -36,43 +37,13 @@ proof fn multiples_are_apart(a: Int, b: Int, step: Int) {
   claim a == b or a + step <= b or b + step <= a
 }
 
-proof fn cells_are_apart(cells: Cells, a: Int, b: Int) {
-  require cells.has_one_at(a), cells.has_one_at(b)
-  claim a == b or a + cells.stride <= b or b + cells.stride <= a
-
-  multiples_are_apart(a - cells.first, b - cells.first, cells.stride)
-}
-
-proof fn a_cell_follows(cells: Cells, start: Int) {
-  require cells.has_one_at(start)
-  claim cells.has_one_at(start + cells.stride)
-
-  division_is_unique(
-    start + cells.stride - cells.first,
-    cells.stride,
-    (start - cells.first) / cells.stride + 1,
-    0,
-  )
-}
-
 proof fn cells_are_aligned(cells: Cells, alignment: Int, start: Int) {
   require alignment >= 1, cells.first >= 0, cells.has_one_at(start)
   require cells.first % alignment == 0, cells.stride % alignment == 0
   claim start % alignment == 0
   decreases start
 
-  if start > cells.first {
-    cells_are_apart(cells, cells.first, start)
-    previous = start - cells.stride
-    division_is_unique(
-      previous - cells.first,
-      cells.stride,
-      (start - cells.first) / cells.stride - 1,
-      0,
-    )
-    cells_are_aligned(cells, alignment, previous)
-    division_is_unique(start, alignment, previous / alignment + cells.stride / alignment, 0)
-  }
+  if start > cells.first { cells_are_aligned(cells, alignment, start - cells.stride) }
 }
 
 // A block that has a byte of the row is in a cell, and is demanding.
@@ -111,8 +82,6 @@ proof fn inside_is_in_a_cell(heap: ZoneHeap, zone: Int, count: Int, kept: Reques
       cells.has_one_at(start)
     }
   } by {
-    a_cell_follows(cells, slot.start)
-    cells_are_aligned(cells, kept.alignment, slot.start + cells.stride)
     multiples_are_apart(slot.start + cells.stride, start, kept.alignment)
   }
 }
@@ -137,12 +106,10 @@ proof fn a_cell_is_free_or_held(heap: ZoneHeap, zone: Int, count: Int, kept: Req
         and start < slot.start + slot.needs.size {
       slot.start == start
     }
-  } by {
-    cells_are_apart(cells, slot.start, start)
   }
 }
 
-// One that's put across the reserve's start found the first cell taken, and so ends before it.
+// A block that's put across the reserve's start found the first cell taken, and so ends before it.
 internal proof fn a_new_block_is_in_step(
   heap: ZoneHeap,
   zone: Int,
@@ -162,7 +129,6 @@ internal proof fn a_new_block_is_in_step(
     if at.start >= heap.layout.memories[zone].reserve_start {
       inside_is_in_a_cell(heap, zone, count, kept, at.start)
     } else {
-      mul_nonnegative(count - 1, cells.stride)
       a_cell_is_free_or_held(heap, zone, count, kept, cells.first)
       prove not heap.may_place(request, zone, cells.first)
     }
@@ -174,11 +140,8 @@ internal proof fn some_cell_is_free(heap: ZoneHeap, zone: Int, count: Int, kept:
   require heap.is_in_step(zone, count, kept)
   claim heap.demanding_blocks(zone) >= count or any start: Int { heap.may_place(kept, zone, start) }
 
-  cells = heap.cells_for(zone, kept)
   if every start: Int { not heap.may_place(kept, zone, start) } {
     each_cell_has_a_block(heap, zone, count, kept, count)
-    prove heap.demanding_blocks_before(zone, cells.first + count * cells.stride)
-      <= heap.demanding_blocks(zone)
   }
 }
 
@@ -205,8 +168,9 @@ proof fn each_cell_has_a_block(heap: ZoneHeap, zone: Int, count: Int, kept: Requ
     start = cells.first + (done - 1) * cells.stride
     each_cell_has_a_block(heap, zone, count, kept, done - 1)
     mul_monotonic(done - 1, count - 1, cells.stride)
-    division_is_unique(start - cells.first, cells.stride, done - 1, 0)
     a_cell_is_free_or_held(heap, zone, count, kept, start)
+
+    // This cell's block wasn't counted with those of the cells before it.
     prove heap.demanding_blocks_before(zone, start)
       < heap.demanding_blocks_before(zone, cells.first + done * cells.stride)
   }

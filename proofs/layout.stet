@@ -92,7 +92,6 @@ proof fn room_is_in_a_searched_gap(
   prove aligned(slot.end(), needs.alignment_bits) <= start
   bounds = bounds_of(layout.memories[zone], reach)
   prove if start >= bounds.start { slot.first_start(needs, bounds) <= start }
-  prove layout.is_found_in(id, zone, reach, needs, start)
 }
 
 internal proof fn blocks_have_handles(layout: Layout) {
