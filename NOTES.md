@@ -5,22 +5,30 @@ None.
 
 ## What must always hold
 1. My block always has every ability that I required, and is at its alignment, wherever it's moved.
-2. A mere preference never eats into a zone's reserve, and nor does a promotion.
+2. A mere preference never eats into a zone's reserve, and no block is ever moved into one.
 3. No two blocks share a byte.
-4. Promotion never changes what's in a block, and never moves one that isn't movable. It tells me of just the moves that it made.
+4. Promotion, rebalancing and making room never change what's in a block, and never move one that isn't movable. They tell me of just the moves that they made.
 5. Promotion happens only when it lowers the total estimated access cost, in whole cycles.
 6. I'm refused only when no memory that I may use has room. The refusal says which requirement couldn't be met, and changes nothing.
 7. Bookkeeping stays small: a fixed few bytes for each block, and next to nothing for the size of a zone.
-8. If my reserve has room for N blocks of one size at one alignment, and only such blocks are ever demanding for that zone, then none that the zone has the abilities for is refused while it holds fewer than N of them. That's so whatever else is allocated, freed or promoted, in any order.
+8. If my reserve has room for N blocks of one size at one alignment, and only such blocks are ever demanding for that zone, then none that the zone has the abilities for is refused while it holds fewer than N of them. That's so whatever else is allocated, freed or moved, in any order.
 9. A block is put across a reserve's start only if it fits neither in an open part nor wholly inside that reserve.
+10. Making room is all or nothing. If it succeeds, that request is placed when I allocate it next. If it fails, nothing has changed.
+11. Rebalancing either changes nothing, or lowers the estimated cost by more than all of its copies take. It never takes away a granted preference.
 
 ## Other rules
 - A new block isn't zeroed. It holds whatever the region held there.
 - A `Block` belongs to the heap that made it. Another heap may take it for one of its own.
-- Expected use has no say in where a new block goes. It counts only in promotion and in the estimated cost. So a busy block that can't move should prefer fast memory.
+- Expected use has no say in where a new block goes. It counts only in choosing moves and in the estimated cost. So a busy block that can't move should prefer fast memory.
 - Promotion doesn't look for the best set of moves, so a small block can take the room of a large one that would save more in all.
-- Promotion pushes no block out. A promoted block that goes idle keeps its place until it's freed.
+- Promotion pushes no block out. A promoted block that goes idle keeps its place until it's freed, or pushed out by rebalancing or making room.
 - Promotion keeps the preferences that were granted, but doesn't try to grant others.
+- A preference counts as granted whenever the block's zone has that ability, however the block got there. A block that prefers both abilities loses a preference if it trades one for the other, and counts once if it loses both.
+- A pushed block isn't steered to a zone that would keep its preference. If a new request like it would go elsewhere, so does it, and rebalancing can't use its group.
+- A movable block that's in a reserve, or across its start, can be pushed out like any other.
+- A group's address is that of its first block, whatever order the zones were described in.
+- A group leaves before the block that replaces it does, so it can't use that block's place. Two blocks never swap directly, and nothing moves within a zone.
+- Rebalancing lists the blocks that would gain by a zone as that zone's turn starts. One that's pushed out during the turn can come back only in the next round.
 - Inside a reserve, a block starts at the first multiple of its alignment in a free stretch, which may be any that holds it. A gap that begins in the open part counts only from the reserve's start.
 - The reserve that's used is that of the best zone with room, even if the block lies across its start and would fit wholly inside another's.
 - A block that lies across the start of a reserve takes as little of the reserve as it can, and what's left of the reserve stays closed to other requests.
