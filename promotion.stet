@@ -1,14 +1,12 @@
 // Moves busy blocks to cheaper memory.
 part proofs/promotion
 
-import ./layout { Block, Layout, Location, Needs, Slot }
+import ./layout { Layout, Needs }
+import ./moving {
+  Move, cycles_saved, keeps_contents, loses_a_preference, move_block, net_saving, only_moved,
+  total_cost,
+}
 import ./zones { Memory, supply_of }
-
-// A copy reads and writes this many bytes in each access.
-const word_size = 4
-
-// One block that was promoted, and the cycles that saves after paying for the copy.
-pub data Move { block: Block, from: Location, to: Location, saving: i128 }
 
 // The cycles that all blocks' expected accesses take, where they are now.
 internal fn estimated_cost(layout: Layout) -> i128 {
@@ -22,13 +20,11 @@ fn saving_of(needs: Needs, from: Memory, to: Memory) -> i128? {
   claim (result is not none) == would_gain(needs, from, to)
   claim if result is some(saving) { saving == net_saving(needs, from, to) }
 
-  // A block doesn't give up a preference that it has been granted.
-  kept = needs.required.plus(needs.preferred.shared_with(from.abilities))
-  if not needs.is_movable or not to.abilities.has_all(kept) { return none }
+  if not needs.is_movable or not to.abilities.has_all(needs.required) { return none }
+  if loses_a_preference(needs, from, to) { return none }
 
-  gain = i128(needs.accesses) * (Int(from.cycles) - to.cycles)
-  copying = i128(needs.size.ceil_div(word_size)) * (Int(from.cycles) + to.cycles)
-  if gain > copying { gain - copying } else { none }
+  saving = cycles_saved(needs, from, to)
+  if saving > 0 { saving } else { none }
 }
 
 // A saving is at most a u32 times a u32, so it can be multiplied by a size.
@@ -80,7 +76,7 @@ internal fn promote(edit layout: Layout, edit region: [u8]) -> List<Move> {
   claim lists_the_moves(result, old layout, layout)
   claim every zone in 0..layout.memories.size { is_settled(layout, zone) }
   claim total_cost(layout) <= total_cost(old layout) - result.sum(move => move.saving)
-  claim only_promoted(old layout, layout)
+  claim only_moved(old layout, layout)
   claim keeps_contents(old layout, old region, layout, region)
 
   zones = List.filled_by(layout.memories.size, zone => u8(zone))
@@ -157,11 +153,11 @@ fn try_move(
     other == id or slot.location() == (old layout).slots[other].location()
   }
 
-  claim only_promoted(old layout, layout)
+  claim only_moved(old layout, layout)
   claim keeps_contents(old layout, old region, layout, region)
 
   slot = layout.slots[id]
-  saving = try saving_of(slot.needs, layout.memories[slot.zone], layout.memories[zone])
+  _ = try saving_of(slot.needs, layout.memories[slot.zone], layout.memories[zone])
   if misses.rules_out(slot.needs) { return none }
   spot = layout.find(zone, :open_part, slot.needs) else {
     proof larger_blocks_miss_too(layout, zone, slot.needs)
@@ -170,58 +166,10 @@ fn try_move(
   }
 
   prove layout.has_room_at(zone, :open_part, slot.needs, spot.start)
-  block = layout.relocate(id, spot)
-  prove every other, it in layout.slots {
-    other == id
-      or it.needs.size == 0
-      or it.start + it.needs.size <= spot.start
-      or spot.start + slot.needs.size <= it.start
-  }
-
-  region.copy_items(slot.start, spot.start, slot.needs.size)
-  Move { block, from: slot.location(), to: layout.slots[id].location(), saving }
+  move_block(edit layout, edit region, id, spot)
 }
 
 // The claims above are written in terms of these definitions, which are never compiled.
-
-internal spec fn total_cost(layout: Layout) -> Int {
-  layout.slots.sum(slot => cost_of(layout.memories, slot))
-}
-
-spec fn cost_of(memories: [Memory], slot: Slot) -> Int {
-  if slot.zone < memories.size { Int(slot.needs.accesses) * memories[slot.zone].cycles } else { 0 }
-}
-
-// Whether the blocks are the same, and each has either stayed where it was, or is movable and is
-// now in the open part of a zone.
-spec fn only_promoted(before: Layout, after: Layout) -> Bool {
-  after.memories == before.memories
-    and after.slots.size == before.slots.size
-    and every id, slot in after.slots {
-      was = before.slots[id]
-      slot.generation == was.generation
-        and slot.needs == was.needs
-        and ((slot.zone == was.zone and slot.start == was.start)
-          or (slot.needs.is_movable
-            and slot.zone < after.memories.size
-            and slot.start + slot.needs.size <= after.memories[slot.zone].reserve_start))
-    }
-}
-
-spec fn keeps_contents(before: Layout, old_region: [u8], after: Layout, region: [u8]) -> Bool {
-  after.slots.size == before.slots.size and every id, was in before.slots {
-    every at in 0..was.needs.size {
-      region.get(after.slots[id].start + at) == old_region.get(was.start + at)
-    }
-  }
-}
-
-// The cycles that a block's accesses save in another zone, less a read and a write for each four
-// bytes that are copied.
-spec fn net_saving(needs: Needs, from: Memory, to: Memory) -> Int {
-  Int(needs.accesses) * (Int(from.cycles) - to.cycles)
-    - (Int(needs.size) + 3) / 4 * (Int(from.cycles) + to.cycles)
-}
 
 // Whether a block is movable, would keep what it required and each preference that it has been
 // granted, and would save more than its copy takes.

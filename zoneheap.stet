@@ -9,6 +9,7 @@ part proofs/equal_blocks, proofs/zoneheap
 
 import ./abilities
 import ./layout { Layout, Needs, Spot, is_allowed, out_of_slots }
+import ./moving
 import ./placement { Ranking, has_open_room, has_reserve_room }
 import ./promotion
 import ./refusals
@@ -19,7 +20,7 @@ pub type Abilities = abilities.Abilities
 pub type Block = layout.Block
 pub type FreeBytes = layout.FreeBytes
 pub type Location = layout.Location
-pub type Move = promotion.Move
+pub type Move = moving.Move
 pub type Reason = refusals.Reason
 pub type Refusal = refusals.Refusal
 pub type Request = requests.Request
@@ -182,7 +183,7 @@ pub fn ZoneHeap.set_accesses(edit self, block: Block, accesses: u32) -> Bool {
 pub fn ZoneHeap.estimated_cost(self) -> i128 {
   claim never panics
   claim terminates
-  claim result == promotion.total_cost(@layout)
+  claim result == moving.total_cost(@layout)
 
   promotion.estimated_cost(@layout)
 }
@@ -198,7 +199,7 @@ pub fn ZoneHeap.promote(edit self) -> List<Move> {
   claim if result.is_empty() {
     identical(self, old self)
   } else {
-    promotion.total_cost(@layout) < promotion.total_cost(old @layout)
+    moving.total_cost(@layout) < moving.total_cost(old @layout)
   }
 
   // No block is lost or changed.

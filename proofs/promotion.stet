@@ -5,7 +5,7 @@ part of promotion
 // one that moves now.
 proof fn one_more_move(moves: [Move], move: Move, first: Layout, before: Layout, after: Layout) {
   require lists_the_moves(moves, first, before), is_made(move, before, after)
-  require only_promoted(first, before), only_promoted(before, after)
+  require only_moved(first, before), only_moved(before, after)
   require every id, slot in after.slots {
     id == move.block.slot or slot.location() == before.slots[id].location()
   }
@@ -25,7 +25,7 @@ proof fn one_more_move(moves: [Move], move: Move, first: Layout, before: Layout,
 // A move frees room only in a dearer zone, and a block that would gain by a second move would have
 // gained by going straight there. So no zone that has had its turn needs another.
 proof fn move_makes_no_chances(move: Move, before: Layout, after: Layout) {
-  require is_made(move, before, after), only_promoted(before, after)
+  require is_made(move, before, after), only_moved(before, after)
   require every id, slot in after.slots {
     id == move.block.slot or slot.location() == before.slots[id].location()
   }

@@ -1,0 +1,95 @@
+// Moves one block to another zone, and counts what that saves.
+import ./layout { Block, Layout, Location, Needs, Slot, Spot, is_allowed }
+import ./zones { Memory }
+
+// A copy reads and writes this many bytes in each access.
+const word_size = 4
+
+// One block that was moved, and the cycles that saves after paying for the copy.
+pub data Move { block: Block, from: Location, to: Location, saving: i128 }
+
+internal fn cycles_saved(needs: Needs, from: Memory, to: Memory) -> i128 {
+  claim result == net_saving(needs, from, to)
+
+  gain = i128(needs.accesses) * (Int(from.cycles) - to.cycles)
+  copying = i128(needs.size.ceil_div(word_size)) * (Int(from.cycles) + to.cycles)
+  gain - copying
+}
+
+// Whether a move would take away a preference that the block has been granted.
+internal fn loses_a_preference(needs: Needs, from: Memory, to: Memory) -> Bool {
+  not to.abilities.has_all(needs.preferred.shared_with(from.abilities))
+}
+
+// Moves a block and its contents to a spot in the open part of another zone.
+internal fn move_block(edit layout: Layout, edit region: [u8], id: u32, spot: Spot) -> Move {
+  proved require id < layout.slots.size and layout.slots[id].needs.is_movable
+  proved require is_allowed(layout.memories, spot.zone, spot.start, layout.slots[id].needs)
+  proved require layout.is_spot_for(spot, layout.slots[id].needs)
+    and spot.zone != layout.slots[id].zone
+  proved require spot.start + layout.slots[id].needs.size
+    <= layout.memories[spot.zone].reserve_start
+  proved require every memory in layout.memories { memory.end <= region.size }
+  claim never panics
+  claim only_moved(old layout, layout)
+  claim keeps_contents(old layout, old region, layout, region)
+
+  slot = layout.slots[id]
+  saving = cycles_saved(slot.needs, layout.memories[slot.zone], layout.memories[spot.zone])
+  block = layout.relocate(id, spot)
+  prove every other, it in layout.slots {
+    other == id
+      or it.needs.size == 0
+      or it.start + it.needs.size <= spot.start
+      or spot.start + slot.needs.size <= it.start
+  }
+
+  region.copy_items(slot.start, spot.start, slot.needs.size)
+  Move { block, from: slot.location(), to: layout.slots[id].location(), saving }
+}
+
+// What follows is only for proofs, and is never compiled.
+
+internal spec fn total_cost(layout: Layout) -> Int {
+  layout.slots.sum(slot => cost_of(layout.memories, slot))
+}
+
+spec fn cost_of(memories: [Memory], slot: Slot) -> Int {
+  if slot.zone < memories.size { Int(slot.needs.accesses) * memories[slot.zone].cycles } else { 0 }
+}
+
+// Whether the blocks are the same, and each has either stayed where it was, or is movable and is
+// now in the open part of a zone.
+internal spec fn only_moved(before: Layout, after: Layout) -> Bool {
+  after.memories == before.memories
+    and after.slots.size == before.slots.size
+    and every id, slot in after.slots {
+      was = before.slots[id]
+      slot.generation == was.generation
+        and slot.needs == was.needs
+        and ((slot.zone == was.zone and slot.start == was.start)
+          or (slot.needs.is_movable
+            and slot.zone < after.memories.size
+            and slot.start + slot.needs.size <= after.memories[slot.zone].reserve_start))
+    }
+}
+
+internal spec fn keeps_contents(
+  before: Layout,
+  old_region: [u8],
+  after: Layout,
+  region: [u8],
+) -> Bool {
+  after.slots.size == before.slots.size and every id, was in before.slots {
+    every at in 0..was.needs.size {
+      region.get(after.slots[id].start + at) == old_region.get(was.start + at)
+    }
+  }
+}
+
+// The cycles that a block's accesses save in another zone, less a read and a write for each four
+// bytes that are copied.
+internal spec fn net_saving(needs: Needs, from: Memory, to: Memory) -> Int {
+  Int(needs.accesses) * (Int(from.cycles) - to.cycles)
+    - (Int(needs.size) + 3) / 4 * (Int(from.cycles) + to.cycles)
+}
