@@ -263,6 +263,22 @@ internal inline fn Gaps.find_at_border(self, fits: fn(u32) -> Bool) -> u32? {
   if @border != no_slot and fits(@border) { @border } else { none }
 }
 
+// The gaps that come before this one in its list, starting with the nearest.
+internal fn Gaps.ahead_of(self, links: [Link], slot: u32) -> List<u32> {
+  proved require @is_linked_by(links) and @place_of(slot) is not none
+
+  var ahead = List<u32>()
+  if slot == @border { return ahead }
+
+  var id = links[slot].previous
+  while id != no_slot {
+    ahead.push(id)
+    id = links[id].previous
+  }
+
+  ahead
+}
+
 // The bytes that its lists' heads take, apart from the record itself.
 internal fn Gaps.table_bytes(self) -> Int { 4 * (@open.heads.size + @reserved.heads.size) }
 

@@ -197,6 +197,24 @@ internal fn Layout.slot_of(self, block: Block) -> Slot? {
   if slot.generation == block.generation and slot.needs.size > 0 { slot } else { none }
 }
 
+// The handle of the block that's in a slot.
+internal fn Layout.block_at(self, id: u32) -> Block {
+  Block { slot: id, generation: @slots[id].generation }
+}
+
+// The slots of a zone's blocks, in order of address.
+internal fn Layout.blocks_in(self, zone: u8) -> List<u32> {
+  proved require zone < @memories.size
+
+  var ids = List<u32>(), id = @neighbors[zone].next
+  while id != zone {
+    ids.push(id)
+    id = @neighbors[id].next
+  }
+
+  ids
+}
+
 // Finds a place in a zone, if there is one. A search of the reserve returns a place that begins in
 // the open part only if there's none wholly inside the reserve.
 internal inline fn Layout.find(self, zone: u8, reach: Reach, needs: Needs) -> Spot? {
@@ -249,6 +267,15 @@ internal inline fn Layout.find(self, zone: u8, reach: Reach, needs: Needs) -> Sp
   start = u32(@slots[after].first_start(needs, bounds))
   prove @has_room_at(zone, reach, needs, start) or @has_room_at(zone, :open_part, needs, start)
   Spot { zone, after, start }
+}
+
+// Finds the gap that holds a place which is known to be free, in a zone's open part.
+internal fn Layout.spot_at(self, zone: u8, start: u32, needs: Needs) -> Spot {
+  proved require needs.size > 0 and @has_room_at(zone, :open_part, needs, start)
+
+  bounds = Bounds { start, end: start + needs.size }
+  found = find_gap(@gaps[zone], @bin_links, @slots, :open_part, needs, bounds)
+  Spot { zone, after: found else panic("a free place is in a gap"), start }
 }
 
 // The bytes start..end, which a block has to lie within.
@@ -337,6 +364,32 @@ internal inline fn Layout.remove(edit self, block: Block) -> Bool {
   }
 
   true
+}
+
+// A block that's added only to see where later ones would go, and the gaps that were listed ahead
+// of the one that it's in.
+internal data StandIn { block: Block, gaps_ahead: List<u32> }
+
+internal fn Layout.add_stand_in(edit self, spot: Spot, needs: Needs) -> StandIn {
+  proved require is_allowed(@memories, spot.zone, spot.start, needs) and @is_spot_for(spot, needs)
+
+  gaps_ahead = @gaps[spot.zone].ahead_of(@bin_links, spot.after)
+  StandIn { block: @add(spot, needs), gaps_ahead }
+}
+
+// Removes the latest stand-in. Unlike `remove`, it puts the gaps back in their old order, on which
+// the place of the next block depends.
+internal fn Layout.take_back(edit self, stand_in: StandIn) {
+  _ = @remove(stand_in.block)
+  for id in stand_in.gaps_ahead { @list_first(id) }
+}
+
+// Moves a slot's gap to the front of its list.
+fn Layout.list_first(edit self, id: u32) {
+  slot = @slots[id]
+  edit gaps = @gaps[slot.zone]
+  gaps.remove(edit @bin_links, id, slot.end(), slot.gap_end)
+  gaps.add(edit @bin_links, id, slot.end(), slot.gap_end)
 }
 
 // Moves a slot's block to a spot in another zone, and returns its handle, which hasn't changed.

@@ -86,6 +86,41 @@ test "a block can end at the last address" {
   expect layout.start_of(last) == end - 1 and layout.remove(first)
 }
 
+test "a zone's blocks are listed by address, whichever slots they have" {
+  var layout = small_layout()
+  expect layout.blocks_in(0).is_empty()
+  last = layout.place(8, bits: 4) else panic("there's room")
+  first = layout.place(13) else panic("there's room")
+  expect layout.blocks_in(0).map(id => layout.block_at(id)) == [first, last]
+}
+
+// Its gaps of 17, 16 and 16 bytes, at 3, 21 and 38, share a list. The last is tried first.
+fn layout_with_gaps() -> Layout {
+  var layout = small_layout()
+  blocks = [17, 1, 16, 1, 16, 26].map(size => layout.place(u32(size)) else panic("there's room"))
+  for index in [0, 2, 4] { expect layout.remove(blocks[index]) }
+  layout
+}
+
+test "a free place is found in whichever gap holds it" {
+  var layout = layout_with_gaps()
+  start = u32(each(3, 10, 21, 44))
+  needs = Needs { size: 10 }
+  block = layout.add(layout.spot_at(0, start, needs), needs)
+  expect layout.start_of(block) == start
+}
+
+test "a stand-in that's taken back doesn't change where later blocks go" {
+  var layout = layout_with_gaps()
+  needs = Needs { size: u32(each(1, 16, 17)) }
+  spot = layout.find(0, :open_part, needs) else panic("there's room")
+  stand_in = layout.add_stand_in(spot, needs)
+  layout.take_back(stand_in)
+
+  blocks = List.filled_by(3, _ => layout.place(16))
+  expect blocks.filter_map(block => layout.start_of(block)) == [38, 21, 3]
+}
+
 // `memory_size` rounds up to whole pages, so it's shared out among many items.
 fn item_size<T: Owned + Copy>(item: T) -> Int? {
   (try bytes.memory_size(List.filled(10_000, item))) / 10_000
