@@ -60,15 +60,33 @@ internal inline fn Ranking.choose(self, layout: Layout, needs: Needs) -> Spot? {
   claim (any zone in 0..layout.memories.size { has_open_room(layout, zone, needs) })
     or result == @choose_reserve(layout, Needs { ..needs, preferred: :plain })
 
+  if @choose_open(layout, needs, _ => true) is some(spot) { return spot }
+  @choose_reserve(layout, Needs { ..needs, preferred: :plain })
+}
+
+// Finds the best place in the open parts of the zones that are on offer.
+internal inline fn Ranking.choose_open(
+  self,
+  layout: Layout,
+  needs: Needs,
+  is_offered: fn(u8) -> Bool,
+) -> Spot? {
+  proved require needs.size > 0 and @is_for(layout.memories)
+
   order = @orders[Int(needs.required.plus(needs.preferred))]
   for tried, zone in order {
-    invariant every at in 0..tried { not has_open_room(layout, order[at], needs) }
+    invariant every at in 0..tried {
+      not (is_offered(order[at]) and has_open_room(layout, order[at], needs))
+    }
 
-    if not layout.memories[zone].abilities.has_all(needs.required) { continue }
+    if not is_offered(zone) or not layout.memories[zone].abilities.has_all(needs.required) {
+      continue
+    }
+
     if layout.find(zone, :open_part, needs) is some(spot) { return spot }
   }
 
-  @choose_reserve(layout, Needs { ..needs, preferred: :plain })
+  none
 }
 
 // A reserve is the last resort, and preferences have no say in which one is used.

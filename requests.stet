@@ -11,7 +11,7 @@ pub data Request {
   preferred: Abilities = :plain,
   // How often the block is expected to be read or written, as in the next match.
   accesses: u32 = 0,
-  // Whether promotion may change the block's address.
+  // Whether promotion, rebalancing and making room may change the block's address.
   is_movable: Bool = false,
   // The block's address in the region is a multiple of this power of two.
   alignment: Int = 1,

@@ -12,6 +12,7 @@ import ./layout { Layout, Needs, Spot, is_allowed, out_of_slots }
 import ./moving
 import ./placement { Ranking, has_open_room, has_reserve_room }
 import ./promotion
+import ./pushing
 import ./refusals
 import ./requests
 import ./zones
@@ -243,6 +244,19 @@ pub fn ZoneHeap.promote(edit self) -> List<Move> {
   }
 
   promotion.promote(edit @layout, edit @region)
+}
+
+// Makes sure that the request is placed if it's allocated next, by pushing one group of movable
+// blocks out to other zones if need be, whatever that costs. If no group can go, it fails as
+// `allocate` would, and changes nothing. Like `promote`, call it while no device is using the
+// address of a movable block.
+pub fn ZoneHeap.make_room(edit self, request: Request) -> List<Move> fails Refusal {
+  needs = request.needs() else fail refusals.explain(@layout, request)
+  if @ranking.choose(@layout, needs) is not none { return [] }
+
+  plan = pushing.plan_room(@layout, @ranking, needs) else fail refusals.explain(@layout, request)
+  pushing.carry_out(edit @layout, edit @region, plan.moves)
+  plan.moves
 }
 
 // What follows is only for proofs, and is never compiled.

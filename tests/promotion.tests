@@ -1,7 +1,5 @@
 import zoneheap { Block, FreeBytes, Location, Move, Request, Zone }
-import ./club { camera_zone, controller, fast_zone, heap_of, slow_zone, zone_of }
-
-fn movable(size: Int, accesses: u32) -> Request { Request { size, accesses, is_movable: true } }
+import ./club { camera_zone, controller, fast_zone, heap_of, movable, slow_zone, zone_of }
 
 test "a busy block moves to fast memory with its contents" {
   var heap = controller()
