@@ -6,7 +6,7 @@ import ./moving {
   Move, cycles_saved, keeps_contents, loses_a_preference, move_block, net_saving, only_moved,
   total_cost,
 }
-import ./zones { Memory, supply_of }
+import ./zones { Memory, max_zones, supply_of }
 
 // The cycles that all blocks' expected accesses take, where they are now.
 internal fn estimated_cost(layout: Layout) -> i128 {
@@ -28,10 +28,10 @@ fn saving_of(needs: Needs, from: Memory, to: Memory) -> i128? {
 }
 
 // A saving is at most a u32 times a u32, so it can be multiplied by a size.
-data Candidate { id: u32, size: u32, saving: i128 } where 0 < saving <= u64.max_value()
+internal data Candidate { id: u32, size: u32, saving: i128 } where 0 < saving <= u64.max_value()
 
 // The blocks that would gain by moving to a zone, starting with those that gain most for each byte.
-fn candidates_for(layout: Layout, zone: u8) -> List<Candidate> {
+internal fn candidates_for(layout: Layout, zone: u8) -> List<Candidate> {
   proved require zone < layout.memories.size
   claim never panics
   claim terminates
@@ -64,9 +64,16 @@ data Misses { smallest: [Int; 63] = [Int.max_value(); 63] }
 
 fn Misses.rules_out(self, needs: Needs) -> Bool { needs.size >= @smallest[needs.alignment_bits] }
 
-// Fills the zones from the cheapest on, and the least scarce first where they cost the same. By a
-// zone's turn, every block that will leave it has left, so no block is copied twice and a second
-// call finds nothing to do.
+// The zones from the cheapest on, and the least scarce first where they cost the same.
+internal fn zones_in_turn(memories: [Memory]) -> List<u8> {
+  proved require memories.size <= max_zones
+
+  zones = List.filled_by(memories.size, zone => u8(zone))
+  zones.sorted_by(zone => (memories[zone].cycles, -supply_of(memories, memories[zone].abilities)))
+}
+
+// Fills each zone in turn. By a zone's turn, every block that will leave it has left, so no block
+// is copied twice and a second call finds nothing to do.
 internal fn promote(edit layout: Layout, edit region: [u8]) -> List<Move> {
   proved require every memory in layout.memories { memory.end <= region.size }
   claim never panics
@@ -79,13 +86,8 @@ internal fn promote(edit layout: Layout, edit region: [u8]) -> List<Move> {
   claim only_moved(old layout, layout)
   claim keeps_contents(old layout, old region, layout, region)
 
-  zones = List.filled_by(layout.memories.size, zone => u8(zone))
   var moves = List<Move>()
-  order = zones.sorted_by(zone => {
-    memory = layout.memories[zone]
-    (memory.cycles, -supply_of(layout.memories, memory.abilities))
-  })
-
+  order = zones_in_turn(layout.memories)
   for turn, zone in order {
     invariant lists_the_moves(moves, old layout, layout)
     invariant every move in moves {

@@ -13,6 +13,7 @@ import ./moving
 import ./placement { Ranking, has_open_room, has_reserve_room }
 import ./promotion
 import ./pushing
+import ./rebalancing
 import ./refusals
 import ./requests
 import ./zones
@@ -244,6 +245,13 @@ pub fn ZoneHeap.promote(edit self) -> List<Move> {
   }
 
   promotion.promote(edit @layout, edit @region)
+}
+
+// Promotes blocks, and also pushes others out of their way wherever the whole exchange saves cycles
+// and costs no granted preference. A block may move more than once, and its last move gives its
+// address. Like `promote`, call it while no device is using the address of a movable block.
+pub fn ZoneHeap.rebalance(edit self) -> List<Move> {
+  rebalancing.rebalance(edit @layout, edit @region, @ranking)
 }
 
 // Makes sure that the request is placed if it's allocated next, by pushing one group of movable
