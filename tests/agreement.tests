@@ -1,6 +1,6 @@
 // Runs the same steps on the heap and on the plain model, and compares them after each one.
 import random
-import zoneheap { Abilities, Block, Refusal, Request, Zone, ZoneHeap }
+import zoneheap { Abilities, Block, Move, Refusal, Request, Zone, ZoneHeap }
 import ./model { Held, Model, open_end }
 
 // The most zones that a run has, and the most bytes in one.
@@ -62,8 +62,7 @@ fn Run.any_request(edit self) -> Request {
   }
 }
 
-fn Run.allocate(edit self) {
-  request = @any_request()
+fn Run.allocate(edit self, request: Request) {
   (zone, end) = @model.choose(request) else {
     reason = @model.reason(request)
     _ = @heap.allocate(request) catch e {
@@ -128,15 +127,58 @@ fn Run.promote(edit self) {
   expect not @model.held.any(held => @model.could_promote(held))
 }
 
+// Checks that a move is allowed and truly told, and makes it. Returns the block as it was.
+fn Run.follow(edit self, move: Move) -> Held {
+  index = @model.held.find_where(it => it.block == move.block) else panic("only blocks move")
+  held = copy @model.held[index]
+  expect move.from == held.at and move.to.size == held.at.size and move.to.zone != held.at.zone
+  expect move.saving == @model.net_saving(held, @model.zones[move.to.zone])
+  expect @model.may_move_to(held, move.to)
+  @model.held[index].at = move.to
+  held
+}
+
+fn Run.rebalance(edit self) {
+  moves = @heap.rebalance()
+  for move in moves {
+    held = @follow(move)
+    expect @model.keeps_preferences(held, @model.zones[move.to.zone])
+  }
+
+  expect moves.is_empty() or moves.sum(move => move.saving) > 0
+  expect not @model.held.any(held => @model.could_promote(held))
+  expect @heap.rebalance().is_empty()
+}
+
+fn Run.make_room(edit self, request: Request) {
+  had_room = @model.choose(request) is not none
+  moves = @heap.make_room(request) catch e {
+    expect not had_room and e == Refusal { request, reason: @model.reason(request) }
+    return
+  }
+
+  expect moves.is_empty() == had_room
+  for move in moves {
+    expect @model.held.any(held => held.block == move.block and @model.refuge(held) == move.to.zone)
+    _ = @follow(move)
+  }
+
+  expect @model.choose(request) is not none
+  @allocate(request)
+}
+
 fn run_steps(scale: Scale, seed: Int, steps: Int) -> Model {
   var run = start_run(scale, seed)
   for _ in 0..steps {
-    match run.rng.below(16) {
-      0..=7 => run.allocate()
+    request = run.any_request()
+    match run.rng.below(19) {
+      0..=7 => run.allocate(request)
       8..=12 => run.free()
       13 => run.use_stale_handle()
       14 => run.change_use()
-      else => run.promote()
+      15 => run.promote()
+      16 => run.rebalance()
+      else => run.make_room(request)
     }
 
     expect run.heap.free_bytes() == run.model.free_bytes()
@@ -151,21 +193,21 @@ fn run_steps(scale: Scale, seed: Int, steps: Int) -> Model {
   run.model
 }
 
-test "the heap agrees with the model on any zones" (seed: Int) { _ = run_steps(:small, seed, 150) }
+test "the heap agrees with the model on any zones" (seed: Int) { _ = run_steps(:small, seed, 180) }
 
 test "the heap agrees with the model on larger zones and alignments" (seed: Int) {
   set_time_limit(120s)
-  _ = run_steps(each(:medium, :huge), seed, 150)
+  _ = run_steps(each(:medium, :huge), seed, 180)
 }
 
 test "the heap agrees with the model on many zones" {
   set_time_limit(120s)
-  _ = run_steps(:wide, each(0..4), 300)
+  _ = run_steps(:wide, each(0..4), 360)
 }
 
 test "the heap still agrees with the model after long use" {
   set_time_limit(120s)
-  _ = run_steps(each(:small, :medium), each(0..8), 3000)
+  _ = run_steps(each(:small, :medium), each(0..8), 3600)
 }
 
 test "the model finds room just when trying every address does" (seed: Int) {

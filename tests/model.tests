@@ -126,14 +126,29 @@ pub fn Model.reason(self, request: Request) -> Reason {
   if free >= request.size { :fragmented(free) } else { :full(free) }
 }
 
-// The cycles that a move saves after its copy, or 0 if the block may not go to that zone.
-pub fn Model.saving(self, held: Held, to: Zone) -> Int {
-  from = @zones[held.at.zone]
-  granted = names(held.request.preferred).filter(name => has_all(from, [name]))
-  if not held.request.is_movable or not has_all(to, names(held.request.required) + granted) {
-    return 0
-  }
+// The zone that a block should get if it's pushed out of its own.
+pub fn Model.refuge(self, held: Held) -> Int? {
+  request = held.request
+  others =
+    @zones.filter(zone => zone != @zones[held.at.zone] and has_all(zone, names(request.required)))
+  open = others.filter(zone => @has_room(zone, request, open_end(zone)))
+  @best_zone(open, names(request.required) + names(request.preferred))
+}
 
+pub fn Model.keeps_preferences(self, held: Held, to: Zone) -> Bool {
+  has_all(to, names(held.request.preferred).filter(name => has_all(@zones[held.at.zone], [name])))
+}
+
+// The cycles that a promotion saves after its copy, or 0 if the block may not go to that zone.
+pub fn Model.saving(self, held: Held, to: Zone) -> Int {
+  may_go = held.request.is_movable
+    and has_all(to, names(held.request.required))
+    and @keeps_preferences(held, to)
+  if may_go { @net_saving(held, to) } else { 0 }
+}
+
+pub fn Model.net_saving(self, held: Held, to: Zone) -> Int {
+  from = @zones[held.at.zone]
   before = Int(held.request.accesses) * from.cycles
   after = Int(held.request.accesses) * to.cycles
   words = held.request.size.round_up(4) / 4
@@ -142,7 +157,10 @@ pub fn Model.saving(self, held: Held, to: Zone) -> Int {
 
 pub fn Model.may_move_to(self, held: Held, to: Location) -> Bool {
   zone = @zones[to.zone]
-  to.start >= zone.start and @fits_at(held.request, to.start, open_end(zone))
+  held.request.is_movable
+    and has_all(zone, names(held.request.required))
+    and to.start >= zone.start
+    and @fits_at(held.request, to.start, open_end(zone))
 }
 
 pub fn Model.could_promote(self, held: Held) -> Bool {
