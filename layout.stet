@@ -278,6 +278,18 @@ internal fn Layout.spot_at(self, zone: u8, start: u32, needs: Needs) -> Spot {
   Spot { zone, after: found else panic("a free place is in a gap"), start }
 }
 
+// For each zone, the largest block that its open part has room for at an alignment.
+internal fn Layout.largest_fits(self, bits: AlignmentBits) -> List<Int> {
+  var sizes = List.filled(@memories.size, 0)
+  for slot in @slots {
+    end = min(slot.gap_end, @memories[slot.zone].reserve_start)
+    size = end - aligned(slot.end(), bits)
+    if size > sizes[slot.zone] { sizes[slot.zone] = size }
+  }
+
+  sizes
+}
+
 // The bytes start..end, which a block has to lie within.
 data Bounds { start: u32, end: u32 }
 

@@ -64,6 +64,11 @@ internal inline fn Ranking.choose(self, layout: Layout, needs: Needs) -> Spot? {
   @choose_reserve(layout, Needs { ..needs, preferred: :plain })
 }
 
+// The order in which a block tries the zones' open parts.
+internal inline fn Ranking.open_order(self, needs: Needs) -> [u8] {
+  @orders[Int(needs.required.plus(needs.preferred))]
+}
+
 // Finds the best place in the open parts of the zones that are on offer.
 internal inline fn Ranking.choose_open(
   self,
@@ -73,7 +78,7 @@ internal inline fn Ranking.choose_open(
 ) -> Spot? {
   proved require needs.size > 0 and @is_for(layout.memories)
 
-  order = @orders[Int(needs.required.plus(needs.preferred))]
+  order = @open_order(needs)
   for tried, zone in order {
     invariant every at in 0..tried {
       not (is_offered(order[at]) and has_open_room(layout, order[at], needs))

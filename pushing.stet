@@ -3,58 +3,26 @@
 // A group is first tried on a copy of the layout, which gives a plan. Only a plan in which every
 // block has found room is carried out, so the heap itself never has anything to undo.
 import ./layout { Layout, Location, Needs, StandIn, aligned }
-import ./moving { Move, cycles_saved, loses_a_preference, move_block }
+import ./moving { Move, move_block }
 import ./placement { Ranking }
-
-// What it takes to push some blocks out. Lower is better, and each field outweighs those after it.
-internal data Price {
-  // How many can't leave.
-  stuck: Int = 0,
-  // How many lose a preference that they were granted.
-  losses: Int = 0,
-  // The opposite of their total saving.
-  cycles: i128 = 0,
-}
-
-Price is Ordered
-
-// Every usable group is cheaper than this, and no other is.
-const any_usable = Price { losses: Int.max_value() }
-
-fn Price.plus(self, other: Price) -> Price {
-  Price {
-    stuck: @stuck + other.stuck,
-    losses: @losses + other.losses,
-    cycles: @cycles + other.cycles,
-  }
-}
-
-fn price_of(layout: Layout, id: u32, zone: u8) -> Price {
-  slot = layout.slots[id]
-  (from, to) = (layout.memories[slot.zone], layout.memories[zone])
-  Price {
-    losses: Int(loses_a_preference(slot.needs, from, to)),
-    cycles: -cycles_saved(slot.needs, from, to),
-  }
-}
+import ./prices { Floors, Group, Price, any_usable, price_of }
 
 // The moves that would push a group out.
 internal data Plan { moves: List<Move> = [], price: Price = Price {} }
-
-// The blocks first..end of a survey.
-data Group { first: Size, end: Size }
 
 // What's needed to compare one zone's groups. It's good until the layout changes.
 internal type Survey {
   zone: u8,
   // The slots of the zone's blocks, in order of address.
   ids: List<u32>,
+  floors: Floors,
   // Between trials, this has the same blocks as the layout, and the same order of gaps.
   scratch: Layout,
 }
 
-internal fn Survey.new(layout: Layout, zone: u8) -> Survey {
-  Survey { zone, ids: layout.blocks_in(zone), scratch: layout }
+internal fn Survey.new(layout: Layout, ranking: Ranking, zone: u8) -> Survey {
+  ids = layout.blocks_in(zone)
+  Survey { zone, floors: Floors.new(layout, ranking, zone, ids), ids, scratch: layout }
 }
 
 // The runs of blocks whose leaving would make room before `limit`, and that have none to spare.
@@ -80,8 +48,11 @@ fn Survey.try_out(edit self, layout: Layout, ranking: Ranking, group: Group) -> 
   for at in group.first..group.end {
     id = @ids[at]
     slot = layout.slots[id]
-    found =
-      ranking.choose_open(@scratch, slot.needs, zone => slot.needs.is_movable and zone != @zone)
+    found = ranking.choose_open(
+      @scratch,
+      slot.needs,
+      zone => slot.needs.is_movable and zone != @zone and @floors.room.holds(slot.needs, zone),
+    )
     spot = found else {
       plan.price.stuck = 1
       break
@@ -99,6 +70,10 @@ fn Survey.try_out(edit self, layout: Layout, ranking: Ranking, group: Group) -> 
   }
 
   for stand_in in reverse stand_ins { @scratch.take_back(stand_in) }
+  @floors.learn(
+    Group { ..group, end: group.first + plan.moves.size + plan.price.stuck },
+    plan.price,
+  )
   plan
 }
 
@@ -112,10 +87,18 @@ internal fn Survey.best_plan(
   limit: u32,
   to_beat: Price,
 ) -> Plan? {
-  var best: Plan? = none
-  for group in @groups_for(layout, needs, limit) {
+  var groups = @groups_for(layout, needs, limit)
+  groups.retain(group => @floors.of(group) < to_beat)
+
+  // The likeliest is tried first, since that usually rules out all the rest.
+  groups.swap(0, try groups.find_min_by(group => @floors.of(group)))
+  var best: Plan? = none, bar = (to_beat, 0)
+  for group in groups {
+    if (@floors.of(group), group.first) >= bar { continue }
     plan = @try_out(layout, ranking, group)
-    if plan.price < (best?.price else to_beat) { best = plan }
+    if (plan.price, group.first) >= bar { continue }
+    bar = (plan.price, group.first)
+    best = plan
   }
 
   best
@@ -129,7 +112,7 @@ internal fn plan_room(layout: Layout, ranking: Ranking, needs: Needs) -> Plan? {
     memory = layout.memories[zone]
     if not memory.abilities.has_all(needs.required) { continue }
 
-    var survey = Survey.new(layout, zone)
+    var survey = Survey.new(layout, ranking, zone)
     limit = memory.end_for(needs.required)
     if survey.best_plan(layout, ranking, needs, limit, best?.price else any_usable) is some(plan) {
       best = plan

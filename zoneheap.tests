@@ -128,32 +128,39 @@ fn any_heap(edit rng: random.Rng) -> ZoneHeap {
   ZoneHeap.new(List.filled(1600, u8(0)), described)
 }
 
-// Sizes from 32 to 35 share a list of gaps, so the first gap there often doesn't fit.
-fn any_request(edit rng: random.Rng) -> Request {
+// A run's sizes and alignments.
+table Mix | least: Int | most: Int | alignment: Int {
+  varied  | 1          | 60        | 1
+  padded  | 5          | 30        | 8
+  // These sizes share a list of gaps, so the first gap there often doesn't fit.
+  alike   | 16         | 17        | 1
+}
+
+fn Mix.request(self, edit rng: random.Rng) -> Request {
   Request {
-    size: [1 + rng.below(8), 1 + rng.below(60), 32 + rng.below(4)][rng.below(3)],
+    size: @least + rng.below(@most - @least + 1),
     required: if rng.below(5) > 0 { :plain } else { Abilities.all[rng.below(4)] },
     preferred: if rng.below(3) > 0 { :plain } else { Abilities.all[rng.below(4)] },
     accesses: u32(rng.below(2) * rng.below(2000)),
     is_movable: rng.below(10) > 0,
-    alignment: [1, 1, 4, 16][rng.below(4)],
+    alignment: if self == :alike { 1 } else { @alignment * [1, 1, 2, 8][rng.below(4)] },
   }
 }
 
-test "a crowded heap makes just the moves that the slow versions do" (seed: Int) {
+test "a crowded heap makes just the moves that the slow versions do" (seed: Int, mix: Mix) {
   set_time_limit(120s)
   var rng = random.new(seed), heap = any_heap(edit rng), blocks = List<Block>()
   for _ in 0..3 {
-    for _ in 0..40 {
-      blocks.push(heap.allocate(any_request(edit rng))) catch _ {}
+    for _ in 0..60 {
+      blocks.push(heap.allocate(mix.request(edit rng))) catch _ {}
     }
 
     for _ in 0..blocks.size / 4 { _ = heap.free(blocks.swap_remove(rng.below(blocks.size))) }
-    for block in blocks { _ = heap.set_accesses(block, any_request(edit rng).accesses) }
+    for block in blocks { _ = heap.set_accesses(block, mix.request(edit rng).accesses) }
 
     for _ in 0..3 {
       request = Request {
-        ..any_request(edit rng),
+        ..mix.request(edit rng),
         size: 1 + rng.below(150),
         required: Abilities.all[rng.below(4)],
       }

@@ -84,6 +84,21 @@ test "the room that one round leaves is used in the next" {
   expect in_brief(heap.rebalance()) == [(busy, 100, 4870), (idle, 200, -200), (busy, 0, 2950)]
 }
 
+test "part of a group that couldn't leave may still make room for a smaller block" {
+  var heap = heap_of([
+    Zone { start: 0, size: 64, abilities: :fast, cycles: 1 },
+    Zone { start: 100, size: 130, cycles: 9 },
+    Zone { start: 300, size: 25, cycles: 10 },
+  ])
+
+  idle = List.filled_by(2, _ => heap.allocate(movable(30, 20)))
+  _ = heap.promote()
+  _ = heap.allocate(Request { size: 4, required: :fast })
+  _ = heap.allocate(movable(60, 9000))
+  smaller = heap.allocate(movable(30, 1000))
+  expect in_brief(heap.rebalance()).first_items(2) == [(idle[0], 190, -240), (smaller, 0, 7920)]
+}
+
 test "an exchange is counted exactly at the largest numbers" {
   most: u32 = 0xffff_ffff
   var heap = heap_of([

@@ -1,0 +1,168 @@
+// What it costs to push blocks out of a zone, and the least that a group of them could cost.
+//
+// A floor takes constant time, and rules out most groups without a trial. One that's too low only
+// wastes time, but one that's too high would hide the best group.
+import ./layout { AlignmentBits, Layout, Needs, Slot, aligned }
+import ./moving { cycles_saved, loses_a_preference }
+import ./placement { Ranking }
+
+// What it takes to push some blocks out. Lower is better, and each field outweighs those after it.
+internal data Price {
+  // How many can't leave.
+  stuck: Int = 0,
+  // How many lose a preference that they were granted.
+  losses: Int = 0,
+  // The opposite of their total saving.
+  cycles: i128 = 0,
+}
+
+Price is Ordered
+
+// Every usable group is cheaper than this, and no other is.
+internal const any_usable = Price { losses: Int.max_value() }
+
+internal fn Price.plus(self, other: Price) -> Price {
+  Price {
+    stuck: @stuck + other.stuck,
+    losses: @losses + other.losses,
+    cycles: @cycles + other.cycles,
+  }
+}
+
+fn Price.minus(self, other: Price) -> Price {
+  Price {
+    stuck: @stuck - other.stuck,
+    losses: @losses - other.losses,
+    cycles: @cycles - other.cycles,
+  }
+}
+
+internal fn price_of(layout: Layout, id: u32, zone: u8) -> Price {
+  slot = layout.slots[id]
+  (from, to) = (layout.memories[slot.zone], layout.memories[zone])
+  Price {
+    losses: Int(loses_a_preference(slot.needs, from, to)),
+    cycles: -cycles_saved(slot.needs, from, to),
+  }
+}
+
+// The largest block that a slot's gap holds at an alignment, outside the reserve.
+fn largest_fit(layout: Layout, slot: Slot, bits: AlignmentBits) -> Int {
+  end = min(slot.gap_end, layout.memories[slot.zone].reserve_start)
+  max(end - aligned(slot.end(), bits), 0)
+}
+
+// For each alignment that some blocks have, the largest block that each zone's open part holds.
+internal type Room { largest: List<List<Int>> }
+
+fn Room.new(layout: Layout, ids: [u32]) -> Room {
+  var largest = List.filled(63, List<Int>())
+  for id in ids {
+    bits = layout.slots[id].needs.alignment_bits
+    if largest[bits].is_empty() { largest[bits] = largest_fits(layout, bits) }
+  }
+
+  Room { largest }
+}
+
+fn largest_fits(layout: Layout, bits: AlignmentBits) -> List<Int> {
+  var sizes = List.filled(layout.memories.size, 0)
+  for slot in layout.slots {
+    sizes[slot.zone] = max(sizes[slot.zone], largest_fit(layout, slot, bits))
+  }
+
+  sizes
+}
+
+internal fn Room.holds(self, needs: Needs, zone: u8) -> Bool {
+  needs.size <= @largest[needs.alignment_bits][zone]
+}
+
+// The least that pushing a block out could cost, in a group that takes at most `bulk` bytes. The
+// others may fill the zones that it tries first, but not one that has room for them all.
+fn least_price(layout: Layout, ranking: Ranking, room: Room, id: u32, bulk: i128) -> Price {
+  slot = layout.slots[id]
+  var least = Price { stuck: 1 }
+  if not slot.needs.is_movable { return least }
+
+  for zone in ranking.open_order(slot.needs) {
+    if zone == slot.zone or not room.holds(slot.needs, zone) { continue }
+    if not layout.memories[zone].abilities.has_all(slot.needs.required) { continue }
+    least = min(least, price_of(layout, id, zone))
+    if bulk <= room.largest[slot.needs.alignment_bits][zone] { break }
+  }
+
+  least
+}
+
+// A measure of room that allows for padding and for gaps that are too small. It has the least size
+// and the least alignment of some blocks, so those can't leave if they hold more units than the
+// gaps do.
+data Unit { size: u32, alignment_bits: AlignmentBits } where size > 0
+
+fn Unit.new(layout: Layout, ids: [u32]) -> Unit {
+  var size = u32.max_value(), alignment_bits: AlignmentBits = 62
+  for id in ids {
+    size = min(size, layout.slots[id].needs.size)
+    alignment_bits = min(alignment_bits, layout.slots[id].needs.alignment_bits)
+  }
+
+  Unit { size, alignment_bits }
+}
+
+fn Unit.count_in(self, bytes: Int) -> Int {
+  if bytes < @size { 0 } else { (bytes - @size) / aligned(@size, @alignment_bits) + 1 }
+}
+
+// The blocks first..end of a zone, counted in order of address.
+internal data Group { first: Size, end: Size }
+
+// What the blocks before `end` were found to cost. Any after them move later, so can't change that.
+data Trial { end: Size, price: Price = Price {} }
+
+internal type Floors {
+  internal readonly room: Room,
+  // At n, the least that the first n blocks could cost, and the units that they hold.
+  prices: List<Price>,
+  units: List<i128>,
+  // The units that the other zones' open parts hold.
+  free_units: i128,
+  // For each block, the latest trial that began with it.
+  trials: List<Trial>,
+}
+
+internal fn Floors.new(layout: Layout, ranking: Ranking, zone: u8, ids: [u32]) -> Floors {
+  room = Room.new(layout, ids)
+  unit = Unit.new(layout, ids)
+  bulk = ids.sum(id => {
+    needs = layout.slots[id].needs
+    i128(needs.size) + (1 << needs.alignment_bits) - 1
+  })
+
+  var prices: List<Price> = [Price {}], units: List<i128> = [0]
+  for at, id in ids {
+    prices.push(prices[at].plus(least_price(layout, ranking, room, id, bulk)))
+    units.push(units[at] + unit.count_in(layout.slots[id].needs.size))
+  }
+
+  free_units = layout.slots.sum(slot => if slot.zone == zone {
+    0
+  } else {
+    i128(unit.count_in(largest_fit(layout, slot, unit.alignment_bits)))
+  })
+
+  Floors { room, prices, units, free_units, trials: List.filled_by(ids.size, end => Trial { end }) }
+}
+
+// The least that a group could cost, by what's known so far.
+internal fn Floors.of(self, group: Group) -> Price {
+  if @units[group.end] - @units[group.first] > @free_units { return Price { stuck: 1 } }
+
+  trial = @trials[group.first]
+  known = if trial.end <= group.end { trial } else { Trial { end: group.first } }
+  known.price.plus(@prices[group.end].minus(@prices[known.end]))
+}
+
+internal fn Floors.learn(edit self, tried: Group, price: Price) {
+  @trials[tried.first] = Trial { end: tried.end, price }
+}

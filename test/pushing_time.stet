@@ -1,0 +1,111 @@
+// Makes room and rebalances in many heaps of 2,000 blocks, and fails if a call takes a second.
+import random
+import zoneheap { Block, Request, Zone, ZoneHeap }
+
+const count = 2000
+const time_limit = 1s
+
+type Mix =
+  // The benchmark's sizes.
+  | varied
+  // Each group is one block, and many cost the same.
+  | equal
+  // Every block leaves a gap that almost holds another.
+  | padded
+  // Large blocks replace small ones, so the groups are long.
+  | small_then_large
+
+fn Mix.request(self, edit rng: random.Rng, at: Int) -> Request {
+  size = match self {
+    :varied => 8 + 8 * rng.below(1 << rng.below(9))
+    :equal => 64
+    :padded => 1 + rng.below(96)
+    :small_then_large => if at < count / 2 { 8 } else { 8 + 8 * rng.below(256) }
+  }
+
+  Request { size, is_movable: true, alignment: if self == :padded { 64 } else { 8 } }
+}
+
+// The fast zone's size and the bytes to spare are percentages of what the blocks take.
+data Load { mix: Mix, fast_percent: Int, spare_percent: Int }
+
+fn controller(load: Load, taken: Int) -> ZoneHeap {
+  fast = taken * load.fast_percent / 100
+  camera = taken / 5
+  size = taken + taken * load.spare_percent / 100
+  ZoneHeap.new(List.filled(size, u8(0)), [
+    Zone { start: 0, size: fast, abilities: :fast, cycles: 1 },
+    Zone { start: fast, size: camera, abilities: :device, cycles: 4 },
+    Zone { start: fast + camera, size: size - fast - camera, cycles: 10 },
+  ])
+}
+
+fn check_time(start: MonotonicTime, what: Str) {
+  time = Clock.monotonic() - start
+  if time > time_limit {
+    Log.line("{what} took {time}")
+    panic("expected that blocks are pushed out in time")
+  }
+}
+
+// The first half of the blocks are busy in the first match, the rest in the second, and then any.
+fn time_season(load: Load) {
+  var rng = random.new(1), blocks = List<Block>()
+  requests = List.filled_by(count, at => load.mix.request(edit rng, at))
+  taken = requests.sum(request => request.size.round_up(request.alignment))
+  var heap = controller(load, taken)
+  for request in requests {
+    blocks.push(heap.allocate(request)) catch _ {}
+  }
+
+  for played in 0..4 {
+    for at, block in blocks {
+      is_busy = played >= 2 or played == 2 * at / count
+      _ = heap.set_accesses(block, u32(rng.below(if is_busy { 100_000 } else { 10 })))
+    }
+
+    start = Clock.monotonic()
+    _ = heap.rebalance()
+    check_time(start, "rebalancing {load}")
+
+    for parts in [2, 20, 200] {
+      var other = copy heap
+      request = Request { size: taken * load.fast_percent / 100 / parts, required: :fast }
+      asked = Clock.monotonic()
+      _ = other.make_room(request) catch _ {}
+      check_time(asked, "making room in {load}")
+    }
+  }
+}
+
+// Small blocks, which are exchanged, take turns with large ones, whose groups all find room for
+// every block but their last few.
+fn time_near_misses(alignment: Int) {
+  fast = count / 2 * alignment
+  slow = count / 4 * (alignment + 4096) + 4000
+  var heap = ZoneHeap.new(List.filled(fast + slow, u8(0)), [
+    Zone { start: 0, size: fast, abilities: :fast, cycles: 1 },
+    Zone { start: fast, size: slow, cycles: 10 },
+  ])
+
+  small = Request { size: 8, accesses: 800, is_movable: true, alignment }
+  for _ in 0..count / 2 { _ = heap.allocate(Request { ..small, accesses: 10 }) }
+  _ = heap.promote()
+  for _ in 0..count / 4 {
+    _ = heap.allocate(small)
+    _ = heap.allocate(Request { ..small, size: 4096, accesses: 409_600 })
+  }
+
+  start = Clock.monotonic()
+  if heap.rebalance().size != count / 2 { panic("expected that each small block is exchanged") }
+  check_time(start, "rebalancing near misses at an alignment of {alignment}")
+}
+
+fn main() {
+  for alignment in [8, 16] { time_near_misses(alignment) }
+  for mix in Mix.all {
+    for fast_percent in [1, 10, 40] {
+      for spare_percent in [0, 1, 5, 100] { time_season(Load { mix, fast_percent, spare_percent }) }
+    }
+  }
+}
