@@ -78,9 +78,24 @@ internal fn Room.holds(self, needs: Needs, zone: u8) -> Bool {
   needs.size <= @largest[needs.alignment_bits][zone]
 }
 
+// A gap of this size holds any group that makes room for so many bytes. Only its first and last
+// blocks reach past that room, and it fits as it lies now, at some offset below its largest
+// alignment.
+fn bulk_of(layout: Layout, ids: [u32], needed: u32) -> Int {
+  var size: u32 = 0, bits: AlignmentBits = 0
+  for id in ids {
+    needs = layout.slots[id].needs
+    if not needs.is_movable { continue }
+    size = max(size, needs.size)
+    bits = max(bits, needs.alignment_bits)
+  }
+
+  Int(needed) + 2 * Int(size) + (1 << bits)
+}
+
 // The least that pushing a block out could cost, in a group that takes at most `bulk` bytes. The
 // others may fill the zones that it tries first, but not one that has room for them all.
-fn least_price(layout: Layout, ranking: Ranking, room: Room, id: u32, bulk: i128) -> Price {
+fn least_price(layout: Layout, ranking: Ranking, room: Room, id: u32, bulk: Int) -> Price {
   slot = layout.slots[id]
   var least = Price { stuck: 1 }
   if not slot.needs.is_movable { return least }
@@ -131,14 +146,17 @@ internal type Floors {
   trials: List<Trial>,
 }
 
-internal fn Floors.new(layout: Layout, ranking: Ranking, zone: u8, ids: [u32]) -> Floors {
+// The floors hold for groups that make room for no more than `most_needed` bytes.
+internal fn Floors.new(
+  layout: Layout,
+  ranking: Ranking,
+  zone: u8,
+  ids: [u32],
+  most_needed: u32,
+) -> Floors {
   room = Room.new(layout, ids)
   unit = Unit.new(layout, ids)
-  bulk = ids.sum(id => {
-    needs = layout.slots[id].needs
-    i128(needs.size) + (1 << needs.alignment_bits) - 1
-  })
-
+  bulk = bulk_of(layout, ids, most_needed)
   var prices: List<Price> = [Price {}], units: List<i128> = [0]
   for at, id in ids {
     prices.push(prices[at].plus(least_price(layout, ranking, room, id, bulk)))

@@ -20,9 +20,10 @@ internal type Survey {
   scratch: Layout,
 }
 
-internal fn Survey.new(layout: Layout, ranking: Ranking, zone: u8) -> Survey {
+// The survey mustn't be asked to make room for more than `most_needed` bytes.
+internal fn Survey.new(layout: Layout, ranking: Ranking, zone: u8, most_needed: u32) -> Survey {
   ids = layout.blocks_in(zone)
-  Survey { zone, floors: Floors.new(layout, ranking, zone, ids), ids, scratch: layout }
+  Survey { zone, floors: Floors.new(layout, ranking, zone, ids, most_needed), ids, scratch: layout }
 }
 
 // The runs of blocks whose leaving would make room before `limit`, and that have none to spare.
@@ -112,7 +113,7 @@ internal fn plan_room(layout: Layout, ranking: Ranking, needs: Needs) -> Plan? {
     memory = layout.memories[zone]
     if not memory.abilities.has_all(needs.required) { continue }
 
-    var survey = Survey.new(layout, ranking, zone)
+    var survey = Survey.new(layout, ranking, zone, needs.size)
     limit = memory.end_for(needs.required)
     if survey.best_plan(layout, ranking, needs, limit, best?.price else any_usable) is some(plan) {
       best = plan

@@ -3,7 +3,7 @@ import ./layout { Layout }
 import ./moving { Move, move_block }
 import ./placement { Ranking }
 import ./prices { Price }
-import ./promotion { Candidate, candidates_for, zones_in_turn }
+import ./promotion { candidates_for, zones_in_turn }
 import ./pushing { Survey, carry_out }
 
 // A block that's pushed out may gain by another zone, and one that's promoted leaves room behind,
@@ -20,43 +20,48 @@ internal fn rebalance(edit layout: Layout, edit region: [u8], ranking: Ranking) 
 fn run_round(edit layout: Layout, edit region: [u8], ranking: Ranking) -> List<Move> {
   var moves = List<Move>()
   for zone in zones_in_turn(layout.memories) {
-    var survey: Survey? = none
-    for candidate in candidates_for(layout, zone) {
-      moves += bring_in(edit layout, edit region, edit survey, ranking, candidate, zone)
-    }
+    moves += fill_zone(edit layout, edit region, ranking, zone)
   }
 
   moves
 }
 
-// Promotes a block to a zone, after pushing a group out if it has no room. Returns no moves if
-// there's no group that's worth it, and then keeps the zone's survey for the next block.
-fn bring_in(
-  edit layout: Layout,
-  edit region: [u8],
-  edit kept: Survey?,
-  ranking: Ranking,
-  candidate: Candidate,
-  zone: u8,
-) -> List<Move> {
-  needs = layout.slots[candidate.id].needs
-  var moves = List<Move>()
-  if layout.find(zone, :open_part, needs) is none {
-    // Only a group that loses no preference, and costs less than the block saves, beats this.
-    break_even = Price { cycles: candidate.saving }
-    limit = layout.memories[zone].reserve_start
-    var survey = kept.take() else Survey.new(layout, ranking, zone)
-    plan = survey.best_plan(layout, ranking, needs, limit, break_even) else {
-      kept = survey
-      return []
+// Promotes each block that would gain by a zone, if it has room there or is worth making room for.
+fn fill_zone(edit layout: Layout, edit region: [u8], ranking: Ranking, zone: u8) -> List<Move> {
+  candidates = candidates_for(layout, zone)
+  most_needed = candidates.map(it => it.size).max() else return []
+  limit = layout.memories[zone].reserve_start
+  var moves = List<Move>(), kept: Survey? = none
+  for candidate in candidates {
+    needs = layout.slots[candidate.id].needs
+    var pushes = List<Move>()
+    if layout.find(zone, :open_part, needs) is none {
+      // Only a group that loses no preference, and costs less than the block saves, beats this.
+      break_even = Price { cycles: candidate.saving }
+      var survey = kept.take() else Survey.new(layout, ranking, zone, most_needed)
+      pushes = survey.best_plan(layout, ranking, needs, limit, break_even)?.moves else {
+        kept = survey
+        continue
+      }
     }
 
-    moves = plan.moves
-    carry_out(edit layout, edit region, moves)
+    kept = none
+    moves += exchange(edit layout, edit region, pushes, candidate.id, zone)
   }
 
-  kept = none
-  spot = layout.find(zone, :open_part, needs) else panic("a group's leaving makes room")
-  moves.push(move_block(edit layout, edit region, candidate.id, spot))
   moves
+}
+
+// Pushes out any blocks that are in the way, and promotes one to the room that they leave.
+fn exchange(
+  edit layout: Layout,
+  edit region: [u8],
+  pushes: [Move],
+  id: u32,
+  zone: u8,
+) -> List<Move> {
+  carry_out(edit layout, edit region, pushes)
+  spot =
+    layout.find(zone, :open_part, layout.slots[id].needs) else panic("a group's leaving makes room")
+  pushes + [move_block(edit layout, edit region, id, spot)]
 }

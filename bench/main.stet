@@ -51,6 +51,31 @@ fn time_turnover(region_size: Size, count: Size) {
   Console.print("  promote: {Clock.monotonic() - turned} for {moves.size} moves")
 }
 
+// Promotes, and changes which blocks are busy. Then it makes room for a large frame and rebalances.
+fn time_pushing(region_size: Size, count: Size) {
+  var heap = controller(region_size), rng = random.new(1), blocks = List<Block>()
+  for _ in 0..count {
+    blocks.push(heap.allocate(Request { ..any_request(edit rng), is_movable: true })) catch _ {}
+  }
+
+  _ = heap.promote()
+  for block in blocks { _ = heap.set_accesses(block, u32(rng.below(1000))) }
+  free = heap.free_bytes().sum(it => it.open)
+  Console.print(
+    "{blocks.size} movable blocks in {region_size >> 10} KiB, with {free >> 10} KiB open"
+  )
+
+  start = Clock.monotonic()
+  pushed = heap.make_room(Request { size: region_size / 16 + 2400, required: :device }) catch _ {
+    []
+  }
+
+  made_room = Clock.monotonic()
+  moves = heap.rebalance()
+  Console.print("  make room: {made_room - start} for {pushed.size} moves")
+  Console.print("  rebalance: {Clock.monotonic() - made_room} for {moves.size} moves")
+}
+
 // Every gap is in the request's own bin and one byte too small, so each has to be tried.
 fn time_worst_refusal(count: Size) {
   size = count * 1101
@@ -71,5 +96,8 @@ fn time_worst_refusal(count: Size) {
 fn main() {
   time_turnover(1 << 20, 2000)
   time_turnover(1 << 29, 1_000_000)
+  time_pushing(1 << 20, 2000)
+  time_pushing(512 << 10, 2000)
+  time_pushing(10 << 20, 20_000)
   time_worst_refusal(1000)
 }

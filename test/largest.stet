@@ -28,6 +28,14 @@ fn main() {
   }
 
   check(heap.promote().size == (zone_size - 10) / 200, "promotion fills the fast zone's open part")
+
+  // Only a hundred of the blocks that were left behind are still busy.
+  for block in blocks[..blocks.size - 100] { _ = heap.set_accesses(block, 0) }
+  check(heap.rebalance().size == 200, "each busy block replaces an idle one")
+  frame = Request { size: 10_000_000, required: :fast }
+  check(heap.make_room(frame).size == 50_000, "just enough blocks make way for a frame")
+  check(heap.free(heap.allocate(frame)), "the frame is placed")
+
   for number, block in blocks {
     check(heap.bytes(block)?.le32(196) == u32(number), "a block keeps its contents")
     check(heap.free(block), "a block can be freed")
