@@ -205,9 +205,18 @@ internal fn Layout.block_at(self, id: u32) -> Block {
 // The slots of a zone's blocks, in order of address.
 internal fn Layout.blocks_in(self, zone: u8) -> List<u32> {
   proved require zone < @memories.size
+  claim never panics
+  claim terminates
+  claim @has_in_order(zone, result)
 
   var ids = List<u32>(), id = @neighbors[zone].next
   while id != zone {
+    spec reached = if id == zone { @memories[zone].end } else { @slots[id].start }
+
+    decreases @memories[zone].end - reached
+    invariant @is_in_use(id) and @slots[id].zone == zone
+    invariant @has_in_order_before(zone, ids, reached)
+
     ids.push(id)
     id = @neighbors[id].next
   }
@@ -272,7 +281,11 @@ internal inline fn Layout.find(self, zone: u8, reach: Reach, needs: Needs) -> Sp
 // Finds the gap that holds a place which is known to be free, in a zone's open part.
 internal fn Layout.spot_at(self, zone: u8, start: u32, needs: Needs) -> Spot {
   proved require needs.size > 0 and @has_room_at(zone, :open_part, needs, start)
+  claim never panics
+  claim terminates
+  claim result.zone == zone and result.start == start and @is_spot_for(result, needs)
 
+  proof room_is_in_a_searched_gap(self, zone, :open_part, needs, start)
   bounds = Bounds { start, end: start + needs.size }
   found = find_gap(@gaps[zone], @bin_links, @slots, :open_part, needs, bounds)
   Spot { zone, after: found else panic("a free place is in a gap"), start }
@@ -384,6 +397,16 @@ internal data StandIn { block: Block, gaps_ahead: List<u32> }
 
 internal fn Layout.add_stand_in(edit self, spot: Spot, needs: Needs) -> StandIn {
   proved require is_allowed(@memories, spot.zone, spot.start, needs) and @is_spot_for(spot, needs)
+  claim never panics except [out_of_slots]
+  claim terminates
+  claim @memories == old @memories and (old self).slot_of(result.block) is none
+  claim @slot_of(result.block)?.location()
+    == Location { zone: spot.zone, start: spot.start, size: needs.size }
+  claim every other: Block {
+    other == result.block or @slot_of(other)?.location() == (old self).slot_of(other)?.location()
+  }
+
+  claim @slots.size >= old @slots.size and every id in result.gaps_ahead { id < @slots.size }
 
   gaps_ahead = @gaps[spot.zone].ahead_of(@bin_links, spot.after)
   StandIn { block: @add(spot, needs), gaps_ahead }
@@ -392,16 +415,32 @@ internal fn Layout.add_stand_in(edit self, spot: Spot, needs: Needs) -> StandIn 
 // Removes the latest stand-in. Unlike `remove`, it puts the gaps back in their old order, on which
 // the place of the next block depends.
 internal fn Layout.take_back(edit self, stand_in: StandIn) {
+  proved require every id in stand_in.gaps_ahead { id < @slots.size }
+  claim never panics
+  claim @memories == old @memories and @slots.size == old @slots.size
+  claim every other: Block {
+    other == stand_in.block or @slot_of(other)?.location() == (old self).slot_of(other)?.location()
+  }
+
   _ = @remove(stand_in.block)
   for id in stand_in.gaps_ahead { @list_first(id) }
 }
 
 // Moves a slot's gap to the front of its list.
 fn Layout.list_first(edit self, id: u32) {
+  proved require id < @slots.size
+  claim never panics
+  claim @memories == old @memories and @slots == old @slots
+
   slot = @slots[id]
   edit gaps = @gaps[slot.zone]
   gaps.remove(edit @bin_links, id, slot.end(), slot.gap_end)
   gaps.add(edit @bin_links, id, slot.end(), slot.gap_end)
+  prove every at, it in old @gaps {
+    if at != slot.zone { it.is_linked_by(@bin_links) }
+  } by {
+    gaps_stay_linked(it, old @bin_links, @bin_links)
+  }
 }
 
 // Moves a slot's block to a spot in another zone, and returns its handle, which hasn't changed.
@@ -579,6 +618,30 @@ internal spec fn Layout.is_free(self, start: Int, size: Int) -> Bool {
   every slot in @slots {
     slot.needs.size == 0 or slot.start + slot.needs.size <= start or start + size <= slot.start
   }
+}
+
+// Whether these are the slots of just a zone's blocks, in order of address.
+internal spec fn Layout.has_in_order(self, zone: Int, ids: [u32]) -> Bool {
+  @memories.get(zone) is some(memory) and @has_in_order_before(zone, ids, memory.end)
+}
+
+spec fn Layout.has_in_order_before(self, zone: Int, ids: [u32], end: Int) -> Bool {
+  (every id in ids {
+    @slots.get(id) is some(slot)
+      and slot.zone == zone
+      and slot.needs.size > 0
+      and slot.start + slot.needs.size <= end
+  })
+    and (every j in 0..ids.size {
+      every i in 0..j {
+        @slots[ids[i]].start + @slots[ids[i]].needs.size <= @slots[ids[j]].start
+      }
+    })
+    and every id, slot in @slots {
+      if slot.zone == zone and slot.needs.size > 0 and slot.start < end {
+        any it in ids { it == id }
+      }
+    }
 }
 
 // Whether a block would fit at this address, and end in that part of the zone.

@@ -1,4 +1,6 @@
 // Moves one block to another zone, and counts what that saves.
+part proofs/moving
+
 import ./layout { Block, Layout, Location, Needs, Slot, Spot, is_allowed }
 import ./zones { Memory }
 
@@ -30,7 +32,19 @@ internal fn move_block(edit layout: Layout, edit region: [u8], id: u32, spot: Sp
   proved require spot.start + layout.slots[id].needs.size
     <= layout.memories[spot.zone].reserve_start
   proved require every memory in layout.memories { memory.end <= region.size }
+  claim result.block.slot == id and result.from == (old layout).slots[id].location()
+  claim result.to == layout.slots[id].location()
+    and result.to.zone == spot.zone
+    and result.to.start == spot.start
+  claim every other, slot in layout.slots {
+    other == id or slot.location() == (old layout).slots[other].location()
+  }
+
+  claim is_lawful(result, old layout)
+  claim total_cost(old layout) - total_cost(layout)
+    == result.saving + copy_cycles(layout.memories, result)
   claim never panics
+  claim accounts_for([result], old layout, layout)
   claim only_moved(old layout, layout)
   claim keeps_contents(old layout, old region, layout, region)
 
@@ -92,4 +106,55 @@ internal spec fn keeps_contents(
 internal spec fn net_saving(needs: Needs, from: Memory, to: Memory) -> Int {
   Int(needs.accesses) * (Int(from.cycles) - to.cycles)
     - (Int(needs.size) + 3) / 4 * (Int(from.cycles) + to.cycles)
+}
+
+// A read and a write for each four bytes.
+internal spec fn copy_cycles(memories: [Memory], move: Move) -> Int {
+  claim move.to.size < 0 or result >= 0
+
+  from = memories.get(move.from.zone) else return 0
+  to = memories.get(move.to.zone) else return 0
+  (move.to.size + 3) / 4 * (Int(from.cycles) + to.cycles)
+}
+
+// Whether a move takes a movable block to a place that it may have in another zone's open part, and
+// gives the exact saving.
+internal spec fn is_lawful(move: Move, layout: Layout) -> Bool {
+  layout.slot_of(move.block) is some(slot)
+    and layout.memories.get(move.from.zone) is some(from)
+    and layout.memories.get(move.to.zone) is some(to)
+    and slot.needs.is_movable
+    and move.to.zone != move.from.zone
+    and move.to.size == slot.needs.size
+    and is_allowed(layout.memories, move.to.zone, move.to.start, slot.needs)
+    and move.to.start + move.to.size <= to.reserve_start
+    and move.saving == net_saving(slot.needs, from, to)
+}
+
+// Whether a block still has each preferred ability that it had before the move.
+internal spec fn keeps_preferences(move: Move, layout: Layout) -> Bool {
+  layout.slot_of(move.block)?.needs.preferred is some(preferred)
+    and layout.memories.get(move.from.zone)?.abilities is some(from)
+    and layout.memories.get(move.to.zone)?.abilities is some(to)
+    and (to.is_fast or not (preferred.is_fast and from.is_fast))
+    and (to.is_device or not (preferred.is_device and from.is_device))
+}
+
+// Where the moves take a slot's block, or none if one of them starts from where it isn't.
+internal spec fn place_after(moves: [Move], id: Int, first: Location) -> Location? {
+  last = moves.last() else return first
+  at = place_after(moves[..moves.size - 1], id, first)
+  if last.block.slot != id { at } else if at == last.from { last.to } else { none }
+}
+
+// Whether these lawful moves, in this order, are all that has happened to the blocks.
+internal spec fn accounts_for(moves: [Move], before: Layout, after: Layout) -> Bool {
+  opaque
+  only_moved(before, after)
+    and (every move in moves { is_lawful(move, before) })
+    and (every id, slot in after.slots {
+      place_after(moves, id, before.slots[id].location()) == slot.location()
+    })
+    and total_cost(before) - total_cost(after)
+      == moves.sum(move => move.saving) + moves.sum(move => copy_cycles(before.memories, move))
 }

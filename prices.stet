@@ -38,6 +38,10 @@ fn Price.minus(self, other: Price) -> Price {
 }
 
 internal fn price_of(layout: Layout, id: u32, zone: u8) -> Price {
+  proved require id < layout.slots.size and zone < layout.memories.size
+  claim never panics
+  claim result.is_within(1)
+
   slot = layout.slots[id]
   (from, to) = (layout.memories[slot.zone], layout.memories[zone])
   Price {
@@ -48,6 +52,10 @@ internal fn price_of(layout: Layout, id: u32, zone: u8) -> Price {
 
 // The largest block that a slot's gap holds at an alignment, outside the reserve.
 fn largest_fit(layout: Layout, slot: Slot, bits: AlignmentBits) -> Int {
+  proved require slot.zone < layout.memories.size and slot.start + slot.needs.size <= slot.gap_end
+  claim never panics
+  claim 0 <= result <= u32.max_value()
+
   end = min(slot.gap_end, layout.memories[slot.zone].reserve_start)
   max(end - aligned(slot.end(), bits), 0)
 }
@@ -56,6 +64,10 @@ fn largest_fit(layout: Layout, slot: Slot, bits: AlignmentBits) -> Int {
 internal type Room { largest: List<List<Int>> }
 
 fn Room.new(layout: Layout, ids: [u32]) -> Room {
+  proved require are_blocks(layout, ids)
+  claim never panics
+  claim every id in ids { result.knows(layout, id) }
+
   var largest = List.filled(63, List<Int>())
   for id in ids {
     bits = layout.slots[id].needs.alignment_bits
@@ -66,6 +78,9 @@ fn Room.new(layout: Layout, ids: [u32]) -> Room {
 }
 
 fn largest_fits(layout: Layout, bits: AlignmentBits) -> List<Int> {
+  claim never panics
+  claim result.size == layout.memories.size
+
   var sizes = List.filled(layout.memories.size, 0)
   for slot in layout.slots {
     sizes[slot.zone] = max(sizes[slot.zone], largest_fit(layout, slot, bits))
@@ -82,6 +97,9 @@ internal fn Room.holds(self, needs: Needs, zone: u8) -> Bool {
 // blocks reach past that room, and it fits as it lies now, at some offset below its largest
 // alignment.
 fn bulk_of(layout: Layout, ids: [u32], needed: u32) -> Int {
+  proved require are_blocks(layout, ids)
+  claim never panics
+
   var size: u32 = 0, bits: AlignmentBits = 0
   for id in ids {
     needs = layout.slots[id].needs
@@ -96,6 +114,10 @@ fn bulk_of(layout: Layout, ids: [u32], needed: u32) -> Int {
 // The least that pushing a block out could cost, in a group that takes at most `bulk` bytes. The
 // others may fill the zones that it tries first, but not one that has room for them all.
 fn least_price(layout: Layout, ranking: Ranking, room: Room, id: u32, bulk: Int) -> Price {
+  proved require room.knows(layout, id) and ranking.is_for(layout.memories)
+  claim never panics
+  claim result.is_within(1)
+
   slot = layout.slots[id]
   var least = Price { stuck: 1 }
   if not slot.needs.is_movable { return least }
@@ -116,6 +138,9 @@ fn least_price(layout: Layout, ranking: Ranking, room: Room, id: u32, bulk: Int)
 data Unit { size: u32, alignment_bits: AlignmentBits } where size > 0
 
 fn Unit.new(layout: Layout, ids: [u32]) -> Unit {
+  proved require are_blocks(layout, ids)
+  claim never panics
+
   var size = u32.max_value(), alignment_bits: AlignmentBits = 62
   for id in ids {
     size = min(size, layout.slots[id].needs.size)
@@ -126,6 +151,9 @@ fn Unit.new(layout: Layout, ids: [u32]) -> Unit {
 }
 
 fn Unit.count_in(self, bytes: Int) -> Int {
+  claim never panics
+  claim 0 <= result <= max(bytes, 0)
+
   if bytes < @size { 0 } else { (bytes - @size) / aligned(@size, @alignment_bits) + 1 }
 }
 
@@ -145,6 +173,10 @@ internal type Floors {
   // For each block, the latest trial that began with it.
   trials: List<Trial>,
 }
+  claim @prices.size == @trials.size + 1 and @units.size == @prices.size
+  claim every price in @prices { price.is_within(@trials.size) }
+  claim every count in @units { count >= 0 }
+  claim every trial in @trials { trial.price.is_within(@trials.size) }
 
 // The floors hold for groups that make room for no more than `most_needed` bytes.
 internal fn Floors.new(
@@ -154,11 +186,19 @@ internal fn Floors.new(
   ids: [u32],
   most_needed: u32,
 ) -> Floors {
+  proved require ranking.is_for(layout.memories)
+  proved require are_blocks(layout, ids)
+  claim never panics
+  claim result.are_for(layout, ids)
+
   room = Room.new(layout, ids)
   unit = Unit.new(layout, ids)
   bulk = bulk_of(layout, ids, most_needed)
   var prices: List<Price> = [Price {}], units: List<i128> = [0]
   for at, id in ids {
+    invariant prices.size == at + 1 and every price in prices { price.is_within(at) }
+    invariant units.size == at + 1 and every count in units { 0 <= count <= at * (1 << 32) }
+
     prices.push(prices[at].plus(least_price(layout, ranking, room, id, bulk)))
     units.push(units[at] + unit.count_in(layout.slots[id].needs.size))
   }
@@ -174,6 +214,9 @@ internal fn Floors.new(
 
 // The least that a group could cost, by what's known so far.
 internal fn Floors.of(self, group: Group) -> Price {
+  proved require group.first < @size() and group.end <= @size()
+  claim never panics
+
   if @units[group.end] - @units[group.first] > @free_units { return Price { stuck: 1 } }
 
   trial = @trials[group.first]
@@ -181,6 +224,56 @@ internal fn Floors.of(self, group: Group) -> Price {
   known.price.plus(@prices[group.end].minus(@prices[known.end]))
 }
 
+// The groups that might beat a price. The likeliest is first, since it usually rules out the rest.
+internal fn Floors.shortlist(self, groups: [Group], to_beat: Price) -> List<Group> {
+  proved require every group in groups { group.first < @size() and group.end <= @size() }
+  claim never panics
+  claim every group in result { groups.has(group) }
+
+  var kept = List<Group>(), lowest = to_beat
+  for group in groups {
+    invariant every it in kept { groups.has(it) }
+
+    floor = @of(group)
+    if floor >= to_beat { continue }
+    kept.push(group)
+    if floor < lowest {
+      lowest = floor
+      kept.swap(0, kept.size - 1)
+    }
+  }
+
+  kept
+}
+
 internal fn Floors.learn(edit self, tried: Group, price: Price) {
+  proved require tried.first < @size() and price.is_within(@size())
+  claim never panics
+  claim @size() == (old self).size() and identical(@room, old @room)
+
   @trials[tried.first] = Trial { end: tried.end, price }
+}
+
+// What follows is only for proofs, and is never compiled.
+
+// Whether so many blocks could have this price. That's why no sum of prices overflows.
+internal spec fn Price.is_within(self, blocks: Int) -> Bool {
+  0 <= @stuck <= blocks
+    and 0 <= @losses <= blocks
+    and -blocks * (1 << 66) <= @cycles <= blocks * (1 << 66)
+}
+
+spec fn are_blocks(layout: Layout, ids: [u32]) -> Bool {
+  every id in ids { id < layout.slots.size and layout.slots[id].needs.size > 0 }
+}
+
+spec fn Room.knows(self, layout: Layout, id: Int) -> Bool {
+  layout.slots.get(id) is some(slot)
+    and @largest.get(slot.needs.alignment_bits)?.size == layout.memories.size
+}
+
+spec fn Floors.size(self) -> Int { @trials.size }
+
+internal spec fn Floors.are_for(self, layout: Layout, ids: [u32]) -> Bool {
+  @size() == ids.size and every id in ids { @room.knows(layout, id) }
 }

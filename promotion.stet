@@ -16,7 +16,7 @@ internal fn estimated_cost(layout: Layout) -> i128 {
 }
 
 // Returns the cycles that a move would save, or none if it isn't allowed or wouldn't save any.
-fn saving_of(needs: Needs, from: Memory, to: Memory) -> i128? {
+internal fn saving_of(needs: Needs, from: Memory, to: Memory) -> i128? {
   claim (result is not none) == would_gain(needs, from, to)
   claim if result is some(saving) { saving == net_saving(needs, from, to) }
 
@@ -175,7 +175,7 @@ fn try_move(
 
 // Whether a block is movable, would keep what it required and each preference that it has been
 // granted, and would save more than its copy takes.
-spec fn would_gain(needs: Needs, from: Memory, to: Memory) -> Bool {
+internal spec fn would_gain(needs: Needs, from: Memory, to: Memory) -> Bool {
   needs.is_movable
     and to.abilities.lacks(needs.required) == 0
     and (to.abilities.is_fast or not (needs.preferred.is_fast and from.abilities.is_fast))

@@ -54,6 +54,14 @@ pub fn a_write_stays_in_its_block(
   )
 }
 
+// A request is placed just if making room for it has succeeded.
+pub fn room_that_is_made_can_be_used(take heap: ZoneHeap, request: Request) -> Bool {
+  claim result
+
+  _ = heap.make_room(request) catch _ { return place_in(heap, request) is none }
+  place_in(heap, request) is not none
+}
+
 // A call that changes a heap.
 pub type Call =
   | allocate(Request)
@@ -61,6 +69,8 @@ pub type Call =
   | write(Block, Size, u8)
   | set_accesses(Block, u32)
   | promote
+  | rebalance
+  | make_room(Request)
 
 // Takes an empty heap in which a zone's reserve has room for `count` blocks like `kept`, and makes
 // any calls at all. Then `kept` is placed, unless the zone already holds that many demanding blocks
@@ -97,6 +107,8 @@ pub fn a_reserve_holds_its_equal_blocks(
       }
       :set_accesses(block, accesses) => _ = heap.set_accesses(block, accesses)
       :promote => _ = heap.promote()
+      :rebalance => _ = heap.rebalance()
+      :make_room(request) => _ = heap.make_room(request) catch _ {}
     }
   }
 

@@ -2,9 +2,16 @@
 //
 // A group is first tried on a copy of the layout, which gives a plan. Only a plan in which every
 // block has found room is carried out, so the heap itself never has anything to undo.
-import ./layout { Layout, Location, Needs, StandIn, aligned }
-import ./moving { Move, move_block }
-import ./placement { Ranking }
+part proofs/pushing
+
+import ./layout {
+  Block, Layout, Location, Needs, Slot, StandIn, aligned, blocks_have_handles, out_of_slots,
+}
+import ./moving {
+  Move, accounts_for, is_lawful, keeps_contents, keeps_preferences, move_block, moves_join,
+  only_moved,
+}
+import ./placement { Ranking, has_open_room, has_reserve_room }
 import ./prices { Floors, Group, Price, any_usable, price_of }
 
 // The moves that would push a group out.
@@ -22,17 +29,42 @@ internal type Survey {
 
 // The survey mustn't be asked to make room for more than `most_needed` bytes.
 internal fn Survey.new(layout: Layout, ranking: Ranking, zone: u8, most_needed: u32) -> Survey {
+  proved require zone < layout.memories.size and ranking.is_for(layout.memories)
+  claim never panics
+  claim terminates
+  claim result.is_of(layout, zone)
+
   ids = layout.blocks_in(zone)
   Survey { zone, floors: Floors.new(layout, ranking, zone, ids, most_needed), ids, scratch: layout }
 }
 
 // The runs of blocks whose leaving would make room before `limit`, and that have none to spare.
 fn Survey.groups_for(self, layout: Layout, needs: Needs, limit: u32) -> List<Group> {
+  proved require layout.has_in_order(@zone, @ids) and limit <= layout.memories[@zone].end
+  claim never panics
+  claim terminates
+  claim every group in result { group.first < @ids.size and group.end <= @ids.size }
+  claim every group in result { is_group(group, @ids, layout, @zone, needs, limit) }
+
   var groups = List<Group>(), end = 0, gap_start = layout.memories[@zone].start
   for first, id in @ids {
+    invariant 0 <= end <= @ids.size and gap_start >= layout.memories[@zone].start
+    invariant every at in 0..first { layout.slots[@ids[at]].end() <= gap_start }
+    invariant every group in groups { is_group(group, @ids, layout, @zone, needs, limit) }
+
     room_end = aligned(gap_start, needs.alignment_bits) + needs.size
     if room_end > limit { break }
     while end < @ids.size and layout.slots[@ids[end]].start < room_end { end += 1 }
+
+    proof run_is_a_group(
+      Group { first, end },
+      @ids,
+      layout,
+      @zone,
+      needs,
+      limit,
+      room_end - needs.size,
+    )
 
     // An earlier run that ends at the same block can spare its first.
     if groups.last()?.end == end { _ = groups.pop() }
@@ -45,8 +77,36 @@ fn Survey.groups_for(self, layout: Layout, needs: Needs, limit: u32) -> List<Gro
 
 // Works out where a group's blocks would go, up to the first that can't leave.
 fn Survey.try_out(edit self, layout: Layout, ranking: Ranking, group: Group) -> Plan {
+  proved require @is_of(layout, @zone) and ranking.is_for(layout.memories)
+  proved require group.first < @ids.size and group.end <= @ids.size
+  claim never panics except [out_of_slots]
+  claim terminates
+  claim @is_of(layout, old @zone) and @ids == old @ids
+  claim result.price.stuck >= 0
+    and result.is_priced(layout)
+    and can_be_made(result.moves, layout, @zone)
+  claim if result.price.stuck == 0 {
+    every at in group.first..group.end {
+      result.moves.get(at - group.first)?.block.slot == @ids[at]
+    }
+  }
+
   var plan = Plan {}, stand_ins = List<StandIn>()
   for at in group.first..group.end {
+    invariant @is_of(layout, old @zone) and @ids == old @ids
+    invariant plan.moves.size == at - group.first and stand_ins.size == plan.moves.size
+    invariant plan.price.stuck == 0 and plan.price.is_within(plan.moves.size)
+    invariant plan.is_priced(layout) and can_be_made(plan.moves, layout, @zone)
+    invariant every done, move in plan.moves {
+      move.block.slot == @ids[group.first + done]
+        and @scratch.slot_of(stand_ins[done].block)?.location() == move.to
+    }
+
+    invariant every stand_in in stand_ins {
+      layout.slot_of(stand_in.block) is none
+        and every gap in stand_in.gaps_ahead { gap < @scratch.slots.size }
+    }
+
     id = @ids[at]
     slot = layout.slots[id]
     found = ranking.choose_open(
@@ -59,15 +119,18 @@ fn Survey.try_out(edit self, layout: Layout, ranking: Ranking, group: Group) -> 
       break
     }
 
-    stand_ins.push(@scratch.add_stand_in(spot, slot.needs))
     price = price_of(layout, id, spot.zone)
-    plan.price = plan.price.plus(price)
-    plan.moves.push(Move {
+    move = Move {
       block: layout.block_at(id),
       from: slot.location(),
       to: Location { zone: spot.zone, start: spot.start, size: slot.needs.size },
       saving: -price.cycles,
-    })
+    }
+
+    proof one_more_push(plan.moves, move, layout, @scratch, stand_ins)
+    stand_ins.push(@scratch.add_stand_in(spot, slot.needs))
+    plan.price = plan.price.plus(price)
+    plan.moves.push(move)
   }
 
   for stand_in in reverse stand_ins { @scratch.take_back(stand_in) }
@@ -88,16 +151,36 @@ internal fn Survey.best_plan(
   limit: u32,
   to_beat: Price,
 ) -> Plan? {
-  var groups = @groups_for(layout, needs, limit)
-  groups.retain(group => @floors.of(group) < to_beat)
+  proved require @is_of(layout, @zone) and ranking.is_for(layout.memories)
+  proved require limit <= layout.memories[@zone].end and to_beat.stuck == 0
+  claim never panics except [out_of_slots]
+  claim terminates
+  claim @is_of(layout, old @zone)
+  claim if result is some(plan) {
+    plan.price < to_beat
+      and plan.price.stuck == 0
+      and plan.is_priced(layout)
+      and makes_room(plan.moves, layout, @zone, needs, limit)
+  }
 
-  // The likeliest is tried first, since that usually rules out all the rest.
-  groups.swap(0, try groups.find_min_by(group => @floors.of(group)))
+  groups = @floors.shortlist(@groups_for(layout, needs, limit), to_beat)
+  prove every group in groups { is_group(group, @ids, layout, @zone, needs, limit) }
   var best: Plan? = none, bar = (to_beat, 0)
   for group in groups {
+    invariant @is_of(layout, old @zone) and @ids == old @ids
+    invariant bar <= (to_beat, 0)
+    invariant if best is some(it) {
+      it.price < to_beat
+        and it.price.stuck == 0
+        and it.is_priced(layout)
+        and makes_room(it.moves, layout, @zone, needs, limit)
+    }
+
+    prove group.first < @ids.size and group.end <= @ids.size
     if (@floors.of(group), group.first) >= bar { continue }
     plan = @try_out(layout, ranking, group)
     if (plan.price, group.first) >= bar { continue }
+    proof a_group_makes_room(plan.moves, group, @ids, layout, @zone, needs, limit)
     bar = (plan.price, group.first)
     best = plan
   }
@@ -107,9 +190,18 @@ internal fn Survey.best_plan(
 
 // Plans for the best group, of any zone, that makes room for a block which has none.
 internal fn plan_room(layout: Layout, ranking: Ranking, needs: Needs) -> Plan? {
+  proved require ranking.is_for(layout.memories)
+  claim never panics except [out_of_slots]
+  claim terminates
+  claim if result is some(plan) { makes_usable_room(plan.moves, layout, needs) }
+
   var best: Plan? = none
   zones = List.filled_by(layout.memories.size, zone => u8(zone))
   for zone in zones.sorted_by(zone => layout.memories[zone].start) {
+    invariant if best is some(it) {
+      it.price.stuck == 0 and makes_usable_room(it.moves, layout, needs)
+    }
+
     memory = layout.memories[zone]
     if not memory.abilities.has_all(needs.required) { continue }
 
@@ -125,9 +217,130 @@ internal fn plan_room(layout: Layout, ranking: Ranking, needs: Needs) -> Plan? {
 
 // Makes the moves of a plan for this layout.
 internal fn carry_out(edit layout: Layout, edit region: [u8], moves: [Move]) {
-  for move in moves {
+  proved require any zone in 0..layout.memories.size { can_be_made(moves, layout, zone) }
+  proved require every memory in layout.memories { memory.end <= region.size }
+  claim never panics
+  claim terminates
+  claim accounts_for(moves, old layout, layout) and only_moved(old layout, layout)
+  claim are_made(moves, old layout, layout)
+  claim keeps_contents(old layout, old region, layout, region)
+
+  for at, move in moves {
+    invariant accounts_for(moves[..at], old layout, layout) and only_moved(old layout, layout)
+    invariant are_made(moves[..at], old layout, layout)
+    invariant keeps_contents(old layout, old region, layout, region)
+
+    spec before = layout
+    proof next_move_has_room(moves, at, old layout, layout)
     id = move.block.slot
     spot = layout.spot_at(u8(move.to.zone), u32(move.to.start), layout.slots[id].needs)
     _ = move_block(edit layout, edit region, id, spot)
+    proof moves_join(moves[..at], [move], old layout, before, layout)
+  }
+}
+
+// What follows is only for proofs, and is never compiled.
+
+internal spec fn Survey.is_of(self, layout: Layout, zone: Int) -> Bool {
+  @zone == zone
+    and layout.has_in_order(zone, @ids)
+    and @floors.are_for(layout, @ids)
+    and has_blocks_of(@scratch, layout)
+}
+
+spec fn has_blocks_of(scratch: Layout, layout: Layout) -> Bool {
+  scratch.memories == layout.memories and every block: Block {
+    if layout.slot_of(block) is some(slot) { scratch.slot_of(block)?.location() == slot.location() }
+  }
+}
+
+internal spec fn Plan.is_priced(self, layout: Layout) -> Bool {
+  @price.cycles == -@moves.sum(move => move.saving)
+    and (@price.losses > 0
+      or (@price.losses == 0 and every move in @moves { keeps_preferences(move, layout) }))
+}
+
+// Whether the moves take different blocks of a zone to free places that don't overlap.
+spec fn can_be_made(moves: [Move], layout: Layout, zone: Int) -> Bool {
+  opaque
+  (every move in moves {
+    is_lawful(move, layout)
+      and move.from == layout.slots[move.block.slot].location()
+      and move.from.zone == zone
+      and layout.is_free(move.to.start, move.to.size)
+  })
+    and every j, later in moves {
+      every i in 0..j {
+        moves[i].block.slot != later.block.slot and are_apart(moves[i].to, later.to)
+      }
+    }
+}
+
+spec fn are_apart(a: Location, b: Location) -> Bool {
+  a.start + a.size <= b.start or b.start + b.size <= a.start
+}
+
+// Whether each block is where its move takes it, or else hasn't moved.
+spec fn are_made(moves: [Move], before: Layout, after: Layout) -> Bool {
+  after.slots.size == before.slots.size
+    and (every move in moves { after.slots.get(move.block.slot)?.location() == move.to })
+    and every id, slot in after.slots {
+      slot.location() == before.slots[id].location() or any move in moves { move.block.slot == id }
+    }
+}
+
+// Whether a block at this address would be aligned, in the zone, and before the limit.
+internal spec fn is_place(start: Int, layout: Layout, zone: Int, needs: Needs, limit: Int) -> Bool {
+  layout.memories.get(zone) is some(memory)
+    and memory.start <= start
+    and start + needs.size <= limit <= memory.end
+    and start % needs.alignment() == 0
+}
+
+spec fn is_in_the_way(slot: Slot, start: Int, size: Int) -> Bool {
+  slot.needs.size > 0 and slot.start < start + size and start < slot.start + slot.needs.size
+}
+
+// Whether the moves can be made, and take away every block that's in the way of some place.
+internal spec fn makes_room(
+  moves: [Move],
+  layout: Layout,
+  zone: Int,
+  needs: Needs,
+  limit: Int,
+) -> Bool {
+  opaque
+  can_be_made(moves, layout, zone) and any start: Int {
+    is_place(start, layout, zone, needs, limit) and every id, slot in layout.slots {
+      if is_in_the_way(slot, start, needs.size) {
+        any move in moves { move.block.slot == id }
+      }
+    }
+  }
+}
+
+internal spec fn makes_usable_room(moves: [Move], layout: Layout, needs: Needs) -> Bool {
+  any zone, memory in layout.memories {
+    memory.abilities.has_all(needs.required)
+      and makes_room(moves, layout, zone, needs, memory.end_for(needs.required))
+  }
+}
+
+// Whether the group has every block that's in the way of some place.
+spec fn is_group(
+  group: Group,
+  ids: [u32],
+  layout: Layout,
+  zone: Int,
+  needs: Needs,
+  limit: Int,
+) -> Bool {
+  opaque
+  group.first < ids.size and group.end <= ids.size and any start: Int {
+    is_place(start, layout, zone, needs, limit) and every id, slot in layout.slots {
+      if is_in_the_way(slot, start, needs.size) {
+        any at in group.first..group.end { ids[at] == id }
+      }
+    }
   }
 }

@@ -1,26 +1,61 @@
 // Gives cheap memory to the blocks that are busiest now, by pushing out those that have gone quiet.
-import ./layout { Layout }
-import ./moving { Move, move_block }
+part proofs/rebalancing
+
+import ./layout { Layout, Slot, out_of_slots }
+import ./moving {
+  Move, accounts_for, is_lawful, keeps_contents, keeps_preferences, move_block, moves_join,
+  net_saving, only_moved, savings_lower_the_cost, total_cost,
+}
 import ./placement { Ranking }
 import ./prices { Price }
-import ./promotion { candidates_for, zones_in_turn }
-import ./pushing { Survey, carry_out }
+import ./promotion { candidates_for, saving_of, would_gain, zones_in_turn }
+import ./pushing { Survey, carry_out, makes_room, room_is_left }
 
 // A block that's pushed out may gain by another zone, and one that's promoted leaves room behind,
 // so the zones take turns until a whole round moves nothing.
 internal fn rebalance(edit layout: Layout, edit region: [u8], ranking: Ranking) -> List<Move> {
+  proved require ranking.is_for(layout.memories)
+  proved require every memory in layout.memories { memory.end <= region.size }
+  claim never panics except [out_of_slots]
+  claim terminates
+  claim if result.is_empty() { identical(layout, old layout) and region == old region }
+  claim pays(result, old layout, layout) and layout.memories == old layout.memories
+  claim keeps_contents(old layout, old region, layout, region)
+
   var moves = List<Move>()
   loop {
+    decreases total_cost(layout)
+    invariant if moves.is_empty() { identical(layout, old layout) and region == old region }
+    invariant pays(moves, old layout, layout) and layout.memories == old layout.memories
+    invariant keeps_contents(old layout, old region, layout, region)
+
+    spec before = layout
     made = run_round(edit layout, edit region, ranking)
     if made.is_empty() { return moves }
+    proof gains_join(moves, made, old layout, before, layout)
     moves += made
   }
 }
 
 fn run_round(edit layout: Layout, edit region: [u8], ranking: Ranking) -> List<Move> {
+  proved require ranking.is_for(layout.memories)
+  proved require every memory in layout.memories { memory.end <= region.size }
+  claim never panics except [out_of_slots]
+  claim terminates
+  claim if result.is_empty() { identical(layout, old layout) and region == old region }
+  claim pays(result, old layout, layout) and layout.memories == old layout.memories
+  claim keeps_contents(old layout, old region, layout, region)
+
   var moves = List<Move>()
   for zone in zones_in_turn(layout.memories) {
-    moves += fill_zone(edit layout, edit region, ranking, zone)
+    invariant if moves.is_empty() { identical(layout, old layout) and region == old region }
+    invariant pays(moves, old layout, layout) and layout.memories == old layout.memories
+    invariant keeps_contents(old layout, old region, layout, region)
+
+    spec before = layout
+    made = fill_zone(edit layout, edit region, ranking, zone)
+    proof gains_join(moves, made, old layout, before, layout)
+    moves += made
   }
 
   moves
@@ -28,16 +63,30 @@ fn run_round(edit layout: Layout, edit region: [u8], ranking: Ranking) -> List<M
 
 // Promotes each block that would gain by a zone, if it has room there or is worth making room for.
 fn fill_zone(edit layout: Layout, edit region: [u8], ranking: Ranking, zone: u8) -> List<Move> {
+  proved require ranking.is_for(layout.memories) and zone < layout.memories.size
+  proved require every memory in layout.memories { memory.end <= region.size }
+  claim never panics except [out_of_slots]
+  claim terminates
+  claim if result.is_empty() { identical(layout, old layout) and region == old region }
+  claim pays(result, old layout, layout) and layout.memories == old layout.memories
+  claim keeps_contents(old layout, old region, layout, region)
+
   candidates = candidates_for(layout, zone)
   most_needed = candidates.map(it => it.size).max() else return []
   limit = layout.memories[zone].reserve_start
   var moves = List<Move>(), kept: Survey? = none
   for candidate in candidates {
-    needs = layout.slots[candidate.id].needs
+    invariant if moves.is_empty() { identical(layout, old layout) and region == old region }
+    invariant pays(moves, old layout, layout) and layout.memories == old layout.memories
+    invariant keeps_contents(old layout, old region, layout, region)
+    invariant if kept is some(it) { it.is_of(layout, zone) }
+
+    Slot { needs, zone: home, .. } = layout.slots[candidate.id]
+    saving = saving_of(needs, layout.memories[home], layout.memories[zone]) else continue
     var pushes = List<Move>()
     if layout.find(zone, :open_part, needs) is none {
       // Only a group that loses no preference, and costs less than the block saves, beats this.
-      break_even = Price { cycles: candidate.saving }
+      break_even = Price { cycles: saving }
       var survey = kept.take() else Survey.new(layout, ranking, zone, most_needed)
       pushes = survey.best_plan(layout, ranking, needs, limit, break_even)?.moves else {
         kept = survey
@@ -46,7 +95,10 @@ fn fill_zone(edit layout: Layout, edit region: [u8], ranking: Ranking, zone: u8)
     }
 
     kept = none
-    moves += exchange(edit layout, edit region, pushes, candidate.id, zone)
+    spec before = layout
+    made = exchange(edit layout, edit region, pushes, candidate.id, zone)
+    proof gains_join(moves, made, old layout, before, layout)
+    moves += made
   }
 
   moves
@@ -60,8 +112,40 @@ fn exchange(
   id: u32,
   zone: u8,
 ) -> List<Move> {
+  proved require is_worth_making(pushes, layout, id, zone)
+  proved require every memory in layout.memories { memory.end <= region.size }
+  claim never panics
+  claim terminates
+  claim not result.is_empty()
+  claim pays(result, old layout, layout) and layout.memories == old layout.memories
+  claim keeps_contents(old layout, old region, layout, region)
+
+  needs = layout.slots[id].needs
   carry_out(edit layout, edit region, pushes)
-  spot =
-    layout.find(zone, :open_part, layout.slots[id].needs) else panic("a group's leaving makes room")
-  pushes + [move_block(edit layout, edit region, id, spot)]
+  proof room_is_left(pushes, old layout, layout, zone, needs, layout.memories[zone].reserve_start)
+
+  spec cleared = layout
+  spot = layout.find(zone, :open_part, needs) else panic("a group's leaving makes room")
+  move = move_block(edit layout, edit region, id, spot)
+  proof an_exchange_pays(pushes, move, old layout, cleared, layout)
+  pushes + [move]
+}
+
+// What follows is only for proofs, and is never compiled.
+
+// Whether the moves are all that has happened, cost no preference, and together save cycles.
+spec fn pays(moves: [Move], before: Layout, after: Layout) -> Bool {
+  accounts_for(moves, before, after)
+    and (every move in moves { keeps_preferences(move, before) })
+    and (moves.is_empty() or moves.sum(move => move.saving) > 0)
+}
+
+spec fn is_worth_making(pushes: [Move], layout: Layout, id: Int, zone: Int) -> Bool {
+  layout.slots.get(id) is some(slot)
+    and layout.memories.get(slot.zone) is some(from)
+    and layout.memories.get(zone) is some(to)
+    and would_gain(slot.needs, from, to)
+    and net_saving(slot.needs, from, to) + pushes.sum(move => move.saving) > 0
+    and (every move in pushes { keeps_preferences(move, layout) })
+    and makes_room(pushes, layout, zone, slot.needs, to.reserve_start)
 }

@@ -251,6 +251,19 @@ pub fn ZoneHeap.promote(edit self) -> List<Move> {
 // and costs no granted preference. A block may move more than once, and its last move gives its
 // address. Like `promote`, call it while no device is using the address of a movable block.
 pub fn ZoneHeap.rebalance(edit self) -> List<Move> {
+  claim never panics except [out_of_slots]
+  claim terminates
+  claim @follows(old self, result)
+  claim every move in result { moving.keeps_preferences(move, old @layout) }
+
+  // Nothing moves unless that lowers the cost by more than all the copies take.
+  claim if result.is_empty() {
+    identical(self, old self)
+  } else {
+    moving.total_cost(old @layout) - moving.total_cost(@layout)
+      > result.sum(move => moving.copy_cycles(@layout.memories, move))
+  }
+
   rebalancing.rebalance(edit @layout, edit @region, @ranking)
 }
 
@@ -259,11 +272,32 @@ pub fn ZoneHeap.rebalance(edit self) -> List<Move> {
 // `allocate` would, and changes nothing. Like `promote`, call it while no device is using the
 // address of a movable block.
 pub fn ZoneHeap.make_room(edit self, request: Request) -> List<Move> fails Refusal {
+  claim never panics except [out_of_slots]
+  claim terminates
+
+  // It's all or nothing, and a request that already has a place moves nothing.
+  claim if succeeds { @follows(old self, result) and @has_place_for(request) }
+  claim if (old self).has_place_for(request) {
+    succeeds and result.is_empty() and identical(self, old self)
+  }
+
+  claim if fails refusal {
+    identical(self, old self)
+      and refusal.request == request
+      and refusals.is_true_reason(refusal.reason, @layout, request)
+  }
+
   needs = request.needs() else fail refusals.explain(@layout, request)
-  if @ranking.choose(@layout, needs) is not none { return [] }
+  proof places_are_room(self, request, needs)
+  if @ranking.choose(@layout, needs) is some(spot) {
+    proof spot_is_a_place(self, request, needs, spot)
+    return []
+  }
 
   plan = pushing.plan_room(@layout, @ranking, needs) else fail refusals.explain(@layout, request)
   pushing.carry_out(edit @layout, edit @region, plan.moves)
+  proof pushing.usable_room_is_left(plan.moves, old @layout, @layout, needs)
+  proof room_is_a_place(self, request, needs)
   plan.moves
 }
 
@@ -282,6 +316,27 @@ spec fn ZoneHeap.may_place(self, request: Request, zone: Int, start: Int) -> Boo
     and memory.start <= start
     and start + request.size <= (if is_demanding { memory.end } else { memory.reserve_start })
     and @layout.is_free(start, request.size)
+}
+
+spec fn ZoneHeap.has_place_for(self, request: Request) -> Bool {
+  any zone in 0..@layout.memories.size {
+    any start: Int { @may_place(request, zone, start) }
+  }
+}
+
+// Whether no block has been lost or changed, each move is one that the rules allow, and making them
+// in order takes every block from where it was to where it is.
+spec fn ZoneHeap.follows(self, before: ZoneHeap, moves: [Move]) -> Bool {
+  (every block: Block {
+    @bytes(block) == before.bytes(block) and @needs(block) == before.needs(block)
+  })
+    and (every move in moves { moving.is_lawful(move, before.layout) })
+    and moving.only_moved(before.layout, @layout)
+    and every block: Block {
+      if before.locate(block) is some(was) {
+        @locate(block) == moving.place_after(moves, block.slot, was)
+      }
+    }
 }
 
 // Whether a new block lies across a reserve's start only if every place in that zone does, and then

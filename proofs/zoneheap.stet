@@ -23,3 +23,12 @@ proof fn spot_is_a_place(heap: ZoneHeap, request: Request, needs: Needs, spot: S
 
   prove heap.layout.is_free(spot.start, needs.size)
 }
+
+proof fn room_is_a_place(heap: ZoneHeap, request: Request, needs: Needs) {
+  require request.is_kept_as(needs), needs.size > 0
+  require any zone in 0..heap.layout.memories.size {
+    has_open_room(heap.layout, zone, needs) or has_reserve_room(heap.layout, zone, needs)
+  }
+
+  claim heap.has_place_for(request)
+}
