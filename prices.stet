@@ -232,8 +232,6 @@ internal fn Floors.shortlist(self, groups: [Group], to_beat: Price) -> List<Grou
 
   var kept = List<Group>(), lowest = to_beat
   for group in groups {
-    invariant every it in kept { groups.has(it) }
-
     floor = @of(group)
     if floor >= to_beat { continue }
     kept.push(group)

@@ -50,7 +50,6 @@ fn Survey.groups_for(self, layout: Layout, needs: Needs, limit: u32) -> List<Gro
   for first, id in @ids {
     invariant 0 <= end <= @ids.size and gap_start >= layout.memories[@zone].start
     invariant every at in 0..first { layout.slots[@ids[at]].end() <= gap_start }
-    invariant every group in groups { is_group(group, @ids, layout, @zone, needs, limit) }
 
     room_end = aligned(gap_start, needs.alignment_bits) + needs.size
     if room_end > limit { break }
@@ -164,19 +163,10 @@ internal fn Survey.best_plan(
   }
 
   groups = @floors.shortlist(@groups_for(layout, needs, limit), to_beat)
-  prove every group in groups { is_group(group, @ids, layout, @zone, needs, limit) }
   var best: Plan? = none, bar = (to_beat, 0)
   for group in groups {
-    invariant @is_of(layout, old @zone) and @ids == old @ids
     invariant bar <= (to_beat, 0)
-    invariant if best is some(it) {
-      it.price < to_beat
-        and it.price.stuck == 0
-        and it.is_priced(layout)
-        and makes_room(it.moves, layout, @zone, needs, limit)
-    }
 
-    prove group.first < @ids.size and group.end <= @ids.size
     if (@floors.of(group), group.first) >= bar { continue }
     plan = @try_out(layout, ranking, group)
     if (plan.price, group.first) >= bar { continue }
@@ -198,10 +188,6 @@ internal fn plan_room(layout: Layout, ranking: Ranking, needs: Needs) -> Plan? {
   var best: Plan? = none
   zones = List.filled_by(layout.memories.size, zone => u8(zone))
   for zone in zones.sorted_by(zone => layout.memories[zone].start) {
-    invariant if best is some(it) {
-      it.price.stuck == 0 and makes_usable_room(it.moves, layout, needs)
-    }
-
     memory = layout.memories[zone]
     if not memory.abilities.has_all(needs.required) { continue }
 
@@ -226,9 +212,7 @@ internal fn carry_out(edit layout: Layout, edit region: [u8], moves: [Move]) {
   claim keeps_contents(old layout, old region, layout, region)
 
   for at, move in moves {
-    invariant accounts_for(moves[..at], old layout, layout) and only_moved(old layout, layout)
     invariant are_made(moves[..at], old layout, layout)
-    invariant keeps_contents(old layout, old region, layout, region)
 
     spec before = layout
     proof next_move_has_room(moves, at, old layout, layout)

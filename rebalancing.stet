@@ -24,8 +24,10 @@ internal fn rebalance(edit layout: Layout, edit region: [u8], ranking: Ranking) 
 
   var moves = List<Move>()
   loop {
+    // Each round that moves anything lowers the cost, which can't go below zero.
     decreases total_cost(layout)
-    invariant if moves.is_empty() { identical(layout, old layout) and region == old region }
+
+    // So far, the moves have paid for themselves.
     invariant pays(moves, old layout, layout) and layout.memories == old layout.memories
     invariant keeps_contents(old layout, old region, layout, region)
 
@@ -49,7 +51,6 @@ fn run_round(edit layout: Layout, edit region: [u8], ranking: Ranking) -> List<M
   var moves = List<Move>()
   for zone in zones_in_turn(layout.memories) {
     invariant if moves.is_empty() { identical(layout, old layout) and region == old region }
-    invariant pays(moves, old layout, layout) and layout.memories == old layout.memories
     invariant keeps_contents(old layout, old region, layout, region)
 
     spec before = layout
@@ -77,7 +78,6 @@ fn fill_zone(edit layout: Layout, edit region: [u8], ranking: Ranking, zone: u8)
   var moves = List<Move>(), kept: Survey? = none
   for candidate in candidates {
     invariant if moves.is_empty() { identical(layout, old layout) and region == old region }
-    invariant pays(moves, old layout, layout) and layout.memories == old layout.memories
     invariant keeps_contents(old layout, old region, layout, region)
     invariant if kept is some(it) { it.is_of(layout, zone) }
 

@@ -32,5 +32,4 @@ internal proof fn savings_lower_the_cost(moves: [Move], before: Layout, after: L
   claim 0 <= total_cost(after) <= total_cost(before) - moves.sum(move => move.saving)
 
   prove every move in moves { copy_cycles(before.memories, move) >= 0 }
-  prove moves.sum(move => copy_cycles(before.memories, move)) >= 0
 }

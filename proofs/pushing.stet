@@ -39,7 +39,6 @@ proof fn one_more_push(
 
   blocks_have_handles(layout)
   prove layout.is_free(move.to.start, move.to.size)
-  prove every earlier in moves { are_apart(earlier.to, move.to) }
 }
 
 proof fn a_group_makes_room(
@@ -57,8 +56,6 @@ proof fn a_group_makes_room(
 
   prove every at in group.first..group.end {
     any move in moves { move.block.slot == ids[at] }
-  } by {
-    prove moves[at - group.first].block.slot == ids[at]
   }
 }
 

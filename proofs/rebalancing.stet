@@ -14,8 +14,6 @@ proof fn an_exchange_pays(
   claim pays(pushes + [move], first, last)
 
   moves_join(pushes, [move], first, cleared, last)
-  prove keeps_preferences(move, first)
-  prove pushes.sum(it => it.saving) + move.saving > 0
 }
 
 proof fn gains_join(earlier: [Move], later: [Move], first: Layout, middle: Layout, last: Layout) {
