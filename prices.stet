@@ -2,6 +2,7 @@
 //
 // A floor takes constant time, and rules out most groups without a trial. One that's too low only
 // wastes time, but one that's too high would hide the best group.
+import ./abilities { Abilities }
 import ./layout { AlignmentBits, Layout, Needs, Slot, aligned }
 import ./moving { cycles_saved, loses_a_preference }
 import ./placement { Ranking }
@@ -20,6 +21,9 @@ Price is Ordered
 
 // Every usable group is cheaper than this, and no other is.
 internal const any_usable = Price { losses: Int.max_value() }
+
+// No group is cheaper than this if one of its blocks is stuck or loses a preference.
+const any_loss = Price { losses: 1, cycles: i128.min_value() }
 
 internal fn Price.plus(self, other: Price) -> Price {
   Price {
@@ -160,22 +164,65 @@ fn Unit.count_in(self, bytes: Int) -> Int {
 // The blocks first..end of a zone, counted in order of address.
 internal data Group { first: Size, end: Size }
 
+// How the blocks that would keep some abilities compare with the room that has them.
+type Demand {
+  // At n, the units in such blocks among a zone's first n.
+  units: List<i128>,
+  // The units that the open parts of the other such zones hold.
+  free_units: i128,
+}
+  claim every count in @units { count >= 0 }
+
+fn Demand.new(layout: Layout, zone: u8, ids: [u32], unit: Unit, abilities: Abilities) -> Demand {
+  proved require are_blocks(layout, ids) and zone < layout.memories.size
+  claim never panics
+  claim result.units.size == ids.size + 1
+
+  var units = List.filled(ids.size + 1, i128(0))
+  if not layout.memories[zone].abilities.has_all(abilities) {
+    return Demand { units, free_units: 0 }
+  }
+
+  for at, id in ids {
+    invariant every count in units { 0 <= count <= at * (1 << 32) }
+
+    needs = layout.slots[id].needs
+    is_counted = needs.required.plus(needs.preferred).has_all(abilities)
+    units[at + 1] = units[at] + if is_counted { unit.count_in(needs.size) } else { 0 }
+  }
+
+  free_units = layout.slots.sum(slot => {
+    is_refuge = slot.zone != zone and layout.memories[slot.zone].abilities.has_all(abilities)
+    if is_refuge {
+      i128(unit.count_in(largest_fit(layout, slot, unit.alignment_bits)))
+    } else {
+      0
+    }
+  })
+
+  Demand { units, free_units }
+}
+
+fn Demand.is_too_high(self, group: Group) -> Bool {
+  @units[group.end] - @units[group.first] > @free_units
+}
+
 // What the blocks before `end` were found to cost. Any after them move later, so can't change that.
 data Trial { end: Size, price: Price = Price {} }
 
 internal type Floors {
   internal readonly room: Room,
-  // At n, the least that the first n blocks could cost, and the units that they hold.
+  // At n, the least that the first n blocks could cost.
   prices: List<Price>,
-  units: List<i128>,
-  // The units that the other zones' open parts hold.
-  free_units: i128,
+  for_any: Demand,
+  for_fast: Demand,
+  for_device: Demand,
   // For each block, the latest trial that began with it.
   trials: List<Trial>,
 }
-  claim @prices.size == @trials.size + 1 and @units.size == @prices.size
+  claim @prices.size == @trials.size + 1 and @for_any.units.size == @prices.size
+  claim @for_fast.units.size == @prices.size and @for_device.units.size == @prices.size
   claim every price in @prices { price.is_within(@trials.size) }
-  claim every count in @units { count >= 0 }
   claim every trial in @trials { trial.price.is_within(@trials.size) }
 
 // The floors hold for groups that make room for no more than `most_needed` bytes.
@@ -186,7 +233,7 @@ internal fn Floors.new(
   ids: [u32],
   most_needed: u32,
 ) -> Floors {
-  proved require ranking.is_for(layout.memories)
+  proved require ranking.is_for(layout.memories) and zone < layout.memories.size
   proved require are_blocks(layout, ids)
   claim never panics
   claim result.are_for(layout, ids)
@@ -194,22 +241,21 @@ internal fn Floors.new(
   room = Room.new(layout, ids)
   unit = Unit.new(layout, ids)
   bulk = bulk_of(layout, ids, most_needed)
-  var prices: List<Price> = [Price {}], units: List<i128> = [0]
+  var prices: List<Price> = [Price {}]
   for at, id in ids {
     invariant prices.size == at + 1 and every price in prices { price.is_within(at) }
-    invariant units.size == at + 1 and every count in units { 0 <= count <= at * (1 << 32) }
 
     prices.push(prices[at].plus(least_price(layout, ranking, room, id, bulk)))
-    units.push(units[at] + unit.count_in(layout.slots[id].needs.size))
   }
 
-  free_units = layout.slots.sum(slot => if slot.zone == zone {
-    0
-  } else {
-    i128(unit.count_in(largest_fit(layout, slot, unit.alignment_bits)))
-  })
-
-  Floors { room, prices, units, free_units, trials: List.filled_by(ids.size, end => Trial { end }) }
+  Floors {
+    room,
+    prices,
+    for_any: Demand.new(layout, zone, ids, unit, :plain),
+    for_fast: Demand.new(layout, zone, ids, unit, :fast),
+    for_device: Demand.new(layout, zone, ids, unit, :device),
+    trials: List.filled_by(ids.size, end => Trial { end }),
+  }
 }
 
 // The least that a group could cost, by what's known so far.
@@ -217,11 +263,13 @@ internal fn Floors.of(self, group: Group) -> Price {
   proved require group.first < @size() and group.end <= @size()
   claim never panics
 
-  if @units[group.end] - @units[group.first] > @free_units { return Price { stuck: 1 } }
+  if @for_any.is_too_high(group) { return Price { stuck: 1 } }
 
   trial = @trials[group.first]
   known = if trial.end <= group.end { trial } else { Trial { end: group.first } }
-  known.price.plus(@prices[group.end].minus(@prices[known.end]))
+  floor = known.price.plus(@prices[group.end].minus(@prices[known.end]))
+  must_lose = @for_fast.is_too_high(group) or @for_device.is_too_high(group)
+  if must_lose { max(floor, any_loss) } else { floor }
 }
 
 // The groups that might beat a price. The likeliest is first, since it usually rules out the rest.

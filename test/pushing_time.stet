@@ -1,6 +1,6 @@
 // Makes room and rebalances in many heaps of 2,000 blocks, and fails if a call takes a second.
 import random
-import zoneheap { Block, Request, Zone, ZoneHeap }
+import zoneheap { Abilities, Block, Request, Zone, ZoneHeap }
 
 const count = 2000
 const time_limit = 1s
@@ -78,18 +78,23 @@ fn time_season(load: Load) {
   }
 }
 
-// Small blocks, which are exchanged, take turns with large ones, whose groups all find room for
-// every block but their last few.
-fn time_near_misses(alignment: Int) {
+// Small blocks, which are exchanged, take turns with large ones, whose groups all fail at their
+// last few blocks. Those find no room, or none that they prefer.
+fn time_near_misses(alignment: Int, preferred: Abilities) {
   fast = count / 2 * alignment
-  slow = count / 4 * (alignment + 4096) + 4000
-  var heap = ZoneHeap.new(List.filled(fast + slow, u8(0)), [
+  refuge = count / 4 * alignment
+  slow = count / 4 * (alignment + 4096) + if preferred == :plain { 0 } else { fast }
+  var heap = ZoneHeap.new(List.filled(fast + slow + refuge, u8(0)), [
     Zone { start: 0, size: fast, abilities: :fast, cycles: 1 },
     Zone { start: fast, size: slow, cycles: 10 },
+    Zone { start: fast + slow, size: refuge, abilities: :fast, cycles: 10 },
   ])
 
   small = Request { size: 8, accesses: 800, is_movable: true, alignment }
-  for _ in 0..count / 2 { _ = heap.allocate(Request { ..small, accesses: 10 }) }
+  for _ in 0..count / 2 {
+    _ = heap.allocate(Request { ..small, accesses: 10, preferred })
+  }
+
   _ = heap.promote()
   for _ in 0..count / 4 {
     _ = heap.allocate(small)
@@ -102,7 +107,10 @@ fn time_near_misses(alignment: Int) {
 }
 
 fn main() {
-  for alignment in [8, 16] { time_near_misses(alignment) }
+  for alignment in [8, 16] {
+    for preferred in [Abilities.plain, :fast] { time_near_misses(alignment, preferred) }
+  }
+
   for mix in Mix.all {
     for fast_percent in [1, 10, 40] {
       for spare_percent in [0, 1, 5, 100] { time_season(Load { mix, fast_percent, spare_percent }) }
