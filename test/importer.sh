@@ -22,4 +22,7 @@ stet run src/main.stet > printed
 diff - printed <<'END'
 saved 86336 cycles
 can't place 4,096 bytes in fast memory: no zone could ever give it more than 2,048
+moved 0 to 17408
+moved 16384 to 0
+pushed 0 to 16384
 END

@@ -83,7 +83,8 @@ fn time_season(load: Load) {
 fn time_near_misses(alignment: Int, preferred: Abilities) {
   fast = count / 2 * alignment
   refuge = count / 4 * alignment
-  slow = count / 4 * (alignment + 4096) + if preferred == :plain { 0 } else { fast }
+  large = refuge + 12 * alignment
+  slow = count / 4 * (alignment + large) + if preferred == :plain { 0 } else { fast }
   var heap = ZoneHeap.new(List.filled(fast + slow + refuge, u8(0)), [
     Zone { start: 0, size: fast, abilities: :fast, cycles: 1 },
     Zone { start: fast, size: slow, cycles: 10 },
@@ -98,7 +99,7 @@ fn time_near_misses(alignment: Int, preferred: Abilities) {
   _ = heap.promote()
   for _ in 0..count / 4 {
     _ = heap.allocate(small)
-    _ = heap.allocate(Request { ..small, size: 4096, accesses: 409_600 })
+    _ = heap.allocate(Request { ..small, size: large, accesses: u32(100 * large) })
   }
 
   start = Clock.monotonic()
