@@ -471,6 +471,41 @@ internal fn Layout.set_accesses(edit self, block: Block, accesses: u32) -> Bool 
   true
 }
 
+// Moves the end of a slot's block, which takes bytes from its gap or gives them back.
+internal fn Layout.set_size(edit self, id: u32, size: u32) {
+  proved require @slots.get(id) is some(it)
+    and it.needs.size > 0
+    and it.start + size <= it.gap_end
+    and is_allowed(@memories, it.zone, it.start, Needs { ..it.needs, size })
+  claim never panics
+  claim @memories == old @memories and @slots.size == old @slots.size
+  claim every other, slot in @slots {
+    was = (old @slots)[other]
+    slot == if other == id { Slot { ..was, needs: Needs { ..was.needs, size } } } else { was }
+  }
+
+  slot = @slots[id]
+  memory = @memories[slot.zone]
+  end = slot.start + size
+  @slots[id].needs.size = size
+
+  edit gaps = @gaps[slot.zone]
+  gaps.remove(edit @bin_links, id, slot.end(), slot.gap_end)
+  proof has_room_for_gap(gaps, memory, end, slot.gap_end)
+  gaps.add(edit @bin_links, id, end, slot.gap_end)
+  prove every at, it in old @gaps {
+    if at != slot.zone { it.is_linked_by(@bin_links) }
+  } by {
+    gaps_stay_linked(it, old @bin_links, @bin_links)
+  }
+
+  added = Int(size) - slot.needs.size
+  reserved =
+    bytes_in_reserve(memory, slot.start, end) - bytes_in_reserve(memory, slot.start, slot.end())
+  @free_bytes[slot.zone].open -= added - reserved
+  @free_bytes[slot.zone].reserved -= reserved
+}
+
 inline fn Layout.take_vacant_slot(edit self) -> u32 {
   claim @is_spare(result)
 

@@ -16,6 +16,7 @@ import ./pushing
 import ./rebalancing
 import ./refusals
 import ./requests
+import ./resizing
 import ./zones
 
 pub type Abilities = abilities.Abilities
@@ -26,6 +27,7 @@ pub type Move = moving.Move
 pub type Reason = refusals.Reason
 pub type Refusal = refusals.Refusal
 pub type Request = requests.Request
+pub type ResizeError = resizing.ResizeError
 pub type Zone = zones.Zone
 pub type ZoneError = zones.ZoneError
 
@@ -135,6 +137,13 @@ pub fn ZoneHeap.free(edit self, block: Block) -> Bool {
   claim every other: Block { other == block or @keeps(old self, other) }
 
   @layout.remove(block)
+}
+
+// Changes a block's size, and keeps its handle, its address and the contents that still fit. It can
+// grow only into the free bytes right after it in its zone, and into a reserve only if it's
+// demanding. The added bytes are whatever the region held there. A failure changes nothing.
+pub fn ZoneHeap.resize(edit self, block: Block, size: Int) fails ResizeError {
+  resizing.resize(edit @layout, block, size)
 }
 
 // Returns a block's bytes, to read or to change in place, or none if it has been freed.

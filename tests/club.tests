@@ -72,3 +72,9 @@ pub fn place(edit heap: ZoneHeap, request: Request) -> Int? {
   block = heap.allocate(request)
   zone_of(heap, block)
 }
+
+// Allocates a block, and returns its address.
+pub fn address_for(edit heap: ZoneHeap, request: Request) -> Int? {
+  block = heap.allocate(request)
+  heap.locate(block)?.start
+}

@@ -1,7 +1,7 @@
 // Where a demanding block goes in a reserve, and what a reserve is sure to hold.
 import random
 import zoneheap { Abilities, Block, FreeBytes, Refusal, Request, Zone, ZoneHeap }
-import ./club { camera_zone, full_size_controller, heap_of, zone_of }
+import ./club { address_for, camera_zone, full_size_controller, heap_of, zone_of }
 
 const frame = Request { size: 9600, required: :device, alignment: 64 }
 
@@ -9,12 +9,6 @@ fn for_device(size: Int) -> Request { Request { size, required: :device } }
 
 // Its camera's reserve starts at 6,784, as the README's does.
 fn two_frame_controller() -> ZoneHeap { full_size_controller(camera_size: 23_936, reserve: 19_200) }
-
-// Allocates a block, and returns its address.
-fn address_for(edit heap: ZoneHeap, request: Request) -> Int? {
-  block = heap.allocate(request)
-  heap.locate(block)?.start
-}
 
 fn heap_with_second_frame_only() -> ZoneHeap {
   var heap = two_frame_controller()
