@@ -157,6 +157,9 @@ test "a crowded heap makes just the moves that the slow versions do" (seed: Int,
 
     for _ in 0..blocks.size / 4 { _ = heap.free(blocks.swap_remove(rng.below(blocks.size))) }
     for block in blocks { _ = heap.set_accesses(block, mix.request(edit rng).accesses) }
+    for block in blocks.first_items(rng.below(8)) {
+      heap.resize(block, mix.request(edit rng).size) catch :no_room(_) {}
+    }
 
     for _ in 0..3 {
       request = Request {

@@ -82,12 +82,36 @@ fn Run.allocate(edit self, request: Request) {
     expect @model.reserve_starts(@model.zones[zone], request).has(at.start)
   }
 
-  contents = List.filled_by(min(request.size, filled_size), _ => u8(@rng.below(256)))
-  if edit @heap.bytes(block) is some(bytes) {
-    bytes[request.size - contents.size..].copy_from(contents)
-  }
-
+  contents = @fill(block, request.size)
   @model.held.push(Held { block, request, at, contents })
+}
+
+// Writes random bytes up to this position in a block, and returns them.
+fn Run.fill(edit self, block: Block, end: Int) -> List<u8> {
+  contents = List.filled_by(min(end, filled_size), _ => u8(@rng.below(256)))
+  if edit @heap.bytes(block) is some(bytes) { bytes[end - contents.size..end].copy_from(contents) }
+  contents
+}
+
+fn Run.resize(edit self) {
+  if @model.held.is_empty() { return }
+  index = @rng.below(@model.held.size)
+  held = copy @model.held[index]
+  (block, was, largest) = (held.block, held.at.size, @model.largest_size(held))
+  expect @heap.resize(block, -@rng.below(2)) fails :bad_size
+  expect @heap.resize(block, largest + 1) fails :no_room(largest)
+
+  most = if held.request.is_movable { min(largest, largest_movable) } else { largest }
+  size = [1, was, most, 1 + @rng.below(was), 1 + @rng.below(most)][@rng.below(5)]
+  kept = if size < was { @fill(block, size) } else { held.contents }
+  @heap.resize(block, size)
+  expect @heap.bytes(block)?.first_items(was).last_items(filled_size) == kept
+
+  contents = @fill(block, size)
+  edit resized = @model.held[index]
+  resized.request.size = size
+  resized.at.size = size
+  resized.contents = contents
 }
 
 fn Run.free(edit self) {
@@ -101,6 +125,7 @@ fn Run.use_stale_handle(edit self) {
   block = @rng.choice(@freed) else return
   expect @heap.bytes(block) is none and @heap.locate(block) is none
   expect not @heap.free(block) and not @heap.set_accesses(block, 1)
+  expect @heap.resize(block, @rng.below(2)) fails :freed
 }
 
 fn Run.change_use(edit self) {
@@ -171,13 +196,14 @@ fn run_steps(scale: Scale, seed: Int, steps: Int) -> Model {
   var run = start_run(scale, seed)
   for _ in 0..steps {
     request = run.any_request()
-    match run.rng.below(19) {
+    match run.rng.below(22) {
       0..=7 => run.allocate(request)
       8..=12 => run.free()
       13 => run.use_stale_handle()
       14 => run.change_use()
       15 => run.promote()
       16 => run.rebalance()
+      17..=19 => run.resize()
       else => run.make_room(request)
     }
 
@@ -193,25 +219,25 @@ fn run_steps(scale: Scale, seed: Int, steps: Int) -> Model {
   run.model
 }
 
-test "the heap agrees with the model on any zones" (seed: Int) { _ = run_steps(:small, seed, 180) }
+test "the heap agrees with the model on any zones" (seed: Int) { _ = run_steps(:small, seed, 210) }
 
 test "the heap agrees with the model on larger zones and alignments" (seed: Int) {
   set_time_limit(120s)
-  _ = run_steps(each(:medium, :huge), seed, 180)
+  _ = run_steps(each(:medium, :huge), seed, 210)
 }
 
 test "the heap agrees with the model on many zones" {
   set_time_limit(120s)
-  _ = run_steps(:wide, each(0..4), 360)
+  _ = run_steps(:wide, each(0..4), 420)
 }
 
 test "the heap still agrees with the model after long use" {
   set_time_limit(120s)
-  _ = run_steps(each(:small, :medium), each(0..8), 3600)
+  _ = run_steps(each(:small, :medium), each(0..8), 4200)
 }
 
 test "the model finds room just when trying every address does" (seed: Int) {
-  model = run_steps(:small, seed, 40)
+  model = run_steps(:small, seed, 47)
   var rng = random.new(seed)
   for zone in model.zones {
     for _ in 0..20 {

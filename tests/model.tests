@@ -126,6 +126,14 @@ pub fn Model.reason(self, request: Request) -> Reason {
   if free >= request.size { :fragmented(free) } else { :full(free) }
 }
 
+// The largest size that a block could have where it is, without the bytes of another block, another
+// zone or a reserve that's kept for others.
+pub fn Model.largest_size(self, held: Held) -> Int {
+  end = @usable_end(@zones[held.at.zone], held.request)
+  next = @held.map(other => other.at.start).filter(start => held.at.start < start < end).min()
+  (next else end) - held.at.start
+}
+
 // The zone that a block should get if it's pushed out of its own.
 pub fn Model.refuge(self, held: Held) -> Int? {
   request = held.request

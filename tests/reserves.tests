@@ -39,6 +39,15 @@ test "a block that's promoted to the camera's memory doesn't keep a frame out" {
   expect address_for(edit heap, frame) == 6784
 }
 
+test "a frame that's resized is a block of another size, and can put the next out of step" {
+  var heap = two_frame_controller()
+  first = heap.allocate(frame)
+  heap.resize(first, 4800)
+  expect address_for(edit heap, frame) == 11_584
+  expect heap.free(first)
+  expect heap.allocate(frame) fails Refusal { reason: :fragmented(14_336), .. }
+}
+
 test "a frame in the reserve leaves the whole open part to others" {
   var heap = full_size_controller()
   expect address_for(edit heap, frame) == 6784
@@ -126,6 +135,11 @@ fn free_any(edit rng: random.Rng, edit heap: ZoneHeap, edit blocks: List<Block>)
   if not blocks.is_empty() { expect heap.free(blocks.swap_remove(rng.below(blocks.size))) }
 }
 
+fn resize_any(edit rng: random.Rng, edit heap: ZoneHeap, blocks: [Block]) {
+  block = rng.choice(blocks) else return
+  heap.resize(block, 1 + rng.below(200)) catch :no_room(largest) { heap.resize(block, largest) }
+}
+
 test "a reserve holds all the equal blocks that it has room for, whatever else happens" (
   seed: Int,
 ) {
@@ -133,8 +147,8 @@ test "a reserve holds all the equal blocks that it has room for, whatever else h
   count = 1 + rng.below(5)
   kept = Request { size: 1 + rng.below(40), required: :device, alignment: 1 << rng.below(7) }
   var heap = any_heap_for(edit rng, count, kept), equals = List<Block>(), others = List<Block>()
-  for _ in 0..300 {
-    match rng.below(12) {
+  for _ in 0..350 {
+    match rng.below(14) {
       0..=3 => {
         held = equals.count(block => zone_of(heap, block) == camera_zone)
         equals.push(heap.allocate(with_any_use(edit rng, kept))) catch _ { expect held >= count }
@@ -145,6 +159,7 @@ test "a reserve holds all the equal blocks that it has room for, whatever else h
       }
       6..=8 => free_any(edit rng, edit heap, edit equals)
       9..=10 => free_any(edit rng, edit heap, edit others)
+      11..=12 => resize_any(edit rng, edit heap, others)
       else => _ = heap.promote()
     }
   }
