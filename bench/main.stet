@@ -51,6 +51,29 @@ fn time_turnover(region_size: Size, count: Size) {
   Console.print("  promote: {Clock.monotonic() - turned} for {moves.size} moves")
 }
 
+// Resizes blocks at random, to between half and all of their first size, and then frees them all.
+fn time_resizing(region_size: Size, count: Size) {
+  var heap = controller(region_size), rng = random.new(1)
+  requests = List.filled_by(count, _ => any_request(edit rng))
+  var blocks = requests.map(request => heap.allocate(request))
+  changes = List.filled_by(4_000_000, _ => {
+    at = rng.below(count)
+    (blocks[at], requests[at].size - rng.below(requests[at].size / 2))
+  })
+
+  rng.shuffle(edit blocks)
+
+  start = Clock.monotonic()
+  for (block, size) in changes { heap.resize(block, size) }
+
+  resized = Clock.monotonic()
+  for block in blocks { _ = heap.free(block) }
+
+  freed = Clock.monotonic()
+  Console.print("  resize: {(resized - start).micros() * 1000 / changes.size} ns")
+  Console.print("  free: {(freed - resized).micros() * 1000 / count} ns")
+}
+
 // Promotes, and changes which blocks are busy. Then it makes room for a large frame and rebalances.
 fn time_pushing(region_size: Size, count: Size) {
   var heap = controller(region_size), rng = random.new(1), blocks = List<Block>()
@@ -95,7 +118,9 @@ fn time_worst_refusal(count: Size) {
 
 fn main() {
   time_turnover(1 << 20, 2000)
+  time_resizing(1 << 20, 2000)
   time_turnover(1 << 29, 1_000_000)
+  time_resizing(1 << 29, 1_000_000)
   time_pushing(1 << 20, 2000)
   time_pushing(512 << 10, 2000)
   time_pushing(10 << 20, 20_000)

@@ -1,5 +1,5 @@
 // Uses the largest region and the most zones that a heap allows, with many blocks in them.
-import zoneheap { Request, Zone, ZoneHeap }
+import zoneheap { Block, Request, Zone, ZoneHeap }
 
 const region_size = 0xffff_ffff
 const zone_size = 1 << 24
@@ -36,6 +36,12 @@ fn main() {
   check(heap.make_room(frame).size == 50_000, "just enough blocks make way for a frame")
   check(heap.free(heap.allocate(frame)), "the frame is placed")
 
+  // Resizing needs a few milliseconds. If it looked through the blocks, it would need many seconds.
+  start = Clock.monotonic()
+  for block in blocks { heap.resize(block, 1) }
+  for block in blocks { heap.resize(block, 200) }
+  check(Clock.monotonic() - start < 1s, "resizing is quick among many blocks")
+
   for number, block in blocks {
     check(heap.bytes(block)?.le32(196) == u32(number), "a block keeps its contents")
     check(heap.free(block), "a block can be freed")
@@ -43,4 +49,23 @@ fn main() {
 
   whole = heap.allocate(Request { size: zone_size - 1, required: :fast })
   check(heap.bytes(whole)?.size == zone_size - 1, "a block can end at the last address")
+  heap.resize(whole, 1)
+  check(largest_size(edit heap, whole) == zone_size - 1, "a block can grow to the last address")
+  grow_to_fill_the_region()
+}
+
+fn largest_size(edit heap: ZoneHeap, block: Block) -> Int? {
+  heap.resize(block, Int.max_value()) catch :no_room(largest) { return largest }
+  none
+}
+
+fn grow_to_fill_the_region() {
+  zone = Zone { start: 0, size: region_size, cycles: 1 }
+  var heap = ZoneHeap.new(List.filled(region_size, u8(0)), [zone])
+  block = heap.allocate(Request { size: 1 })
+  check(largest_size(edit heap, block) == region_size, "a block may grow to fill the region")
+  heap.resize(block, region_size)
+  check(heap.bytes(block)?.size == region_size, "it then has every byte")
+  heap.resize(block, 1)
+  check(heap.free_bytes()[0].open == region_size - 1, "it can give all but one back")
 }
