@@ -62,10 +62,50 @@ pub fn room_that_is_made_can_be_used(take heap: ZoneHeap, request: Request) -> B
   place_in(heap, request) is not none
 }
 
+// A resized block keeps its contents, up to the smaller of its sizes, and no other block changes.
+pub fn resizing_keeps_contents(take heap: ZoneHeap, block: Block, size: Int) -> ProofOnly<Bool> {
+  claim result
+
+  spec before = heap
+  heap.resize(block, size) catch _ { return proof_only(identical(heap, before)) }
+  proof_only(
+    before.bytes(block) is some(was)
+      and heap.bytes(block) is some(bytes)
+      and bytes.size == size
+      and (every at in 0..min(was.size, size) { bytes[at] == was[at] })
+      and every other: Block {
+        other == block
+          or (heap.locate(other) == before.locate(other)
+            and heap.bytes(other) == before.bytes(other))
+      }
+  )
+}
+
+// If a resize gives a largest size, then resizing to that succeeds, and to one byte more fails,
+// whichever is tried first.
+pub fn the_largest_size_is_exact(take heap: ZoneHeap, block: Block, size: Int) -> Bool {
+  claim result
+
+  heap.resize(block, size) catch error {
+    :no_room(largest) = error else return true
+    return not is_resized(edit heap, block, largest + 1)
+      and is_resized(edit heap, block, largest)
+      and not is_resized(edit heap, block, largest + 1)
+  }
+
+  true
+}
+
+fn is_resized(edit heap: ZoneHeap, block: Block, size: Int) -> Bool {
+  heap.resize(block, size) catch _ { return false }
+  true
+}
+
 // A call that changes a heap.
 pub type Call =
   | allocate(Request)
   | free(Block)
+  | resize(Block, Int)
   | write(Block, Size, u8)
   | set_accesses(Block, u32)
   | promote
@@ -74,7 +114,7 @@ pub type Call =
 
 // Takes an empty heap in which a zone's reserve has room for `count` blocks like `kept`, and makes
 // any calls at all. Then `kept` is placed, unless the zone already holds that many demanding blocks
-// or was ever given one of another size or alignment.
+// or was ever given one of another size or alignment, or one was resized and left in the reserve.
 pub fn a_reserve_holds_its_equal_blocks(
   take heap: ZoneHeap,
   zone: Int,
@@ -102,6 +142,11 @@ pub fn a_reserve_holds_its_equal_blocks(
         }
       }
       :free(block) => _ = heap.free(block)
+      :resize(block, size) => {
+        spec before = heap
+        heap.resize(block, size) catch _ { continue }
+        spec is_spoiled = is_spoiled or before.is_spoiled_by_resizing(zone, block, size)
+      }
       :write(block, at, byte) => {
         if edit heap.bytes(block) is some(bytes) and at < bytes.size { bytes[at] = byte }
       }

@@ -143,6 +143,33 @@ pub fn ZoneHeap.free(edit self, block: Block) -> Bool {
 // grow only into the free bytes right after it in its zone, and into a reserve only if it's
 // demanding. The added bytes are whatever the region held there. A failure changes nothing.
 pub fn ZoneHeap.resize(edit self, block: Block, size: Int) fails ResizeError {
+  claim never panics
+  claim terminates
+  claim succeeds == (old self).may_resize(block, size)
+  claim if fails or (old self).locate(block)?.size == size { identical(self, old self) }
+
+  // Nothing changes but this block's size.
+  claim @region == old @region and @bookkeeping_bytes() == (old self).bookkeeping_bytes()
+  claim every other: Block { other == block or @keeps(old self, other) }
+  claim if succeeds and (old self).locate(block) is some(was) {
+    @locate(block) == Location { ..was, size }
+  }
+
+  claim if succeeds and (old self).needs(block) is some(was) {
+    @needs(block) is some(needs) and needs.size == size and Needs { ..needs, size: was.size } == was
+  }
+
+  // It gives the first reason that applies, and the very largest size.
+  claim if fails error {
+    match error {
+      :freed => @locate(block) is none
+      :bad_size => @locate(block) is not none and size < 1
+      :no_room(largest) => 1 <= largest < size
+        and every other: Int { @may_resize(block, other) == (1 <= other <= largest) }
+    }
+  }
+
+  proof sizes_end_at_the_gap(self, block)
   resizing.resize(edit @layout, block, size)
 }
 
@@ -327,6 +354,17 @@ spec fn ZoneHeap.may_place(self, request: Request, zone: Int, start: Int) -> Boo
     and @layout.is_free(start, request.size)
 }
 
+// Whether the rules let a block have this size where it is. It may always shrink.
+spec fn ZoneHeap.may_resize(self, block: Block, size: Int) -> Bool {
+  at = @locate(block) else return false
+  memory = @layout.memories.get(at.zone) else return false
+  is_demanding = @needs(block) is some(needs) and @is_demanding_for(at.zone, needs.required)
+  1 <= size <= at.size
+    or (size > at.size
+      and at.start + size <= (if is_demanding { memory.end } else { memory.reserve_start })
+      and @layout.is_free(at.start + at.size, size - at.size))
+}
+
 spec fn ZoneHeap.has_place_for(self, request: Request) -> Bool {
   any zone in 0..@layout.memories.size {
     any start: Int { @may_place(request, zone, start) }
@@ -407,6 +445,18 @@ internal spec fn ZoneHeap.spoils(
   at.zone == zone
     and @is_demanding_for(zone, request.required)
     and (request.size != kept.size or request.alignment != kept.alignment)
+}
+
+// Whether a block is in this zone and demanding for it, and would have a byte of the reserve at a
+// size that it doesn't have now.
+internal spec fn ZoneHeap.is_spoiled_by_resizing(self, zone: Int, block: Block, size: Int) -> Bool {
+  @locate(block) is some(at)
+    and at.zone == zone
+    and @needs(block) is some(needs)
+    and @is_demanding_for(zone, needs.required)
+    and size != at.size
+    and @layout.memories.get(zone) is some(memory)
+    and memory.reserve_holds_any(at.start, size)
 }
 
 // How many of a zone's blocks are demanding for it.

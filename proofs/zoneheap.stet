@@ -32,3 +32,12 @@ proof fn room_is_a_place(heap: ZoneHeap, request: Request, needs: Needs) {
 
   claim heap.has_place_for(request)
 }
+
+proof fn sizes_end_at_the_gap(heap: ZoneHeap, block: Block) {
+  claim if heap.layout.slot_of(block) is some(slot) {
+    limit = min(slot.gap_end, heap.layout.memories[slot.zone].end_for(slot.needs.required))
+    every size: Int {
+      heap.may_resize(block, size) == (1 <= size <= limit - slot.start)
+    }
+  }
+}
