@@ -25,4 +25,5 @@ can't place 4,096 bytes in fast memory: no zone could ever give it more than 2,0
 moved 0 to 17408
 moved 16384 to 0
 pushed 0 to 16384
+can't resize the block: it has room for only 48,128 bytes where it is
 END
