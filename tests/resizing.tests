@@ -1,6 +1,8 @@
-import zoneheap { Block, FreeBytes, Location, Refusal, Request, ResizeError, ZoneHeap }
+import zoneheap {
+  Abilities, Block, FreeBytes, Location, Refusal, Request, ResizeError, Zone, ZoneHeap,
+}
 import ./club {
-  address_for, camera_zone, controller, fast_zone, full_size_controller, in_brief, movable,
+  address_for, camera_zone, controller, fast_zone, full_size_controller, heap_of, in_brief, movable,
   starts_of, two_zone_controller,
 }
 
@@ -152,6 +154,73 @@ test "a demanding block grows across the start of the reserve, and shrinks back 
   expect heap.free_bytes()[camera_zone] == FreeBytes { open: 736, reserved: 9600 }
   expect address_for(edit heap, Request { size: 736, preferred: :device }) == 6048
   expect address_for(edit heap, frame) == 6784
+}
+
+// The first zone has both abilities, and one reserve for them.
+fn dual_controller(second: Abilities = :device) -> ZoneHeap {
+  heap_of([
+    Zone { start: 0, size: 100, abilities: :fast_and_device, cycles: 1, reserve: 60 },
+    Zone { start: 100, size: 200, abilities: second, cycles: 4 },
+    Zone { start: 300, size: 300, cycles: 9 },
+  ])
+}
+
+type Arrival = preferred | promoted | crowded_out
+
+test "a block stops at a reserve if another zone has just what it requires, however it came" {
+  var heap = dual_controller()
+  request = Request { size: 40, required: :device }
+  a = match each(Arrival.all) {
+    :preferred => heap.allocate(Request { ..request, preferred: :fast })
+    :promoted => {
+      block = heap.allocate(Request { ..request, is_movable: true, accesses: 1000 })
+      expect heap.promote().map(move => move.from.start) == [100]
+      block
+    }
+    :crowded_out => {
+      expect address_for(edit heap, Request { ..request, size: 200 }) == 100
+      heap.allocate(request)
+    }
+  }
+
+  expect starts_of(heap, [a]) == [0]
+  expect heap.resize(a, each(41, 100)) fails :no_room(40)
+  expect address_for(edit heap, Request { size: 60, required: :fast }) == 40
+}
+
+test "a block grows into a reserve if no other zone has just what it requires" {
+  (second, request) = each(
+    (Abilities.device, Request { size: 40, required: :fast }),
+    (Abilities.device, Request { size: 40, required: :fast_and_device }),
+    (Abilities.plain, Request { size: 40, required: :device, preferred: :fast }),
+  )
+
+  var heap = dual_controller(second)
+  a = heap.allocate(request)
+  heap.resize(a, 100)
+  expect heap.locate(a) == Location { zone: 0, start: 0, size: 100 }
+}
+
+test "a block that has a byte of a reserve grows there, until it has shrunk out of it" {
+  var heap = dual_controller()
+  expect address_for(edit heap, Request { size: 200, required: :device }) == 100
+  b = heap.allocate(Request { size: 70, required: :device, preferred: :fast })
+  expect starts_of(heap, [b]) == [0]
+  for size in [100, 41, 100, 40] { heap.resize(b, size) }
+  expect heap.resize(b, 41) fails :no_room(40)
+}
+
+test "a demanding block grows into the reserve of a zone that it was moved to" {
+  var heap = heap_of([
+    Zone { start: 0, size: 100, abilities: :fast, cycles: 1, reserve: 60 },
+    Zone { start: 100, size: 200, abilities: :fast, cycles: 4 },
+    Zone { start: 300, size: 300, cycles: 9 },
+  ])
+
+  filler = heap.allocate(Request { size: 40, required: :fast })
+  a = heap.allocate(Request { ..movable(40, 1000), required: :fast })
+  expect heap.free(filler) and heap.promote().map(move => move.to.start) == [0]
+  heap.resize(a, 100)
 }
 
 test "a failure says why in words" {
