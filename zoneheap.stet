@@ -159,6 +159,19 @@ pub fn ZoneHeap.resize(edit self, block: Block, size: Int) fails ResizeError {
     @needs(block) is some(needs) and needs.size == size and Needs { ..needs, size: was.size } == was
   }
 
+  // A preference never eats into a reserve. A block gets its first byte of one only in a zone that
+  // has no more abilities than any other that it could have had, so preferring them gained nothing.
+  claim if (old self).locate(block) is some(was)
+      and @locate(block) is some(at)
+      and not @is_in_a_reserve(was)
+      and @is_in_a_reserve(at) {
+    @needs(block) is some(needs) and every other in @layout.memories {
+      if other.abilities.lacks(needs.required) == 0 {
+        other.abilities.lacks(@layout.memories[was.zone].abilities) == 0
+      }
+    }
+  }
+
   // It gives the first reason that applies, and the very largest size.
   claim if fails error {
     match error {

@@ -1,6 +1,6 @@
 // Where a demanding block goes in a reserve, and what a reserve is sure to hold.
 import random
-import zoneheap { Abilities, Block, FreeBytes, Refusal, Request, Zone, ZoneHeap }
+import zoneheap { Abilities, Block, FreeBytes, Location, Refusal, Request, Zone, ZoneHeap }
 import ./club { address_for, camera_zone, full_size_controller, heap_of, zone_of }
 
 const frame = Request { size: 9600, required: :device, alignment: 64 }
@@ -162,5 +162,37 @@ test "a reserve holds all the equal blocks that it has room for, whatever else h
       11..=12 => resize_any(edit rng, edit heap, others)
       else => _ = heap.promote()
     }
+  }
+}
+
+// Where a block ends up if it's allocated, and then grows as far as it can.
+fn fully_grown(take heap: ZoneHeap, request: Request) -> Location? {
+  block = heap.allocate(request) catch _ { return none }
+  heap.resize(block, Int.max_value()) catch :no_room(largest) { heap.resize(block, largest) }
+  heap.locate(block)
+}
+
+test "a block that grows into a reserve would have had the same bytes without its preference" (
+  seed: Int,
+) {
+  var rng = random.new(seed)
+  zones = List.filled_by(1 + rng.below(4), at => {
+    abilities = Abilities.all[rng.below(4)]
+    reserve = if abilities == :plain { 0 } else { rng.below(101) }
+    Zone { start: 100 * at, size: 100, abilities, cycles: u32(rng.below(4)), reserve }
+  })
+
+  var heap = heap_of(zones)
+  for _ in 0..20 {
+    request = Request { size: 1 + rng.below(40), required: Abilities.all[rng.below(4)] }
+    for preferred in Abilities.all {
+      at = fully_grown(heap, Request { ..request, preferred }) else continue
+      zone = zones[at.zone]
+      if at.start + at.size > zone.start + zone.size - zone.reserve {
+        expect fully_grown(heap, request) == at
+      }
+    }
+
+    _ = heap.allocate(request) catch _ {}
   }
 }
