@@ -1,19 +1,17 @@
 # Notes
 
 ## Open questions
-- **Should a block that isn't demanding be able to grow into a reserve?** The resizing ticket lets a block grow into any free bytes of its zone, but rule 2 keeps a reserve for demanding blocks. I kept the rule. So a block that only prefers the camera's memory, or needs nothing of it, stops at the reserve's start, and its largest size says so.
-- **Should a demanding block be able to grow across a reserve's start, when a new one of that size would go elsewhere?** It can. I read rule 9 as being about where a block is placed, and resizing never chooses a place.
-- **Should a reserve for N equal blocks survive resizing one of them?** It may not. A resized block is one of another size, so rule 8 no longer applies. If a frame is halved, the next may go right after it, out of step, and later keep a third out.
+None.
 
 ## What must always hold
 1. My block always has every ability that I required, and is at its alignment, wherever it's moved.
-2. A mere preference never eats into a zone's reserve, and no block is ever moved into one. Only a demanding block can grow into one.
+2. A mere preference never eats into a zone's reserve, even when its block is resized later, and no block is ever moved into one. A block that isn't demanding never grows into one.
 3. No two blocks share a byte.
 4. Promotion, rebalancing and making room never change what's in a block, and never move one that isn't movable. They tell me of just the moves that they made.
 5. Promotion happens only when it lowers the total estimated access cost, in whole cycles.
 6. I'm refused only when no memory that I may use has room. The refusal says which requirement couldn't be met, and changes nothing.
 7. Bookkeeping stays small: a fixed few bytes for each block, and next to nothing for the size of a zone.
-8. If my reserve has room for N blocks of one size at one alignment, and only such blocks are ever demanding for that zone, then none that the zone has the abilities for is refused while it holds fewer than N of them. That's so whatever else is allocated, freed, moved or resized, in any order.
+8. If my reserve has room for N blocks of one size at one alignment, and only such blocks are ever demanding for that zone, then none that the zone has the abilities for is refused while it holds fewer than N of them. That's so whatever else is allocated, freed, moved or resized, in any order. But resizing one of the N blocks can end this promise, even if it's later resized back or freed.
 9. A block is put across a reserve's start only if it fits neither in an open part nor wholly inside that reserve.
 10. Making room is all or nothing. If it succeeds, that request is placed when I allocate it next. If it fails, nothing has changed.
 11. Rebalancing either changes nothing, or lowers the estimated cost by more than all of its copies take. It never takes away a granted preference.
@@ -37,7 +35,7 @@
 - Inside a reserve, a block starts at the first multiple of its alignment in a free stretch, which may be any that holds it. A gap that begins in the open part counts only from the reserve's start.
 - The reserve that's used is that of the best zone with room, even if the block lies across its start and would fit wholly inside another's.
 - A new block that lies across the start of a reserve takes as little of the reserve as it can, and what's left of the reserve stays closed to other requests.
-- A block may grow into the reserve of the zone that it's in if it's demanding for that zone, even if a preference or a move brought it there.
+- A demanding block may grow across a reserve's start, even if a move brought it to that zone, or a new block of that size would go elsewhere. The one exception is README.md's, for a zone with both abilities.
 - A zone with two scarce abilities has one reserve for both, so requests for fast memory can use up what the camera needs.
 - A reserve is exactly its zone's last `reserve` bytes, and doesn't allow for alignment. One that starts off a block's alignment can refuse a block of its own size, as `:misaligned`.
 - A zone with no abilities can't have a reserve, since no request could use it.

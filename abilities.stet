@@ -7,7 +7,7 @@ pub table Abilities | is_fast: Bool | is_device: Bool | words: Str {
   fast_and_device   | true          | true            | "fast and device-reachable"
 }
 
-table abilities_of(is_fast: Bool, is_device: Bool) -> Abilities {
+internal table abilities_of(is_fast: Bool, is_device: Bool) -> Abilities {
   false | false => :plain
   true  | false => :fast
   false | true  => :device

@@ -1,5 +1,6 @@
 // Changes a block's size where it is.
-import ./layout { Block, Layout }
+import ./layout { Block, Layout, Slot }
+import ./zones { Memory }
 
 // Why a block wasn't resized. The first of these that applies is given.
 pub type ResizeError =
@@ -22,13 +23,21 @@ ResizeError is Shown {
   }
 }
 
+// The address that a block can grow up to. A reserve's bytes may be free, but not for every block.
+internal fn limit_of(slot: Slot, memory: Memory) -> u32 {
+  is_in_reserve = slot.end() > memory.reserve_start
+  if is_in_reserve or memory.lets_grow_into_reserve(slot.needs.required) {
+    slot.gap_end
+  } else {
+    min(slot.gap_end, memory.reserve_start)
+  }
+}
+
 internal fn resize(edit layout: Layout, block: Block, size: Int) fails ResizeError {
   slot = layout.slot_of(block) else fail :freed
   if size < 1 { fail :bad_size }
 
-  // A reserve's bytes may be free, but only a demanding block may have them.
-  limit = min(slot.gap_end, layout.memories[slot.zone].end_for(slot.needs.required))
-  largest = Int(limit - slot.start)
+  largest = Int(limit_of(slot, layout.memories[slot.zone]) - slot.start)
   if size > largest { fail :no_room(largest) }
 
   // Listing the same gap again could change where the next block goes.

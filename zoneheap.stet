@@ -35,6 +35,7 @@ pub type ZoneHeap { region: List<u8>, layout: Layout, ranking: Ranking }
   claim every memory in @layout.memories { memory.end <= @region.size }
   claim @ranking.is_for(@layout.memories)
   claim zones.open_only_to_demanding(@layout.memories)
+  claim zones.stop_blocks_suited_elsewhere(@layout.memories)
   claim every pub method except [bytes] { @layout.memories == old @layout.memories }
   // A freed block's handle never finds anything again.
   claim every pub method except [bytes] {
@@ -140,8 +141,9 @@ pub fn ZoneHeap.free(edit self, block: Block) -> Bool {
 }
 
 // Changes a block's size, and keeps its handle, its address and the contents that still fit. It can
-// grow only into the free bytes right after it in its zone, and into a reserve only if it's
-// demanding. The added bytes are whatever the region held there. A failure changes nothing.
+// grow only into the free bytes right after it in its zone. It can enter a reserve only if it's
+// demanding, and in a zone with both abilities, only if no zone has just the one that it requires.
+// The added bytes are whatever the region held there. A failure changes nothing.
 pub fn ZoneHeap.resize(edit self, block: Block, size: Int) fails ResizeError {
   claim never panics
   claim terminates
@@ -371,10 +373,13 @@ spec fn ZoneHeap.may_place(self, request: Request, zone: Int, start: Int) -> Boo
 spec fn ZoneHeap.may_resize(self, block: Block, size: Int) -> Bool {
   at = @locate(block) else return false
   memory = @layout.memories.get(at.zone) else return false
-  is_demanding = @needs(block) is some(needs) and @is_demanding_for(at.zone, needs.required)
+  required = @needs(block)?.required else return false
+  is_stopped = zones.is_suited_elsewhere(@layout.memories, memory.abilities, required)
+    and not memory.reserve_holds_any(at.start, at.size)
+  may_use_reserve = @is_demanding_for(at.zone, required) and not is_stopped
   1 <= size <= at.size
     or (size > at.size
-      and at.start + size <= (if is_demanding { memory.end } else { memory.reserve_start })
+      and at.start + size <= (if may_use_reserve { memory.end } else { memory.reserve_start })
       and @layout.is_free(at.start + at.size, size - at.size))
 }
 

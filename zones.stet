@@ -1,5 +1,5 @@
 // How a region is divided into zones, and who may use each zone's reserve.
-import ./abilities { Abilities }
+import ./abilities { Abilities, abilities_of }
 
 // Bookkeeping is kept small by storing an address in four bytes and a zone's number in one.
 pub const max_region_size = 0xffff_ffff
@@ -54,6 +54,8 @@ internal data Memory {
   cycles: u32,
   abilities: Abilities,
   reserved_for: Abilities,
+  // If it has both abilities, those of them that another zone has alone.
+  alone_elsewhere: Abilities = :plain,
 } where start <= reserve_start <= end
 
 // Whether a request with these requirements is demanding enough to use the reserve.
@@ -64,6 +66,13 @@ internal fn Memory.opens_reserve_to(self, required: Abilities) -> Bool {
 // Where the bytes that a request with these requirements may use end.
 internal fn Memory.end_for(self, required: Abilities) -> u32 {
   if @opens_reserve_to(required) { @end } else { @reserve_start }
+}
+
+// Whether a block with these requirements may grow from the open part into the reserve. One that
+// another zone suits exactly may not, since it could be here for no more than a preference.
+internal fn Memory.lets_grow_into_reserve(self, required: Abilities) -> Bool {
+  @opens_reserve_to(required)
+    and not (required is :fast | :device and @alone_elsewhere.has_all(required))
 }
 
 // How many bytes have all of these abilities. The fewer there are, the scarcer those are.
@@ -108,6 +117,27 @@ internal spec fn open_only_to_demanding(memories: [Memory]) -> Bool {
   }
 }
 
+// Whether a zone has both abilities, a block requires only one, and another zone has just that one.
+internal spec fn is_suited_elsewhere(
+  memories: [Memory],
+  own: Abilities,
+  required: Abilities,
+) -> Bool {
+  own == :fast_and_device
+    and required.is_fast != required.is_device
+    and any other in memories { other.abilities == required }
+}
+
+internal spec fn stop_blocks_suited_elsewhere(memories: [Memory]) -> Bool {
+  every memory in memories {
+    every required: Abilities {
+      memory.lets_grow_into_reserve(required)
+        == (memory.opens_reserve_to(required)
+          and not is_suited_elsewhere(memories, memory.abilities, required))
+    }
+  }
+}
+
 internal spec fn are_apart(memories: [Memory]) -> Bool {
   every i, a in memories {
     every j, b in memories { i == j or a.end <= b.start or b.end <= a.start }
@@ -137,6 +167,7 @@ internal fn check_zones(zones: [Zone], region_size: Size) -> List<Memory> fails 
     1 <= result.size <= max_zones and are_apart(result) and open_only_to_demanding(result)
   }
 
+  claim if succeeds { stop_blocks_suited_elsewhere(result) }
   claim if succeeds {
     result.size == zones.size and every index, memory in result {
       memory.matches(zones[index]) and memory.end <= region_size
@@ -152,6 +183,11 @@ internal fn check_zones(zones: [Zone], region_size: Size) -> List<Memory> fails 
 
   prove everywhere.is_fast == every zone in zones { zone.abilities.is_fast }
   prove everywhere.is_device == every zone in zones { zone.abilities.is_device }
+
+  alone = abilities_of(
+    zones.any(zone => zone.abilities == :fast),
+    zones.any(zone => zone.abilities == :device),
+  )
 
   var memories = List<Memory>()
   for index, zone in zones {
@@ -176,6 +212,7 @@ internal fn check_zones(zones: [Zone], region_size: Size) -> List<Memory> fails 
       cycles: zone.cycles,
       abilities: zone.abilities,
       reserved_for: if scarce == :plain { zone.abilities } else { scarce },
+      alone_elsewhere: if zone.abilities == :fast_and_device { alone } else { :plain },
     })
   }
 

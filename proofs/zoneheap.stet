@@ -35,7 +35,7 @@ proof fn room_is_a_place(heap: ZoneHeap, request: Request, needs: Needs) {
 
 proof fn sizes_end_at_the_gap(heap: ZoneHeap, block: Block) {
   claim if heap.layout.slot_of(block) is some(slot) {
-    limit = min(slot.gap_end, heap.layout.memories[slot.zone].end_for(slot.needs.required))
+    limit = resizing.limit_of(slot, heap.layout.memories[slot.zone])
     every size: Int {
       heap.may_resize(block, size) == (1 <= size <= limit - slot.start)
     }

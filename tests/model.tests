@@ -129,7 +129,12 @@ pub fn Model.reason(self, request: Request) -> Reason {
 // The largest size that a block could have where it is, without the bytes of another block, another
 // zone or a reserve that's kept for others.
 pub fn Model.largest_size(self, held: Held) -> Int {
-  end = @usable_end(@zones[held.at.zone], held.request)
+  zone = @zones[held.at.zone]
+  is_stopped = names(zone.abilities).size == 2
+    and names(held.request.required).size == 1
+    and @zones.any(other => other.abilities == held.request.required)
+    and held.at.start + held.at.size <= open_end(zone)
+  end = if is_stopped { open_end(zone) } else { @usable_end(zone, held.request) }
   next = @held.map(other => other.at.start).filter(start => held.at.start < start < end).min()
   (next else end) - held.at.start
 }
