@@ -1,6 +1,7 @@
 // Pushes many blocks out into gaps that almost fit, and fails if that takes much memory.
 //
 // A process's peak never falls, so the heaps are all of about one size, and are made one at a time.
+import random
 import unix { Process }
 import zoneheap { Block, Move, Request, Zone, ZoneHeap }
 
@@ -53,8 +54,20 @@ fn push_out(sizes: [Int], blocks: Int, is_exchange: Bool, idle_peak: Int) -> Lis
   moves
 }
 
+// However the gaps lie, the limit is the same. These are of any sizes near the blocks', in any
+// order.
+fn push_into_any_gaps(seed: Int, idle_peak: Int) {
+  var rng = random.new(seed)
+  (least, most) = (90 + rng.below(10), 100 + rng.below(10))
+  var sizes = List.filled_by(2 * count, _ => least + rng.below(most - least + 1))
+  if rng.below(3) > 0 { sizes.sort() }
+  if rng.below(2) == 0 { sizes.reverse() }
+  _ = push_out(sizes, min(count, sizes.count(size => size >= 100)), seed % 2 == 0, idle_peak)
+}
+
 fn main() {
   idle_peak = peak_bytes()
+  for seed in 0..20 { push_into_any_gaps(seed, idle_peak) }
 
   // Each gap that fits is listed behind 20,000 that don't.
   sizes = List.filled(count, 100) + List.filled(count, 96)
