@@ -14,7 +14,7 @@ internal const no_slot: u32 = 0xffff_ffff
 internal data Link { previous: u32 = no_slot, next: u32 = no_slot }
 
 // Sizes below 16 have a bin each. From there on, there are eight bins for each power of two.
-fn bin_of(size: u32) -> Int {
+internal fn bin_of(size: u32) -> Int {
   claim 0 <= result < 240
 
   shift = (size | 8).bit_width() - 4
@@ -28,7 +28,7 @@ type Bins {
 }
   claim @heads.size <= 240 and @listed.turns >= 0
   claim every bin, head in @heads { head == no_slot or @bin_with(head) == bin }
-  claim every bin in 0..256 { has_bit(@filled[bin / 64], bin % 64) == @is_filled(bin) }
+  claim every bin in 0..256 { is_set(@filled, bin) == @is_filled(bin) }
 
 fn Bins.new(largest_gap: u32) -> Bins {
   claim result.heads.size == bin_of(largest_gap) + 1
@@ -88,18 +88,27 @@ inline fn Bins.filled_from(self, bin: Int) -> Int? {
   claim if result is some(found) { bin <= found and @is_filled(found) }
   claim every skipped in bin..(result else 256) { not @is_filled(skipped) }
 
-  var word = bin >> 6
-  var bits = @filled[word] & (u64.max_value() <<% (bin & 63))
+  first_bit_from(@filled, bin)
+}
+
+// Returns the first bit that's set in a bitmap of bins, from this one on.
+internal inline fn first_bit_from(words: [u64; 4], from: Int) -> Int? {
+  proved require 0 <= from < 256
+  claim if result is some(found) { from <= found < 256 and is_set(words, found) }
+  claim every skipped in from..(result else 256) { not is_set(words, skipped) }
+
+  var word = from >> 6
+  var bits = words[word] & (u64.max_value() <<% (from & 63))
   while bits == 0 {
     invariant every bit in 0..64 {
-      has_bit(bits, bit) == (word * 64 + bit >= bin and @is_filled(word * 64 + bit))
+      has_bit(bits, bit) == (word * 64 + bit >= from and is_set(words, word * 64 + bit))
     }
 
-    invariant every skipped in bin..word * 64 { not @is_filled(skipped) }
+    invariant every skipped in from..word * 64 { not is_set(words, skipped) }
 
     word += 1
-    if word >= @filled.size { return none }
-    bits = @filled[word]
+    if word >= words.size { return none }
+    bits = words[word]
   }
 
   word * 64 + bits.trailing_zeros()
@@ -263,6 +272,39 @@ internal inline fn Gaps.find_at_border(self, fits: fn(u32) -> Bool) -> u32? {
   if @border != no_slot and fits(@border) { @border } else { none }
 }
 
+// The gaps with bytes in the open part. Those of each bin are in the order that a search tries
+// them.
+internal fn Gaps.in_open_part(self, links: [Link]) -> List<u32> {
+  proved require @is_linked_by(links)
+  claim never panics
+  claim terminates
+  claim every id in result { @place_of(id) is not none }
+  claim every j in 0..result.size {
+    every i in 0..j { result[i] != result[j] }
+  }
+
+  var ids = List<u32>()
+  for bin, head in @open.heads {
+    invariant every done in ids { @open.bin_with(done) is some(it) and it < bin }
+
+    var id = head
+    while id != no_slot {
+      decreases @open.turn_of(id) + 1
+      invariant id == no_slot or @open.bin_with(id) == bin
+      invariant every done in ids {
+        @open.bin_with(done) is some(it)
+          and (it < bin or (it == bin and @open.turn_of(done) > @open.turn_of(id)))
+      }
+
+      ids.push(id)
+      id = links[id].next
+    }
+  }
+
+  if @border != no_slot { ids.push(@border) }
+  ids
+}
+
 // The gaps that come before this one in its list, starting with the nearest.
 internal fn Gaps.ahead_of(self, links: [Link], slot: u32) -> List<u32> {
   proved require @is_linked_by(links) and @place_of(slot) is not none
@@ -290,6 +332,10 @@ internal fn Gaps.ahead_of(self, links: [Link], slot: u32) -> List<u32> {
 internal fn Gaps.table_bytes(self) -> Int { 4 * (@open.heads.size + @reserved.heads.size) }
 
 // What follows is only for proofs, and is never compiled.
+
+internal spec fn is_set(words: [u64; 4], bit: Int) -> Bool {
+  0 <= bit < 256 and has_bit(words[bit / 64], bit % 64)
+}
 
 // Where a zone's index keeps a gap.
 internal spec type Place = open(Int) | border | reserved(Int)

@@ -62,6 +62,14 @@ internal fn Slot.location(self) -> Location {
 // A place for a block, in the gap of the slot `after`.
 internal data Spot { zone: u8, after: u32, start: u32 }
 
+// For each alignment, the smallest size that a zone's open part has had no room for. A search that
+// fails may try every gap, so it isn't repeated for a block that's at least as large.
+internal data Misses { smallest: [Int; 63] = [Int.max_value(); 63] }
+
+internal fn Misses.rules_out(self, needs: Needs) -> Bool {
+  needs.size >= @smallest[needs.alignment_bits]
+}
+
 // How many bytes of a zone are free, on each side of where its reserve starts.
 pub data FreeBytes { open: Int, reserved: Int }
 
@@ -222,6 +230,22 @@ internal fn Layout.blocks_in(self, zone: u8) -> List<u32> {
   }
 
   ids
+}
+
+// The slots whose gaps have bytes in a zone's open part, in the order that its index lists them.
+internal fn Layout.open_gaps(self, zone: u8) -> List<u32> {
+  proved require zone < @memories.size
+  claim never panics
+  claim terminates
+  claim every id in result {
+    @slots.get(id) is some(slot) and slot.zone == zone and slot.start >= @memories[zone].start
+  }
+
+  claim every j in 0..result.size {
+    every i in 0..j { result[i] != result[j] }
+  }
+
+  @gaps[zone].in_open_part(@bin_links)
 }
 
 // Finds a place in a zone, if there is one. A search of the reserve returns a place that begins in

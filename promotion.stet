@@ -1,7 +1,7 @@
 // Moves busy blocks to cheaper memory.
 part proofs/promotion
 
-import ./layout { Layout, Needs }
+import ./layout { Layout, Misses, Needs }
 import ./moving {
   Move, cycles_saved, keeps_contents, loses_a_preference, move_block, net_saving, only_moved,
   total_cost,
@@ -58,12 +58,6 @@ internal fn candidates_for(layout: Layout, zone: u8) -> List<Candidate> {
   candidates
 }
 
-// For each alignment, the smallest size that a zone's open part has had no room for. A search that
-// fails may try every gap, so it isn't repeated for a block that's at least as large.
-data Misses { smallest: [Int; 63] = [Int.max_value(); 63] }
-
-fn Misses.rules_out(self, needs: Needs) -> Bool { needs.size >= @smallest[needs.alignment_bits] }
-
 // The zones from the cheapest on, and the least scarce first where they cost the same.
 internal fn zones_in_turn(memories: [Memory]) -> List<u8> {
   proved require memories.size <= max_zones
@@ -107,7 +101,7 @@ internal fn promote(edit layout: Layout, edit region: [u8]) -> List<Move> {
       }
 
       // During a zone's turn its room only shrinks, so a miss stays a miss.
-      invariant misses.are_true(layout, zone)
+      invariant are_true(misses, layout, zone)
 
       invariant layout.memories == old layout.memories
       invariant lists_the_moves(moves, old layout, layout)
@@ -136,7 +130,7 @@ fn try_move(
   zone: u8,
 ) -> Move? {
   proved require id < layout.slots.size and zone < layout.memories.size
-  proved require misses.are_true(layout, zone)
+  proved require are_true(misses, layout, zone)
   proved require every memory in layout.memories { memory.end <= region.size }
   claim never panics
   claim terminates
@@ -150,7 +144,7 @@ fn try_move(
   }
 
   claim (result is not none) == could_move(old layout, id, zone)
-  claim if result is none { misses.are_true(layout, zone) } else { misses == old misses }
+  claim if result is none { are_true(misses, layout, zone) } else { misses == old misses }
   claim every other, slot in layout.slots {
     other == id or slot.location() == (old layout).slots[other].location()
   }
@@ -194,9 +188,9 @@ internal spec fn could_move(layout: Layout, id: Int, zone: Int) -> Bool {
 }
 
 // Whether no block that these misses rule out could move to the zone.
-spec fn Misses.are_true(self, layout: Layout, zone: Int) -> Bool {
+spec fn are_true(misses: Misses, layout: Layout, zone: Int) -> Bool {
   every id, slot in layout.slots {
-    if @rules_out(slot.needs) { not could_move(layout, id, zone) }
+    if misses.rules_out(slot.needs) { not could_move(layout, id, zone) }
   }
 }
 
