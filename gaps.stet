@@ -305,29 +305,6 @@ internal fn Gaps.in_open_part(self, links: [Link]) -> List<u32> {
   ids
 }
 
-// The gaps that come before this one in its list, starting with the nearest.
-internal fn Gaps.ahead_of(self, links: [Link], slot: u32) -> List<u32> {
-  proved require @is_linked_by(links) and @place_of(slot) is not none
-  claim never panics
-  claim terminates
-  claim every id in result { @place_of(id) is not none }
-
-  var ahead = List<u32>()
-  if slot == @border { return ahead }
-
-  spec bins = if @open.bin_with(slot) is none { @reserved } else { @open }
-  var id = links[slot].previous
-  while id != no_slot {
-    decreases if id == no_slot { 0 } else { bins.turns_after(id) }
-    invariant id == no_slot or bins.bin_with(id) is not none
-
-    ahead.push(id)
-    id = links[id].previous
-  }
-
-  ahead
-}
-
 // The bytes that its lists' heads take, apart from the record itself.
 internal fn Gaps.table_bytes(self) -> Int { 4 * (@open.heads.size + @reserved.heads.size) }
 

@@ -302,29 +302,22 @@ internal inline fn Layout.find(self, zone: u8, reach: Reach, needs: Needs) -> Sp
   Spot { zone, after, start }
 }
 
-// Finds the gap that holds a place which is known to be free, in a zone's open part.
-internal fn Layout.spot_at(self, zone: u8, start: u32, needs: Needs) -> Spot {
+// Finds the gap that holds a place which is known to be free, in a zone's open part. Unless it's
+// the gap of the slot `likely`, that may mean trying them all.
+internal fn Layout.spot_at(self, zone: u8, start: u32, needs: Needs, likely: u32) -> Spot {
   proved require needs.size > 0 and @has_room_at(zone, :open_part, needs, start)
   claim never panics
   claim terminates
   claim result.zone == zone and result.start == start and @is_spot_for(result, needs)
 
-  proof room_is_in_a_searched_gap(self, zone, :open_part, needs, start)
   bounds = Bounds { start, end: start + needs.size }
-  found = find_gap(@gaps[zone], @bin_links, @slots, :open_part, needs, bounds)
-  Spot { zone, after: found else panic("a free place is in a gap"), start }
-}
-
-// For each zone, the largest block that its open part has room for at an alignment.
-internal fn Layout.largest_fits(self, bits: AlignmentBits) -> List<Int> {
-  var sizes = List.filled(@memories.size, 0)
-  for slot in @slots {
-    end = min(slot.gap_end, @memories[slot.zone].reserve_start)
-    size = end - aligned(slot.end(), bits)
-    if size > sizes[slot.zone] { sizes[slot.zone] = size }
+  if @slots.get(likely) is some(slot) and slot.zone == zone and slot.has_gap_for(needs, bounds) {
+    return Spot { zone, after: likely, start }
   }
 
-  sizes
+  proof room_is_in_a_searched_gap(self, zone, :open_part, needs, start)
+  found = find_gap(@gaps[zone], @bin_links, @slots, :open_part, needs, bounds)
+  Spot { zone, after: found else panic("a free place is in a gap"), start }
 }
 
 // The bytes start..end, which a block has to lie within.
@@ -413,58 +406,6 @@ internal inline fn Layout.remove(edit self, block: Block) -> Bool {
   }
 
   true
-}
-
-// A block that's added only to see where later ones would go, and the gaps that were listed ahead
-// of the one that it's in.
-internal data StandIn { block: Block, gaps_ahead: List<u32> }
-
-internal fn Layout.add_stand_in(edit self, spot: Spot, needs: Needs) -> StandIn {
-  proved require is_allowed(@memories, spot.zone, spot.start, needs) and @is_spot_for(spot, needs)
-  claim never panics except [out_of_slots]
-  claim terminates
-  claim @memories == old @memories and (old self).slot_of(result.block) is none
-  claim @slot_of(result.block)?.location()
-    == Location { zone: spot.zone, start: spot.start, size: needs.size }
-  claim every other: Block {
-    other == result.block or @slot_of(other)?.location() == (old self).slot_of(other)?.location()
-  }
-
-  claim @slots.size >= old @slots.size and every id in result.gaps_ahead { id < @slots.size }
-
-  gaps_ahead = @gaps[spot.zone].ahead_of(@bin_links, spot.after)
-  StandIn { block: @add(spot, needs), gaps_ahead }
-}
-
-// Removes the latest stand-in. Unlike `remove`, it puts the gaps back in their old order, on which
-// the place of the next block depends.
-internal fn Layout.take_back(edit self, stand_in: StandIn) {
-  proved require every id in stand_in.gaps_ahead { id < @slots.size }
-  claim never panics
-  claim @memories == old @memories and @slots.size == old @slots.size
-  claim every other: Block {
-    other == stand_in.block or @slot_of(other)?.location() == (old self).slot_of(other)?.location()
-  }
-
-  _ = @remove(stand_in.block)
-  for id in stand_in.gaps_ahead { @list_first(id) }
-}
-
-// Moves a slot's gap to the front of its list.
-fn Layout.list_first(edit self, id: u32) {
-  proved require id < @slots.size
-  claim never panics
-  claim @memories == old @memories and @slots == old @slots
-
-  slot = @slots[id]
-  edit gaps = @gaps[slot.zone]
-  gaps.remove(edit @bin_links, id, slot.end(), slot.gap_end)
-  gaps.add(edit @bin_links, id, slot.end(), slot.gap_end)
-  prove every at, it in old @gaps {
-    if at != slot.zone { it.is_linked_by(@bin_links) }
-  } by {
-    gaps_stay_linked(it, old @bin_links, @bin_links)
-  }
 }
 
 // Moves a slot's block to a spot in another zone, and returns its handle, which hasn't changed.

@@ -102,23 +102,12 @@ fn layout_with_gaps() -> Layout {
   layout
 }
 
-test "a free place is found in whichever gap holds it" {
+test "a free place is found in whichever gap holds it, whichever is tried first" {
   var layout = layout_with_gaps()
   start = u32(each(3, 10, 21, 44))
   needs = Needs { size: 10 }
-  block = layout.add(layout.spot_at(0, start, needs), needs)
+  block = layout.add(layout.spot_at(0, start, needs, u32(each(0..8))), needs)
   expect layout.start_of(block) == start
-}
-
-test "a stand-in that's taken back doesn't change where later blocks go" {
-  var layout = layout_with_gaps()
-  needs = Needs { size: u32(each(1, 16, 17)) }
-  spot = layout.find(0, :open_part, needs) else panic("there's room")
-  stand_in = layout.add_stand_in(spot, needs)
-  layout.take_back(stand_in)
-
-  blocks = List.filled_by(3, _ => layout.place(16))
-  expect blocks.filter_map(block => layout.start_of(block)) == [38, 21, 3]
 }
 
 // `memory_size` rounds up to whole pages, so it's shared out among many items.

@@ -60,7 +60,7 @@ internal inline fn Ranking.choose(self, layout: Layout, needs: Needs) -> Spot? {
   claim (any zone in 0..layout.memories.size { has_open_room(layout, zone, needs) })
     or result == @choose_reserve(layout, Needs { ..needs, preferred: :plain })
 
-  if @choose_open(layout, needs, _ => true) is some(spot) { return spot }
+  if @choose_open(layout, needs) is some(spot) { return spot }
   @choose_reserve(layout, Needs { ..needs, preferred: :plain })
 }
 
@@ -69,25 +69,15 @@ internal inline fn Ranking.open_order(self, needs: Needs) -> [u8] {
   @orders[Int(needs.required.plus(needs.preferred))]
 }
 
-// Finds the best place in the open parts of the zones that are on offer.
-internal inline fn Ranking.choose_open(
-  self,
-  layout: Layout,
-  needs: Needs,
-  is_offered: fn(u8) -> Bool,
-) -> Spot? {
+// Finds the best place in an open part.
+inline fn Ranking.choose_open(self, layout: Layout, needs: Needs) -> Spot? {
   proved require needs.size > 0 and @is_for(layout.memories)
 
   order = @open_order(needs)
   for tried, zone in order {
-    invariant every at in 0..tried {
-      not (is_offered(order[at]) and has_open_room(layout, order[at], needs))
-    }
+    invariant every at in 0..tried { not has_open_room(layout, order[at], needs) }
 
-    if not is_offered(zone) or not layout.memories[zone].abilities.has_all(needs.required) {
-      continue
-    }
-
+    if not layout.memories[zone].abilities.has_all(needs.required) { continue }
     if layout.find(zone, :open_part, needs) is some(spot) { return spot }
   }
 

@@ -1,21 +1,25 @@
 // Pushes a group of neighboring blocks out of a zone, to make room there for another.
 //
-// A group is first tried on a copy of the layout, which gives a plan. Only a plan in which every
-// block has found room is carried out, so the heap itself never has anything to undo.
+// A group is first tried on a copy of the other zones' gaps, which gives a plan. Only a plan in
+// which every block has found room is carried out, so the heap itself never has anything to undo.
 part proofs/pushing
 
-import ./layout {
-  Block, Layout, Location, Needs, Slot, StandIn, aligned, blocks_have_handles, out_of_slots,
-}
+import ./layout { Layout, Location, Needs, Slot, Spot, aligned, is_allowed, out_of_slots }
 import ./moving {
   Move, accounts_for, is_lawful, keeps_contents, keeps_preferences, move_block, moves_join,
   only_moved,
 }
 import ./placement { Ranking, has_open_room, has_reserve_room }
 import ./prices { Floors, Group, Price, any_usable, price_of }
+import ./refuges { Refuge }
 
 // The moves that would push a group out.
-internal data Plan { moves: List<Move> = [], price: Price = Price {} }
+internal data Plan {
+  moves: List<Move> = [],
+  // For each move, the slot whose gap it goes in.
+  gaps: List<u32> = [],
+  price: Price = Price {},
+}
 
 // What's needed to compare one zone's groups. It's good until the layout changes.
 internal type Survey {
@@ -23,19 +27,20 @@ internal type Survey {
   // The slots of the zone's blocks, in order of address.
   ids: List<u32>,
   floors: Floors,
-  // Between trials, this has the same blocks as the layout, and the same order of gaps.
-  scratch: Layout,
+  // One for each zone. Between trials, they have the same gaps as the layout, in the same order.
+  refuges: List<Refuge>,
 }
 
 // The survey mustn't be asked to make room for more than `most_needed` bytes.
 internal fn Survey.new(layout: Layout, ranking: Ranking, zone: u8, most_needed: u32) -> Survey {
   proved require zone < layout.memories.size and ranking.is_for(layout.memories)
-  claim never panics
+  claim never panics except [out_of_slots]
   claim terminates
   claim result.is_of(layout, zone)
 
   ids = layout.blocks_in(zone)
-  Survey { zone, floors: Floors.new(layout, ranking, zone, ids, most_needed), ids, scratch: layout }
+  refuges = List.filled_by(layout.memories.size, other => Refuge.new(layout, u8(other)))
+  Survey { zone, floors: Floors.new(layout, ranking, zone, ids, most_needed), ids, refuges }
 }
 
 // The runs of blocks whose leaving would make room before `limit`, and that have none to spare.
@@ -74,6 +79,53 @@ fn Survey.groups_for(self, layout: Layout, needs: Needs, limit: u32) -> List<Gro
   groups
 }
 
+// Gives a block the place that a new one like it would get among the other zones' open parts.
+inline fn Survey.place(edit self, layout: Layout, ranking: Ranking, at: Size) -> Spot? {
+  proved require @is_of(layout, @zone) and ranking.is_for(layout.memories) and at < @ids.size
+  spec placed = layout.slots[old @ids[at]].needs
+
+  claim never panics except [out_of_slots]
+  claim terminates
+  claim @is_of(layout, old @zone) and @ids == old @ids
+  claim every other: Location {
+    if is_taken(old @refuges, other) {
+      is_taken(@refuges, other)
+        and if result is some(spot) {
+          other.zone != spot.zone or are_apart(other, location_of(spot, placed))
+        }
+    }
+  }
+
+  claim if result is some(spot) {
+    placed.is_movable
+      and spot.zone != @zone
+      and is_allowed(layout.memories, spot.zone, spot.start, placed)
+      and spot.start + placed.size <= layout.memories[spot.zone].reserve_start
+      and layout.is_free(spot.start, placed.size)
+      and is_taken(@refuges, location_of(spot, placed))
+  }
+
+  id = @ids[at]
+  needs = layout.slots[id].needs
+  if not needs.is_movable { return none }
+  for zone in ranking.open_order(needs) {
+    invariant @is_of(layout, old @zone) and @ids == old @ids
+    invariant every other: Location {
+      if is_taken(old @refuges, other) { is_taken(@refuges, other) }
+    }
+
+    if zone == @zone or not @floors.room.holds(needs, zone) { continue }
+    if not layout.memories[zone].abilities.has_all(needs.required) { continue }
+    if @refuges[zone].place(id, needs) is some(spot) { return spot }
+  }
+
+  none
+}
+
+inline fn location_of(spot: Spot, needs: Needs) -> Location {
+  Location { zone: spot.zone, start: spot.start, size: needs.size }
+}
+
 // Works out where a group's blocks would go, up to the first that can't leave.
 fn Survey.try_out(edit self, layout: Layout, ranking: Ranking, group: Group) -> Plan {
   proved require @is_of(layout, @zone) and ranking.is_for(layout.memories)
@@ -90,49 +142,38 @@ fn Survey.try_out(edit self, layout: Layout, ranking: Ranking, group: Group) -> 
     }
   }
 
-  var plan = Plan {}, stand_ins = List<StandIn>()
+  var plan = Plan {}
   for at in group.first..group.end {
     invariant @is_of(layout, old @zone) and @ids == old @ids
-    invariant plan.moves.size == at - group.first and stand_ins.size == plan.moves.size
+    invariant plan.moves.size == at - group.first and plan.gaps.size == plan.moves.size
     invariant plan.price.stuck == 0 and plan.price.is_within(plan.moves.size)
     invariant plan.is_priced(layout) and can_be_made(plan.moves, layout, @zone)
     invariant every done, move in plan.moves {
-      move.block.slot == @ids[group.first + done]
-        and @scratch.slot_of(stand_ins[done].block)?.location() == move.to
+      move.block.slot == @ids[group.first + done] and is_taken(@refuges, move.to)
     }
 
-    invariant every stand_in in stand_ins {
-      layout.slot_of(stand_in.block) is none
-        and every gap in stand_in.gaps_ahead { gap < @scratch.slots.size }
-    }
-
-    id = @ids[at]
-    slot = layout.slots[id]
-    found = ranking.choose_open(
-      @scratch,
-      slot.needs,
-      zone => slot.needs.is_movable and zone != @zone and @floors.room.holds(slot.needs, zone),
-    )
-    spot = found else {
+    spot = @place(layout, ranking, at) else {
       plan.price.stuck = 1
       break
     }
 
+    id = @ids[at]
+    slot = layout.slots[id]
     price = price_of(layout, id, spot.zone)
     move = Move {
       block: layout.block_at(id),
       from: slot.location(),
-      to: Location { zone: spot.zone, start: spot.start, size: slot.needs.size },
+      to: location_of(spot, slot.needs),
       saving: -price.cycles,
     }
 
-    proof one_more_push(plan.moves, move, layout, @scratch, stand_ins)
-    stand_ins.push(@scratch.add_stand_in(spot, slot.needs))
+    proof one_more_push(plan.moves, move, layout)
+    plan.gaps.push(spot.after)
     plan.price = plan.price.plus(price)
     plan.moves.push(move)
   }
 
-  for stand_in in reverse stand_ins { @scratch.take_back(stand_in) }
+  for edit refuge in @refuges { refuge.restore() }
   @floors.learn(
     Group { ..group, end: group.first + plan.moves.size + plan.price.stuck },
     plan.price,
@@ -183,7 +224,9 @@ internal fn plan_room(layout: Layout, ranking: Ranking, needs: Needs) -> Plan? {
   proved require ranking.is_for(layout.memories)
   claim never panics except [out_of_slots]
   claim terminates
-  claim if result is some(plan) { makes_usable_room(plan.moves, layout, needs) }
+  claim if result is some(plan) {
+    makes_usable_room(plan.moves, layout, needs) and plan.is_priced(layout)
+  }
 
   var best: Plan? = none
   zones = List.filled_by(layout.memories.size, zone => u8(zone))
@@ -202,7 +245,8 @@ internal fn plan_room(layout: Layout, ranking: Ranking, needs: Needs) -> Plan? {
 }
 
 // Makes the moves of a plan for this layout.
-internal fn carry_out(edit layout: Layout, edit region: [u8], moves: [Move]) {
+internal fn carry_out(edit layout: Layout, edit region: [u8], moves: [Move], gaps: [u32]) {
+  proved require gaps.size == moves.size
   proved require any zone in 0..layout.memories.size { can_be_made(moves, layout, zone) }
   proved require every memory in layout.memories { memory.end <= region.size }
   claim never panics
@@ -217,7 +261,7 @@ internal fn carry_out(edit layout: Layout, edit region: [u8], moves: [Move]) {
     spec before = layout
     proof next_move_has_room(moves, at, old layout, layout)
     id = move.block.slot
-    spot = layout.spot_at(u8(move.to.zone), u32(move.to.start), layout.slots[id].needs)
+    spot = layout.spot_at(u8(move.to.zone), u32(move.to.start), layout.slots[id].needs, gaps[at])
     _ = move_block(edit layout, edit region, id, spot)
     proof moves_join(moves[..at], [move], old layout, before, layout)
   }
@@ -229,17 +273,18 @@ internal spec fn Survey.is_of(self, layout: Layout, zone: Int) -> Bool {
   @zone == zone
     and layout.has_in_order(zone, @ids)
     and @floors.are_for(layout, @ids)
-    and has_blocks_of(@scratch, layout)
+    and @refuges.size == layout.memories.size
+    and every other, refuge in @refuges { refuge.is_of(layout, other) }
 }
 
-spec fn has_blocks_of(scratch: Layout, layout: Layout) -> Bool {
-  scratch.memories == layout.memories and every block: Block {
-    if layout.slot_of(block) is some(slot) { scratch.slot_of(block)?.location() == slot.location() }
-  }
+// Whether the trial can give none of these bytes to another block.
+spec fn is_taken(refuges: [Refuge], at: Location) -> Bool {
+  refuges.get(at.zone) is some(refuge) and refuge.is_clear_of(at)
 }
 
 internal spec fn Plan.is_priced(self, layout: Layout) -> Bool {
-  @price.cycles == -@moves.sum(move => move.saving)
+  @gaps.size == @moves.size
+    and @price.cycles == -@moves.sum(move => move.saving)
     and (@price.losses > 0
       or (@price.losses == 0 and every move in @moves { keeps_preferences(move, layout) }))
 }

@@ -9,7 +9,7 @@ import ./moving {
 import ./placement { Ranking }
 import ./prices { Price }
 import ./promotion { candidates_for, saving_of, would_gain, zones_in_turn }
-import ./pushing { Survey, carry_out, makes_room, room_is_left }
+import ./pushing { Plan, Survey, carry_out, makes_room, room_is_left }
 
 // A block that's pushed out may gain by another zone, and one that's promoted leaves room behind,
 // so the zones take turns until a whole round moves nothing.
@@ -83,12 +83,12 @@ fn fill_zone(edit layout: Layout, edit region: [u8], ranking: Ranking, zone: u8)
 
     Slot { needs, zone: home, .. } = layout.slots[candidate.id]
     saving = saving_of(needs, layout.memories[home], layout.memories[zone]) else continue
-    var pushes = List<Move>()
+    var plan = Plan {}
     if layout.find(zone, :open_part, needs) is none {
       // Only a group that loses no preference, and costs less than the block saves, beats this.
       break_even = Price { cycles: saving }
       var survey = kept.take() else Survey.new(layout, ranking, zone, most_needed)
-      pushes = survey.best_plan(layout, ranking, needs, limit, break_even)?.moves else {
+      plan = survey.best_plan(layout, ranking, needs, limit, break_even) else {
         kept = survey
         continue
       }
@@ -96,7 +96,7 @@ fn fill_zone(edit layout: Layout, edit region: [u8], ranking: Ranking, zone: u8)
 
     kept = none
     spec before = layout
-    made = exchange(edit layout, edit region, pushes, candidate.id, zone)
+    made = exchange(edit layout, edit region, plan.moves, plan.gaps, candidate.id, zone)
     proof gains_join(moves, made, old layout, before, layout)
     moves += made
   }
@@ -109,10 +109,11 @@ fn exchange(
   edit layout: Layout,
   edit region: [u8],
   pushes: [Move],
+  gaps: [u32],
   id: u32,
   zone: u8,
 ) -> List<Move> {
-  proved require is_worth_making(pushes, layout, id, zone)
+  proved require is_worth_making(pushes, layout, id, zone) and gaps.size == pushes.size
   proved require every memory in layout.memories { memory.end <= region.size }
   claim never panics
   claim terminates
@@ -121,7 +122,7 @@ fn exchange(
   claim keeps_contents(old layout, old region, layout, region)
 
   needs = layout.slots[id].needs
-  carry_out(edit layout, edit region, pushes)
+  carry_out(edit layout, edit region, pushes, gaps)
   proof room_is_left(pushes, old layout, layout, zone, needs, layout.memories[zone].reserve_start)
 
   spec cleared = layout

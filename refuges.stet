@@ -3,7 +3,7 @@
 // It gives each block the very place that `Layout.find` would. But it keeps no blocks and its gaps
 // never merge, so a trial is quick, and is undone by restoring just the gaps that it changed.
 import ./gaps { bin_of, bins_are_in_order, first_bit_from, is_set }
-import ./layout { AlignmentBits, Layout, Misses, Needs, Spot, aligned, out_of_slots }
+import ./layout { AlignmentBits, Layout, Location, Misses, Needs, Spot, aligned, out_of_slots }
 import ./zones { Memory }
 
 // Ends a list. Each list runs from later gaps to earlier ones, and the first of all is empty.
@@ -141,14 +141,12 @@ internal inline fn Refuge.place(edit self, id: u32, needs: Needs) -> Spot? {
   claim never panics except [out_of_slots]
   claim terminates
   claim @zone == old @zone and identical(@real, old @real)
-  claim every start: Int {
-    every end: Int {
-      if (old self).is_clear_of(start, end) {
-        @is_clear_of(start, end)
-          and if result is some(spot) {
-            min(end, spot.start + needs.size) <= max(start, spot.start)
-          }
-      }
+  claim every other: Location {
+    if (old self).is_clear_of(other) {
+      @is_clear_of(other)
+        and if result is some(spot) {
+          other.start + other.size <= spot.start or spot.start + needs.size <= other.start
+        }
     }
   }
 
@@ -156,7 +154,7 @@ internal inline fn Refuge.place(edit self, id: u32, needs: Needs) -> Spot? {
     spot.zone == @zone
       and spot.start % needs.alignment() == 0
       and has_bytes(@real.gaps, spot.start, spot.start + needs.size)
-      and @is_clear_of(spot.start, spot.start + needs.size)
+      and @is_clear_of(Location { zone: @zone, start: spot.start, size: needs.size })
   }
 
   if @misses.rules_out(needs) { return none }
@@ -288,9 +286,10 @@ internal spec fn Refuge.is_of(self, layout: Layout, zone: Int) -> Bool {
   @zone == zone and layout.memories.get(zone) == @real.memory and are_free(@real.gaps, layout)
 }
 
-// Whether the trial can give out none of the bytes start..end.
-internal spec fn Refuge.is_clear_of(self, start: Int, end: Int) -> Bool {
-  every gap in @left.gaps { min(end, gap.end) <= max(start, gap.start) }
+// Whether the trial can give out none of these bytes.
+internal spec fn Refuge.is_clear_of(self, at: Location) -> Bool {
+  at.size > 0
+    and every gap in @left.gaps { min(at.start + at.size, gap.end) <= max(at.start, gap.start) }
 }
 
 spec fn Refuge.holds(self, at: u32, needs: Needs) -> Bool {

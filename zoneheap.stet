@@ -346,7 +346,7 @@ pub fn ZoneHeap.make_room(edit self, request: Request) -> List<Move> fails Refus
   }
 
   plan = pushing.plan_room(@layout, @ranking, needs) else fail refusals.explain(@layout, request)
-  pushing.carry_out(edit @layout, edit @region, plan.moves)
+  pushing.carry_out(edit @layout, edit @region, plan.moves, plan.gaps)
   proof pushing.usable_room_is_left(plan.moves, old @layout, @layout, needs)
   proof room_is_a_place(self, request, needs)
   plan.moves

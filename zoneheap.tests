@@ -41,8 +41,11 @@ fn ZoneHeap.after_pushing(self, group: [u32]) -> Outcome? {
   var outcome = Outcome { heap: self }
   for id in group {
     slot = @layout.slots[id]
-    spot = try @ranking.choose_open(outcome.heap.layout, slot.needs, zone => zone != slot.zone)
-    outcome.move(id, spot)
+    others = @ranking.open_order(slot.needs).filter(
+      zone => zone != slot.zone and @layout.memories[zone].abilities.has_all(slot.needs.required)
+    )
+    spots = others.filter_map(zone => outcome.heap.layout.find(zone, :open_part, slot.needs))
+    outcome.move(id, try spots.first())
   }
 
   outcome

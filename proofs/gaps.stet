@@ -14,8 +14,6 @@ spec fn Bins.bin_with(self, id: u32) -> Int? { @listed.gaps.get(id)?.bin }
 
 spec fn Bins.turn_of(self, id: u32) -> Int { @listed.gaps.get(id)?.turn else -1 }
 
-spec fn Bins.turns_after(self, id: u32) -> Int { @listed.turns - @turn_of(id) }
-
 spec fn Bins.is_filled(self, bin: Int) -> Bool { 0 <= bin < @heads.size and @heads[bin] != no_slot }
 
 // Whether a gap is in one of these bins, and isn't its first.

@@ -17,28 +17,17 @@ proof fn run_is_a_group(
   claim is_group(group, ids, layout, zone, needs, limit)
 }
 
-// The copy has the layout's blocks and a stand-in for each earlier move, so a place that's free
-// there is clear of them all.
-proof fn one_more_push(
-  moves: [Move],
-  move: Move,
-  layout: Layout,
-  scratch: Layout,
-  stand_ins: [StandIn],
-) {
+// Places in different zones can't overlap.
+proof fn one_more_push(moves: [Move], move: Move, layout: Layout) {
   require can_be_made(moves, layout, move.from.zone), is_lawful(move, layout)
   require move.from == layout.slots[move.block.slot].location()
-  require has_blocks_of(scratch, layout), scratch.is_free(move.to.start, move.to.size)
-  require stand_ins.size == moves.size
-  require every at, earlier in moves {
+  require layout.is_free(move.to.start, move.to.size)
+  require every earlier in moves {
     earlier.block.slot != move.block.slot
-      and scratch.slot_of(stand_ins[at].block)?.location() == earlier.to
+      and (earlier.to.zone != move.to.zone or are_apart(earlier.to, move.to))
   }
 
   claim can_be_made(moves + [move], layout, move.from.zone)
-
-  blocks_have_handles(layout)
-  prove layout.is_free(move.to.start, move.to.size)
 }
 
 proof fn a_group_makes_room(
