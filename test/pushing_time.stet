@@ -1,4 +1,4 @@
-// Makes room and rebalances in many heaps of 2,000 blocks, and fails if a call takes a second.
+// Makes room and rebalances in many heaps, and fails if a call takes a second.
 import random
 import zoneheap { Abilities, Block, Request, Zone, ZoneHeap }
 
@@ -107,7 +107,46 @@ fn time_near_misses(alignment: Int, preferred: Abilities) {
   check_time(start, "rebalancing near misses at an alignment of {alignment}")
 }
 
+fn check(is_true: Bool, what: Str) {
+  if not is_true { panic("expected that {what}") }
+}
+
+// Rebalances, and checks the time, the number of moves, their saving and the cost before and after.
+fn check_rebalancing(edit heap: ZoneHeap, count_and_saving: (Int, i128), costs: (i128, i128)) {
+  cost = heap.estimated_cost()
+  start = Clock.monotonic()
+  moves = heap.rebalance()
+  check_time(start, "rebalancing by {moves.size} moves")
+  check((moves.size, moves.sum(move => move.saving)) == count_and_saving, "it makes the best moves")
+  check((cost, heap.estimated_cost()) == costs, "the cost falls by as much as it should")
+}
+
+fn hold_a_million_blocks(edit heap: ZoneHeap, size: Int) {
+  earlier = List.filled_by(1_000_000, _ => heap.allocate(Request { size }))
+  for block in earlier { _ = heap.free(block) }
+}
+
+fn time_after_a_million_blocks() {
+  var heap = ZoneHeap.new(List.filled(1 << 24, u8(0)), [
+    Zone { start: 0, size: 64_000, abilities: :fast, cycles: 1 },
+    Zone { start: 64_000, size: 16_000_000, cycles: 10 },
+  ])
+
+  hold_a_million_blocks(edit heap, 8)
+  for _ in 0..1000 {
+    _ = heap.allocate(Request { size: 64, is_movable: true, accesses: 100 })
+  }
+
+  _ = heap.promote()
+  for _ in 0..1000 {
+    _ = heap.allocate(Request { size: 64, is_movable: true, accesses: 1000 })
+  }
+
+  check_rebalancing(edit heap, (2000, 7_748_000), (10_100_000, 2_000_000))
+}
+
 fn main() {
+  time_after_a_million_blocks()
   for alignment in [8, 16] {
     for preferred in [Abilities.plain, :fast] { time_near_misses(alignment, preferred) }
   }
