@@ -145,7 +145,33 @@ fn time_after_a_million_blocks() {
   check_rebalancing(edit heap, (2000, 7_748_000), (10_100_000, 2_000_000))
 }
 
+// A heap with any number of zones has held a million blocks. Each call has to be quick all the
+// same.
+fn time_any_old_heap(seed: Int) {
+  var rng = random.new(seed)
+  small_zones = [1, 2, 9, 255][seed % 4]
+  size = 40_000 / small_zones
+  var zones = List.filled_by(small_zones, at => {
+    Zone { start: at * size, size, abilities: :fast, cycles: u32(1 + rng.below(9)) }
+  })
+
+  zones.push(Zone { start: 40_000, size: 2_000_000, cycles: 10 })
+  var heap = ZoneHeap.new(List.filled(2_040_000, u8(0)), zones)
+  hold_a_million_blocks(edit heap, 1)
+  mix = Mix.all[seed / 4 % 4]
+  blocks = List.filled_by(count, at => heap.allocate(mix.request(edit rng, at)))
+  for _ in 0..2 {
+    for block in blocks { _ = heap.set_accesses(block, u32(rng.below(100_000))) }
+    start = Clock.monotonic()
+    _ = heap.promote()
+    _ = heap.rebalance()
+    _ = heap.make_room(Request { size: size / 2, required: :fast })
+    check_time(start, "moving blocks in old heap {seed}")
+  }
+}
+
 fn main() {
+  for seed in 0..16 { time_any_old_heap(seed) }
   time_after_a_million_blocks()
   for alignment in [8, 16] {
     for preferred in [Abilities.plain, :fast] { time_near_misses(alignment, preferred) }
