@@ -3,9 +3,10 @@
 // A floor takes constant time, and rules out most groups without a trial. One that's too low only
 // wastes time, but one that's too high would hide the best group.
 import ./abilities { Abilities }
-import ./layout { AlignmentBits, Layout, Needs, Slot, aligned }
+import ./layout { AlignmentBits, Layout, Needs, aligned }
 import ./moving { cycles_saved, loses_a_preference }
 import ./placement { Ranking }
+import ./refuges { Refuge }
 
 // What it takes to push some blocks out. Lower is better, and each field outweighs those after it.
 internal data Price {
@@ -54,43 +55,21 @@ internal fn price_of(layout: Layout, id: u32, zone: u8) -> Price {
   }
 }
 
-// The largest block that a slot's gap holds at an alignment, outside the reserve.
-fn largest_fit(layout: Layout, slot: Slot, bits: AlignmentBits) -> Int {
-  proved require slot.zone < layout.memories.size and slot.start + slot.needs.size <= slot.gap_end
-  claim never panics
-  claim 0 <= result <= u32.max_value()
-
-  end = min(slot.gap_end, layout.memories[slot.zone].reserve_start)
-  max(end - aligned(slot.end(), bits), 0)
-}
-
 // For each alignment that some blocks have, the largest block that each zone's open part holds.
 internal type Room { largest: List<List<Int>> }
 
-fn Room.new(layout: Layout, ids: [u32]) -> Room {
-  proved require are_blocks(layout, ids)
+fn Room.new(layout: Layout, refuges: [Refuge], ids: [u32]) -> Room {
+  proved require are_blocks(layout, ids) and refuges.size == layout.memories.size
   claim never panics
   claim every id in ids { result.knows(layout, id) }
 
   var largest = List.filled(63, List<Int>())
   for id in ids {
     bits = layout.slots[id].needs.alignment_bits
-    if largest[bits].is_empty() { largest[bits] = largest_fits(layout, bits) }
+    if largest[bits].is_empty() { largest[bits] = refuges.map(it => it.largest_fit(bits)) }
   }
 
   Room { largest }
-}
-
-fn largest_fits(layout: Layout, bits: AlignmentBits) -> List<Int> {
-  claim never panics
-  claim result.size == layout.memories.size
-
-  var sizes = List.filled(layout.memories.size, 0)
-  for slot in layout.slots {
-    sizes[slot.zone] = max(sizes[slot.zone], largest_fit(layout, slot, bits))
-  }
-
-  sizes
 }
 
 internal fn Room.holds(self, needs: Needs, zone: u8) -> Bool {
@@ -154,6 +133,13 @@ fn Unit.new(layout: Layout, ids: [u32]) -> Unit {
   Unit { size, alignment_bits }
 }
 
+fn Unit.count_free(self, refuge: Refuge) -> i128 {
+  claim never panics
+  claim 0 <= result <= 1 << 90
+
+  refuge.gaps().sum(gap => i128(@count_in(gap.fit(@alignment_bits))))
+}
+
 fn Unit.count_in(self, bytes: Int) -> Int {
   claim never panics
   claim 0 <= result <= max(bytes, 0)
@@ -173,8 +159,15 @@ type Demand {
 }
   claim every count in @units { count >= 0 }
 
-fn Demand.new(layout: Layout, zone: u8, ids: [u32], unit: Unit, abilities: Abilities) -> Demand {
-  proved require are_blocks(layout, ids) and zone < layout.memories.size
+fn Demand.new(
+  layout: Layout,
+  refuges: [Refuge],
+  zone: u8,
+  ids: [u32],
+  unit: Unit,
+  abilities: Abilities,
+) -> Demand {
+  proved require are_blocks(layout, ids) and zone < layout.memories.size == refuges.size
   claim never panics
   claim result.units.size == ids.size + 1
 
@@ -191,14 +184,14 @@ fn Demand.new(layout: Layout, zone: u8, ids: [u32], unit: Unit, abilities: Abili
     units[at + 1] = units[at] + if is_counted { unit.count_in(needs.size) } else { 0 }
   }
 
-  free_units = layout.slots.sum(slot => {
-    is_refuge = slot.zone != zone and layout.memories[slot.zone].abilities.has_all(abilities)
-    if is_refuge {
-      i128(unit.count_in(largest_fit(layout, slot, unit.alignment_bits)))
-    } else {
-      0
+  var free_units = i128(0)
+  for other, refuge in refuges {
+    invariant 0 <= free_units <= other * (1 << 90)
+
+    if other != zone and layout.memories[other].abilities.has_all(abilities) {
+      free_units += unit.count_free(refuge)
     }
-  })
+  }
 
   Demand { units, free_units }
 }
@@ -228,17 +221,18 @@ internal type Floors {
 // The floors hold for groups that make room for no more than `most_needed` bytes.
 internal fn Floors.new(
   layout: Layout,
+  refuges: [Refuge],
   ranking: Ranking,
   zone: u8,
   ids: [u32],
   most_needed: u32,
 ) -> Floors {
-  proved require ranking.is_for(layout.memories) and zone < layout.memories.size
+  proved require ranking.is_for(layout.memories) and zone < layout.memories.size == refuges.size
   proved require are_blocks(layout, ids)
   claim never panics
   claim result.are_for(layout, ids)
 
-  room = Room.new(layout, ids)
+  room = Room.new(layout, refuges, ids)
   unit = Unit.new(layout, ids)
   bulk = bulk_of(layout, ids, most_needed)
   var prices: List<Price> = [Price {}]
@@ -251,9 +245,9 @@ internal fn Floors.new(
   Floors {
     room,
     prices,
-    for_any: Demand.new(layout, zone, ids, unit, :plain),
-    for_fast: Demand.new(layout, zone, ids, unit, :fast),
-    for_device: Demand.new(layout, zone, ids, unit, :device),
+    for_any: Demand.new(layout, refuges, zone, ids, unit, :plain),
+    for_fast: Demand.new(layout, refuges, zone, ids, unit, :fast),
+    for_device: Demand.new(layout, refuges, zone, ids, unit, :device),
     trials: List.filled_by(ids.size, end => Trial { end }),
   }
 }

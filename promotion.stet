@@ -30,9 +30,30 @@ internal fn saving_of(needs: Needs, from: Memory, to: Memory) -> i128? {
 // A saving is at most a u32 times a u32, so it can be multiplied by a size.
 internal data Candidate { id: u32, size: u32, saving: i128 } where 0 < saving <= u64.max_value()
 
+// The slots of the movable blocks. A heap that once held many more blocks has mostly vacant slots,
+// so a call should look through them only once.
+internal fn movable_in(layout: Layout) -> List<u32> {
+  claim never panics
+  claim terminates
+  claim are_the_movable(result, layout)
+
+  var ids = List<u32>()
+  for id, slot in layout.slots {
+    invariant every done in 0..id {
+      if layout.slots[done].needs.is_movable {
+        any it in ids { it == done }
+      }
+    }
+
+    if slot.needs.is_movable { ids.push(u32(id)) }
+  }
+
+  ids
+}
+
 // The blocks that would gain by moving to a zone, starting with those that gain most for each byte.
-internal fn candidates_for(layout: Layout, zone: u8) -> List<Candidate> {
-  proved require zone < layout.memories.size
+internal fn candidates_for(layout: Layout, movable: [u32], zone: u8) -> List<Candidate> {
+  proved require zone < layout.memories.size and are_the_movable(movable, layout)
   claim never panics
   claim terminates
   claim every candidate in result { candidate.id < layout.slots.size }
@@ -43,15 +64,16 @@ internal fn candidates_for(layout: Layout, zone: u8) -> List<Candidate> {
   }
 
   var candidates = List<Candidate>()
-  for id, slot in layout.slots {
-    invariant every done in 0..id {
-      if could_move(layout, done, zone) {
-        any candidate in candidates { candidate.id == done }
+  for at, id in movable {
+    invariant every done in 0..at {
+      if could_move(layout, movable[done], zone) {
+        any candidate in candidates { candidate.id == movable[done] }
       }
     }
 
+    slot = layout.slots[id]
     saving = saving_of(slot.needs, layout.memories[slot.zone], layout.memories[zone]) else continue
-    candidates.push(Candidate { id: u32(id), size: slot.needs.size, saving })
+    candidates.push(Candidate { id, size: slot.needs.size, saving })
   }
 
   candidates.sort_with((a, b) => a.saving * b.size > b.saving * a.size)
@@ -82,6 +104,7 @@ internal fn promote(edit layout: Layout, edit region: [u8]) -> List<Move> {
 
   var moves = List<Move>()
   order = zones_in_turn(layout.memories)
+  movable = movable_in(layout)
   for turn, zone in order {
     invariant lists_the_moves(moves, old layout, layout)
     invariant every move in moves {
@@ -90,7 +113,7 @@ internal fn promote(edit layout: Layout, edit region: [u8]) -> List<Move> {
 
     invariant every earlier in 0..turn { is_settled(layout, order[earlier]) }
 
-    candidates = candidates_for(layout, zone)
+    candidates = candidates_for(layout, movable, zone)
     var misses = Misses {}
     for tried, candidate in candidates {
       invariant every earlier in 0..turn { is_settled(layout, order[earlier]) }
@@ -185,6 +208,15 @@ internal spec fn could_move(layout: Layout, id: Int, zone: Int) -> Bool {
     and layout.memories.get(zone) is some(to)
     and would_gain(slot.needs, from, to)
     and layout.has_room(zone, :open_part, slot.needs)
+}
+
+// Whether these are slots, and include those of all the movable blocks.
+internal spec fn are_the_movable(ids: [u32], layout: Layout) -> Bool {
+  (every id in ids { id < layout.slots.size }) and every id, slot in layout.slots {
+    if slot.needs.is_movable {
+      any it in ids { it == id }
+    }
+  }
 }
 
 // Whether no block that these misses rule out could move to the zone.

@@ -40,7 +40,8 @@ internal fn Survey.new(layout: Layout, ranking: Ranking, zone: u8, most_needed: 
 
   ids = layout.blocks_in(zone)
   refuges = List.filled_by(layout.memories.size, other => Refuge.new(layout, u8(other)))
-  Survey { zone, floors: Floors.new(layout, ranking, zone, ids, most_needed), ids, refuges }
+  floors = Floors.new(layout, refuges, ranking, zone, ids, most_needed)
+  Survey { zone, ids, floors, refuges }
 }
 
 // The runs of blocks whose leaving would make room before `limit`, and that have none to spare.

@@ -8,7 +8,9 @@ import ./moving {
 }
 import ./placement { Ranking }
 import ./prices { Price }
-import ./promotion { candidates_for, saving_of, would_gain, zones_in_turn }
+import ./promotion {
+  are_the_movable, candidates_for, movable_in, saving_of, would_gain, zones_in_turn,
+}
 import ./pushing { Plan, Survey, carry_out, makes_room, room_is_left }
 
 // A block that's pushed out may gain by another zone, and one that's promoted leaves room behind,
@@ -22,6 +24,7 @@ internal fn rebalance(edit layout: Layout, edit region: [u8], ranking: Ranking) 
   claim pays(result, old layout, layout) and layout.memories == old layout.memories
   claim keeps_contents(old layout, old region, layout, region)
 
+  movable = movable_in(layout)
   var moves = List<Move>()
   loop {
     // Each round that moves anything lowers the cost, which can't go below zero.
@@ -32,15 +35,20 @@ internal fn rebalance(edit layout: Layout, edit region: [u8], ranking: Ranking) 
     invariant keeps_contents(old layout, old region, layout, region)
 
     spec before = layout
-    made = run_round(edit layout, edit region, ranking)
+    made = run_round(edit layout, edit region, ranking, movable)
     if made.is_empty() { return moves }
     proof gains_join(moves, made, old layout, before, layout)
     moves += made
   }
 }
 
-fn run_round(edit layout: Layout, edit region: [u8], ranking: Ranking) -> List<Move> {
-  proved require ranking.is_for(layout.memories)
+fn run_round(
+  edit layout: Layout,
+  edit region: [u8],
+  ranking: Ranking,
+  movable: [u32],
+) -> List<Move> {
+  proved require ranking.is_for(layout.memories) and are_the_movable(movable, layout)
   proved require every memory in layout.memories { memory.end <= region.size }
   claim never panics except [out_of_slots]
   claim terminates
@@ -54,7 +62,7 @@ fn run_round(edit layout: Layout, edit region: [u8], ranking: Ranking) -> List<M
     invariant keeps_contents(old layout, old region, layout, region)
 
     spec before = layout
-    made = fill_zone(edit layout, edit region, ranking, zone)
+    made = fill_zone(edit layout, edit region, ranking, movable, zone)
     proof gains_join(moves, made, old layout, before, layout)
     moves += made
   }
@@ -63,7 +71,14 @@ fn run_round(edit layout: Layout, edit region: [u8], ranking: Ranking) -> List<M
 }
 
 // Promotes each block that would gain by a zone, if it has room there or is worth making room for.
-fn fill_zone(edit layout: Layout, edit region: [u8], ranking: Ranking, zone: u8) -> List<Move> {
+fn fill_zone(
+  edit layout: Layout,
+  edit region: [u8],
+  ranking: Ranking,
+  movable: [u32],
+  zone: u8,
+) -> List<Move> {
+  proved require are_the_movable(movable, layout)
   proved require ranking.is_for(layout.memories) and zone < layout.memories.size
   proved require every memory in layout.memories { memory.end <= region.size }
   claim never panics except [out_of_slots]
@@ -72,7 +87,7 @@ fn fill_zone(edit layout: Layout, edit region: [u8], ranking: Ranking, zone: u8)
   claim pays(result, old layout, layout) and layout.memories == old layout.memories
   claim keeps_contents(old layout, old region, layout, region)
 
-  candidates = candidates_for(layout, zone)
+  candidates = candidates_for(layout, movable, zone)
   most_needed = candidates.map(it => it.size).max() else return []
   limit = layout.memories[zone].reserve_start
   var moves = List<Move>(), kept: Survey? = none

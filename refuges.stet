@@ -135,6 +135,13 @@ internal fn Refuge.new(layout: Layout, zone: u8) -> Refuge {
 // The zone's gaps, whatever a trial has taken of them.
 internal fn Refuge.gaps(self) -> [Gap] { @real.gaps }
 
+// The largest block that the zone's gaps hold at an alignment.
+internal fn Refuge.largest_fit(self, bits: AlignmentBits) -> Int {
+  var largest = 0
+  for gap in @real.gaps { largest = max(largest, gap.fit(bits)) }
+  largest
+}
+
 // Finds a place for a slot's block, and takes it until the trial is undone.
 internal inline fn Refuge.place(edit self, id: u32, needs: Needs) -> Spot? {
   proved require needs.size > 0
