@@ -121,6 +121,47 @@ fn check_rebalancing(edit heap: ZoneHeap, count_and_saving: (Int, i128), costs: 
   check((cost, heap.estimated_cost()) == costs, "the cost falls by as much as it should")
 }
 
+// Each large block's groups fail at their last few blocks, and one block is far smaller than the
+// rest.
+fn time_rebalancing_around_one_byte(is_movable: Bool) {
+  var heap = ZoneHeap.new(List.filled(4_200_000, u8(0)), [
+    Zone { start: 0, size: 16_000, abilities: :fast, cycles: 1 },
+    Zone { start: 16_000, size: 4_104_000, cycles: 10 },
+    Zone { start: 4_120_000, size: 8000, abilities: :fast, cycles: 10 },
+  ])
+
+  small = Request { size: 8, alignment: 16, is_movable: true, accesses: 10 }
+  for _ in 0..1000 { _ = heap.allocate(small) }
+  _ = heap.promote()
+  _ = heap.allocate(Request { size: 1, required: :fast, is_movable })
+  for _ in 0..500 {
+    _ = heap.allocate(Request { ..small, accesses: 800 })
+    _ = heap.allocate(Request { ..small, size: 8192, accesses: 819_200 })
+  }
+
+  check_rebalancing(edit heap, (1000, 3_533_000), (4_100_010_000, 4_096_455_000))
+}
+
+fn time_refusing_around_one_byte(is_movable: Bool) {
+  var heap = ZoneHeap.new(List.filled(480_000, u8(0)), [
+    Zone { start: 0, size: 320_000, abilities: :fast, cycles: 1 },
+    Zone { start: 320_000, size: 160_000, cycles: 10 },
+  ])
+
+  small = Request { size: 8, preferred: :fast, is_movable: true, alignment: 16 }
+  for _ in 0..20_000 { _ = heap.allocate(small) }
+  _ = heap.allocate(Request { size: 1, required: :fast, is_movable })
+
+  start = Clock.monotonic()
+  _ = heap.make_room(Request { size: 160_200, required: :fast }) catch e {
+    check_time(start, "refusing to make room")
+    check(e.reason == :full(159_999), "the zone is said to be full")
+    return
+  }
+
+  panic("expected that no group can leave")
+}
+
 fn hold_a_million_blocks(edit heap: ZoneHeap, size: Int) {
   earlier = List.filled_by(1_000_000, _ => heap.allocate(Request { size }))
   for block in earlier { _ = heap.free(block) }
@@ -171,6 +212,11 @@ fn time_any_old_heap(seed: Int) {
 }
 
 fn main() {
+  for is_movable in [false, true] {
+    time_rebalancing_around_one_byte(is_movable)
+    time_refusing_around_one_byte(is_movable)
+  }
+
   for seed in 0..16 { time_any_old_heap(seed) }
   time_after_a_million_blocks()
   for alignment in [8, 16] {
