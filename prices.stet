@@ -3,10 +3,11 @@
 // A floor takes constant time, and rules out most groups without a trial. One that's too low only
 // wastes time, but one that's too high would hide the best group.
 import ./abilities { Abilities }
-import ./layout { AlignmentBits, Layout, Needs, aligned }
+import ./layout { AlignmentBits, Layout, Needs }
 import ./moving { cycles_saved, loses_a_preference }
 import ./placement { Ranking }
 import ./refuges { Refuge }
+import ./units { Unit }
 
 // What it takes to push some blocks out. Lower is better, and each field outweighs those after it.
 internal data Price {
@@ -115,38 +116,6 @@ fn least_price(layout: Layout, ranking: Ranking, room: Room, id: u32, bulk: Int)
   least
 }
 
-// A measure of room that allows for padding and for gaps that are too small. It has the least size
-// and the least alignment of some blocks, so those can't leave if they hold more units than the
-// gaps do.
-data Unit { size: u32, alignment_bits: AlignmentBits } where size > 0
-
-fn Unit.new(layout: Layout, ids: [u32]) -> Unit {
-  proved require are_blocks(layout, ids)
-  claim never panics
-
-  var size = u32.max_value(), alignment_bits: AlignmentBits = 62
-  for id in ids {
-    size = min(size, layout.slots[id].needs.size)
-    alignment_bits = min(alignment_bits, layout.slots[id].needs.alignment_bits)
-  }
-
-  Unit { size, alignment_bits }
-}
-
-fn Unit.count_free(self, refuge: Refuge) -> i128 {
-  claim never panics
-  claim 0 <= result <= 1 << 90
-
-  refuge.gaps().sum(gap => i128(@count_in(gap.fit(@alignment_bits))))
-}
-
-fn Unit.count_in(self, bytes: Int) -> Int {
-  claim never panics
-  claim 0 <= result <= max(bytes, 0)
-
-  if bytes < @size { 0 } else { (bytes - @size) / aligned(@size, @alignment_bits) + 1 }
-}
-
 // The blocks first..end of a zone, counted in order of address.
 internal data Group { first: Size, end: Size }
 
@@ -181,7 +150,7 @@ fn Demand.new(
 
     needs = layout.slots[id].needs
     is_counted = needs.required.plus(needs.preferred).has_all(abilities)
-    units[at + 1] = units[at] + if is_counted { unit.count_in(needs.size) } else { 0 }
+    units[at + 1] = units[at] + if is_counted { unit.least_taken_by(needs) } else { 0 }
   }
 
   var free_units = i128(0)
@@ -233,7 +202,7 @@ internal fn Floors.new(
   claim result.are_for(layout, ids)
 
   room = Room.new(layout, refuges, ids)
-  unit = Unit.new(layout, ids)
+  unit = Unit.suiting(ids.map(id => layout.slots[id].needs))
   bulk = bulk_of(layout, ids, most_needed)
   var prices: List<Price> = [Price {}]
   for at, id in ids {

@@ -127,8 +127,15 @@ inline fn location_of(spot: Spot, needs: Needs) -> Location {
   Location { zone: spot.zone, start: spot.start, size: needs.size }
 }
 
-// Works out where a group's blocks would go, up to the first that can't leave.
-fn Survey.try_out(edit self, layout: Layout, ranking: Ranking, group: Group) -> Plan {
+// Works out where a group's blocks would go, up to the first that can't leave or is a loss too
+// many.
+fn Survey.try_out(
+  edit self,
+  layout: Layout,
+  ranking: Ranking,
+  group: Group,
+  most_losses: Int,
+) -> Plan {
   proved require @is_of(layout, @zone) and ranking.is_for(layout.memories)
   proved require group.first < @ids.size and group.end <= @ids.size
   claim never panics except [out_of_slots]
@@ -137,7 +144,7 @@ fn Survey.try_out(edit self, layout: Layout, ranking: Ranking, group: Group) -> 
   claim result.price.stuck >= 0
     and result.is_priced(layout)
     and can_be_made(result.moves, layout, @zone)
-  claim if result.price.stuck == 0 {
+  claim if result.price.stuck == 0 and result.price.losses <= most_losses {
     every at in group.first..group.end {
       result.moves.get(at - group.first)?.block.slot == @ids[at]
     }
@@ -172,6 +179,7 @@ fn Survey.try_out(edit self, layout: Layout, ranking: Ranking, group: Group) -> 
     plan.gaps.push(spot.after)
     plan.price = plan.price.plus(price)
     plan.moves.push(move)
+    if plan.price.losses > most_losses { break }
   }
 
   for edit refuge in @refuges { refuge.restore() }
@@ -210,7 +218,7 @@ internal fn Survey.best_plan(
     invariant bar <= (to_beat, 0)
 
     if (@floors.of(group), group.first) >= bar { continue }
-    plan = @try_out(layout, ranking, group)
+    plan = @try_out(layout, ranking, group, bar.0.losses)
     if (plan.price, group.first) >= bar { continue }
     proof a_group_makes_room(plan.moves, group, @ids, layout, @zone, needs, limit)
     bar = (plan.price, group.first)
