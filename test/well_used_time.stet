@@ -1,6 +1,7 @@
 // Makes room in heaps that were filled with small blocks and then partly freed, and fails if a call
 // takes a second.
-import zoneheap { Move, Request, Zone, ZoneHeap }
+import random
+import zoneheap { Block, Move, Request, Zone, ZoneHeap }
 
 const time_limit = 1s
 const plain_zone = 2
@@ -49,4 +50,52 @@ fn time_one_fast_gap() {
   check(heap.locate(block)?.start == 344_288, "the request takes its place")
 }
 
-fn main() { time_one_fast_gap() }
+// A heap's sizes and alignments.
+type Mix = equal | two_alignments | two_sizes | any_small
+
+fn Mix.request(self, edit rng: random.Rng) -> Request {
+  (size, alignment) = match self {
+    :equal => (8, 8)
+    :two_alignments => (8, 8 << rng.below(2))
+    :two_sizes => (8 << rng.below(2), 8)
+    :any_small => (1 + rng.below(32), 8)
+  }
+
+  Request { size, alignment, is_movable: true, accesses: u32(rng.below(1000)) }
+}
+
+// Frees much of the plain zone, and a few blocks of the others. Then it asks for any size.
+fn time_any_heap(seed: Int, mix: Mix) {
+  var rng = random.new(seed), blocks = List<Block>()
+  part = 64 << 10 << rng.below(2)
+  var heap = controller(part)
+  loop {
+    blocks.push(heap.allocate(mix.request(edit rng))) catch _ { break }
+  }
+
+  rng.shuffle(edit blocks)
+  (slow_odds, other_odds) = (3 + rng.below(4), [200, 5000, 100_000][rng.below(3)])
+  for block in blocks {
+    odds = if heap.locate(block)?.zone == plain_zone { slow_odds } else { other_odds }
+    if rng.below(odds) == 0 { _ = heap.free(block) }
+  }
+
+  requests = [
+    Request { size: part + rng.below(part / 2), required: :device },
+    Request { size: 1 + rng.below(3 * part), required: :device },
+    Request { size: 1 + rng.below(part), required: :fast },
+  ]
+
+  for request in requests {
+    var other = copy heap
+    _ = make_room_in_time(edit other, request, "{request.size} bytes in {mix} heap {seed}")
+  }
+}
+
+fn main() {
+  for seed in 0..20 {
+    for mix in Mix.all { time_any_heap(seed, mix) }
+  }
+
+  time_one_fast_gap()
+}
