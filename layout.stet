@@ -40,6 +40,9 @@ internal data Needs {
   is_movable: Bool = false,
 }
 
+// Blocks are of one kind if they differ only in their accesses, which have no say in where they go.
+internal fn Needs.kind(self) -> Needs { Needs { ..self, accesses: 0 } }
+
 // A block and the gap after it. A slot whose size is 0 has no block.
 internal data Slot {
   start: u32 = 0,

@@ -18,6 +18,13 @@ internal fn cycles_saved(needs: Needs, from: Memory, to: Memory) -> i128 {
   gain - copying
 }
 
+// What a move gives its new zone to do, so that each cycle more there saves this many less.
+internal fn accesses_with_copy(needs: Needs) -> Int {
+  claim 0 <= result <= 1 << 33
+
+  Int(needs.accesses) + needs.size.ceil_div(word_size)
+}
+
 // Whether a move would take away a preference that the block has been granted.
 internal fn loses_a_preference(needs: Needs, from: Memory, to: Memory) -> Bool {
   not to.abilities.has_all(needs.preferred.shared_with(from.abilities))

@@ -132,7 +132,8 @@ internal spec fn Ranking.is_for(self, memories: [Memory]) -> Bool {
 
 // Whether it has just these zones, starting with those that lack the fewest wanted abilities.
 spec fn is_order_for(order: [u8], memories: [Memory], wanted: Abilities) -> Bool {
-  (every zone in order { zone < memories.size })
+  order.size == memories.size
+    and (every zone in order { zone < memories.size })
     and (every zone in 0..memories.size {
       any it in order { it == zone }
     })

@@ -3,11 +3,12 @@
 // A floor takes constant time, and rules out most groups without a trial. One that's too low only
 // wastes time, but one that's too high would hide the best group.
 import ./abilities { Abilities }
-import ./layout { AlignmentBits, Layout, Needs }
+import ./layout { AlignmentBits, Layout, Needs, Slot }
 import ./moving { cycles_saved, loses_a_preference }
 import ./placement { Ranking }
 import ./refuges { Refuge }
 import ./units { Unit }
+import ./zones { Memory }
 
 // What it takes to push some blocks out. Lower is better, and each field outweighs those after it.
 internal data Price {
@@ -35,7 +36,7 @@ internal fn Price.plus(self, other: Price) -> Price {
   }
 }
 
-fn Price.minus(self, other: Price) -> Price {
+internal fn Price.minus(self, other: Price) -> Price {
   Price {
     stuck: @stuck - other.stuck,
     losses: @losses - other.losses,
@@ -43,17 +44,19 @@ fn Price.minus(self, other: Price) -> Price {
   }
 }
 
-internal fn price_of(layout: Layout, id: u32, zone: u8) -> Price {
-  proved require id < layout.slots.size and zone < layout.memories.size
+internal inline fn price_of(needs: Needs, from: Memory, to: Memory) -> Price {
   claim never panics
   claim result.is_within(1)
 
-  slot = layout.slots[id]
-  (from, to) = (layout.memories[slot.zone], layout.memories[zone])
-  Price {
-    losses: Int(loses_a_preference(slot.needs, from, to)),
-    cycles: -cycles_saved(slot.needs, from, to),
-  }
+  Price { losses: Int(loses_a_preference(needs, from, to)), cycles: -cycles_saved(needs, from, to) }
+}
+
+internal fn needs_of(layout: Layout, ids: [u32]) -> List<Needs> {
+  proved require are_blocks(layout, ids)
+  claim never panics
+  claim result.size == ids.size and every needs in result { needs.size > 0 }
+
+  ids.map(id => layout.slots[id].needs)
 }
 
 // For each alignment that some blocks have, the largest block that each zone's open part holds.
@@ -95,32 +98,42 @@ fn bulk_of(layout: Layout, ids: [u32], needed: u32) -> Int {
   Int(needed) + 2 * Int(size) + (1 << bits)
 }
 
-// The least that pushing a block out could cost, in a group that takes at most `bulk` bytes. The
-// others may fill the zones that it tries first, but not one that has room for them all.
-fn least_price(layout: Layout, ranking: Ranking, room: Room, id: u32, bulk: Int) -> Price {
+// The cheapest zone that a block could be pushed to, in a group that takes at most `bulk` bytes.
+// The others may fill the zones that it tries first, but not one that has room for them all.
+fn cheapest_refuge(layout: Layout, ranking: Ranking, room: Room, id: u32, bulk: Int) -> u8? {
   proved require room.knows(layout, id) and ranking.is_for(layout.memories)
   claim never panics
-  claim result.is_within(1)
+  claim if result is some(zone) { zone < layout.memories.size }
 
-  slot = layout.slots[id]
-  var least = Price { stuck: 1 }
-  if not slot.needs.is_movable { return least }
+  Slot { needs, zone: home, .. } = layout.slots[id]
+  if not needs.is_movable { return none }
 
-  for zone in ranking.open_order(slot.needs) {
-    if zone == slot.zone or not room.holds(slot.needs, zone) { continue }
-    if not layout.memories[zone].abilities.has_all(slot.needs.required) { continue }
-    least = min(least, price_of(layout, id, zone))
-    if bulk <= room.largest[slot.needs.alignment_bits][zone] { break }
+  from = layout.memories[home]
+  kept = needs.required.plus(needs.preferred.shared_with(from.abilities))
+  var best: u8? = none, lowest = (true, Int.max_value())
+  for zone in ranking.open_order(needs) {
+    invariant if best is some(it) { it < layout.memories.size }
+
+    if zone == home or not room.holds(needs, zone) { continue }
+    to = layout.memories[zone]
+    if not to.abilities.has_all(needs.required) { continue }
+    rank = (not to.abilities.has_all(kept), Int(to.cycles))
+    if rank < lowest { (best, lowest) = (zone, rank) }
+    if bulk <= room.largest[needs.alignment_bits][zone] { break }
   }
 
-  least
+  best
 }
 
 // The blocks first..end of a zone, counted in order of address.
 internal data Group { first: Size, end: Size }
 
+// A group that might be the best, and the least that it could cost.
+internal data Contender { group: Group, floor: Price }
+
 // How the blocks that would keep some abilities compare with the room that has them.
-type Demand {
+internal type Demand {
+  abilities: Abilities,
   // At n, the units in such blocks among a zone's first n.
   units: List<i128>,
   // The units that the open parts of the other such zones hold.
@@ -128,7 +141,7 @@ type Demand {
 }
   claim every count in @units { count >= 0 }
 
-fn Demand.new(
+internal fn Demand.new(
   layout: Layout,
   refuges: [Refuge],
   zone: u8,
@@ -138,11 +151,11 @@ fn Demand.new(
 ) -> Demand {
   proved require are_blocks(layout, ids) and zone < layout.memories.size == refuges.size
   claim never panics
-  claim result.units.size == ids.size + 1
+  claim result.size() == ids.size
 
   var units = List.filled(ids.size + 1, i128(0))
   if not layout.memories[zone].abilities.has_all(abilities) {
-    return Demand { units, free_units: 0 }
+    return Demand { abilities, units, free_units: 0 }
   }
 
   for at, id in ids {
@@ -162,11 +175,13 @@ fn Demand.new(
     }
   }
 
-  Demand { units, free_units }
+  Demand { abilities, units, free_units }
 }
 
-fn Demand.is_too_high(self, group: Group) -> Bool {
-  @units[group.end] - @units[group.first] > @free_units
+// Raises a group's floor, if those of its blocks need more room than there is.
+internal inline fn Demand.raise(self, floor: Price, group: Group) -> Price {
+  if @units[group.end] - @units[group.first] <= @free_units { return floor }
+  max(floor, if @abilities == :plain { Price { stuck: 1 } } else { any_loss })
 }
 
 // What the blocks before `end` were found to cost. Any after them move later, so can't change that.
@@ -185,7 +200,11 @@ internal type Floors {
   claim @prices.size == @trials.size + 1 and @for_any.units.size == @prices.size
   claim @for_fast.units.size == @prices.size and @for_device.units.size == @prices.size
   claim every price in @prices { price.is_within(@trials.size) }
+  claim every at in 0..@trials.size { is_one_more(@prices[at], @prices[at + 1]) }
   claim every trial in @trials { trial.price.is_within(@trials.size) }
+
+// With more zones than this, it's quicker to look up a block's kind than to go through them.
+const few_zones = 8
 
 // The floors hold for groups that make room for no more than `most_needed` bytes.
 internal fn Floors.new(
@@ -202,13 +221,23 @@ internal fn Floors.new(
   claim result.are_for(layout, ids)
 
   room = Room.new(layout, refuges, ids)
-  unit = Unit.suiting(ids.map(id => layout.slots[id].needs))
+  unit = Unit.suiting(needs_of(layout, ids))
   bulk = bulk_of(layout, ids, most_needed)
-  var prices: List<Price> = [Price {}]
+  var prices: List<Price> = [Price {}], known = Map<Needs, u8?>()
   for at, id in ids {
     invariant prices.size == at + 1 and every price in prices { price.is_within(at) }
+    invariant every done in 0..at { is_one_more(prices[done], prices[done + 1]) }
+    invariant every _, it in known { (it else 0) < layout.memories.size }
 
-    prices.push(prices[at].plus(least_price(layout, ranking, room, id, bulk)))
+    needs = layout.slots[id].needs
+    to = if layout.memories.size <= few_zones {
+      cheapest_refuge(layout, ranking, room, id, bulk)
+    } else {
+      known.get_or_insert_by(needs.kind(), () => cheapest_refuge(layout, ranking, room, id, bulk))
+    }
+
+    least = to.map(it => price_of(needs, layout.memories[zone], layout.memories[it]))
+    prices.push(prices[at].plus(least else Price { stuck: 1 }))
   }
 
   Floors {
@@ -222,30 +251,45 @@ internal fn Floors.new(
 }
 
 // The least that a group could cost, by what's known so far.
-internal fn Floors.of(self, group: Group) -> Price {
+internal inline fn Floors.of(self, group: Group) -> Price {
   proved require group.first < @size() and group.end <= @size()
   claim never panics
-
-  if @for_any.is_too_high(group) { return Price { stuck: 1 } }
 
   trial = @trials[group.first]
   known = if trial.end <= group.end { trial } else { Trial { end: group.first } }
   floor = known.price.plus(@prices[group.end].minus(@prices[known.end]))
-  must_lose = @for_fast.is_too_high(group) or @for_device.is_too_high(group)
-  if must_lose { max(floor, any_loss) } else { floor }
+  @for_device.raise(@for_fast.raise(@for_any.raise(floor, group), group), group)
+}
+
+// The least that one block could cost.
+internal fn Floors.of_block(self, at: Size) -> Price {
+  proved require at < @size()
+  claim never panics
+  claim result.is_within(1)
+
+  @prices[at + 1].minus(@prices[at])
+}
+
+// The sum of the least that each of a group's blocks could cost.
+internal fn Floors.sum_for(self, group: Group) -> Price {
+  proved require group.is_within(@size())
+  claim never panics
+  claim result.is_about(2 * @size())
+
+  @prices[group.end].minus(@prices[group.first])
 }
 
 // The groups that might beat a price. The likeliest is first, since it usually rules out the rest.
-internal fn Floors.shortlist(self, groups: [Group], to_beat: Price) -> List<Group> {
+internal fn Floors.shortlist(self, groups: [Group], to_beat: Price) -> List<Contender> {
   proved require every group in groups { group.first < @size() and group.end <= @size() }
   claim never panics
-  claim every group in result { groups.has(group) }
+  claim every it in result { groups.has(it.group) }
 
-  var kept = List<Group>(), lowest = to_beat
+  var kept = List<Contender>(), lowest = to_beat
   for group in groups {
     floor = @of(group)
     if floor >= to_beat { continue }
-    kept.push(group)
+    kept.push(Contender { group, floor })
     if floor < lowest {
       lowest = floor
       kept.swap(0, kept.size - 1)
@@ -272,7 +316,20 @@ internal spec fn Price.is_within(self, blocks: Int) -> Bool {
     and -blocks * (1 << 66) <= @cycles <= blocks * (1 << 66)
 }
 
-spec fn are_blocks(layout: Layout, ids: [u32]) -> Bool {
+// The same for a difference between prices, which may be negative.
+internal spec fn Price.is_about(self, blocks: Int) -> Bool {
+  -blocks <= @stuck <= blocks
+    and -blocks <= @losses <= blocks
+    and -blocks * (1 << 66) <= @cycles <= blocks * (1 << 66)
+}
+
+spec fn is_one_more(before: Price, after: Price) -> Bool {
+  0 <= after.stuck - before.stuck <= 1
+    and 0 <= after.losses - before.losses <= 1
+    and -(1 << 66) <= after.cycles - before.cycles <= 1 << 66
+}
+
+internal spec fn are_blocks(layout: Layout, ids: [u32]) -> Bool {
   every id in ids { id < layout.slots.size and layout.slots[id].needs.size > 0 }
 }
 
@@ -281,7 +338,11 @@ spec fn Room.knows(self, layout: Layout, id: Int) -> Bool {
     and @largest.get(slot.needs.alignment_bits)?.size == layout.memories.size
 }
 
-spec fn Floors.size(self) -> Int { @trials.size }
+internal spec fn Group.is_within(self, blocks: Int) -> Bool { @first < blocks and @end <= blocks }
+
+internal spec fn Demand.size(self) -> Int { @units.size - 1 }
+
+internal spec fn Floors.size(self) -> Int { @trials.size }
 
 internal spec fn Floors.are_for(self, layout: Layout, ids: [u32]) -> Bool {
   @size() == ids.size and every id in ids { @room.knows(layout, id) }

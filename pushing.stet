@@ -4,13 +4,14 @@
 // which every block has found room is carried out, so the heap itself never has anything to undo.
 part proofs/pushing
 
+import ./kinds { KindCount, raise_floors }
 import ./layout { Layout, Location, Needs, Slot, Spot, aligned, is_allowed, out_of_slots }
 import ./moving {
   Move, accounts_for, is_lawful, keeps_contents, keeps_preferences, move_block, moves_join,
   only_moved,
 }
 import ./placement { Ranking, has_open_room, has_reserve_room }
-import ./prices { Floors, Group, Price, any_usable, price_of }
+import ./prices { Contender, Floors, Group, Price, any_usable, price_of }
 import ./refuges { Refuge }
 
 // The moves that would push a group out.
@@ -167,7 +168,7 @@ fn Survey.try_out(
 
     id = @ids[at]
     slot = layout.slots[id]
-    price = price_of(layout, id, spot.zone)
+    price = price_of(slot.needs, layout.memories[@zone], layout.memories[spot.zone])
     move = Move {
       block: layout.block_at(id),
       from: slot.location(),
@@ -189,6 +190,17 @@ fn Survey.try_out(
   )
   plan
 }
+
+// Whether a group could have a lower price than the bar, or the same price and a lower address.
+fn Survey.could_beat(self, contender: Contender, bar: (Price, Int)) -> Bool {
+  proved require contender.group.is_within(@floors.size())
+
+  (max(contender.floor, @floors.of(contender.group)), contender.group.first) < bar
+}
+
+// Raising the floors pays only if trials don't soon settle it. So the two take turns, for about as
+// long as each other, and each round looks at this many kinds of block. The last is all trials.
+const rounds: List<KindCount?> = [2, 8, 32, 128, 512, none]
 
 // Plans for the cheapest group that makes room before `limit`, or the first of equally cheap ones.
 // Returns none unless its price is less than `to_beat`.
@@ -212,17 +224,32 @@ internal fn Survey.best_plan(
       and makes_room(plan.moves, layout, @zone, needs, limit)
   }
 
-  groups = @floors.shortlist(@groups_for(layout, needs, limit), to_beat)
+  var contenders = @floors.shortlist(@groups_for(layout, needs, limit), to_beat)
   var best: Plan? = none, bar = (to_beat, 0)
-  for group in groups {
+  for kinds in rounds {
     invariant bar <= (to_beat, 0)
+    invariant every it in contenders { is_group(it.group, @ids, layout, @zone, needs, limit) }
+    invariant every it in contenders { it.group.is_within(@ids.size) }
 
-    if (@floors.of(group), group.first) >= bar { continue }
-    plan = @try_out(layout, ranking, group, bar.0.losses)
-    if (plan.price, group.first) >= bar { continue }
-    proof a_group_makes_room(plan.moves, group, @ids, layout, @zone, needs, limit)
-    bar = (plan.price, group.first)
-    best = plan
+    var steps_left = kinds.map(count => count * @ids.size / 2) else Int.max_value()
+    for contender in contenders {
+      invariant bar <= (to_beat, 0)
+
+      if steps_left < 0 { break }
+      if not @could_beat(contender, bar) { continue }
+      group = contender.group
+      plan = @try_out(layout, ranking, group, bar.0.losses)
+      steps_left -= plan.moves.size + 1
+      if (plan.price, group.first) >= bar { continue }
+      proof a_group_makes_room(plan.moves, group, @ids, layout, @zone, needs, limit)
+      bar = (plan.price, group.first)
+      best = plan
+    }
+
+    if steps_left >= 0 { break }
+    contenders.retain(it => @could_beat(it, bar))
+    count = kinds else break
+    contenders = raise_floors(contenders, count, @floors, layout, @refuges, ranking, @zone, @ids)
   }
 
   best

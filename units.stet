@@ -48,3 +48,14 @@ internal fn Unit.least_taken_by(self, needs: Needs) -> Int {
 
   @count_in(needs.size - max((1 << @alignment_bits) - (1 << needs.alignment_bits), 0))
 }
+
+// How many of a gap's units a block could spoil. It goes at the gap's first multiple of its own
+// alignment, which may be past the unit's.
+internal fn Unit.most_taken_by(self, needs: Needs) -> Int {
+  claim never panics
+  claim 0 <= result <= 1 << 33
+
+  stride = aligned(@size, @alignment_bits)
+  skipped = max(min(1 << needs.alignment_bits, stride) - (1 << @alignment_bits), 0)
+  (needs.size + skipped).ceil_div(stride)
+}
