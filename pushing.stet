@@ -12,7 +12,7 @@ import ./moving {
 }
 import ./placement { Ranking, has_open_room, has_reserve_room }
 import ./prices { Contender, Floors, Group, Price, any_usable, price_of }
-import ./refuges { Refuge }
+import ./refuges { Refuge, are_refuges_in, refuges_in }
 
 // The moves that would push a group out.
 internal data Plan {
@@ -33,14 +33,20 @@ internal type Survey {
 }
 
 // The survey mustn't be asked to make room for more than `most_needed` bytes.
-internal fn Survey.new(layout: Layout, ranking: Ranking, zone: u8, most_needed: u32) -> Survey {
+internal fn Survey.new(
+  layout: Layout,
+  take refuges: List<Refuge>,
+  ranking: Ranking,
+  zone: u8,
+  most_needed: u32,
+) -> Survey {
   proved require zone < layout.memories.size and ranking.is_for(layout.memories)
-  claim never panics except [out_of_slots]
+  proved require are_refuges_in(refuges, layout)
+  claim never panics
   claim terminates
   claim result.is_of(layout, zone)
 
   ids = layout.blocks_in(zone)
-  refuges = List.filled_by(layout.memories.size, other => Refuge.new(layout, u8(other)))
   floors = Floors.new(layout, refuges, ranking, zone, ids, most_needed)
   Survey { zone, ids, floors, refuges }
 }
@@ -264,17 +270,23 @@ internal fn plan_room(layout: Layout, ranking: Ranking, needs: Needs) -> Plan? {
     makes_usable_room(plan.moves, layout, needs) and plan.is_priced(layout)
   }
 
-  var best: Plan? = none
+  var best: Plan? = none, refuges = refuges_in(layout)
   zones = List.filled_by(layout.memories.size, zone => u8(zone))
   for zone in zones.sorted_by(zone => layout.memories[zone].start) {
-    memory = layout.memories[zone]
-    if not memory.abilities.has_all(needs.required) { continue }
+    invariant are_refuges_in(refuges, layout)
 
-    var survey = Survey.new(layout, ranking, zone, needs.size)
+    memory = layout.memories[zone]
     limit = memory.end_for(needs.required)
+    if not memory.abilities.has_all(needs.required) or needs.size > limit - memory.start {
+      continue
+    }
+
+    var survey = Survey.new(layout, refuges, ranking, zone, needs.size)
     if survey.best_plan(layout, ranking, needs, limit, best?.price else any_usable) is some(plan) {
       best = plan
     }
+
+    refuges = take survey.refuges
   }
 
   best
@@ -309,8 +321,7 @@ internal spec fn Survey.is_of(self, layout: Layout, zone: Int) -> Bool {
   @zone == zone
     and layout.has_in_order(zone, @ids)
     and @floors.are_for(layout, @ids)
-    and @refuges.size == layout.memories.size
-    and every other, refuge in @refuges { refuge.is_of(layout, other) }
+    and are_refuges_in(@refuges, layout)
 }
 
 // Whether the trial can give none of these bytes to another block.

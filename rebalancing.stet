@@ -12,6 +12,7 @@ import ./promotion {
   are_the_movable, candidates_for, movable_in, saving_of, would_gain, zones_in_turn,
 }
 import ./pushing { Plan, Survey, carry_out, makes_room, room_is_left }
+import ./refuges { refuges_in }
 
 // A block that's pushed out may gain by another zone, and one that's promoted leaves room behind,
 // so the zones take turns until a whole round moves nothing.
@@ -102,7 +103,8 @@ fn fill_zone(
     if layout.find(zone, :open_part, needs) is none {
       // Only a group that loses no preference, and costs less than the block saves, beats this.
       break_even = Price { cycles: saving }
-      var survey = kept.take() else Survey.new(layout, ranking, zone, most_needed)
+      var survey =
+        kept.take() else Survey.new(layout, refuges_in(layout), ranking, zone, most_needed)
       plan = survey.best_plan(layout, ranking, needs, limit, break_even) else {
         kept = survey
         continue

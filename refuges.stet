@@ -106,7 +106,7 @@ internal type Refuge {
     gap.start >= gap.end or has_bytes(@real.gaps, gap.start, gap.end)
   }
 
-internal fn Refuge.new(layout: Layout, zone: u8) -> Refuge {
+fn Refuge.new(layout: Layout, zone: u8) -> Refuge {
   proved require zone < layout.memories.size
   claim never panics except [out_of_slots]
   claim terminates
@@ -130,6 +130,15 @@ internal fn Refuge.new(layout: Layout, zone: u8) -> Refuge {
   }
 
   Refuge { zone, real, left: real }
+}
+
+// One for each zone.
+internal fn refuges_in(layout: Layout) -> List<Refuge> {
+  claim never panics except [out_of_slots]
+  claim terminates
+  claim are_refuges_in(result, layout)
+
+  List.filled_by(layout.memories.size, zone => Refuge.new(layout, u8(zone)))
 }
 
 // The zone's gaps, whatever a trial has taken of them.
@@ -273,7 +282,7 @@ spec fn are_apart(gaps: [Gap]) -> Bool {
 }
 
 // Whether one of the gaps has all the bytes start..end.
-internal spec fn has_bytes(gaps: [Gap], start: Int, end: Int) -> Bool {
+spec fn has_bytes(gaps: [Gap], start: Int, end: Int) -> Bool {
   any gap in gaps { gap.start <= start and end <= gap.end }
 }
 
@@ -289,8 +298,13 @@ spec fn are_free(gaps: [Gap], layout: Layout) -> Bool {
   }
 }
 
-internal spec fn Refuge.is_of(self, layout: Layout, zone: Int) -> Bool {
+spec fn Refuge.is_of(self, layout: Layout, zone: Int) -> Bool {
   @zone == zone and layout.memories.get(zone) == @real.memory and are_free(@real.gaps, layout)
+}
+
+internal spec fn are_refuges_in(refuges: [Refuge], layout: Layout) -> Bool {
+  refuges.size == layout.memories.size
+    and every zone, refuge in refuges { refuge.is_of(layout, zone) }
 }
 
 // Whether the trial can give out none of these bytes.

@@ -1,6 +1,6 @@
 // Pushes many blocks out into gaps that almost fit, and fails if that takes much memory.
 //
-// A process's peak never falls, so the heaps are all of about one size, and are made one at a time.
+// A process's peak never falls, so the heaps are made one at a time, and the largest comes last.
 import random
 import unix { Process }
 import zoneheap { Block, Move, Request, Zone, ZoneHeap }
@@ -65,6 +65,30 @@ fn push_into_any_gaps(seed: Int, idle_peak: Int) {
   _ = push_out(sizes, min(count, sizes.count(size => size >= 100)), seed % 2 == 0, idle_peak)
 }
 
+// Every block starts a group, and their floors have to be raised, which takes the most for each
+// block.
+fn compare_many_groups(idle_peak: Int) {
+  (blocks, part) = (200_000, 160_000)
+  var heap = ZoneHeap.new(List.filled(10 * part, u8(0)), [
+    Zone { start: 0, size: part, abilities: :fast, cycles: 1 },
+    Zone { start: part, size: 2 * part, abilities: :device, cycles: 4 },
+    Zone { start: 3 * part, size: 7 * part, cycles: 10 },
+  ])
+
+  var rng = random.new(1)
+  all = List.filled_by(blocks, _ => {
+    heap.allocate(Request { size: 8, accesses: u32(rng.below(1000)), is_movable: true })
+  })
+
+  for at in blocks * 7 / 10..blocks by 6 { _ = heap.free(all[at]) }
+  _ = heap.make_room(Request { size: 40_000 })
+  used = peak_bytes() - idle_peak - 10 * part - heap.bookkeeping_bytes()
+  if used > 450 * (blocks * 7 / 10) {
+    Log.line("comparing groups took {used} bytes")
+    panic("expected that a few hundred bytes for each block are enough")
+  }
+}
+
 fn main() {
   idle_peak = peak_bytes()
   for seed in 0..20 { push_into_any_gaps(seed, idle_peak) }
@@ -78,4 +102,6 @@ fn main() {
   if push_out(sizes, count, true, idle_peak).sum(move => move.saving) != 169_000_000 {
     panic("expected that the exchange saves 169,000,000 cycles")
   }
+
+  compare_many_groups(idle_peak)
 }

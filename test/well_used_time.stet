@@ -92,7 +92,30 @@ fn time_any_heap(seed: Int, mix: Mix) {
   }
 }
 
+// Equal blocks of the plain zone fill the device zone's gaps, and then go on to the fast zone's.
+fn time_overflow(seed: Int) {
+  var rng = random.new(seed), heap = controller(128 << 10)
+  blocks = List.filled_by(241_664, _ => heap.allocate(Mix.equal.request(edit rng)))
+  for block in blocks {
+    if rng.below(6) == 0 { _ = heap.free(block) }
+  }
+
+  _ = make_room_in_time(edit heap, Request { size: 40_000 + rng.below(40_000) }, "overflow {seed}")
+}
+
+fn time_many_zones() {
+  zones = List.filled_by(256, at => Zone { start: at * 8000, size: 8000, cycles: u32(1 + at % 10) })
+  var heap = ZoneHeap.new(List.filled(256 * 8000, u8(0)), zones), rng = random.new(1)
+  blocks = List.filled_by(256_000, _ => heap.allocate(Mix.equal.request(edit rng)))
+  for at in 0..blocks.size by 6 { _ = heap.free(blocks[at]) }
+  for size in [8001, 3000] {
+    _ = make_room_in_time(edit heap, Request { size }, "256 zones")
+  }
+}
+
 fn main() {
+  for seed in 0..8 { time_overflow(seed) }
+  time_many_zones()
   for seed in 0..20 {
     for mix in Mix.all { time_any_heap(seed, mix) }
   }
