@@ -1,8 +1,9 @@
 // Raises the floors of long groups, by working out where the blocks of one kind could go.
 //
-// Those try the same zones in the same order, so think of those zones' room as a row of units, each
-// for one such block. A block can't go further along the row than the blocks ahead of it in the
-// group could have filled. Nor can it stop short of what those of its own kind have surely filled.
+// Such blocks try the same zones in the same order, so think of the room there as a row of units,
+// each for one such block. A block can't go further along the row than the blocks ahead of it in
+// the group could have filled. Nor can it stop short of what those of its own kind have surely
+// filled.
 import ./layout { Layout, Needs }
 import ./moving { accesses_with_copy, loses_a_preference }
 import ./placement { Ranking }
@@ -13,7 +14,7 @@ import ./zones { Memory }
 
 internal type KindCount = Int where 0 <= it <= 512
 
-// Looks at this many of the commonest kinds in a zone, each in about the time of one long trial.
+// Looks at this many of the commonest kinds in a zone.
 // Returns the contenders with the lowest floors first.
 internal fn raise_floors(
   take contenders: List<Contender>,

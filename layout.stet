@@ -496,7 +496,7 @@ inline fn Layout.take_vacant_slot(edit self) -> u32 {
   u32(@slots.size - 1)
 }
 
-// The only panic that a call can reach. It takes 2^32 slots, which is 176 GiB of bookkeeping.
+// The only panic that a call can reach. It takes 2^32 slots or copied gaps, which is over 100 GiB.
 internal fn out_of_slots() -> never {
   panic("the host's memory runs out long before the slots' numbers")
 }

@@ -13,6 +13,7 @@ import ./moving {
 import ./placement { Ranking, has_open_room, has_reserve_room }
 import ./prices { Contender, Floors, Group, Price, any_usable, price_of }
 import ./refuges { Refuge, are_refuges_in, refuges_in }
+import ./zones { max_zones }
 
 // The moves that would push a group out.
 internal data Plan {
@@ -20,6 +21,8 @@ internal data Plan {
   // For each move, the slot whose gap it goes in.
   gaps: List<u32> = [],
   price: Price = Price {},
+  // About how long it took to work out, where placing a block is one step.
+  steps: Int = 0,
 }
 
 // What's needed to compare one zone's groups. It's good until the layout changes.
@@ -31,6 +34,9 @@ internal type Survey {
   // One for each zone. Between trials, they have the same gaps as the layout, in the same order.
   refuges: List<Refuge>,
 }
+
+// Looking at this many gaps takes about as long as placing a block.
+const gaps_per_step = 4
 
 // The survey mustn't be asked to make room for more than `most_needed` bytes.
 internal fn Survey.new(
@@ -134,8 +140,7 @@ inline fn location_of(spot: Spot, needs: Needs) -> Location {
   Location { zone: spot.zone, start: spot.start, size: needs.size }
 }
 
-// Works out where a group's blocks would go, up to the first that can't leave or is a loss too
-// many.
+// Works out where a group's blocks would go, up to the first that's stuck or is a loss too many.
 fn Survey.try_out(
   edit self,
   layout: Layout,
@@ -148,6 +153,7 @@ fn Survey.try_out(
   claim never panics except [out_of_slots]
   claim terminates
   claim @is_of(layout, old @zone) and @ids == old @ids
+  claim result.steps >= 0
   claim result.price.stuck >= 0
     and result.is_priced(layout)
     and can_be_made(result.moves, layout, @zone)
@@ -189,6 +195,7 @@ fn Survey.try_out(
     if plan.price.losses > most_losses { break }
   }
 
+  plan.steps = 1 + plan.moves.size + @refuges.sum(it => it.gaps_changed()) / gaps_per_step
   for edit refuge in @refuges { refuge.restore() }
   @floors.learn(
     Group { ..group, end: group.first + plan.moves.size + plan.price.stuck },
@@ -204,8 +211,18 @@ fn Survey.could_beat(self, contender: Contender, bar: (Price, Int)) -> Bool {
   (max(contender.floor, @floors.of(contender.group)), contender.group.first) < bar
 }
 
-// Raising the floors pays only if trials don't soon settle it. So the two take turns, for about as
-// long as each other, and each round looks at this many kinds of block. The last is all trials.
+// About how long it takes to raise the floors by one kind of block.
+fn Survey.steps_for_a_kind(self) -> Int {
+  proved require @refuges.size <= max_zones
+  claim never panics
+  claim 0 <= result <= 1 << 48
+
+  @ids.size / 2 + @refuges.sum(it => it.gaps().size) / gaps_per_step
+}
+
+// Raising the floors pays only if trials don't soon settle it. So each round makes trials for about
+// as long as this many kinds of block take, and then raises the floors by them. The last has no
+// limit.
 const rounds: List<KindCount?> = [2, 8, 32, 128, 512, none]
 
 // Plans for the cheapest group that makes room before `limit`, or the first of equally cheap ones.
@@ -237,7 +254,7 @@ internal fn Survey.best_plan(
     invariant every it in contenders { is_group(it.group, @ids, layout, @zone, needs, limit) }
     invariant every it in contenders { it.group.is_within(@ids.size) }
 
-    var steps_left = kinds.map(count => count * @ids.size / 2) else Int.max_value()
+    var steps_left = kinds.map(count => count * @steps_for_a_kind()) else Int.max_value()
     for contender in contenders {
       invariant bar <= (to_beat, 0)
 
@@ -245,7 +262,7 @@ internal fn Survey.best_plan(
       if not @could_beat(contender, bar) { continue }
       group = contender.group
       plan = @try_out(layout, ranking, group, bar.0.losses)
-      steps_left -= plan.moves.size + 1
+      steps_left -= plan.steps
       if (plan.price, group.first) >= bar { continue }
       proof a_group_makes_room(plan.moves, group, @ids, layout, @zone, needs, limit)
       bar = (plan.price, group.first)

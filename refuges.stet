@@ -37,7 +37,8 @@ inline fn Gap.next_for(self, needs: Needs) -> u32 {
 // Gaps in the bins that the layout's index has, and one more bin for a gap that reaches the
 // reserve.
 type Lists { memory: Memory, gaps: List<Gap>, heads: List<u32>, filled: [u64; 4] = [0; 4] }
-  claim @gaps.size >= 1 and @heads.size == bin_of(@memory.reserve_start - @memory.start) + 2
+  claim 1 <= @gaps.size <= 1 << 32
+    and @heads.size == bin_of(@memory.reserve_start - @memory.start) + 2
   claim every head in @heads { head < @gaps.size }
   claim every bin in @heads.size..256 { not is_set(@filled, bin) }
   claim every at, gap in @gaps { gap.next < max(at, 1) and gap.shortcut.to < max(at, 1) }
@@ -142,13 +143,22 @@ internal fn refuges_in(layout: Layout) -> List<Refuge> {
 }
 
 // The zone's gaps, whatever a trial has taken of them.
-internal fn Refuge.gaps(self) -> [Gap] { @real.gaps }
+internal fn Refuge.gaps(self) -> [Gap] {
+  claim result.size <= 1 << 32
+
+  @real.gaps
+}
 
 // The largest block that the zone's gaps hold at an alignment.
 internal fn Refuge.largest_fit(self, bits: AlignmentBits) -> Int {
   var largest = 0
   for gap in @real.gaps { largest = max(largest, gap.fit(bits)) }
   largest
+}
+
+// How many real gaps the trial has used or passed.
+internal fn Refuge.gaps_changed(self) -> Size {
+  if @is_used { @changed.size } else { 0 }
 }
 
 // Finds a place for a slot's block, and takes it until the trial is undone.

@@ -113,7 +113,30 @@ fn time_many_zones() {
   }
 }
 
+// The groups are short, but each trial passes 40,000 gaps that almost fit.
+fn time_gaps_that_almost_fit() {
+  count = 40_000
+  var heap = ZoneHeap.new(List.filled(304 * count + 100, u8(0)), [
+    Zone { start: 0, size: 100 * count, abilities: :fast, cycles: 1 },
+    Zone { start: 100 * count, size: 204 * count, cycles: 10 },
+    Zone { start: 304 * count, size: 100, abilities: :device, cycles: 4 },
+  ])
+
+  records = List.filled_by(4 * count, at => {
+    heap.allocate(Request { size: if at % 2 == 1 { 4 } else if at < 2 * count { 100 } else { 96 } })
+  })
+
+  for _ in 0..count {
+    _ = heap.allocate(Request { size: 100, preferred: :fast, is_movable: true })
+  }
+
+  for at in 0..records.size by 2 { _ = heap.free(records[at]) }
+  moves = make_room_in_time(edit heap, Request { size: 200, required: :fast }, "passing gaps")
+  check(moves.map(move => move.from.start) == [0, 100], "the first of equal groups leaves")
+}
+
 fn main() {
+  time_gaps_that_almost_fit()
   for seed in 0..8 { time_overflow(seed) }
   time_many_zones()
   for seed in 0..20 {
