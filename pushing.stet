@@ -254,6 +254,7 @@ internal fn Survey.best_plan(
     invariant every it in contenders { is_group(it.group, @ids, layout, @zone, needs, limit) }
     invariant every it in contenders { it.group.is_within(@ids.size) }
 
+    if contenders.is_empty() { break }
     var steps_left = kinds.map(count => count * @steps_for_a_kind()) else Int.max_value()
     for contender in contenders {
       invariant bar <= (to_beat, 0)
@@ -271,8 +272,9 @@ internal fn Survey.best_plan(
 
     if steps_left >= 0 { break }
     contenders.retain(it => @could_beat(it, bar))
-    count = kinds else break
-    contenders = raise_floors(contenders, count, @floors, layout, @refuges, ranking, @zone, @ids)
+    if kinds is some(count) and not contenders.is_empty() {
+      contenders = raise_floors(contenders, count, @floors, layout, @refuges, ranking, @zone, @ids)
+    }
   }
 
   best
