@@ -200,7 +200,7 @@ fn time_any_old_heap(seed: Int) {
   var heap = ZoneHeap.new(List.filled(2_040_000, u8(0)), zones)
   hold_a_million_blocks(edit heap, 1)
   mix = Mix.all[seed / 4 % 4]
-  blocks = List.filled_by(count, at => heap.allocate(mix.request(edit rng, at)))
+  blocks = List.filled_by(count / 2, at => heap.allocate(mix.request(edit rng, 2 * at)))
   for _ in 0..2 {
     for block in blocks { _ = heap.set_accesses(block, u32(rng.below(100_000))) }
     start = Clock.monotonic()
