@@ -1,7 +1,7 @@
 # Notes
 
 ## Open questions
-None.
+- **Does rule 14 allow a small fixed amount for each zone?** I took it that it does. The two calls hold 1 to 3 KB for each zone, which is more than a copy of that zone's bookkeeping. That shows only in a heap with next to no blocks for each zone.
 
 ## What must always hold
 1. My block always has every ability that I required, and is at its alignment, wherever it's moved.
@@ -17,6 +17,8 @@ None.
 11. Rebalancing either changes nothing, or lowers the estimated cost by more than all of its copies take. It never takes away a granted preference.
 12. Resizing moves no block and changes no other block. The resized one keeps its contents, up to the smaller of its two sizes.
 13. A resize that fails changes nothing. If it gives a largest size, resizing to that size next succeeds, and to one byte more fails.
+14. While it runs, rebalancing or making room holds no more than a copy of the bookkeeping, its moves, and a few hundred bytes for each block, however the gaps lie.
+15. Rebalancing and making room always choose the best group, even in a rare heap where finding it is slow.
 
 ## Other rules
 - A new block isn't zeroed. It holds whatever the region held there.
