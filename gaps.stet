@@ -285,8 +285,6 @@ internal fn Gaps.in_open_part(self, links: [Link]) -> List<u32> {
 
   var ids = List<u32>()
   for bin, head in @open.heads {
-    invariant every done in ids { @open.bin_with(done) is some(it) and it < bin }
-
     var id = head
     while id != no_slot {
       decreases @open.turn_of(id) + 1

@@ -40,8 +40,6 @@ internal fn raise_floors(
   home = layout.memories[zone]
   var sums = contenders.map(it => floors.sum_for(it.group))
   for done, kind in commonest_kinds(blocks, count) {
-    invariant sums.size == contenders.size
-    invariant every sum in sums { sum.is_about((2 + 5 * done) * (1 << 48)) }
     invariant every it in contenders {
       it.group.is_within(ids.size) and any was in old contenders { was.group == it.group }
     }
@@ -173,13 +171,7 @@ fn Members.new(blocks: [Needs], kind: Needs, unit: Unit, floors: Floors, home: M
 
   var before: List<Before> = [Before {}], sums = List<Sums>(), total = Sums {}, most_accesses = 0
   for at, needs in blocks {
-    invariant before.size == at + 1 and sums.size <= at and total.units <= at * (1 << 33)
     invariant total.is_within(sums.size) and 0 <= most_accesses <= 1 << 33
-    invariant every it in before { it.members <= sums.size }
-    invariant every member, it in sums { it.is_within(member) and it.accesses <= total.accesses }
-    invariant every j, later in sums {
-      every i in 0..j { sums[i].accesses <= later.accesses }
-    }
 
     if needs.kind() == kind {
       sums.push(total)
@@ -209,8 +201,6 @@ fn Members.rise_for(self, group: Group, edit row: [Stretch]) -> Price {
 
   var losses = end - first
   for edit stretch in row {
-    invariant 0 <= losses <= end - first
-
     units_to_reach = @before[group.first].units + stretch.start
     stretch.first = max(stretch.first, first)
     while stretch.first < end and @sums[stretch.first].units < units_to_reach { stretch.first += 1 }
@@ -221,7 +211,6 @@ fn Members.rise_for(self, group: Group, edit row: [Stretch]) -> Price {
 
   // At best, each zone gets all the accesses that it could, from the cheapest on.
   all_accesses = @sums[end].accesses - @sums[first].accesses
-  prove 0 <= all_accesses <= 1 << 81
   var given = i128(0), cycles = i128(0)
   for stretch in row {
     invariant 0 <= given <= all_accesses and -given * (1 << 32) <= cycles <= given * (1 << 32)

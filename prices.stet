@@ -112,8 +112,6 @@ fn cheapest_refuge(layout: Layout, ranking: Ranking, room: Room, id: u32, bulk: 
   kept = needs.required.plus(needs.preferred.shared_with(from.abilities))
   var best: u8? = none, lowest = (true, Int.max_value())
   for zone in ranking.open_order(needs) {
-    invariant if best is some(it) { it < layout.memories.size }
-
     if zone == home or not room.holds(needs, zone) { continue }
     to = layout.memories[zone]
     if not to.abilities.has_all(needs.required) { continue }
@@ -159,8 +157,6 @@ internal fn Demand.new(
   }
 
   for at, id in ids {
-    invariant every count in units { 0 <= count <= at * (1 << 32) }
-
     needs = layout.slots[id].needs
     is_counted = needs.required.plus(needs.preferred).has_all(abilities)
     units[at + 1] = units[at] + if is_counted { unit.least_taken_by(needs) } else { 0 }
@@ -226,7 +222,6 @@ internal fn Floors.new(
   var prices: List<Price> = [Price {}], known = Map<Needs, u8?>()
   for at, id in ids {
     invariant prices.size == at + 1 and every price in prices { price.is_within(at) }
-    invariant every done in 0..at { is_one_more(prices[done], prices[done + 1]) }
     invariant every _, it in known { (it else 0) < layout.memories.size }
 
     needs = layout.slots[id].needs

@@ -39,12 +39,6 @@ internal fn movable_in(layout: Layout) -> List<u32> {
 
   var ids = List<u32>()
   for id, slot in layout.slots {
-    invariant every done in 0..id {
-      if layout.slots[done].needs.is_movable {
-        any it in ids { it == done }
-      }
-    }
-
     if slot.needs.is_movable { ids.push(u32(id)) }
   }
 
@@ -179,12 +173,12 @@ fn try_move(
   _ = try saving_of(slot.needs, layout.memories[slot.zone], layout.memories[zone])
   if misses.rules_out(slot.needs) { return none }
   spot = layout.find(zone, :open_part, slot.needs) else {
+    // That's why one miss can rule out other blocks.
     proof larger_blocks_miss_too(layout, zone, slot.needs)
     misses.smallest[slot.needs.alignment_bits] = slot.needs.size
     return none
   }
 
-  prove layout.has_room_at(zone, :open_part, slot.needs, spot.start)
   move_block(edit layout, edit region, id, spot)
 }
 

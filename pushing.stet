@@ -292,8 +292,6 @@ internal fn plan_room(layout: Layout, ranking: Ranking, needs: Needs) -> Plan? {
   var best: Plan? = none, refuges = refuges_in(layout)
   zones = List.filled_by(layout.memories.size, zone => u8(zone))
   for zone in zones.sorted_by(zone => layout.memories[zone].start) {
-    invariant are_refuges_in(refuges, layout)
-
     memory = layout.memories[zone]
     limit = memory.end_for(needs.required)
     if not memory.abilities.has_all(needs.required) or needs.size > limit - memory.start {

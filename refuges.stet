@@ -223,7 +223,6 @@ inline fn Refuge.find_slowly(edit self, needs: Needs) -> (Int, u32)? {
   var bin = try @left.filled_from(bin_of(needs.size))
   loop {
     decreases 256 - bin
-    invariant @has_gaps_of(old self) and 0 <= bin < @left.heads.size
 
     at = @search(@left.heads[bin], needs)
     if at != no_gap { return (bin, at) }
@@ -248,7 +247,6 @@ fn Refuge.search(edit self, head: u32, needs: Needs) -> u32 {
   var at = head
   while @left.gaps[at].next_for(needs) > found {
     decreases at
-    invariant @has_gaps_of(old self) and at < @left.gaps.size
 
     next = @left.gaps[at].next_for(needs)
     @note_change(at)

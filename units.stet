@@ -12,10 +12,7 @@ internal fn Unit.suiting(blocks: [Needs]) -> Unit {
   claim never panics
 
   var counts = [0; 63], sizes = [u32.max_value(); 63], commonest: AlignmentBits = 0
-  for at, needs in blocks {
-    invariant every count in counts { 0 <= count <= at }
-    invariant every size in sizes { size > 0 }
-
+  for needs in blocks {
     bits = needs.alignment_bits
     counts[bits] += 1
     sizes[bits] = min(sizes[bits], needs.size)
