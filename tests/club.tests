@@ -9,6 +9,9 @@ pub fn heap_of(zones: [Zone]) -> ZoneHeap {
   ZoneHeap.new(List.filled(2000, u8(0)), zones) catch e { panic("{e}") }
 }
 
+// A heap in a region of 300 bytes.
+pub fn small_heap_of(zones: [Zone]) -> ZoneHeap { ZoneHeap.new(List.filled(300, u8(0)), zones) }
+
 pub fn controller() -> ZoneHeap {
   heap_of([
     Zone { start: 0, size: 100, abilities: :fast, cycles: 1, reserve: 40 },

@@ -1,7 +1,7 @@
 import zoneheap { Abilities, Refusal, Request, Zone }
 import ./club {
   full_size_controller, heap_of, idle_at_start, in_brief, movable, reserved_camera_controller,
-  starts_of, two_zone_controller,
+  small_heap_of, starts_of, two_zone_controller,
 }
 
 const large_frame = Request { size: 12_000, required: :device, alignment: 64 }
@@ -57,6 +57,25 @@ test "a group can take the last byte of another zone" {
     it => heap.allocate(it)
   )
   expect in_brief(heap.make_room(fast(100))) == [(blocks[0], 220, -100), (blocks[1], 260, -100)]
+}
+
+test "a group leaves in order of address, and no other packing is tried" {
+  empty = small_heap_of([
+    Zone { start: 0, size: 50, abilities: :fast, cycles: 1 },
+    Zone { start: 100, size: 30, cycles: 9 },
+    Zone { start: 200, size: 20, cycles: 10 },
+  ])
+
+  var heap = copy empty
+  small_first = [20, 30].map(size => heap.allocate(preferring(:fast, size)))
+  expect starts_of(heap, small_first) == [0, 20]
+  expect heap.make_room(fast(50)) fails Refusal { reason: :full(0), .. }
+  expect starts_of(heap, small_first) == [0, 20]
+
+  heap = empty
+  large_first = [30, 20].map(size => heap.allocate(preferring(:fast, size)))
+  expect in_brief(heap.make_room(fast(50)))
+    == [(large_first[0], 100, -80), (large_first[1], 200, -55)]
 }
 
 test "the group that costs least is pushed out" {
@@ -115,6 +134,21 @@ test "a block leaves a reserve only for an open part that has what it requires" 
   } else {
     expect heap.make_room(fast(100)) fails Refusal { reason: :full(60), .. }
   }
+}
+
+test "a block that lies across a reserve's start is pushed out like any other" {
+  var heap = small_heap_of([
+    Zone { start: 0, size: 100, abilities: :fast, cycles: 1, reserve: 50 },
+    Zone { start: 100, size: 70, abilities: :fast, cycles: 2 },
+    Zone { start: 200, size: 100, cycles: 9 },
+  ])
+
+  filler = heap.allocate(fast(70))
+  across = heap.allocate(Request { ..fast(70), is_movable: true })
+  expect starts_of(heap, [filler, across]) == [100, 0] and heap.free(filler)
+  expect in_brief(heap.make_room(fast(100))) == [(across, 100, -54)]
+  whole = heap.allocate(fast(100))
+  expect starts_of(heap, [whole]) == [0]
 }
 
 test "a request that could never be placed gets its usual refusal" {

@@ -70,6 +70,17 @@ test "a block's bytes can be changed in place, until it's freed" {
   expect not heap.free(first)
 }
 
+test "a new block holds whatever the region held there" {
+  var heap = ZoneHeap.new(List.filled(300, u8(7)), [Zone { start: 100, size: 200, cycles: 9 }])
+  first = heap.allocate(Request { size: 2 })
+  expect heap.bytes(first) == [7, 7]
+  if edit heap.bytes(first) is some(bytes) { bytes.copy_from([1, 2]) }
+  expect heap.free(first)
+
+  second = heap.allocate(Request { size: 3 })
+  expect heap.locate(second)?.start == 100 and heap.bytes(second) == [1, 2, 7]
+}
+
 test "a new block never equals a freed one, even at the same address" {
   var heap = controller()
   first = heap.allocate(Request { size: 3 })

@@ -1,7 +1,7 @@
 import zoneheap { Refusal, Request, Zone }
 import ./club {
   full_size_controller, heap_of, idle_at_start, in_brief, movable, reserved_camera_controller,
-  starts_of, two_zone_controller,
+  small_heap_of, starts_of, two_zone_controller,
 }
 
 test "a busy block takes the place of one that has gone idle" {
@@ -64,6 +64,37 @@ test "a block with a preference is pushed out if it keeps it" {
   choosy = heap.allocate(Request { ..movable(40), preferred: :fast })
   busy = heap.allocate(movable(100, 1000))
   expect in_brief(heap.rebalance()) == [(choosy, 100, -30), (busy, 0, 7750)]
+}
+
+test "a block that prefers both abilities doesn't trade one for the other" {
+  var heap = small_heap_of([
+    Zone { start: 0, size: 100, abilities: :fast, cycles: 1 },
+    Zone { start: 100, size: 100, abilities: :device, cycles: 4 },
+    Zone { start: 200, size: 100, cycles: 9 },
+  ])
+
+  filler = heap.allocate(Request { size: 100, required: :fast })
+  choosy = heap.allocate(Request { ..movable(40, 1000), preferred: :fast_and_device })
+  expect starts_of(heap, [filler, choosy]) == [0, 100] and heap.free(filler)
+  expect heap.promote().is_empty() and heap.rebalance().is_empty()
+  expect heap.estimated_cost() == 4000
+}
+
+test "a pushed block isn't steered to a zone that would keep its preference" {
+  var heap = small_heap_of([
+    Zone { start: 0, size: 40, abilities: :fast, cycles: 1 },
+    Zone { start: 40, size: 40, abilities: :device, cycles: 2 },
+    Zone { start: 80, size: 40, abilities: :fast, cycles: 3 },
+    Zone { start: 200, size: 100, cycles: 9 },
+  ])
+
+  choosy = heap.allocate(Request { ..movable(40), preferred: :fast_and_device })
+  busy = heap.allocate(movable(40, 1000))
+  expect starts_of(heap, [choosy, busy]) == [0, 200]
+
+  // It would go to the device zone, so it can leave only once the busy block has filled that.
+  expect in_brief(heap.rebalance()) == [(busy, 40, 6890), (choosy, 80, -40), (busy, 0, 970)]
+  expect heap.estimated_cost() == 1000
 }
 
 test "rebalancing pushes no block into a reserve" {

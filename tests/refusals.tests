@@ -1,5 +1,5 @@
 import zoneheap { Reason, Refusal, Request, Zone, ZoneHeap }
-import ./club { controller, fast_zone, heap_of }
+import ./club { controller, fast_zone, heap_of, small_heap_of }
 
 fn refusal(edit heap: ZoneHeap, request: Request) -> Refusal? {
   _ = heap.allocate(request) catch e { return e }
@@ -81,4 +81,16 @@ test "any request at all is placed, or refused in words" (request: Request) {
 test "the most extreme numbers can be put in words" {
   extreme = each(Int.min_value(), Int.max_value())
   expect message(Request { size: extreme }, :bad_size).contains(extreme.with_commas())
+}
+
+fn complaint_about(zones: [Zone]) -> Text? {
+  _ = small_heap_of(zones) catch e { return "{e}" }
+  none
+}
+
+test "a bad description of the zones is refused in words" {
+  overlapping = [Zone { start: 0, size: 60, cycles: 1 }, Zone { start: 50, size: 50, cycles: 1 }]
+  expect complaint_about(overlapping) == "zones 0 and 1 overlap"
+  expect complaint_about([Zone { start: 0, size: 100, cycles: 1, reserve: 10 }])
+    == "zone 0 has a reserve, but no ability to keep it for"
 }

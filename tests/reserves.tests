@@ -1,7 +1,7 @@
 // Where a demanding block goes in a reserve, and what a reserve is sure to hold.
 import random
 import zoneheap { Abilities, Block, FreeBytes, Location, Refusal, Request, Zone, ZoneHeap }
-import ./club { address_for, camera_zone, full_size_controller, heap_of, zone_of }
+import ./club { address_for, camera_zone, full_size_controller, heap_of, small_heap_of, zone_of }
 
 const frame = Request { size: 9600, required: :device, alignment: 64 }
 
@@ -105,6 +105,16 @@ test "a gap in the reserve is used, even if it's listed behind one that almost f
   expect blocks.filter_map(block => heap.locate(block)?.start) == [20, 41, 62, 97, 118, 150]
   for index in [0, 2, 4] { expect heap.free(blocks[index]) }
   expect address_for(edit heap, for_device(35)) == 62
+}
+
+test "a zone with two scarce abilities has one reserve for both" {
+  var heap = small_heap_of([
+    Zone { start: 0, size: 100, abilities: :fast_and_device, cycles: 1, reserve: 100 },
+    Zone { start: 100, size: 200, cycles: 9 },
+  ])
+
+  expect address_for(edit heap, Request { size: 100, required: :fast }) == 0
+  expect heap.allocate(for_device(1)) fails Refusal { reason: :full(0), .. }
 }
 
 // The camera's reserve starts anywhere, and has room for this many blocks and perhaps part of

@@ -3,7 +3,7 @@ import zoneheap {
 }
 import ./club {
   address_for, camera_zone, controller, fast_zone, full_size_controller, heap_of, in_brief, movable,
-  starts_of, two_zone_controller,
+  small_heap_of, starts_of, two_zone_controller,
 }
 
 const plain_zone = 1
@@ -186,6 +186,19 @@ test "a block stops at a reserve if another zone has just what it requires, howe
   expect starts_of(heap, [a]) == [0]
   expect heap.resize(a, each(41, 100)) fails :no_room(40)
   expect address_for(edit heap, Request { size: 60, required: :fast }) == 40
+}
+
+test "a block that requires fast memory stops at a reserve too, which leaves it for the camera" {
+  var heap = small_heap_of([
+    Zone { start: 0, size: 100, abilities: :fast_and_device, cycles: 1, reserve: 60 },
+    Zone { start: 100, size: 100, abilities: :fast, cycles: 4 },
+    Zone { start: 200, size: 100, cycles: 9 },
+  ])
+
+  block = heap.allocate(Request { size: 40, required: :fast, preferred: :device })
+  expect starts_of(heap, [block]) == [0]
+  expect heap.resize(block, 41) fails :no_room(40)
+  expect address_for(edit heap, Request { size: 60, required: :device }) == 40
 }
 
 test "a block grows into a reserve if no other zone has just what it requires" {
