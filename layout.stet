@@ -65,14 +65,6 @@ internal fn Slot.location(self) -> Location {
 // A place for a block, in the gap of the slot `after`.
 internal data Spot { zone: u8, after: u32, start: u32 }
 
-// For each alignment, the smallest size that a zone's open part has had no room for. A search that
-// fails may try every gap, so it isn't repeated for a block that's at least as large.
-internal data Misses { smallest: [Int; 63] = [Int.max_value(); 63] }
-
-internal fn Misses.rules_out(self, needs: Needs) -> Bool {
-  needs.size >= @smallest[needs.alignment_bits]
-}
-
 // How many bytes of a zone are free, on each side of where its reserve starts.
 pub data FreeBytes { open: Int, reserved: Int }
 

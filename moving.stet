@@ -1,4 +1,4 @@
-// Moves one block to another zone, and counts what that saves.
+// Moves one block to another zone, and counts the cycles that blocks cost and that a move saves.
 part proofs/moving
 
 import ./layout { Block, Layout, Location, Needs, Slot, Spot, is_allowed }
@@ -9,6 +9,13 @@ const word_size = 4
 
 // One block that was moved, and the cycles that saves after paying for the copy.
 pub data Move { block: Block, from: Location, to: Location, saving: i128 }
+
+// The cycles that all blocks' expected accesses take, where they are now.
+internal fn estimated_cost(layout: Layout) -> i128 {
+  claim result == total_cost(layout)
+
+  layout.slots.sum(slot => i128(slot.needs.accesses) * layout.memories[slot.zone].cycles)
+}
 
 internal fn cycles_saved(needs: Needs, from: Memory, to: Memory) -> i128 {
   claim result == net_saving(needs, from, to)

@@ -1,86 +1,10 @@
 // Moves busy blocks to cheaper memory.
 part proofs/promotion
 
-import ./layout { Layout, Misses, Needs }
-import ./moving {
-  Move, cycles_saved, keeps_contents, loses_a_preference, move_block, net_saving, only_moved,
-  total_cost,
-}
-import ./zones { Memory, max_zones, supply_of }
-
-// The cycles that all blocks' expected accesses take, where they are now.
-internal fn estimated_cost(layout: Layout) -> i128 {
-  claim result == total_cost(layout)
-
-  layout.slots.sum(slot => i128(slot.needs.accesses) * layout.memories[slot.zone].cycles)
-}
-
-// Returns the cycles that a move would save, or none if it isn't allowed or wouldn't save any.
-internal fn saving_of(needs: Needs, from: Memory, to: Memory) -> i128? {
-  claim (result is not none) == would_gain(needs, from, to)
-  claim if result is some(saving) { saving == net_saving(needs, from, to) }
-
-  if not needs.is_movable or not to.abilities.has_all(needs.required) { return none }
-  if loses_a_preference(needs, from, to) { return none }
-
-  saving = cycles_saved(needs, from, to)
-  if saving > 0 { saving } else { none }
-}
-
-// A saving is at most a u32 times a u32, so it can be multiplied by a size.
-internal data Candidate { id: u32, size: u32, saving: i128 } where 0 < saving <= u64.max_value()
-
-// The slots of the movable blocks. A heap that once held many more blocks has mostly vacant slots,
-// so a call should look through them only once.
-internal fn movable_in(layout: Layout) -> List<u32> {
-  claim never panics
-  claim terminates
-  claim are_the_movable(result, layout)
-
-  var ids = List<u32>()
-  for id, slot in layout.slots {
-    if slot.needs.is_movable { ids.push(u32(id)) }
-  }
-
-  ids
-}
-
-// The blocks that would gain by moving to a zone, starting with those that gain most for each byte.
-internal fn candidates_for(layout: Layout, movable: [u32], zone: u8) -> List<Candidate> {
-  proved require zone < layout.memories.size and are_the_movable(movable, layout)
-  claim never panics
-  claim terminates
-  claim every candidate in result { candidate.id < layout.slots.size }
-  claim every id in 0..layout.slots.size {
-    if could_move(layout, id, zone) {
-      any candidate in result { candidate.id == id }
-    }
-  }
-
-  var candidates = List<Candidate>()
-  for at, id in movable {
-    invariant every done in 0..at {
-      if could_move(layout, movable[done], zone) {
-        any candidate in candidates { candidate.id == movable[done] }
-      }
-    }
-
-    slot = layout.slots[id]
-    saving = saving_of(slot.needs, layout.memories[slot.zone], layout.memories[zone]) else continue
-    candidates.push(Candidate { id, size: slot.needs.size, saving })
-  }
-
-  candidates.sort_with((a, b) => a.saving * b.size > b.saving * a.size)
-  candidates
-}
-
-// The zones from the cheapest on, and the least scarce first where they cost the same.
-internal fn zones_in_turn(memories: [Memory]) -> List<u8> {
-  proved require memories.size <= max_zones
-
-  zones = List.filled_by(memories.size, zone => u8(zone))
-  zones.sorted_by(zone => (memories[zone].cycles, -supply_of(memories, memories[zone].abilities)))
-}
+import ./candidates { candidates_for, could_move, movable_in, saving_of, would_gain, zones_in_turn }
+import ./layout { Layout, Needs }
+import ./misses { Misses }
+import ./moving { Move, keeps_contents, move_block, net_saving, only_moved, total_cost }
 
 // Fills each zone in turn. By a zone's turn, every block that will leave it has left, so no block
 // is copied twice and a second call finds nothing to do.
@@ -108,7 +32,7 @@ internal fn promote(edit layout: Layout, edit region: [u8]) -> List<Move> {
     invariant every earlier in 0..turn { is_settled(layout, order[earlier]) }
 
     candidates = candidates_for(layout, movable, zone)
-    var misses = Misses {}
+    var misses = Misses.new()
     for tried, candidate in candidates {
       invariant every earlier in 0..turn { is_settled(layout, order[earlier]) }
       invariant every id in 0..layout.slots.size {
@@ -175,7 +99,7 @@ fn try_move(
   spot = layout.find(zone, :open_part, slot.needs) else {
     // That's why one miss can rule out other blocks.
     proof larger_blocks_miss_too(layout, zone, slot.needs)
-    misses.smallest[slot.needs.alignment_bits] = slot.needs.size
+    misses.add(slot.needs)
     return none
   }
 
@@ -183,35 +107,6 @@ fn try_move(
 }
 
 // The claims above are written in terms of these definitions, which are never compiled.
-
-// Whether a block is movable, would keep what it required and each preference that it has been
-// granted, and would save more than its copy takes.
-internal spec fn would_gain(needs: Needs, from: Memory, to: Memory) -> Bool {
-  needs.is_movable
-    and to.abilities.lacks(needs.required) == 0
-    and (to.abilities.is_fast or not (needs.preferred.is_fast and from.abilities.is_fast))
-    and (to.abilities.is_device or not (needs.preferred.is_device and from.abilities.is_device))
-    and net_saving(needs, from, to) > 0
-}
-
-// Whether a slot's block would gain by a move to a zone whose open part has room for it.
-internal spec fn could_move(layout: Layout, id: Int, zone: Int) -> Bool {
-  opaque
-  layout.slots.get(id) is some(slot)
-    and layout.memories.get(slot.zone) is some(from)
-    and layout.memories.get(zone) is some(to)
-    and would_gain(slot.needs, from, to)
-    and layout.has_room(zone, :open_part, slot.needs)
-}
-
-// Whether these are slots, and include those of all the movable blocks.
-internal spec fn are_the_movable(ids: [u32], layout: Layout) -> Bool {
-  (every id in ids { id < layout.slots.size }) and every id, slot in layout.slots {
-    if slot.needs.is_movable {
-      any it in ids { it == id }
-    }
-  }
-}
 
 // Whether no block that these misses rule out could move to the zone.
 spec fn are_true(misses: Misses, layout: Layout, zone: Int) -> Bool {

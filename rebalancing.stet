@@ -1,6 +1,9 @@
 // Gives cheap memory to the blocks that are busiest now, by pushing out those that have gone quiet.
 part proofs/rebalancing
 
+import ./candidates {
+  are_the_movable, candidates_for, movable_in, saving_of, would_gain, zones_in_turn,
+}
 import ./layout { Layout, Slot, out_of_slots }
 import ./moving {
   Move, accounts_for, is_lawful, keeps_contents, keeps_preferences, move_block, moves_join,
@@ -8,9 +11,6 @@ import ./moving {
 }
 import ./placement { Ranking }
 import ./prices { Price }
-import ./promotion {
-  are_the_movable, candidates_for, movable_in, saving_of, would_gain, zones_in_turn,
-}
 import ./pushing { Plan, Survey, carry_out, makes_room, room_is_left }
 import ./refuges { refuges_in }
 

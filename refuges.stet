@@ -3,7 +3,8 @@
 // It gives each block the very place that `Layout.find` would. But it keeps no blocks and its gaps
 // never merge, so a trial is quick, and is undone by restoring just the gaps that it changed.
 import ./gaps { bin_of, bins_are_in_order, first_bit_from, is_set }
-import ./layout { AlignmentBits, Layout, Location, Misses, Needs, Spot, aligned, out_of_slots }
+import ./layout { AlignmentBits, Layout, Location, Needs, Spot, aligned, out_of_slots }
+import ./misses { Misses }
 import ./zones { Memory }
 
 // Ends a list. Each list runs from later gaps to earlier ones, and the first of all is empty.
@@ -93,7 +94,7 @@ internal type Refuge {
   left: Lists,
   // The real gaps that the trial has changed.
   changed: List<u32> = [],
-  misses: Misses = Misses {},
+  misses: Misses = Misses.new(),
   is_used: Bool = false,
 }
   claim @real.gaps.size <= @left.gaps.size and @real.memory == @left.memory
@@ -185,7 +186,7 @@ internal inline fn Refuge.place(edit self, id: u32, needs: Needs) -> Spot? {
 
   if @misses.rules_out(needs) { return none }
   (bin, at) = @find_quickly(needs) else @find_slowly(needs) else {
-    @misses.smallest[needs.alignment_bits] = needs.size
+    @misses.add(needs)
     return none
   }
 
@@ -277,7 +278,7 @@ internal fn Refuge.restore(edit self) {
   @left.filled = @real.filled
   for at in @changed { @left.gaps[at] = @real.gaps[at] }
   @changed.clear()
-  @misses = Misses {}
+  @misses = Misses.new()
   @is_used = false
 }
 

@@ -8,6 +8,7 @@ pub module
 part proofs/equal_blocks, proofs/zoneheap
 
 import ./abilities
+import ./candidates
 import ./layout { Layout, Needs, Spot, is_allowed, out_of_slots }
 import ./moving
 import ./placement { Ranking, has_open_room, has_reserve_room }
@@ -238,7 +239,7 @@ pub fn ZoneHeap.estimated_cost(self) -> i128 {
   claim terminates
   claim result == moving.total_cost(@layout)
 
-  promotion.estimated_cost(@layout)
+  moving.estimated_cost(@layout)
 }
 
 // Moves movable blocks to cheaper zones, wherever that saves more cycles than the copy takes and
@@ -292,7 +293,7 @@ pub fn ZoneHeap.promote(edit self) -> List<Move> {
 
   // No block is left that would gain by a move, and has room to make it.
   claim every id in 0..@layout.slots.size {
-    every zone in 0..@layout.memories.size { not promotion.could_move(@layout, id, zone) }
+    every zone in 0..@layout.memories.size { not candidates.could_move(@layout, id, zone) }
   }
 
   promotion.promote(edit @layout, edit @region)

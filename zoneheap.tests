@@ -107,7 +107,7 @@ fn ZoneHeap.slow_rebalance(self) -> Outcome {
   var heap = copy self, moves = List<Move>()
   loop {
     count = moves.size
-    for zone in promotion.zones_in_turn(@layout.memories) {
+    for zone in candidates.zones_in_turn(@layout.memories) {
       for id in heap.gainers(zone) {
         outcome = heap.slow_bring_in(id, zone) else continue
         heap = outcome.heap
