@@ -8,7 +8,7 @@ import ./layout { Layout, Needs }
 import ./moving { accesses_with_copy, loses_a_preference }
 import ./placement { Ranking }
 import ./prices { Contender, Demand, Floors, Group, Price, are_blocks, needs_of, price_of }
-import ./refuges { Refuge }
+import ./trial_gaps { TrialGaps }
 import ./units { Unit }
 import ./zones { Memory }
 
@@ -21,12 +21,12 @@ internal fn raise_floors(
   count: KindCount,
   floors: Floors,
   layout: Layout,
-  refuges: [Refuge],
+  trial_gaps: [TrialGaps],
   ranking: Ranking,
   zone: u8,
   ids: [u32],
 ) -> List<Contender> {
-  proved require ranking.is_for(layout.memories) and zone < layout.memories.size == refuges.size
+  proved require ranking.is_for(layout.memories) and zone < layout.memories.size == trial_gaps.size
   proved require are_blocks(layout, ids) and floors.are_for(layout, ids)
   proved require every it in contenders { it.group.is_within(ids.size) }
   claim never panics
@@ -47,13 +47,13 @@ internal fn raise_floors(
     unit = Unit { size: kind.size, alignment_bits: kind.alignment_bits }
     wanted = kind.required.plus(kind.preferred).shared_with(home.abilities)
     for abilities in [:plain, wanted] {
-      demand = Demand.new(layout, refuges, zone, ids, unit, abilities)
+      demand = Demand.new(layout, trial_gaps, zone, ids, unit, abilities)
       for edit it in contenders { it.floor = demand.raise(it.floor, it.group) }
       if wanted == :plain { break }
     }
 
     members = Members.new(blocks, kind, unit, floors, home)
-    var row = row_for(kind, unit, layout, refuges, ranking, zone)
+    var row = row_for(kind, unit, layout, trial_gaps, ranking, zone)
     for at, it in contenders {
       invariant sums.size == contenders.size and every other, sum in sums {
         sum.is_about((2 + 5 * (done + Int(other < at))) * (1 << 48))
@@ -105,11 +105,11 @@ fn row_for(
   kind: Needs,
   unit: Unit,
   layout: Layout,
-  refuges: [Refuge],
+  trial_gaps: [TrialGaps],
   ranking: Ranking,
   zone: u8,
 ) -> List<Stretch> {
-  proved require ranking.is_for(layout.memories) and zone < layout.memories.size == refuges.size
+  proved require ranking.is_for(layout.memories) and zone < layout.memories.size == trial_gaps.size
   claim never panics
   claim terminates
 
@@ -120,7 +120,7 @@ fn row_for(
 
     memory = layout.memories[other]
     if other == zone or not memory.abilities.has_all(kind.required) { continue }
-    end = start + unit.count_free(refuges[other])
+    end = start + unit.count_free(trial_gaps[other])
     if end == start { continue }
 
     is_loss = loses_a_preference(kind, layout.memories[zone], memory)

@@ -6,7 +6,7 @@ import ./abilities { Abilities }
 import ./layout { AlignmentBits, Layout, Needs, Slot }
 import ./moving { cycles_saved, loses_a_preference }
 import ./placement { Ranking }
-import ./refuges { Refuge }
+import ./trial_gaps { TrialGaps }
 import ./units { Unit }
 import ./zones { Memory }
 
@@ -62,15 +62,15 @@ internal fn needs_of(layout: Layout, ids: [u32]) -> List<Needs> {
 // For each alignment that some blocks have, the largest block that each zone's open part holds.
 internal type Room { largest: List<List<Int>> }
 
-fn Room.new(layout: Layout, refuges: [Refuge], ids: [u32]) -> Room {
-  proved require are_blocks(layout, ids) and refuges.size == layout.memories.size
+fn Room.new(layout: Layout, trial_gaps: [TrialGaps], ids: [u32]) -> Room {
+  proved require are_blocks(layout, ids) and trial_gaps.size == layout.memories.size
   claim never panics
   claim every id in ids { result.knows(layout, id) }
 
   var largest = List.filled(63, List<Int>())
   for id in ids {
     bits = layout.slots[id].needs.alignment_bits
-    if largest[bits].is_empty() { largest[bits] = refuges.map(it => it.largest_fit(bits)) }
+    if largest[bits].is_empty() { largest[bits] = trial_gaps.map(it => it.largest_fit(bits)) }
   }
 
   Room { largest }
@@ -100,7 +100,7 @@ fn bulk_of(layout: Layout, ids: [u32], needed: u32) -> Int {
 
 // The cheapest zone that a block could be pushed to, in a group that takes at most `bulk` bytes.
 // The others may fill the zones that it tries first, but not one that has room for them all.
-fn cheapest_refuge(layout: Layout, ranking: Ranking, room: Room, id: u32, bulk: Int) -> u8? {
+fn cheapest_destination(layout: Layout, ranking: Ranking, room: Room, id: u32, bulk: Int) -> u8? {
   proved require room.knows(layout, id) and ranking.is_for(layout.memories)
   claim never panics
   claim if result is some(zone) { zone < layout.memories.size }
@@ -141,13 +141,13 @@ internal type Demand {
 
 internal fn Demand.new(
   layout: Layout,
-  refuges: [Refuge],
+  trial_gaps: [TrialGaps],
   zone: u8,
   ids: [u32],
   unit: Unit,
   abilities: Abilities,
 ) -> Demand {
-  proved require are_blocks(layout, ids) and zone < layout.memories.size == refuges.size
+  proved require are_blocks(layout, ids) and zone < layout.memories.size == trial_gaps.size
   claim never panics
   claim result.size() == ids.size
 
@@ -163,11 +163,11 @@ internal fn Demand.new(
   }
 
   var free_units = i128(0)
-  for other, refuge in refuges {
+  for other, gaps in trial_gaps {
     invariant 0 <= free_units <= other * (1 << 90)
 
     if other != zone and layout.memories[other].abilities.has_all(abilities) {
-      free_units += unit.count_free(refuge)
+      free_units += unit.count_free(gaps)
     }
   }
 
@@ -205,18 +205,18 @@ const few_zones = 8
 // The floors hold for groups that make room for no more than `most_needed` bytes.
 internal fn Floors.new(
   layout: Layout,
-  refuges: [Refuge],
+  trial_gaps: [TrialGaps],
   ranking: Ranking,
   zone: u8,
   ids: [u32],
   most_needed: u32,
 ) -> Floors {
-  proved require ranking.is_for(layout.memories) and zone < layout.memories.size == refuges.size
+  proved require ranking.is_for(layout.memories) and zone < layout.memories.size == trial_gaps.size
   proved require are_blocks(layout, ids)
   claim never panics
   claim result.are_for(layout, ids)
 
-  room = Room.new(layout, refuges, ids)
+  room = Room.new(layout, trial_gaps, ids)
   unit = Unit.suiting(needs_of(layout, ids))
   bulk = bulk_of(layout, ids, most_needed)
   var prices: List<Price> = [Price {}], known = Map<Needs, u8?>()
@@ -226,9 +226,12 @@ internal fn Floors.new(
 
     needs = layout.slots[id].needs
     to = if layout.memories.size <= few_zones {
-      cheapest_refuge(layout, ranking, room, id, bulk)
+      cheapest_destination(layout, ranking, room, id, bulk)
     } else {
-      known.get_or_insert_by(needs.kind(), () => cheapest_refuge(layout, ranking, room, id, bulk))
+      known.get_or_insert_by(
+        needs.kind(),
+        () => cheapest_destination(layout, ranking, room, id, bulk),
+      )
     }
 
     least = to.map(it => price_of(needs, layout.memories[zone], layout.memories[it]))
@@ -238,9 +241,9 @@ internal fn Floors.new(
   Floors {
     room,
     prices,
-    for_any: Demand.new(layout, refuges, zone, ids, unit, :plain),
-    for_fast: Demand.new(layout, refuges, zone, ids, unit, :fast),
-    for_device: Demand.new(layout, refuges, zone, ids, unit, :device),
+    for_any: Demand.new(layout, trial_gaps, zone, ids, unit, :plain),
+    for_fast: Demand.new(layout, trial_gaps, zone, ids, unit, :fast),
+    for_device: Demand.new(layout, trial_gaps, zone, ids, unit, :device),
     trials: List.filled_by(ids.size, end => Trial { end }),
   }
 }

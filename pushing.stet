@@ -12,7 +12,7 @@ import ./moving {
 }
 import ./placement { Ranking, has_open_room, has_reserve_room }
 import ./prices { Contender, Floors, Group, Price, any_usable, price_of }
-import ./refuges { Refuge, are_refuges_in, refuges_in }
+import ./trial_gaps { TrialGaps, are_trial_gaps_in, trial_gaps_in }
 import ./zones { max_zones }
 
 // The moves that would push a group out.
@@ -32,7 +32,7 @@ internal type Survey {
   ids: List<u32>,
   floors: Floors,
   // One for each zone. Between trials, they have the same gaps as the layout, in the same order.
-  refuges: List<Refuge>,
+  trial_gaps: List<TrialGaps>,
 }
 
 // Looking at this many gaps takes about as long as placing a block.
@@ -41,20 +41,20 @@ const gaps_per_step = 4
 // The survey mustn't be asked to make room for more than `most_needed` bytes.
 internal fn Survey.new(
   layout: Layout,
-  take refuges: List<Refuge>,
+  take trial_gaps: List<TrialGaps>,
   ranking: Ranking,
   zone: u8,
   most_needed: u32,
 ) -> Survey {
   proved require zone < layout.memories.size and ranking.is_for(layout.memories)
-  proved require are_refuges_in(refuges, layout)
+  proved require are_trial_gaps_in(trial_gaps, layout)
   claim never panics
   claim terminates
   claim result.is_of(layout, zone)
 
   ids = layout.blocks_in(zone)
-  floors = Floors.new(layout, refuges, ranking, zone, ids, most_needed)
-  Survey { zone, ids, floors, refuges }
+  floors = Floors.new(layout, trial_gaps, ranking, zone, ids, most_needed)
+  Survey { zone, ids, floors, trial_gaps }
 }
 
 // The runs of blocks whose leaving would make room before `limit`, and that have none to spare.
@@ -102,8 +102,8 @@ inline fn Survey.place(edit self, layout: Layout, ranking: Ranking, at: Size) ->
   claim terminates
   claim @is_of(layout, old @zone) and @ids == old @ids
   claim every other: Location {
-    if is_taken(old @refuges, other) {
-      is_taken(@refuges, other)
+    if is_taken(old @trial_gaps, other) {
+      is_taken(@trial_gaps, other)
         and if result is some(spot) {
           other.zone != spot.zone or are_apart(other, location_of(spot, placed))
         }
@@ -116,7 +116,7 @@ inline fn Survey.place(edit self, layout: Layout, ranking: Ranking, at: Size) ->
       and is_allowed(layout.memories, spot.zone, spot.start, placed)
       and spot.start + placed.size <= layout.memories[spot.zone].reserve_start
       and layout.is_free(spot.start, placed.size)
-      and is_taken(@refuges, location_of(spot, placed))
+      and is_taken(@trial_gaps, location_of(spot, placed))
   }
 
   id = @ids[at]
@@ -125,12 +125,12 @@ inline fn Survey.place(edit self, layout: Layout, ranking: Ranking, at: Size) ->
   for zone in ranking.open_order(needs) {
     invariant @is_of(layout, old @zone) and @ids == old @ids
     invariant every other: Location {
-      if is_taken(old @refuges, other) { is_taken(@refuges, other) }
+      if is_taken(old @trial_gaps, other) { is_taken(@trial_gaps, other) }
     }
 
     if zone == @zone or not @floors.room.holds(needs, zone) { continue }
     if not layout.memories[zone].abilities.has_all(needs.required) { continue }
-    if @refuges[zone].place(id, needs) is some(spot) { return spot }
+    if @trial_gaps[zone].place(id, needs) is some(spot) { return spot }
   }
 
   none
@@ -170,7 +170,7 @@ fn Survey.try_out(
     invariant plan.price.stuck == 0 and plan.price.is_within(plan.moves.size)
     invariant plan.is_priced(layout) and can_be_made(plan.moves, layout, @zone)
     invariant every done, move in plan.moves {
-      move.block.slot == @ids[group.first + done] and is_taken(@refuges, move.to)
+      move.block.slot == @ids[group.first + done] and is_taken(@trial_gaps, move.to)
     }
 
     spot = @place(layout, ranking, at) else {
@@ -195,8 +195,8 @@ fn Survey.try_out(
     if plan.price.losses > most_losses { break }
   }
 
-  plan.steps = 1 + plan.moves.size + @refuges.sum(it => it.gaps_changed()) / gaps_per_step
-  for edit refuge in @refuges { refuge.restore() }
+  plan.steps = 1 + plan.moves.size + @trial_gaps.sum(it => it.gaps_changed()) / gaps_per_step
+  for edit gaps in @trial_gaps { gaps.restore() }
   @floors.learn(
     Group { ..group, end: group.first + plan.moves.size + plan.price.stuck },
     plan.price,
@@ -213,11 +213,11 @@ fn Survey.could_beat(self, contender: Contender, bar: (Price, Int)) -> Bool {
 
 // About how long it takes to raise the floors by one kind of block.
 fn Survey.steps_for_a_kind(self) -> Int {
-  proved require @refuges.size <= max_zones
+  proved require @trial_gaps.size <= max_zones
   claim never panics
   claim 0 <= result <= 1 << 48
 
-  @ids.size / 2 + @refuges.sum(it => it.gaps().size) / gaps_per_step
+  @ids.size / 2 + @trial_gaps.sum(it => it.real_gaps().size) / gaps_per_step
 }
 
 // Raising the floors pays only if trials don't soon settle it. So each round makes trials for about
@@ -273,7 +273,8 @@ internal fn Survey.best_plan(
     if steps_left >= 0 { break }
     contenders.retain(it => @could_beat(it, bar))
     if kinds is some(count) and not contenders.is_empty() {
-      contenders = raise_floors(contenders, count, @floors, layout, @refuges, ranking, @zone, @ids)
+      contenders =
+        raise_floors(contenders, count, @floors, layout, @trial_gaps, ranking, @zone, @ids)
     }
   }
 
@@ -289,7 +290,7 @@ internal fn plan_room(layout: Layout, ranking: Ranking, needs: Needs) -> Plan? {
     makes_usable_room(plan.moves, layout, needs) and plan.is_priced(layout)
   }
 
-  var best: Plan? = none, refuges = refuges_in(layout)
+  var best: Plan? = none, trial_gaps = trial_gaps_in(layout)
   zones = List.filled_by(layout.memories.size, zone => u8(zone))
   for zone in zones.sorted_by(zone => layout.memories[zone].start) {
     memory = layout.memories[zone]
@@ -298,12 +299,12 @@ internal fn plan_room(layout: Layout, ranking: Ranking, needs: Needs) -> Plan? {
       continue
     }
 
-    var survey = Survey.new(layout, refuges, ranking, zone, needs.size)
+    var survey = Survey.new(layout, trial_gaps, ranking, zone, needs.size)
     if survey.best_plan(layout, ranking, needs, limit, best?.price else any_usable) is some(plan) {
       best = plan
     }
 
-    refuges = take survey.refuges
+    trial_gaps = take survey.trial_gaps
   }
 
   best
@@ -338,12 +339,12 @@ internal spec fn Survey.is_of(self, layout: Layout, zone: Int) -> Bool {
   @zone == zone
     and layout.has_in_order(zone, @ids)
     and @floors.are_for(layout, @ids)
-    and are_refuges_in(@refuges, layout)
+    and are_trial_gaps_in(@trial_gaps, layout)
 }
 
 // Whether the trial can give none of these bytes to another block.
-spec fn is_taken(refuges: [Refuge], at: Location) -> Bool {
-  refuges.get(at.zone) is some(refuge) and refuge.is_clear_of(at)
+spec fn is_taken(trial_gaps: [TrialGaps], at: Location) -> Bool {
+  trial_gaps.get(at.zone) is some(gaps) and gaps.is_clear_of(at)
 }
 
 internal spec fn Plan.is_priced(self, layout: Layout) -> Bool {

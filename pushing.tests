@@ -53,11 +53,19 @@ test "no group costs less than its floor, and the cheapest is chosen" (seed: Int
     needs = Needs { size: u32(1 + rng.below(memory.end - memory.start)) }
     if layout.find(zone, :open_part, needs) is not none { continue }
 
-    var survey = Survey.new(layout, refuges_in(layout), ranking, zone, needs.size)
+    var survey = Survey.new(layout, trial_gaps_in(layout), ranking, zone, needs.size)
     groups = survey.groups_for(layout, needs, memory.end)
     contenders = groups.map(group => Contender { group, floor: survey.floors.of(group) })
-    raised =
-      raise_floors(contenders, 4, survey.floors, layout, survey.refuges, ranking, zone, survey.ids)
+    raised = raise_floors(
+      contenders,
+      4,
+      survey.floors,
+      layout,
+      survey.trial_gaps,
+      ranking,
+      zone,
+      survey.ids,
+    )
     best = survey.best_plan(layout, ranking, needs, memory.end, any_usable)
 
     var usable = List<Plan>()

@@ -12,7 +12,7 @@ import ./moving {
 import ./placement { Ranking }
 import ./prices { Price }
 import ./pushing { Plan, Survey, carry_out, makes_room, room_is_left }
-import ./refuges { refuges_in }
+import ./trial_gaps { trial_gaps_in }
 
 // A block that's pushed out may gain by another zone, and one that's promoted leaves room behind,
 // so the zones take turns until a whole round moves nothing.
@@ -104,7 +104,7 @@ fn fill_zone(
       // Only a group that loses no preference, and costs less than the block saves, beats this.
       break_even = Price { cycles: saving }
       var survey =
-        kept.take() else Survey.new(layout, refuges_in(layout), ranking, zone, most_needed)
+        kept.take() else Survey.new(layout, trial_gaps_in(layout), ranking, zone, most_needed)
       plan = survey.best_plan(layout, ranking, needs, limit, break_even) else {
         kept = survey
         continue

@@ -1,6 +1,6 @@
 // A measure of room that allows for padding, and for gaps that are too small.
 import ./layout { AlignmentBits, Needs, aligned }
-import ./refuges { Refuge }
+import ./trial_gaps { TrialGaps }
 
 // Room for a block of this size and alignment. Whatever unit is chosen, some blocks can't all leave
 // if they take more units than the gaps hold. But only one that suits the blocks says much.
@@ -31,11 +31,11 @@ fn Unit.count_in(self, bytes: Int) -> Int {
 }
 
 // How many units a zone's open part holds.
-internal fn Unit.count_free(self, refuge: Refuge) -> i128 {
+internal fn Unit.count_free(self, gaps: TrialGaps) -> i128 {
   claim never panics
   claim 0 <= result <= 1 << 90
 
-  refuge.gaps().sum(gap => i128(@count_in(gap.fit(@alignment_bits))))
+  gaps.real_gaps().sum(gap => i128(@count_in(gap.fit(@alignment_bits))))
 }
 
 // How many units a block takes, wherever it goes. It may start short of the unit's alignment.

@@ -82,13 +82,13 @@ fn time_season(load: Load) {
 // last few blocks. Those find no room, or none that they prefer.
 fn time_near_misses(alignment: Int, preferred: Abilities) {
   fast = count / 2 * alignment
-  refuge = count / 4 * alignment
-  large = refuge + 12 * alignment
+  spare = count / 4 * alignment
+  large = spare + 12 * alignment
   slow = count / 4 * (alignment + large) + if preferred == :plain { 0 } else { fast }
-  var heap = ZoneHeap.new(List.filled(fast + slow + refuge, u8(0)), [
+  var heap = ZoneHeap.new(List.filled(fast + slow + spare, u8(0)), [
     Zone { start: 0, size: fast, abilities: :fast, cycles: 1 },
     Zone { start: fast, size: slow, cycles: 10 },
-    Zone { start: fast + slow, size: refuge, abilities: :fast, cycles: 10 },
+    Zone { start: fast + slow, size: spare, abilities: :fast, cycles: 10 },
   ])
 
   small = Request { size: 8, accesses: 800, is_movable: true, alignment }

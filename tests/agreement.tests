@@ -184,7 +184,9 @@ fn Run.make_room(edit self, request: Request) {
 
   expect moves.is_empty() == had_room
   for move in moves {
-    expect @model.held.any(held => held.block == move.block and @model.refuge(held) == move.to.zone)
+    expect @model.held.any(
+      held => held.block == move.block and @model.destination(held) == move.to.zone
+    )
     _ = @follow(move)
   }
 

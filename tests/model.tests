@@ -140,7 +140,7 @@ pub fn Model.largest_size(self, held: Held) -> Int {
 }
 
 // The zone that a block should get if it's pushed out of its own.
-pub fn Model.refuge(self, held: Held) -> Int? {
+pub fn Model.destination(self, held: Held) -> Int? {
   request = held.request
   others =
     @zones.filter(zone => zone != @zones[held.at.zone] and has_all(zone, names(request.required)))

@@ -86,7 +86,7 @@ inline fn Lists.filled_from(self, bin: Int) -> Int? {
   first_bit_from(@filled, bin)
 }
 
-internal type Refuge {
+internal type TrialGaps {
   zone: u8,
   // The zone's gaps as they really are.
   real: Lists,
@@ -108,7 +108,7 @@ internal type Refuge {
     gap.start >= gap.end or has_bytes(@real.gaps, gap.start, gap.end)
   }
 
-fn Refuge.new(layout: Layout, zone: u8) -> Refuge {
+fn TrialGaps.new(layout: Layout, zone: u8) -> TrialGaps {
   proved require zone < layout.memories.size
   claim never panics except [out_of_slots]
   claim terminates
@@ -131,39 +131,39 @@ fn Refuge.new(layout: Layout, zone: u8) -> Refuge {
     real.add(slot.end(), min(slot.gap_end, memory.reserve_start), id)
   }
 
-  Refuge { zone, real, left: real }
+  TrialGaps { zone, real, left: real }
 }
 
 // One for each zone.
-internal fn refuges_in(layout: Layout) -> List<Refuge> {
+internal fn trial_gaps_in(layout: Layout) -> List<TrialGaps> {
   claim never panics except [out_of_slots]
   claim terminates
-  claim are_refuges_in(result, layout)
+  claim are_trial_gaps_in(result, layout)
 
-  List.filled_by(layout.memories.size, zone => Refuge.new(layout, u8(zone)))
+  List.filled_by(layout.memories.size, zone => TrialGaps.new(layout, u8(zone)))
 }
 
 // The zone's gaps, whatever a trial has taken of them.
-internal fn Refuge.gaps(self) -> [Gap] {
+internal fn TrialGaps.real_gaps(self) -> [Gap] {
   claim result.size <= 1 << 32
 
   @real.gaps
 }
 
 // The largest block that the zone's gaps hold at an alignment.
-internal fn Refuge.largest_fit(self, bits: AlignmentBits) -> Int {
+internal fn TrialGaps.largest_fit(self, bits: AlignmentBits) -> Int {
   var largest = 0
   for gap in @real.gaps { largest = max(largest, gap.fit(bits)) }
   largest
 }
 
 // How many real gaps the trial has used or passed.
-internal fn Refuge.gaps_changed(self) -> Size {
+internal fn TrialGaps.gaps_changed(self) -> Size {
   if @is_used { @changed.size } else { 0 }
 }
 
 // Finds a place for a slot's block, and takes it until the trial is undone.
-internal inline fn Refuge.place(edit self, id: u32, needs: Needs) -> Spot? {
+internal inline fn TrialGaps.place(edit self, id: u32, needs: Needs) -> Spot? {
   proved require needs.size > 0
   claim never panics except [out_of_slots]
   claim terminates
@@ -203,7 +203,7 @@ internal inline fn Refuge.place(edit self, id: u32, needs: Needs) -> Spot? {
 }
 
 // Tries the first gap of each bin that's large enough. Returns the bin and the gap.
-inline fn Refuge.find_quickly(self, needs: Needs) -> (Int, u32)? {
+inline fn TrialGaps.find_quickly(self, needs: Needs) -> (Int, u32)? {
   claim if result is some((bin, at)) { 0 <= bin < @left.heads.size and @holds(at, needs) }
 
   var bin = try @left.filled_from(bin_of(needs.size))
@@ -217,7 +217,7 @@ inline fn Refuge.find_quickly(self, needs: Needs) -> (Int, u32)? {
 }
 
 // Tries all the gaps of those bins.
-inline fn Refuge.find_slowly(edit self, needs: Needs) -> (Int, u32)? {
+inline fn TrialGaps.find_slowly(edit self, needs: Needs) -> (Int, u32)? {
   claim @has_gaps_of(old self)
   claim if result is some((bin, at)) { 0 <= bin < @left.heads.size and @holds(at, needs) }
 
@@ -233,7 +233,7 @@ inline fn Refuge.find_slowly(edit self, needs: Needs) -> (Int, u32)? {
 
 // Finds the first gap of a list that holds a block. It leaves shortcuts past those that don't, or
 // a group would pass them again with each of its blocks.
-fn Refuge.search(edit self, head: u32, needs: Needs) -> u32 {
+fn TrialGaps.search(edit self, head: u32, needs: Needs) -> u32 {
   proved require head < @left.gaps.size
   claim never panics
   claim terminates
@@ -258,7 +258,7 @@ fn Refuge.search(edit self, head: u32, needs: Needs) -> u32 {
   found
 }
 
-inline fn Refuge.note_change(edit self, at: u32) {
+inline fn TrialGaps.note_change(edit self, at: u32) {
   proved require at < @left.gaps.size
   claim @has_gaps_of(old self)
 
@@ -268,7 +268,7 @@ inline fn Refuge.note_change(edit self, at: u32) {
 }
 
 // Undoes the trial. If it placed nothing here, then what it found out is still true.
-internal fn Refuge.restore(edit self) {
+internal fn TrialGaps.restore(edit self) {
   claim never panics
   claim @zone == old @zone and identical(@real, old @real)
 
@@ -307,27 +307,27 @@ spec fn are_free(gaps: [Gap], layout: Layout) -> Bool {
   }
 }
 
-spec fn Refuge.is_of(self, layout: Layout, zone: Int) -> Bool {
+spec fn TrialGaps.is_of(self, layout: Layout, zone: Int) -> Bool {
   @zone == zone and layout.memories.get(zone) == @real.memory and are_free(@real.gaps, layout)
 }
 
-internal spec fn are_refuges_in(refuges: [Refuge], layout: Layout) -> Bool {
-  refuges.size == layout.memories.size
-    and every zone, refuge in refuges { refuge.is_of(layout, zone) }
+internal spec fn are_trial_gaps_in(trial_gaps: [TrialGaps], layout: Layout) -> Bool {
+  trial_gaps.size == layout.memories.size
+    and every zone, gaps in trial_gaps { gaps.is_of(layout, zone) }
 }
 
 // Whether the trial can give out none of these bytes.
-internal spec fn Refuge.is_clear_of(self, at: Location) -> Bool {
+internal spec fn TrialGaps.is_clear_of(self, at: Location) -> Bool {
   at.size > 0
     and every gap in @left.gaps { min(at.start + at.size, gap.end) <= max(at.start, gap.start) }
 }
 
-spec fn Refuge.holds(self, at: u32, needs: Needs) -> Bool {
+spec fn TrialGaps.holds(self, at: u32, needs: Needs) -> Bool {
   @left.gaps.get(at) is some(gap) and gap.holds(needs)
 }
 
 // Whether nothing has changed but what's known about the gaps.
-spec fn Refuge.has_gaps_of(self, before: Refuge) -> Bool {
+spec fn TrialGaps.has_gaps_of(self, before: TrialGaps) -> Bool {
   @zone == before.zone
     and identical(@real, before.real)
     and @left.gaps.size == before.left.gaps.size

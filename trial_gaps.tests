@@ -42,16 +42,16 @@ fn used_layout(mix: Mix, edit rng: random.Rng) -> Layout {
 test "each trial gives blocks the very places that the layout would" (seed: Int, mix: Mix) {
   var rng = random.new(seed)
   layout = used_layout(mix, edit rng)
-  var refuge = Refuge.new(layout, 0)
+  var gaps = TrialGaps.new(layout, 0)
   for _ in 0..4 {
     var real = copy layout
     for _ in 0..rng.below(200) {
       needs = mix.needs(edit rng)
       expected = real.find(0, :open_part, needs)
       id = if expected is some(spot) { real.add(spot, needs).slot } else { 0 }
-      expect refuge.place(id, needs) == expected
+      expect gaps.place(id, needs) == expected
     }
 
-    refuge.restore()
+    gaps.restore()
   }
 }
