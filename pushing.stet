@@ -5,25 +5,15 @@
 part proofs/pushing
 
 import ./kinds { KindCount, raise_floors }
-import ./layout { Layout, Location, Needs, Slot, Spot, aligned, is_allowed, out_of_slots }
-import ./moving {
-  Move, accounts_for, is_lawful, keeps_contents, keeps_preferences, move_block, moves_join,
-  only_moved,
+import ./layout { Layout, Location, Needs, Spot, aligned, is_allowed, out_of_slots }
+import ./placement { Ranking }
+import ./plans {
+  Plan, Push, are_apart, can_be_made, is_in_the_way, is_place, location_of, makes_room,
+  makes_usable_room, one_more_push,
 }
-import ./placement { Ranking, has_open_room, has_reserve_room }
 import ./prices { Contender, Floors, Group, Price, any_usable, price_of }
 import ./trial_gaps { TrialGaps, are_trial_gaps_in, trial_gaps_in }
 import ./zones { max_zones }
-
-// The moves that would push a group out.
-internal data Plan {
-  moves: List<Move> = [],
-  // For each move, the slot whose gap it goes in.
-  gaps: List<u32> = [],
-  price: Price = Price {},
-  // About how long it took to work out, where placing a block is one step.
-  steps: Int = 0,
-}
 
 // What's needed to compare one zone's groups. It's good until the layout changes.
 internal type Survey {
@@ -105,7 +95,7 @@ inline fn Survey.place(edit self, layout: Layout, ranking: Ranking, at: Size) ->
     if is_taken(old @trial_gaps, other) {
       is_taken(@trial_gaps, other)
         and if result is some(spot) {
-          other.zone != spot.zone or are_apart(other, location_of(spot, placed))
+          other.zone != spot.zone or are_apart(other, location_of(spot, placed.size))
         }
     }
   }
@@ -116,7 +106,7 @@ inline fn Survey.place(edit self, layout: Layout, ranking: Ranking, at: Size) ->
       and is_allowed(layout.memories, spot.zone, spot.start, placed)
       and spot.start + placed.size <= layout.memories[spot.zone].reserve_start
       and layout.is_free(spot.start, placed.size)
-      and is_taken(@trial_gaps, location_of(spot, placed))
+      and is_taken(@trial_gaps, location_of(spot, placed.size))
   }
 
   id = @ids[at]
@@ -136,41 +126,36 @@ inline fn Survey.place(edit self, layout: Layout, ranking: Ranking, at: Size) ->
   none
 }
 
-inline fn location_of(spot: Spot, needs: Needs) -> Location {
-  Location { zone: spot.zone, start: spot.start, size: needs.size }
-}
-
 // Works out where a group's blocks would go, up to the first that's stuck or is a loss too many.
+// Also returns about how long that took, where placing a block is one step.
 fn Survey.try_out(
   edit self,
   layout: Layout,
   ranking: Ranking,
   group: Group,
   most_losses: Int,
-) -> Plan {
+) -> (Plan, Int) {
   proved require @is_of(layout, @zone) and ranking.is_for(layout.memories)
   proved require group.first < @ids.size and group.end <= @ids.size
   claim never panics except [out_of_slots]
   claim terminates
   claim @is_of(layout, old @zone) and @ids == old @ids
-  claim result.steps >= 0
-  claim result.price.stuck >= 0
-    and result.is_priced(layout)
-    and can_be_made(result.moves, layout, @zone)
-  claim if result.price.stuck == 0 and result.price.losses <= most_losses {
-    every at in group.first..group.end {
-      result.moves.get(at - group.first)?.block.slot == @ids[at]
-    }
+  claim result.1 >= 0
+  claim result.0.price.stuck >= 0
+    and result.0.is_priced(layout)
+    and can_be_made(result.0.pushes, layout, @zone)
+  claim if result.0.price.stuck == 0 and result.0.price.losses <= most_losses {
+    every at in group.first..group.end { result.0.pushes.get(at - group.first)?.id == @ids[at] }
   }
 
   var plan = Plan {}
   for at in group.first..group.end {
     invariant @is_of(layout, old @zone) and @ids == old @ids
-    invariant plan.moves.size == at - group.first and plan.gaps.size == plan.moves.size
-    invariant plan.price.stuck == 0 and plan.price.is_within(plan.moves.size)
-    invariant plan.is_priced(layout) and can_be_made(plan.moves, layout, @zone)
-    invariant every done, move in plan.moves {
-      move.block.slot == @ids[group.first + done] and is_taken(@trial_gaps, move.to)
+    invariant plan.pushes.size == at - group.first
+    invariant plan.price.stuck == 0 and plan.price.is_within(plan.pushes.size)
+    invariant plan.is_priced(layout) and can_be_made(plan.pushes, layout, @zone)
+    invariant every done, push in plan.pushes {
+      push.id == @ids[group.first + done] and is_taken(@trial_gaps, push.to(layout))
     }
 
     spot = @place(layout, ranking, at) else {
@@ -178,30 +163,22 @@ fn Survey.try_out(
       break
     }
 
-    id = @ids[at]
-    slot = layout.slots[id]
-    price = price_of(slot.needs, layout.memories[@zone], layout.memories[spot.zone])
-    move = Move {
-      block: layout.block_at(id),
-      from: slot.location(),
-      to: location_of(spot, slot.needs),
-      saving: -price.cycles,
-    }
-
-    proof one_more_push(plan.moves, move, layout)
-    plan.gaps.push(spot.after)
+    push = Push { id: @ids[at], spot }
+    needs = layout.slots[push.id].needs
+    price = price_of(needs, layout.memories[@zone], layout.memories[spot.zone])
+    proof one_more_push(plan.pushes, push, layout, @zone)
+    plan.pushes.push(push)
     plan.price = plan.price.plus(price)
-    plan.moves.push(move)
     if plan.price.losses > most_losses { break }
   }
 
-  plan.steps = 1 + plan.moves.size + @trial_gaps.sum(it => it.gaps_changed()) / gaps_per_step
+  steps = 1 + plan.pushes.size + @trial_gaps.sum(it => it.gaps_changed()) / gaps_per_step
   for edit gaps in @trial_gaps { gaps.restore() }
   @floors.learn(
-    Group { ..group, end: group.first + plan.moves.size + plan.price.stuck },
+    Group { ..group, end: group.first + plan.pushes.size + plan.price.stuck },
     plan.price,
   )
-  plan
+  (plan, steps)
 }
 
 // Whether a group could have a lower price than the bar, or the same price and a lower address.
@@ -244,7 +221,7 @@ internal fn Survey.best_plan(
     plan.price < to_beat
       and plan.price.stuck == 0
       and plan.is_priced(layout)
-      and makes_room(plan.moves, layout, @zone, needs, limit)
+      and makes_room(plan.pushes, layout, @zone, needs, limit)
   }
 
   var contenders = @floors.shortlist(@groups_for(layout, needs, limit), to_beat)
@@ -262,10 +239,10 @@ internal fn Survey.best_plan(
       if steps_left < 0 { break }
       if not @could_beat(contender, bar) { continue }
       group = contender.group
-      plan = @try_out(layout, ranking, group, bar.0.losses)
-      steps_left -= plan.steps
+      (plan, steps) = @try_out(layout, ranking, group, bar.0.losses)
+      steps_left -= steps
       if (plan.price, group.first) >= bar { continue }
-      proof a_group_makes_room(plan.moves, group, @ids, layout, @zone, needs, limit)
+      proof a_group_makes_room(plan.pushes, group, @ids, layout, @zone, needs, limit)
       bar = (plan.price, group.first)
       best = plan
     }
@@ -287,7 +264,7 @@ internal fn plan_room(layout: Layout, ranking: Ranking, needs: Needs) -> Plan? {
   claim never panics except [out_of_slots]
   claim terminates
   claim if result is some(plan) {
-    makes_usable_room(plan.moves, layout, needs) and plan.is_priced(layout)
+    makes_usable_room(plan.pushes, layout, needs) and plan.is_priced(layout)
   }
 
   var best: Plan? = none, trial_gaps = trial_gaps_in(layout)
@@ -310,29 +287,6 @@ internal fn plan_room(layout: Layout, ranking: Ranking, needs: Needs) -> Plan? {
   best
 }
 
-// Makes the moves of a plan for this layout.
-internal fn carry_out(edit layout: Layout, edit region: [u8], moves: [Move], gaps: [u32]) {
-  proved require gaps.size == moves.size
-  proved require any zone in 0..layout.memories.size { can_be_made(moves, layout, zone) }
-  proved require every memory in layout.memories { memory.end <= region.size }
-  claim never panics
-  claim terminates
-  claim accounts_for(moves, old layout, layout) and only_moved(old layout, layout)
-  claim are_made(moves, old layout, layout)
-  claim keeps_contents(old layout, old region, layout, region)
-
-  for at, move in moves {
-    invariant are_made(moves[..at], old layout, layout)
-
-    spec before = layout
-    proof next_move_has_room(moves, at, old layout, layout)
-    id = move.block.slot
-    spot = layout.spot_at(u8(move.to.zone), u32(move.to.start), layout.slots[id].needs, gaps[at])
-    _ = move_block(edit layout, edit region, id, spot)
-    proof moves_join(moves[..at], [move], old layout, before, layout)
-  }
-}
-
 // What follows is only for proofs, and is never compiled.
 
 internal spec fn Survey.is_of(self, layout: Layout, zone: Int) -> Bool {
@@ -345,79 +299,6 @@ internal spec fn Survey.is_of(self, layout: Layout, zone: Int) -> Bool {
 // Whether the trial can give none of these bytes to another block.
 spec fn is_taken(trial_gaps: [TrialGaps], at: Location) -> Bool {
   trial_gaps.get(at.zone) is some(gaps) and gaps.is_clear_of(at)
-}
-
-internal spec fn Plan.is_priced(self, layout: Layout) -> Bool {
-  @gaps.size == @moves.size
-    and @price.cycles == -@moves.sum(move => move.saving)
-    and (@price.losses > 0
-      or (@price.losses == 0 and every move in @moves { keeps_preferences(move, layout) }))
-}
-
-// Whether the moves take different blocks of a zone to free places that don't overlap.
-spec fn can_be_made(moves: [Move], layout: Layout, zone: Int) -> Bool {
-  opaque
-  (every move in moves {
-    is_lawful(move, layout)
-      and move.from == layout.slots[move.block.slot].location()
-      and move.from.zone == zone
-      and layout.is_free(move.to.start, move.to.size)
-  })
-    and every j, later in moves {
-      every i in 0..j {
-        moves[i].block.slot != later.block.slot and are_apart(moves[i].to, later.to)
-      }
-    }
-}
-
-spec fn are_apart(a: Location, b: Location) -> Bool {
-  a.start + a.size <= b.start or b.start + b.size <= a.start
-}
-
-// Whether each block is where its move takes it, or else hasn't moved.
-spec fn are_made(moves: [Move], before: Layout, after: Layout) -> Bool {
-  after.slots.size == before.slots.size
-    and (every move in moves { after.slots.get(move.block.slot)?.location() == move.to })
-    and every id, slot in after.slots {
-      slot.location() == before.slots[id].location() or any move in moves { move.block.slot == id }
-    }
-}
-
-// Whether a block at this address would be aligned, in the zone, and before the limit.
-internal spec fn is_place(start: Int, layout: Layout, zone: Int, needs: Needs, limit: Int) -> Bool {
-  layout.memories.get(zone) is some(memory)
-    and memory.start <= start
-    and start + needs.size <= limit <= memory.end
-    and start % needs.alignment() == 0
-}
-
-spec fn is_in_the_way(slot: Slot, start: Int, size: Int) -> Bool {
-  slot.needs.size > 0 and slot.start < start + size and start < slot.start + slot.needs.size
-}
-
-// Whether the moves can be made, and take away every block that's in the way of some place.
-internal spec fn makes_room(
-  moves: [Move],
-  layout: Layout,
-  zone: Int,
-  needs: Needs,
-  limit: Int,
-) -> Bool {
-  opaque
-  can_be_made(moves, layout, zone) and any start: Int {
-    is_place(start, layout, zone, needs, limit) and every id, slot in layout.slots {
-      if is_in_the_way(slot, start, needs.size) {
-        any move in moves { move.block.slot == id }
-      }
-    }
-  }
-}
-
-internal spec fn makes_usable_room(moves: [Move], layout: Layout, needs: Needs) -> Bool {
-  any zone, memory in layout.memories {
-    memory.abilities.has_all(needs.required)
-      and makes_room(moves, layout, zone, needs, memory.end_for(needs.required))
-  }
 }
 
 // Whether the group has every block that's in the way of some place.

@@ -70,12 +70,12 @@ test "no group costs less than its floor, and the cheapest is chosen" (seed: Int
 
     var usable = List<Plan>()
     for contender in raised {
-      plan = survey.try_out(layout, ranking, contender.group, Int.max_value())
+      (plan, _) = survey.try_out(layout, ranking, contender.group, Int.max_value())
       if plan.price.stuck > 0 { continue }
       expect contender.floor <= plan.price
       usable.push(plan)
     }
 
-    expect best?.moves == usable.min_by(plan => (plan.price, plan.moves[0].from.start))?.moves
+    expect best == usable.min_by(plan => (plan.price, layout.slots[plan.pushes[0].id].start))
   }
 }

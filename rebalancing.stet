@@ -10,8 +10,9 @@ import ./moving {
   net_saving, only_moved, savings_lower_the_cost, total_cost,
 }
 import ./placement { Ranking }
+import ./plans { Plan, makes_room, room_is_left }
 import ./prices { Price }
-import ./pushing { Plan, Survey, carry_out, makes_room, room_is_left }
+import ./pushing { Survey }
 import ./trial_gaps { trial_gaps_in }
 
 // A block that's pushed out may gain by another zone, and one that's promoted leaves room behind,
@@ -113,7 +114,7 @@ fn fill_zone(
 
     kept = none
     spec before = layout
-    made = exchange(edit layout, edit region, plan.moves, plan.gaps, candidate.id, zone)
+    made = exchange(edit layout, edit region, plan, candidate.id, zone)
     proof gains_join(moves, made, old layout, before, layout)
     moves += made
   }
@@ -122,15 +123,8 @@ fn fill_zone(
 }
 
 // Pushes out any blocks that are in the way, and promotes one to the room that they leave.
-fn exchange(
-  edit layout: Layout,
-  edit region: [u8],
-  pushes: [Move],
-  gaps: [u32],
-  id: u32,
-  zone: u8,
-) -> List<Move> {
-  proved require is_worth_making(pushes, layout, id, zone) and gaps.size == pushes.size
+fn exchange(edit layout: Layout, edit region: [u8], plan: Plan, id: u32, zone: u8) -> List<Move> {
+  proved require is_worth_making(plan, layout, id, zone)
   proved require every memory in layout.memories { memory.end <= region.size }
   claim never panics
   claim terminates
@@ -139,14 +133,16 @@ fn exchange(
   claim keeps_contents(old layout, old region, layout, region)
 
   needs = layout.slots[id].needs
-  carry_out(edit layout, edit region, pushes, gaps)
-  proof room_is_left(pushes, old layout, layout, zone, needs, layout.memories[zone].reserve_start)
+  var moves = plan.carry_out(edit layout, edit region)
+  spec limit = layout.memories[zone].reserve_start
+  proof room_is_left(plan.pushes, old layout, layout, zone, needs, limit)
 
   spec cleared = layout
   spot = layout.find(zone, :open_part, needs) else panic("a group's leaving makes room")
   move = move_block(edit layout, edit region, id, spot)
-  proof an_exchange_pays(pushes, move, old layout, cleared, layout)
-  pushes + [move]
+  proof an_exchange_pays(moves, move, old layout, cleared, layout)
+  moves.push(move)
+  moves
 }
 
 // What follows is only for proofs, and is never compiled.
@@ -158,12 +154,13 @@ spec fn pays(moves: [Move], before: Layout, after: Layout) -> Bool {
     and (moves.is_empty() or moves.sum(move => move.saving) > 0)
 }
 
-spec fn is_worth_making(pushes: [Move], layout: Layout, id: Int, zone: Int) -> Bool {
+spec fn is_worth_making(plan: Plan, layout: Layout, id: Int, zone: Int) -> Bool {
   layout.slots.get(id) is some(slot)
     and layout.memories.get(slot.zone) is some(from)
     and layout.memories.get(zone) is some(to)
     and would_gain(slot.needs, from, to)
-    and net_saving(slot.needs, from, to) + pushes.sum(move => move.saving) > 0
-    and (every move in pushes { keeps_preferences(move, layout) })
-    and makes_room(pushes, layout, zone, slot.needs, to.reserve_start)
+    and plan.is_priced(layout)
+    and plan.price.losses == 0
+    and plan.price.cycles < net_saving(slot.needs, from, to)
+    and makes_room(plan.pushes, layout, zone, slot.needs, to.reserve_start)
 }

@@ -12,6 +12,7 @@ import ./candidates
 import ./layout { Layout, Needs, Spot, is_allowed, out_of_slots }
 import ./moving
 import ./placement { Ranking, has_open_room, has_reserve_room }
+import ./plans
 import ./promotion
 import ./pushing
 import ./rebalancing
@@ -347,10 +348,10 @@ pub fn ZoneHeap.make_room(edit self, request: Request) -> List<Move> fails Refus
   }
 
   plan = pushing.plan_room(@layout, @ranking, needs) else fail refusals.explain(@layout, request)
-  pushing.carry_out(edit @layout, edit @region, plan.moves, plan.gaps)
-  proof pushing.usable_room_is_left(plan.moves, old @layout, @layout, needs)
+  moves = plan.carry_out(edit @layout, edit @region)
+  proof plans.usable_room_is_left(plan.pushes, old @layout, @layout, needs)
   proof room_is_a_place(self, request, needs)
-  plan.moves
+  moves
 }
 
 // What follows is only for proofs, and is never compiled.

@@ -8,9 +8,9 @@ proof fn an_exchange_pays(
   cleared: Layout,
   last: Layout,
 ) {
-  require is_worth_making(pushes, first, move.block.slot, move.to.zone)
   require accounts_for(pushes, first, cleared), accounts_for([move], cleared, last)
-  require is_lawful(move, first), move.from == first.slots[move.block.slot].location()
+  require every push in pushes { keeps_preferences(push, first) }
+  require keeps_preferences(move, first), pushes.sum(push => push.saving) + move.saving > 0
   claim pays(pushes + [move], first, last)
 
   moves_join(pushes, [move], first, cleared, last)
