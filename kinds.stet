@@ -4,10 +4,11 @@
 // each for one such block. A block can't go further along the row than the blocks ahead of it in
 // the group could have filled. Nor can it stop short of what those of its own kind have surely
 // filled.
+import ./floors { Contender, Demand, Floors, Group, are_blocks, needs_of }
 import ./layout { Layout, Needs }
 import ./moving { accesses_with_copy, loses_a_preference }
 import ./placement { Ranking }
-import ./prices { Contender, Demand, Floors, Group, Price, are_blocks, needs_of, price_of }
+import ./prices { Price, price_of }
 import ./trial_gaps { TrialGaps }
 import ./units { Unit }
 import ./zones { Memory }

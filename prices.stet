@@ -1,13 +1,6 @@
-// What it costs to push blocks out of a zone, and the least that a group of them could cost.
-//
-// A floor takes constant time, and rules out most groups without a trial. One that's too low only
-// wastes time, but one that's too high would hide the best group.
-import ./abilities { Abilities }
-import ./layout { AlignmentBits, Layout, Needs, Slot }
+// What it costs to push blocks out of a zone. The best group is the one with the lowest price.
+import ./layout { Needs }
 import ./moving { cycles_saved, loses_a_preference }
-import ./placement { Ranking }
-import ./trial_gaps { TrialGaps }
-import ./units { Unit }
 import ./zones { Memory }
 
 // What it takes to push some blocks out. Lower is better, and each field outweighs those after it.
@@ -24,9 +17,6 @@ Price is Ordered
 
 // Every usable group is cheaper than this, and no other is.
 internal const any_usable = Price { losses: Int.max_value() }
-
-// No group is cheaper than this if one of its blocks is stuck or loses a preference.
-const any_loss = Price { losses: 1, cycles: i128.min_value() }
 
 internal fn Price.plus(self, other: Price) -> Price {
   Price {
@@ -51,260 +41,6 @@ internal inline fn price_of(needs: Needs, from: Memory, to: Memory) -> Price {
   Price { losses: Int(loses_a_preference(needs, from, to)), cycles: -cycles_saved(needs, from, to) }
 }
 
-internal fn needs_of(layout: Layout, ids: [u32]) -> List<Needs> {
-  proved require are_blocks(layout, ids)
-  claim never panics
-  claim result.size == ids.size and every needs in result { needs.size > 0 }
-
-  ids.map(id => layout.slots[id].needs)
-}
-
-// For each alignment that some blocks have, the largest block that each zone's open part holds.
-internal type Room { largest: List<List<Int>> }
-
-fn Room.new(layout: Layout, trial_gaps: [TrialGaps], ids: [u32]) -> Room {
-  proved require are_blocks(layout, ids) and trial_gaps.size == layout.memories.size
-  claim never panics
-  claim every id in ids { result.knows(layout, id) }
-
-  var largest = List.filled(63, List<Int>())
-  for id in ids {
-    bits = layout.slots[id].needs.alignment_bits
-    if largest[bits].is_empty() { largest[bits] = trial_gaps.map(it => it.largest_fit(bits)) }
-  }
-
-  Room { largest }
-}
-
-internal fn Room.holds(self, needs: Needs, zone: u8) -> Bool {
-  needs.size <= @largest[needs.alignment_bits][zone]
-}
-
-// A gap of this size holds any group that makes room for so many bytes. Only its first and last
-// blocks reach past that room, and it fits as it lies now, at some offset below its largest
-// alignment.
-fn bulk_of(layout: Layout, ids: [u32], needed: u32) -> Int {
-  proved require are_blocks(layout, ids)
-  claim never panics
-
-  var size: u32 = 0, bits: AlignmentBits = 0
-  for id in ids {
-    needs = layout.slots[id].needs
-    if not needs.is_movable { continue }
-    size = max(size, needs.size)
-    bits = max(bits, needs.alignment_bits)
-  }
-
-  Int(needed) + 2 * Int(size) + (1 << bits)
-}
-
-// The cheapest zone that a block could be pushed to, in a group that takes at most `bulk` bytes.
-// The others may fill the zones that it tries first, but not one that has room for them all.
-fn cheapest_destination(layout: Layout, ranking: Ranking, room: Room, id: u32, bulk: Int) -> u8? {
-  proved require room.knows(layout, id) and ranking.is_for(layout.memories)
-  claim never panics
-  claim if result is some(zone) { zone < layout.memories.size }
-
-  Slot { needs, zone: home, .. } = layout.slots[id]
-  if not needs.is_movable { return none }
-
-  from = layout.memories[home]
-  kept = needs.required.plus(needs.preferred.shared_with(from.abilities))
-  var best: u8? = none, lowest = (true, Int.max_value())
-  for zone in ranking.open_order(needs) {
-    if zone == home or not room.holds(needs, zone) { continue }
-    to = layout.memories[zone]
-    if not to.abilities.has_all(needs.required) { continue }
-    rank = (not to.abilities.has_all(kept), Int(to.cycles))
-    if rank < lowest { (best, lowest) = (zone, rank) }
-    if bulk <= room.largest[needs.alignment_bits][zone] { break }
-  }
-
-  best
-}
-
-// The blocks first..end of a zone, counted in order of address.
-internal data Group { first: Size, end: Size }
-
-// A group that might be the best, and the least that it could cost.
-internal data Contender { group: Group, floor: Price }
-
-// How the blocks that would keep some abilities compare with the room that has them.
-internal type Demand {
-  abilities: Abilities,
-  // At n, the units in such blocks among a zone's first n.
-  units: List<i128>,
-  // The units that the open parts of the other such zones hold.
-  free_units: i128,
-}
-  claim every count in @units { count >= 0 }
-
-internal fn Demand.new(
-  layout: Layout,
-  trial_gaps: [TrialGaps],
-  zone: u8,
-  ids: [u32],
-  unit: Unit,
-  abilities: Abilities,
-) -> Demand {
-  proved require are_blocks(layout, ids) and zone < layout.memories.size == trial_gaps.size
-  claim never panics
-  claim result.size() == ids.size
-
-  var units = List.filled(ids.size + 1, i128(0))
-  if not layout.memories[zone].abilities.has_all(abilities) {
-    return Demand { abilities, units, free_units: 0 }
-  }
-
-  for at, id in ids {
-    needs = layout.slots[id].needs
-    is_counted = needs.required.plus(needs.preferred).has_all(abilities)
-    units[at + 1] = units[at] + if is_counted { unit.least_taken_by(needs) } else { 0 }
-  }
-
-  var free_units = i128(0)
-  for other, gaps in trial_gaps {
-    invariant 0 <= free_units <= other * (1 << 90)
-
-    if other != zone and layout.memories[other].abilities.has_all(abilities) {
-      free_units += unit.count_free(gaps)
-    }
-  }
-
-  Demand { abilities, units, free_units }
-}
-
-// Raises a group's floor, if those of its blocks need more room than there is.
-internal inline fn Demand.raise(self, floor: Price, group: Group) -> Price {
-  if @units[group.end] - @units[group.first] <= @free_units { return floor }
-  max(floor, if @abilities == :plain { Price { stuck: 1 } } else { any_loss })
-}
-
-// What the blocks before `end` were found to cost. Any after them move later, so can't change that.
-data Trial { end: Size, price: Price = Price {} }
-
-internal type Floors {
-  internal readonly room: Room,
-  // At n, the least that the first n blocks could cost.
-  prices: List<Price>,
-  for_any: Demand,
-  for_fast: Demand,
-  for_device: Demand,
-  // For each block, the latest trial that began with it.
-  trials: List<Trial>,
-}
-  claim @prices.size == @trials.size + 1 and @for_any.units.size == @prices.size
-  claim @for_fast.units.size == @prices.size and @for_device.units.size == @prices.size
-  claim every price in @prices { price.is_within(@trials.size) }
-  claim every at in 0..@trials.size { is_one_more(@prices[at], @prices[at + 1]) }
-  claim every trial in @trials { trial.price.is_within(@trials.size) }
-
-// With more zones than this, it's quicker to look up a block's kind than to go through them.
-const few_zones = 8
-
-// The floors hold for groups that make room for no more than `most_needed` bytes.
-internal fn Floors.new(
-  layout: Layout,
-  trial_gaps: [TrialGaps],
-  ranking: Ranking,
-  zone: u8,
-  ids: [u32],
-  most_needed: u32,
-) -> Floors {
-  proved require ranking.is_for(layout.memories) and zone < layout.memories.size == trial_gaps.size
-  proved require are_blocks(layout, ids)
-  claim never panics
-  claim result.are_for(layout, ids)
-
-  room = Room.new(layout, trial_gaps, ids)
-  unit = Unit.suiting(needs_of(layout, ids))
-  bulk = bulk_of(layout, ids, most_needed)
-  var prices: List<Price> = [Price {}], known = Map<Needs, u8?>()
-  for at, id in ids {
-    invariant prices.size == at + 1 and every price in prices { price.is_within(at) }
-    invariant every _, it in known { (it else 0) < layout.memories.size }
-
-    needs = layout.slots[id].needs
-    to = if layout.memories.size <= few_zones {
-      cheapest_destination(layout, ranking, room, id, bulk)
-    } else {
-      known.get_or_insert_by(
-        needs.kind(),
-        () => cheapest_destination(layout, ranking, room, id, bulk),
-      )
-    }
-
-    least = to.map(it => price_of(needs, layout.memories[zone], layout.memories[it]))
-    prices.push(prices[at].plus(least else Price { stuck: 1 }))
-  }
-
-  Floors {
-    room,
-    prices,
-    for_any: Demand.new(layout, trial_gaps, zone, ids, unit, :plain),
-    for_fast: Demand.new(layout, trial_gaps, zone, ids, unit, :fast),
-    for_device: Demand.new(layout, trial_gaps, zone, ids, unit, :device),
-    trials: List.filled_by(ids.size, end => Trial { end }),
-  }
-}
-
-// The least that a group could cost, by what's known so far.
-internal inline fn Floors.of(self, group: Group) -> Price {
-  proved require group.first < @size() and group.end <= @size()
-  claim never panics
-
-  trial = @trials[group.first]
-  known = if trial.end <= group.end { trial } else { Trial { end: group.first } }
-  floor = known.price.plus(@prices[group.end].minus(@prices[known.end]))
-  @for_device.raise(@for_fast.raise(@for_any.raise(floor, group), group), group)
-}
-
-// The least that one block could cost.
-internal fn Floors.of_block(self, at: Size) -> Price {
-  proved require at < @size()
-  claim never panics
-  claim result.is_within(1)
-
-  @prices[at + 1].minus(@prices[at])
-}
-
-// The sum of the least that each of a group's blocks could cost.
-internal fn Floors.sum_for(self, group: Group) -> Price {
-  proved require group.is_within(@size())
-  claim never panics
-  claim result.is_about(2 * @size())
-
-  @prices[group.end].minus(@prices[group.first])
-}
-
-// The groups that might beat a price. The likeliest is first, since it usually rules out the rest.
-internal fn Floors.shortlist(self, groups: [Group], to_beat: Price) -> List<Contender> {
-  proved require every group in groups { group.first < @size() and group.end <= @size() }
-  claim never panics
-  claim every it in result { groups.has(it.group) }
-
-  var kept = List<Contender>(), lowest = to_beat
-  for group in groups {
-    floor = @of(group)
-    if floor >= to_beat { continue }
-    kept.push(Contender { group, floor })
-    if floor < lowest {
-      lowest = floor
-      kept.swap(0, kept.size - 1)
-    }
-  }
-
-  kept
-}
-
-internal fn Floors.learn(edit self, tried: Group, price: Price) {
-  proved require tried.first < @size() and price.is_within(@size())
-  claim never panics
-  claim @size() == (old self).size() and identical(@room, old @room)
-
-  @trials[tried.first] = Trial { end: tried.end, price }
-}
-
 // What follows is only for proofs, and is never compiled.
 
 // Whether so many blocks could have this price. That's why no sum of prices overflows.
@@ -319,29 +55,4 @@ internal spec fn Price.is_about(self, blocks: Int) -> Bool {
   -blocks <= @stuck <= blocks
     and -blocks <= @losses <= blocks
     and -blocks * (1 << 66) <= @cycles <= blocks * (1 << 66)
-}
-
-spec fn is_one_more(before: Price, after: Price) -> Bool {
-  0 <= after.stuck - before.stuck <= 1
-    and 0 <= after.losses - before.losses <= 1
-    and -(1 << 66) <= after.cycles - before.cycles <= 1 << 66
-}
-
-internal spec fn are_blocks(layout: Layout, ids: [u32]) -> Bool {
-  every id in ids { id < layout.slots.size and layout.slots[id].needs.size > 0 }
-}
-
-spec fn Room.knows(self, layout: Layout, id: Int) -> Bool {
-  layout.slots.get(id) is some(slot)
-    and @largest.get(slot.needs.alignment_bits)?.size == layout.memories.size
-}
-
-internal spec fn Group.is_within(self, blocks: Int) -> Bool { @first < blocks and @end <= blocks }
-
-internal spec fn Demand.size(self) -> Int { @units.size - 1 }
-
-internal spec fn Floors.size(self) -> Int { @trials.size }
-
-internal spec fn Floors.are_for(self, layout: Layout, ids: [u32]) -> Bool {
-  @size() == ids.size and every id in ids { @room.knows(layout, id) }
 }

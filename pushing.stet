@@ -4,6 +4,7 @@
 // which every block has found room is carried out, so the heap itself never has anything to undo.
 part proofs/pushing
 
+import ./floors { Contender, Floors, Group }
 import ./kinds { KindCount, raise_floors }
 import ./layout { Layout, Location, Needs, Spot, aligned, is_allowed, out_of_slots }
 import ./placement { Ranking }
@@ -11,7 +12,7 @@ import ./plans {
   Plan, Push, are_apart, can_be_made, is_in_the_way, is_place, location_of, makes_room,
   makes_usable_room, one_more_push,
 }
-import ./prices { Contender, Floors, Group, Price, any_usable, price_of }
+import ./prices { Price, any_usable, price_of }
 import ./trial_gaps { TrialGaps, are_trial_gaps_in, trial_gaps_in }
 import ./zones { max_zones }
 
