@@ -4,6 +4,7 @@
 // wastes time, but one that's too high would hide the best group.
 import ./abilities { Abilities }
 import ./layout { AlignmentBits, Layout, Needs, Slot }
+import ./moving { abilities_to_keep, loses_a_preference }
 import ./placement { Ranking }
 import ./prices { Price, price_of }
 import ./trial_gaps { TrialGaps }
@@ -70,13 +71,12 @@ fn cheapest_destination(layout: Layout, ranking: Ranking, room: Room, id: u32, b
   if not needs.is_movable { return none }
 
   from = layout.memories[home]
-  kept = needs.required.plus(needs.preferred.shared_with(from.abilities))
   var best: u8? = none, lowest = (true, Int.max_value())
   for zone in ranking.open_order(needs) {
     if zone == home or not room.holds(needs, zone) { continue }
     to = layout.memories[zone]
     if not to.abilities.has_all(needs.required) { continue }
-    rank = (not to.abilities.has_all(kept), Int(to.cycles))
+    rank = (loses_a_preference(needs, from, to), Int(to.cycles))
     if rank < lowest { (best, lowest) = (zone, rank) }
     if bulk <= room.largest[needs.alignment_bits][zone] { break }
   }
@@ -113,13 +113,12 @@ internal fn Demand.new(
   claim result.size() == ids.size
 
   var units = List.filled(ids.size + 1, i128(0))
-  if not layout.memories[zone].abilities.has_all(abilities) {
-    return Demand { abilities, units, free_units: 0 }
-  }
+  home = layout.memories[zone]
+  if not home.abilities.has_all(abilities) { return Demand { abilities, units, free_units: 0 } }
 
   for at, id in ids {
     needs = layout.slots[id].needs
-    is_counted = needs.required.plus(needs.preferred).has_all(abilities)
+    is_counted = abilities_to_keep(needs, home).has_all(abilities)
     units[at + 1] = units[at] + if is_counted { unit.least_taken_by(needs) } else { 0 }
   }
 

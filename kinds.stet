@@ -6,7 +6,7 @@
 // filled.
 import ./floors { Contender, Demand, Floors, Group, are_blocks, needs_of }
 import ./layout { Layout, Needs }
-import ./moving { accesses_with_copy, loses_a_preference }
+import ./moving { abilities_to_keep, accesses_with_copy, loses_a_preference }
 import ./placement { Ranking }
 import ./prices { Price, price_of }
 import ./trial_gaps { TrialGaps }
@@ -46,11 +46,11 @@ internal fn raise_floors(
     }
 
     unit = Unit { size: kind.size, alignment_bits: kind.alignment_bits }
-    wanted = kind.required.plus(kind.preferred).shared_with(home.abilities)
-    for abilities in [:plain, wanted] {
+    kept = abilities_to_keep(kind, home)
+    for abilities in [:plain, kept] {
       demand = Demand.new(layout, trial_gaps, zone, ids, unit, abilities)
       for edit it in contenders { it.floor = demand.raise(it.floor, it.group) }
-      if wanted == :plain { break }
+      if kept == :plain { break }
     }
 
     members = Members.new(blocks, kind, unit, floors, home)

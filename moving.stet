@@ -1,6 +1,7 @@
 // Moves one block to another zone, and counts the cycles that blocks cost and that a move saves.
 part proofs/moving
 
+import ./abilities { Abilities }
 import ./layout { Block, Layout, Location, Needs, Slot, Spot, is_allowed }
 import ./zones { Memory }
 
@@ -32,9 +33,19 @@ internal fn accesses_with_copy(needs: Needs) -> Int {
   Int(needs.accesses) + needs.size.ceil_div(word_size)
 }
 
+// The preferences that a block has been granted by being in this zone.
+fn granted_to(needs: Needs, home: Memory) -> Abilities {
+  needs.preferred.shared_with(home.abilities)
+}
+
 // Whether a move would take away a preference that the block has been granted.
 internal fn loses_a_preference(needs: Needs, from: Memory, to: Memory) -> Bool {
-  not to.abilities.has_all(needs.preferred.shared_with(from.abilities))
+  not to.abilities.has_all(granted_to(needs, from))
+}
+
+// What another zone has to have, for a block to move there without losing a preference.
+internal fn abilities_to_keep(needs: Needs, home: Memory) -> Abilities {
+  needs.required.plus(granted_to(needs, home))
 }
 
 // Moves a block and its contents to a spot in the open part of another zone.
