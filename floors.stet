@@ -3,54 +3,26 @@
 // A floor takes constant time, and rules out most groups without a trial. One that's too low only
 // wastes time, but one that's too high would hide the best group.
 import ./abilities { Abilities }
-import ./layout { AlignmentBits, Layout, Needs, Slot }
+import ./layout { AlignmentBits, Layout, Needs }
 import ./moving { abilities_to_keep, loses_a_preference }
 import ./placement { Ranking }
+import ./plans { Plan }
 import ./prices { Price, price_of }
-import ./trial_gaps { TrialGaps }
+import ./survey { Group, Survey }
 import ./units { Unit }
 
 // No group is cheaper than this if one of its blocks is stuck or loses a preference.
 const any_loss = Price { losses: 1, cycles: i128.min_value() }
 
-internal fn needs_of(layout: Layout, ids: [u32]) -> List<Needs> {
-  proved require are_blocks(layout, ids)
-  claim never panics
-  claim result.size == ids.size and every needs in result { needs.size > 0 }
-
-  ids.map(id => layout.slots[id].needs)
-}
-
-// For each alignment that some blocks have, the largest block that each zone's open part holds.
-internal type Room { largest: List<List<Int>> }
-
-fn Room.new(layout: Layout, trial_gaps: [TrialGaps], ids: [u32]) -> Room {
-  proved require are_blocks(layout, ids) and trial_gaps.size == layout.memories.size
-  claim never panics
-  claim every id in ids { result.knows(layout, id) }
-
-  var largest = List.filled(63, List<Int>())
-  for id in ids {
-    bits = layout.slots[id].needs.alignment_bits
-    if largest[bits].is_empty() { largest[bits] = trial_gaps.map(it => it.largest_fit(bits)) }
-  }
-
-  Room { largest }
-}
-
-internal fn Room.holds(self, needs: Needs, zone: u8) -> Bool {
-  needs.size <= @largest[needs.alignment_bits][zone]
-}
-
 // A gap of this size holds any group that makes room for so many bytes. Only its first and last
 // blocks reach past that room, and it fits as it lies now, at some offset below its largest
 // alignment.
-fn bulk_of(layout: Layout, ids: [u32], needed: u32) -> Int {
-  proved require are_blocks(layout, ids)
+fn bulk_of(survey: Survey, layout: Layout, needed: u32) -> Int {
+  proved require survey.is_of(layout)
   claim never panics
 
   var size: u32 = 0, bits: AlignmentBits = 0
-  for id in ids {
+  for id in survey.ids {
     needs = layout.slots[id].needs
     if not needs.is_movable { continue }
     size = max(size, needs.size)
@@ -62,30 +34,32 @@ fn bulk_of(layout: Layout, ids: [u32], needed: u32) -> Int {
 
 // The cheapest zone that a block could be pushed to, in a group that takes at most `bulk` bytes.
 // The others may fill the zones that it tries first, but not one that has room for them all.
-fn cheapest_destination(layout: Layout, ranking: Ranking, room: Room, id: u32, bulk: Int) -> u8? {
-  proved require room.knows(layout, id) and ranking.is_for(layout.memories)
+fn cheapest_destination(
+  survey: Survey,
+  layout: Layout,
+  ranking: Ranking,
+  needs: Needs,
+  bulk: Int,
+) -> u8? {
+  proved require survey.zone < layout.memories.size and survey.knows(layout, needs)
+  proved require ranking.is_for(layout.memories)
   claim never panics
   claim if result is some(zone) { zone < layout.memories.size }
 
-  Slot { needs, zone: home, .. } = layout.slots[id]
   if not needs.is_movable { return none }
 
-  from = layout.memories[home]
+  home = layout.memories[survey.zone]
   var best: u8? = none, lowest = (true, Int.max_value())
   for zone in ranking.open_order(needs) {
-    if zone == home or not room.holds(needs, zone) { continue }
+    if not survey.is_destination(layout, needs, zone) { continue }
     to = layout.memories[zone]
-    if not to.abilities.has_all(needs.required) { continue }
-    rank = (loses_a_preference(needs, from, to), Int(to.cycles))
+    rank = (loses_a_preference(needs, home, to), Int(to.cycles))
     if rank < lowest { (best, lowest) = (zone, rank) }
-    if bulk <= room.largest[needs.alignment_bits][zone] { break }
+    if bulk <= survey.largest_fit(needs, zone) { break }
   }
 
   best
 }
-
-// The blocks first..end of a zone, counted in order of address.
-internal data Group { first: Size, end: Size }
 
 // A group that might be the best, and the least that it could cost.
 internal data Contender { group: Group, floor: Price }
@@ -100,33 +74,26 @@ internal type Demand {
 }
   claim every count in @units { count >= 0 }
 
-internal fn Demand.new(
-  layout: Layout,
-  trial_gaps: [TrialGaps],
-  zone: u8,
-  ids: [u32],
-  unit: Unit,
-  abilities: Abilities,
-) -> Demand {
-  proved require are_blocks(layout, ids) and zone < layout.memories.size == trial_gaps.size
+internal fn Demand.new(survey: Survey, layout: Layout, unit: Unit, abilities: Abilities) -> Demand {
+  proved require survey.is_of(layout)
   claim never panics
-  claim result.size() == ids.size
+  claim result.size() == survey.ids.size
 
-  var units = List.filled(ids.size + 1, i128(0))
-  home = layout.memories[zone]
+  var units = List.filled(survey.ids.size + 1, i128(0))
+  home = layout.memories[survey.zone]
   if not home.abilities.has_all(abilities) { return Demand { abilities, units, free_units: 0 } }
 
-  for at, id in ids {
+  for at, id in survey.ids {
     needs = layout.slots[id].needs
     is_counted = abilities_to_keep(needs, home).has_all(abilities)
     units[at + 1] = units[at] + if is_counted { unit.least_taken_by(needs) } else { 0 }
   }
 
   var free_units = i128(0)
-  for other, gaps in trial_gaps {
+  for other, gaps in survey.trial_gaps {
     invariant 0 <= free_units <= other * (1 << 90)
 
-    if other != zone and layout.memories[other].abilities.has_all(abilities) {
+    if other != survey.zone and layout.memories[other].abilities.has_all(abilities) {
       free_units += unit.count_free(gaps)
     }
   }
@@ -144,7 +111,6 @@ internal inline fn Demand.raise(self, floor: Price, group: Group) -> Price {
 data Trial { end: Size, price: Price = Price {} }
 
 internal type Floors {
-  internal readonly room: Room,
   // At n, the least that the first n blocks could cost.
   prices: List<Price>,
   for_any: Demand,
@@ -164,47 +130,41 @@ const few_zones = 8
 
 // The floors hold for groups that make room for no more than `most_needed` bytes.
 internal fn Floors.new(
+  survey: Survey,
   layout: Layout,
-  trial_gaps: [TrialGaps],
   ranking: Ranking,
-  zone: u8,
-  ids: [u32],
   most_needed: u32,
 ) -> Floors {
-  proved require ranking.is_for(layout.memories) and zone < layout.memories.size == trial_gaps.size
-  proved require are_blocks(layout, ids)
+  proved require survey.is_of(layout) and ranking.is_for(layout.memories)
   claim never panics
-  claim result.are_for(layout, ids)
+  claim result.size() == survey.ids.size
 
-  room = Room.new(layout, trial_gaps, ids)
-  unit = Unit.suiting(needs_of(layout, ids))
-  bulk = bulk_of(layout, ids, most_needed)
+  unit = Unit.suiting(survey.blocks(layout))
+  bulk = bulk_of(survey, layout, most_needed)
   var prices: List<Price> = [Price {}], known = Map<Needs, u8?>()
-  for at, id in ids {
+  for at, id in survey.ids {
     invariant prices.size == at + 1 and every price in prices { price.is_within(at) }
     invariant every _, it in known { (it else 0) < layout.memories.size }
 
     needs = layout.slots[id].needs
     to = if layout.memories.size <= few_zones {
-      cheapest_destination(layout, ranking, room, id, bulk)
+      cheapest_destination(survey, layout, ranking, needs, bulk)
     } else {
-      known.get_or_insert_by(
-        needs.kind(),
-        () => cheapest_destination(layout, ranking, room, id, bulk),
-      )
+      known.get_or_insert_by(needs.kind(), () => {
+        cheapest_destination(survey, layout, ranking, needs, bulk)
+      })
     }
 
-    least = to.map(it => price_of(needs, layout.memories[zone], layout.memories[it]))
+    least = to.map(it => price_of(needs, layout.memories[survey.zone], layout.memories[it]))
     prices.push(prices[at].plus(least else Price { stuck: 1 }))
   }
 
   Floors {
-    room,
     prices,
-    for_any: Demand.new(layout, trial_gaps, zone, ids, unit, :plain),
-    for_fast: Demand.new(layout, trial_gaps, zone, ids, unit, :fast),
-    for_device: Demand.new(layout, trial_gaps, zone, ids, unit, :device),
-    trials: List.filled_by(ids.size, end => Trial { end }),
+    for_any: Demand.new(survey, layout, unit, :plain),
+    for_fast: Demand.new(survey, layout, unit, :fast),
+    for_device: Demand.new(survey, layout, unit, :device),
+    trials: List.filled_by(survey.ids.size, end => Trial { end }),
   }
 }
 
@@ -257,12 +217,13 @@ internal fn Floors.shortlist(self, groups: [Group], to_beat: Price) -> List<Cont
   kept
 }
 
-internal fn Floors.learn(edit self, tried: Group, price: Price) {
-  proved require tried.first < @size() and price.is_within(@size())
+// Notes how a trial went. That raises the floors of later groups that begin with the same blocks.
+internal fn Floors.learn(edit self, first: Size, plan: Plan) {
+  proved require first < @size() and plan.price.is_within(@size()) and plan.pushes.size <= @size()
   claim never panics
-  claim @size() == (old self).size() and identical(@room, old @room)
+  claim @size() == (old self).size()
 
-  @trials[tried.first] = Trial { end: tried.end, price }
+  @trials[first] = Trial { end: first + plan.pushes.size + plan.price.stuck, price: plan.price }
 }
 
 // What follows is only for proofs, and is never compiled.
@@ -273,21 +234,6 @@ spec fn is_one_more(before: Price, after: Price) -> Bool {
     and -(1 << 66) <= after.cycles - before.cycles <= 1 << 66
 }
 
-internal spec fn are_blocks(layout: Layout, ids: [u32]) -> Bool {
-  every id in ids { id < layout.slots.size and layout.slots[id].needs.size > 0 }
-}
-
-spec fn Room.knows(self, layout: Layout, id: Int) -> Bool {
-  layout.slots.get(id) is some(slot)
-    and @largest.get(slot.needs.alignment_bits)?.size == layout.memories.size
-}
-
-internal spec fn Group.is_within(self, blocks: Int) -> Bool { @first < blocks and @end <= blocks }
-
 internal spec fn Demand.size(self) -> Int { @units.size - 1 }
 
 internal spec fn Floors.size(self) -> Int { @trials.size }
-
-internal spec fn Floors.are_for(self, layout: Layout, ids: [u32]) -> Bool {
-  @size() == ids.size and every id in ids { @room.knows(layout, id) }
-}

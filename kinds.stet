@@ -4,12 +4,12 @@
 // each for one such block. A block can't go further along the row than the blocks ahead of it in
 // the group could have filled. Nor can it stop short of what those of its own kind have surely
 // filled.
-import ./floors { Contender, Demand, Floors, Group, are_blocks, needs_of }
+import ./floors { Contender, Demand, Floors }
 import ./layout { Layout, Needs }
 import ./moving { abilities_to_keep, accesses_with_copy, loses_a_preference }
 import ./placement { Ranking }
 import ./prices { Price, price_of }
-import ./trial_gaps { TrialGaps }
+import ./survey { Group, Survey }
 import ./units { Unit }
 import ./zones { Memory }
 
@@ -21,40 +21,38 @@ internal fn raise_floors(
   take contenders: List<Contender>,
   count: KindCount,
   floors: Floors,
+  survey: Survey,
   layout: Layout,
-  trial_gaps: [TrialGaps],
   ranking: Ranking,
-  zone: u8,
-  ids: [u32],
 ) -> List<Contender> {
-  proved require ranking.is_for(layout.memories) and zone < layout.memories.size == trial_gaps.size
-  proved require are_blocks(layout, ids) and floors.are_for(layout, ids)
-  proved require every it in contenders { it.group.is_within(ids.size) }
+  proved require survey.is_of(layout) and ranking.is_for(layout.memories)
+  proved require floors.size() == survey.ids.size
+  proved require every it in contenders { it.group.is_within(floors.size()) }
   claim never panics
   claim terminates
   claim every it in result {
     any was in old contenders { was.group == it.group }
   }
 
-  blocks = needs_of(layout, ids)
+  blocks = survey.blocks(layout)
   contenders.sort_by_int(it => it.group.first)
-  home = layout.memories[zone]
+  home = layout.memories[survey.zone]
   var sums = contenders.map(it => floors.sum_for(it.group))
   for done, kind in commonest_kinds(blocks, count) {
     invariant every it in contenders {
-      it.group.is_within(ids.size) and any was in old contenders { was.group == it.group }
+      it.group.is_within(floors.size()) and any was in old contenders { was.group == it.group }
     }
 
     unit = Unit { size: kind.size, alignment_bits: kind.alignment_bits }
     kept = abilities_to_keep(kind, home)
     for abilities in [:plain, kept] {
-      demand = Demand.new(layout, trial_gaps, zone, ids, unit, abilities)
+      demand = Demand.new(survey, layout, unit, abilities)
       for edit it in contenders { it.floor = demand.raise(it.floor, it.group) }
       if kept == :plain { break }
     }
 
     members = Members.new(blocks, kind, unit, floors, home)
-    var row = row_for(kind, unit, layout, trial_gaps, ranking, zone)
+    var row = row_for(kind, unit, survey, layout, ranking)
     for at, it in contenders {
       invariant sums.size == contenders.size and every other, sum in sums {
         sum.is_about((2 + 5 * (done + Int(other < at))) * (1 << 48))
@@ -72,13 +70,11 @@ internal fn raise_floors(
 fn commonest_kinds(blocks: [Needs], count: KindCount) -> List<Needs> {
   claim never panics
   claim terminates
-  claim result.size <= count and every kind in result { blocks.any(it => it.size == kind.size) }
+  claim result.size <= count and every kind in result { blocks.any(it => it.kind() == kind) }
 
   var counts = Map<Needs, Int>()
   for at, needs in blocks {
-    invariant every kind, seen in counts {
-      0 <= seen <= at and blocks.any(it => it.size == kind.size)
-    }
+    invariant every kind, seen in counts { 0 <= seen <= at and blocks.any(it => it.kind() == kind) }
 
     if needs.is_movable { counts.increment(needs.kind()) }
   }
@@ -105,26 +101,26 @@ const most_stretches = 8
 fn row_for(
   kind: Needs,
   unit: Unit,
+  survey: Survey,
   layout: Layout,
-  trial_gaps: [TrialGaps],
   ranking: Ranking,
-  zone: u8,
 ) -> List<Stretch> {
-  proved require ranking.is_for(layout.memories) and zone < layout.memories.size == trial_gaps.size
+  proved require survey.is_of(layout) and survey.knows(layout, kind)
+  proved require ranking.is_for(layout.memories)
   claim never panics
   claim terminates
 
   var row = List<Stretch>(), start = i128(0)
-  for at, other in ranking.open_order(kind) {
+  for at, zone in ranking.open_order(kind) {
     invariant 0 <= start <= at * (1 << 90)
     invariant every it in row { it.end <= start }
 
-    memory = layout.memories[other]
-    if other == zone or not memory.abilities.has_all(kind.required) { continue }
-    end = start + unit.count_free(trial_gaps[other])
+    if not survey.is_destination(layout, kind, zone) { continue }
+    end = start + unit.count_free(survey.trial_gaps[zone])
     if end == start { continue }
 
-    is_loss = loses_a_preference(kind, layout.memories[zone], memory)
+    memory = layout.memories[zone]
+    is_loss = loses_a_preference(kind, layout.memories[survey.zone], memory)
     if row.size < most_stretches {
       row.push(Stretch { start, end, is_loss, cycles: memory.cycles })
     } else {

@@ -53,24 +53,15 @@ test "no group costs less than its floor, and the cheapest is chosen" (seed: Int
     needs = Needs { size: u32(1 + rng.below(memory.end - memory.start)) }
     if layout.find(zone, :open_part, needs) is not none { continue }
 
-    var survey = Survey.new(layout, trial_gaps_in(layout), ranking, zone, needs.size)
-    groups = survey.groups_for(layout, needs, memory.end)
-    contenders = groups.map(group => Contender { group, floor: survey.floors.of(group) })
-    raised = raise_floors(
-      contenders,
-      4,
-      survey.floors,
-      layout,
-      survey.trial_gaps,
-      ranking,
-      zone,
-      survey.ids,
-    )
-    best = survey.best_plan(layout, ranking, needs, memory.end, any_usable)
+    var search = Search.new(layout, trial_gaps_in(layout), ranking, zone, needs.size)
+    groups = search.survey.groups_for(layout, needs, memory.end)
+    contenders = groups.map(group => Contender { group, floor: search.floors.of(group) })
+    raised = raise_floors(contenders, 4, search.floors, search.survey, layout, ranking)
+    best = search.best_plan(layout, ranking, needs, memory.end, any_usable)
 
     var usable = List<Plan>()
     for contender in raised {
-      (plan, _) = survey.try_out(layout, ranking, contender.group, Int.max_value())
+      (plan, _) = search.survey.try_out(layout, ranking, contender.group, Int.max_value())
       if plan.price.stuck > 0 { continue }
       expect contender.floor <= plan.price
       usable.push(plan)

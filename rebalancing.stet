@@ -12,7 +12,7 @@ import ./moving {
 import ./placement { Ranking }
 import ./plans { Plan, makes_room, room_is_left }
 import ./prices { Price }
-import ./pushing { Survey }
+import ./pushing { Search }
 import ./trial_gaps { trial_gaps_in }
 
 // A block that's pushed out may gain by another zone, and one that's promoted leaves room behind,
@@ -92,7 +92,7 @@ fn fill_zone(
   candidates = candidates_for(layout, movable, zone)
   most_needed = candidates.map(it => it.size).max() else return []
   limit = layout.memories[zone].reserve_start
-  var moves = List<Move>(), kept: Survey? = none
+  var moves = List<Move>(), kept: Search? = none
   for candidate in candidates {
     invariant if moves.is_empty() { identical(layout, old layout) and region == old region }
     invariant keeps_contents(old layout, old region, layout, region)
@@ -104,10 +104,10 @@ fn fill_zone(
     if layout.find(zone, :open_part, needs) is none {
       // Only a group that loses no preference, and costs less than the block saves, beats this.
       break_even = Price { cycles: saving }
-      var survey =
-        kept.take() else Survey.new(layout, trial_gaps_in(layout), ranking, zone, most_needed)
-      plan = survey.best_plan(layout, ranking, needs, limit, break_even) else {
-        kept = survey
+      var search =
+        kept.take() else Search.new(layout, trial_gaps_in(layout), ranking, zone, most_needed)
+      plan = search.best_plan(layout, ranking, needs, limit, break_even) else {
+        kept = search
         continue
       }
     }

@@ -1,5 +1,5 @@
 // Why a group's leaving makes room. Nothing here is compiled.
-part of pushing
+part of survey
 
 proof fn run_is_a_group(
   group: Group,
@@ -17,7 +17,7 @@ proof fn run_is_a_group(
   claim is_group(group, ids, layout, zone, needs, limit)
 }
 
-proof fn a_group_makes_room(
+internal proof fn a_group_makes_room(
   pushes: [Push],
   group: Group,
   ids: [u32],
