@@ -197,26 +197,6 @@ internal fn Floors.sum_for(self, group: Group) -> Price {
   @prices[group.end].minus(@prices[group.first])
 }
 
-// The groups that might beat a price. The likeliest is first, since it usually rules out the rest.
-internal fn Floors.shortlist(self, groups: [Group], to_beat: Price) -> List<Contender> {
-  proved require every group in groups { group.first < @size() and group.end <= @size() }
-  claim never panics
-  claim every it in result { groups.has(it.group) }
-
-  var kept = List<Contender>(), lowest = to_beat
-  for group in groups {
-    floor = @of(group)
-    if floor >= to_beat { continue }
-    kept.push(Contender { group, floor })
-    if floor < lowest {
-      lowest = floor
-      kept.swap(0, kept.size - 1)
-    }
-  }
-
-  kept
-}
-
 // Notes how a trial went. That raises the floors of later groups that begin with the same blocks.
 internal fn Floors.learn(edit self, first: Size, plan: Plan) {
   proved require first < @size() and plan.price.is_within(@size()) and plan.pushes.size <= @size()

@@ -15,22 +15,22 @@ import ./zones { Memory }
 
 internal type KindCount = Int where 0 <= it <= 512
 
-// Looks at this many of the commonest kinds in a zone.
-// Returns the contenders with the lowest floors first.
+// Looks at this many of the zone's commonest kinds, and leaves the lowest floors first.
 internal fn raise_floors(
-  take contenders: List<Contender>,
+  edit contenders: List<Contender>,
   count: KindCount,
   floors: Floors,
   survey: Survey,
   layout: Layout,
   ranking: Ranking,
-) -> List<Contender> {
+) {
   proved require survey.is_of(layout) and ranking.is_for(layout.memories)
   proved require floors.size() == survey.ids.size
   proved require every it in contenders { it.group.is_within(floors.size()) }
   claim never panics
   claim terminates
-  claim every it in result {
+  claim contenders.size == old contenders.size
+  claim every it in contenders {
     any was in old contenders { was.group == it.group }
   }
 
@@ -64,7 +64,6 @@ internal fn raise_floors(
 
   for at, sum in sums { contenders[at].floor = max(contenders[at].floor, sum) }
   contenders.sort_by(it => it.floor)
-  contenders
 }
 
 fn commonest_kinds(blocks: [Needs], count: KindCount) -> List<Needs> {

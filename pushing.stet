@@ -1,13 +1,12 @@
 // Pushes a group of neighboring blocks out of a zone, to make room there for another.
-import ./floors { Contender, Floors }
-import ./kinds { KindCount, raise_floors }
+import ./floors { Floors }
 import ./layout { Layout, Needs, out_of_slots }
 import ./placement { Ranking }
 import ./plans { Plan, makes_room, makes_usable_room }
 import ./prices { Price, any_usable }
-import ./survey { Survey, a_group_makes_room, gaps_per_step, is_group }
+import ./shortlist { Bar, Shortlist }
+import ./survey { Survey, a_group_makes_room, is_group }
 import ./trial_gaps { TrialGaps, are_trial_gaps_in, trial_gaps_in }
-import ./zones { max_zones }
 
 // A search among one zone's groups. It's good until the layout changes.
 internal type Search { survey: Survey, floors: Floors }
@@ -29,27 +28,6 @@ internal fn Search.new(
   survey = Survey.new(layout, trial_gaps, zone)
   Search { floors: Floors.new(survey, layout, ranking, most_needed), survey }
 }
-
-// Whether a group could have a lower price than the bar, or the same price and a lower address.
-fn Search.could_beat(self, contender: Contender, bar: (Price, Int)) -> Bool {
-  proved require contender.group.is_within(@floors.size())
-
-  (max(contender.floor, @floors.of(contender.group)), contender.group.first) < bar
-}
-
-// About how long it takes to raise the floors by one kind of block.
-fn Search.steps_for_a_kind(self) -> Int {
-  proved require @survey.trial_gaps.size <= max_zones
-  claim never panics
-  claim 0 <= result <= 1 << 48
-
-  @survey.ids.size / 2 + @survey.trial_gaps.sum(it => it.real_gaps().size) / gaps_per_step
-}
-
-// Raising the floors pays only if trials don't soon settle it. So each round makes trials for about
-// as long as this many kinds of block take, and then raises the floors by them. The last has no
-// limit.
-const rounds: List<KindCount?> = [2, 8, 32, 128, 512, none]
 
 // Plans for the cheapest group that makes room before `limit`, or the first of equally cheap ones.
 // Returns none unless its price is less than `to_beat`.
@@ -73,41 +51,27 @@ internal fn Search.best_plan(
       and makes_room(plan.pushes, layout, @survey.zone, needs, limit)
   }
 
-  var contenders = @floors.shortlist(@survey.groups_for(layout, needs, limit), to_beat)
-  var best: Plan? = none, bar = (to_beat, 0)
-  for kinds in rounds {
-    invariant bar <= (to_beat, 0)
-    invariant every it in contenders {
-      is_group(it.group, @survey.ids, layout, @survey.zone, needs, limit)
+  var shortlist =
+    try Shortlist.new(@survey.groups_for(layout, needs, limit), to_beat, @floors, @survey)
+  var best: Plan? = none, bar: Bar = (to_beat, 0)
+  loop {
+    decreases shortlist.size()
+    invariant @is_of(layout, old @survey.zone) and bar <= (to_beat, 0)
+    invariant every it in shortlist.contenders {
+      it.group.is_within(@survey.ids.size)
+        and is_group(it.group, @survey.ids, layout, @survey.zone, needs, limit)
     }
 
-    invariant every it in contenders { it.group.is_within(@survey.ids.size) }
-
-    if contenders.is_empty() { break }
-    var steps_left = kinds.map(count => count * @steps_for_a_kind()) else Int.max_value()
-    for contender in contenders {
-      invariant bar <= (to_beat, 0)
-
-      if steps_left < 0 { break }
-      if not @could_beat(contender, bar) { continue }
-      group = contender.group
-      (plan, steps) = @survey.try_out(layout, ranking, group, bar.0.losses)
-      @floors.learn(group.first, plan)
-      steps_left -= steps
-      if (plan.price, group.first) >= bar { continue }
+    group = shortlist.next(bar, @floors, @survey, layout, ranking) else return best
+    (plan, gaps_changed) = @survey.try_out(layout, ranking, group, bar.0.losses)
+    shortlist.spend(plan, gaps_changed)
+    @floors.learn(group.first, plan)
+    if (plan.price, group.first) < bar {
       proof a_group_makes_room(plan.pushes, group, @survey.ids, layout, @survey.zone, needs, limit)
       bar = (plan.price, group.first)
       best = plan
     }
-
-    if steps_left >= 0 { break }
-    contenders.retain(it => @could_beat(it, bar))
-    if kinds is some(count) and not contenders.is_empty() {
-      contenders = raise_floors(contenders, count, @floors, @survey, layout, ranking)
-    }
   }
-
-  best
 }
 
 // Plans for the best group, of any zone, that makes room for a block which has none.

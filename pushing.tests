@@ -1,6 +1,8 @@
 // A floor that's too high would hide the best group, so these compare the floors with real trials.
 import random
 import ./abilities { Abilities }
+import ./floors { Contender }
+import ./kinds { raise_floors }
 import ./layout { Block }
 import ./zones { Zone, check_zones }
 
@@ -55,8 +57,8 @@ test "no group costs less than its floor, and the cheapest is chosen" (seed: Int
 
     var search = Search.new(layout, trial_gaps_in(layout), ranking, zone, needs.size)
     groups = search.survey.groups_for(layout, needs, memory.end)
-    contenders = groups.map(group => Contender { group, floor: search.floors.of(group) })
-    raised = raise_floors(contenders, 4, search.floors, search.survey, layout, ranking)
+    var raised = groups.map(group => Contender { group, floor: search.floors.of(group) })
+    raise_floors(edit raised, 4, search.floors, search.survey, layout, ranking)
     best = search.best_plan(layout, ranking, needs, memory.end, any_usable)
 
     var usable = List<Plan>()

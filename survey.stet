@@ -28,9 +28,6 @@ internal type Survey {
 // The blocks first..end of a survey's zone.
 internal data Group { first: Size, end: Size }
 
-// Looking at this many gaps takes about as long as placing a block.
-internal const gaps_per_step = 4
-
 internal fn Survey.new(layout: Layout, take trial_gaps: List<TrialGaps>, zone: u8) -> Survey {
   proved require zone < layout.memories.size and are_trial_gaps_in(trial_gaps, layout)
   claim never panics
@@ -159,20 +156,19 @@ inline fn Survey.place(edit self, layout: Layout, ranking: Ranking, at: Size) ->
 }
 
 // Works out where a group's blocks would go, up to the first that's stuck or is a loss too many.
-// Also returns about how long that took, where placing a block is one step.
+// Also returns how many gaps that used or passed, which shows how long it took.
 internal fn Survey.try_out(
   edit self,
   layout: Layout,
   ranking: Ranking,
   group: Group,
   most_losses: Int,
-) -> (Plan, Int) {
+) -> (Plan, Size) {
   proved require @is_of(layout) and ranking.is_for(layout.memories)
   proved require group.is_within(@ids.size)
   claim never panics except [out_of_slots]
   claim terminates
   claim @is_of(layout) and @zone == old @zone and @ids == old @ids
-  claim result.1 >= 0
   claim result.0.price.is_within(@ids.size) and result.0.pushes.size <= @ids.size
   claim result.0.is_priced(layout) and can_be_made(result.0.pushes, layout, @zone)
   claim if result.0.price.stuck == 0 and result.0.price.losses <= most_losses {
@@ -203,9 +199,9 @@ internal fn Survey.try_out(
     if plan.price.losses > most_losses { break }
   }
 
-  steps = 1 + plan.pushes.size + @trial_gaps.sum(it => it.gaps_changed()) / gaps_per_step
+  gaps_changed = @trial_gaps.sum(it => it.gaps_changed())
   for edit gaps in @trial_gaps { gaps.restore() }
-  (plan, steps)
+  (plan, gaps_changed)
 }
 
 // What follows is only for proofs, and is never compiled.
