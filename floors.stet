@@ -7,9 +7,9 @@ import ./layout { AlignmentBits, Layout, Needs }
 import ./moving { abilities_to_keep, loses_a_preference }
 import ./placement { Ranking }
 import ./plans { Plan }
-import ./prices { Price, price_of }
+import ./prices { Price, most_cycles_per_push, price_of }
 import ./survey { Group, Survey }
-import ./units { Unit }
+import ./units { Unit, most_units_in_zone }
 
 // No group is cheaper than this if one of its blocks is stuck or loses a preference.
 const any_loss = Price { losses: 1, cycles: i128.min_value() }
@@ -61,7 +61,7 @@ fn cheapest_destination(
   best
 }
 
-// A group that might be the best, and the least that it could cost.
+// A group that might be the best, and its floor. That starts as `Floors.of`, and may be raised.
 internal data Contender { group: Group, floor: Price }
 
 // How the blocks that would keep some abilities compare with the room that has them.
@@ -91,7 +91,7 @@ internal fn Demand.new(survey: Survey, layout: Layout, unit: Unit, abilities: Ab
 
   var free_units = i128(0)
   for other, gaps in survey.trial_gaps {
-    invariant 0 <= free_units <= other * (1 << 90)
+    invariant 0 <= free_units <= other * most_units_in_zone
 
     if other != survey.zone and layout.memories[other].abilities.has_all(abilities) {
       free_units += unit.count_free(gaps)
@@ -110,6 +110,7 @@ internal inline fn Demand.raise(self, floor: Price, group: Group) -> Price {
 // What the blocks before `end` were found to cost. Any after them move later, so can't change that.
 data Trial { end: Size, price: Price = Price {} }
 
+// What it takes to work out the floor of any of a zone's groups.
 internal type Floors {
   // At n, the least that the first n blocks could cost.
   prices: List<Price>,
@@ -192,7 +193,7 @@ internal fn Floors.of_block(self, at: Size) -> Price {
 internal fn Floors.sum_for(self, group: Group) -> Price {
   proved require group.is_within(@size())
   claim never panics
-  claim result.is_about(2 * @size())
+  claim result.is_difference_within(2 * @size())  // It's one running total less another.
 
   @prices[group.end].minus(@prices[group.first])
 }
@@ -211,7 +212,7 @@ internal fn Floors.learn(edit self, first: Size, plan: Plan) {
 spec fn is_one_more(before: Price, after: Price) -> Bool {
   0 <= after.stuck - before.stuck <= 1
     and 0 <= after.losses - before.losses <= 1
-    and -(1 << 66) <= after.cycles - before.cycles <= 1 << 66
+    and -most_cycles_per_push <= after.cycles - before.cycles <= most_cycles_per_push
 }
 
 internal spec fn Demand.size(self) -> Int { @units.size - 1 }

@@ -1,18 +1,22 @@
-// Raises the floors of long groups, by working out where the blocks of one kind could go.
+// Raises the floors of long groups, by working out where the blocks of one kind could go. This only
+// saves time.
 //
-// Such blocks try the same zones in the same order, so think of the room there as a row of units,
-// each for one such block. A block can't go further along the row than the blocks ahead of it in
-// the group could have filled. Nor can it stop short of what those of its own kind have surely
-// filled.
+// The blocks of that kind are its members. They try the same zones in the same order, so think of
+// the room there as a row of units, each for one member. A member can't go further along the row
+// than the blocks ahead of it in the group could have filled. Nor can it stop short of what the
+// members ahead of it have surely filled.
 import ./floors { Contender, Demand, Floors }
 import ./layout { Layout, Needs }
-import ./moving { abilities_to_keep, accesses_with_copy, loses_a_preference }
+import ./moving {
+  abilities_to_keep, accesses_with_copy, loses_a_preference, most_accesses_with_copy,
+}
 import ./placement { Ranking }
 import ./prices { Price, price_of }
 import ./survey { Group, Survey }
-import ./units { Unit }
+import ./units { Unit, most_units_in_zone }
 import ./zones { Memory }
 
+// Without a limit, the rises of all the kinds might overflow a price.
 internal type KindCount = Int where 0 <= it <= 512
 
 // Looks at this many of the zone's commonest kinds, and leaves the lowest floors first.
@@ -54,14 +58,16 @@ internal fn raise_floors(
     members = Members.new(blocks, kind, unit, floors, home)
     var row = row_for(kind, unit, survey, layout, ranking)
     for at, it in contenders {
+      // Each began as a difference of two prices, and has had one rise for each kind.
       invariant sums.size == contenders.size and every other, sum in sums {
-        sum.is_about((2 + 5 * (done + Int(other < at))) * (1 << 48))
+        sum.is_difference_within(2 * longest_list + (done + Int(other < at)) * largest_rise)
       }
 
       sums[at] = sums[at].plus(members.rise_for(it.group, edit row))
     }
   }
 
+  // Both are floors, found in different ways, so the higher one is too.
   for at, sum in sums { contenders[at].floor = max(contenders[at].floor, sum) }
   contenders.sort_by(it => it.floor)
 }
@@ -81,6 +87,7 @@ fn commonest_kinds(blocks: [Needs], count: KindCount) -> List<Needs> {
   counts.entry_list().sorted_by(it => -it.value).first_items(count).map(it => it.key)
 }
 
+// This is enough for a row, which has the units of at most 256 zones.
 type UnitCount = i128 where 0 <= it <= 1 << 100
 
 // One zone's stretch of the row.
@@ -111,7 +118,7 @@ fn row_for(
 
   var row = List<Stretch>(), start = i128(0)
   for at, zone in ranking.open_order(kind) {
-    invariant 0 <= start <= at * (1 << 90)
+    invariant 0 <= start <= at * most_units_in_zone
     invariant every it in row { it.end <= start }
 
     if not survey.is_destination(layout, kind, zone) { continue }
@@ -138,39 +145,52 @@ fn row_for(
   row.sorted_by(stretch => stretch.cycles)
 }
 
-// How many members come before a block, and the most units that all the blocks before it take.
-data Before { members: Size = 0, units: UnitCount = 0 }
+// Running totals for the blocks that come before one block.
+data BlockTotals {
+  members: Size = 0,
+  // The most units that they could take.
+  units: UnitCount = 0,
+}
 
-// The same units for a member, and two totals for the members before it. The rise is what they'd
-// cost beyond their floors, if they went to a zone just like their own.
-data Sums { units: UnitCount = 0, accesses: i128 = 0, rise: Price = Price {} }
+// Running totals for what comes before one member.
+data MemberTotals {
+  // The most units that the blocks could take, whatever their kinds.
+  units: UnitCount = 0,
+  // The members' accesses, counting their copies.
+  accesses: i128 = 0,
+  // What the members would cost beyond their floors, if they went to a zone just like their own.
+  rise: Price = Price {},
+}
 
-// A zone's blocks of one kind, in order of address. Both lists have an extra item at the end.
+// A zone's blocks of one kind. Both lists are in order of address, with an extra item at the end.
 type Members {
-  before: List<Before>,
-  sums: List<Sums>,
+  before_block: List<BlockTotals>,
+  before_member: List<MemberTotals>,
   // The most accesses that any one has, counting its copy.
   most_accesses: Int,
   home_cycles: u32,
 }
-  claim every it in @before { it.members < @sums.size }
-  claim 0 <= @most_accesses <= 1 << 33
-  claim every at, it in @sums { it.is_within(at) }
-  claim every j, later in @sums {
-    every i in 0..j { @sums[i].accesses <= later.accesses }
+  claim every it in @before_block { it.members < @before_member.size }
+  claim 0 <= @most_accesses <= most_accesses_with_copy
+  claim every at, it in @before_member { it.is_within(at) }
+  claim every j, later in @before_member {
+    every i in 0..j { @before_member[i].accesses <= later.accesses }
   }
 
 fn Members.new(blocks: [Needs], kind: Needs, unit: Unit, floors: Floors, home: Memory) -> Members {
   proved require floors.size() == blocks.size
   claim never panics
-  claim result.before.size == blocks.size + 1
+  claim result.before_block.size == blocks.size + 1
 
-  var before: List<Before> = [Before {}], sums = List<Sums>(), total = Sums {}, most_accesses = 0
+  var before_block: List<BlockTotals> = [BlockTotals {}]
+  var before_member = List<MemberTotals>()
+  var total = MemberTotals {}
+  var most_accesses = 0
   for at, needs in blocks {
-    invariant total.is_within(sums.size) and 0 <= most_accesses <= 1 << 33
+    invariant total.is_within(before_member.size) and 0 <= most_accesses <= most_accesses_with_copy
 
     if needs.kind() == kind {
-      sums.push(total)
+      before_member.push(total)
       accesses = accesses_with_copy(needs)
       most_accesses = max(most_accesses, accesses)
       total.accesses += accesses
@@ -178,72 +198,86 @@ fn Members.new(blocks: [Needs], kind: Needs, unit: Unit, floors: Floors, home: M
     }
 
     total.units += unit.most_taken_by(needs)
-    before.push(Before { members: sums.size, units: total.units })
+    before_block.push(BlockTotals { members: before_member.size, units: total.units })
   }
 
-  sums.push(total)
-  Members { before, sums, most_accesses, home_cycles: home.cycles }
+  before_member.push(total)
+  Members { before_block, before_member, most_accesses, home_cycles: home.cycles }
 }
 
 // The least that a group's members could cost beyond their own floors.
 fn Members.rise_for(self, group: Group, edit row: [Stretch]) -> Price {
-  proved require group.is_within(@before.size - 1)
+  proved require group.is_within(@before_block.size - 1)
   claim never panics
   claim terminates
-  claim result.is_about(5 << 48)
+  claim result.is_difference_within(largest_rise)
 
-  (first, end) = (@before[group.first].members, @before[group.end].members)
+  (first, end) = (@before_block[group.first].members, @before_block[group.end].members)
   if first >= end { return Price {} }
 
   var losses = end - first
   for edit stretch in row {
-    units_to_reach = @before[group.first].units + stretch.start
+    units_to_reach = @before_block[group.first].units + stretch.start
     stretch.first = max(stretch.first, first)
-    while stretch.first < end and @sums[stretch.first].units < units_to_reach { stretch.first += 1 }
-    if not stretch.is_loss {
-      losses -= min(losses, @share_of(stretch, first, end).members)
+    while stretch.first < end and @before_member[stretch.first].units < units_to_reach {
+      stretch.first += 1
     }
+
+    if not stretch.is_loss { losses -= min(losses, @most_in(stretch, first, end).members) }
   }
 
   // At best, each zone gets all the accesses that it could, from the cheapest on.
-  all_accesses = @sums[end].accesses - @sums[first].accesses
+  all_accesses = @before_member[end].accesses - @before_member[first].accesses
   var given = i128(0), cycles = i128(0)
   for stretch in row {
-    invariant 0 <= given <= all_accesses and -given * (1 << 32) <= cycles <= given * (1 << 32)
+    invariant 0 <= given <= all_accesses and -given * cycles_limit <= cycles <= given * cycles_limit
 
     if stretch.is_loss and losses == 0 { continue }
-    accesses = min(all_accesses - given, @share_of(stretch, first, end).accesses)
+    accesses = min(all_accesses - given, @most_in(stretch, first, end).accesses)
     cycles += cycles_for(accesses, Int(stretch.cycles) - @home_cycles)
     given += accesses
   }
 
-  max(@sums[end].rise.minus(@sums[first].rise).plus(Price { losses, cycles }), Price {})
+  rise_at_home = @before_member[end].rise.minus(@before_member[first].rise)
+  max(rise_at_home.plus(Price { losses, cycles }), Price {})
 }
 
 fn cycles_for(accesses: i128, each_access: Int) -> i128 {
-  proved require 0 <= accesses <= 1 << 81 and -(1 << 32) <= each_access <= 1 << 32
+  proved require 0 <= accesses <= i128(longest_list) * most_accesses_with_copy
+    and -cycles_limit <= each_access <= cycles_limit
   claim never panics
-  claim -accesses * (1 << 32) <= result <= accesses * (1 << 32)
+  claim -accesses * cycles_limit <= result <= accesses * cycles_limit
 
   accesses * each_access
 }
 
-data Share { members: Size = 0, accesses: i128 = 0 } where accesses >= 0
+// The most members of a group that could go in one stretch, and the most accesses among them.
+data MostInStretch { members: Size = 0, accesses: i128 = 0 } where accesses >= 0
 
-// The most of the members first..end that could go in a stretch, and the most accesses among them.
-inline fn Members.share_of(self, stretch: Stretch, first: Size, end: Size) -> Share {
-  proved require end < @sums.size
+// The group's members are first..end.
+inline fn Members.most_in(self, stretch: Stretch, first: Size, end: Size) -> MostInStretch {
+  proved require end < @before_member.size
   claim never panics
 
   stop = Int(min(end, first + stretch.end))
-  if stop <= stretch.first { return Share {} }
+  if stop <= stretch.first { return MostInStretch {} }
   members = Int(min(stop - stretch.first, stretch.end - stretch.start))
-  accesses = @sums[stop].accesses - @sums[stretch.first].accesses
-  Share { members, accesses: min(accesses, i128(members) * @most_accesses) }
+  accesses = @before_member[stop].accesses - @before_member[stretch.first].accesses
+  MostInStretch { members, accesses: min(accesses, i128(members) * @most_accesses) }
 }
 
 // What follows is only for proofs, and is never compiled.
 
-spec fn Sums.is_within(self, members: Int) -> Bool {
-  0 <= @accesses <= members * (1 << 33) and @rise.is_about(2 * members)
+// No list in Stet is longer, so no zone has more blocks.
+const longest_list = 1 << 48
+
+// A zone's cycles fit in a u32.
+const cycles_limit = 1 << 32
+
+// A rise is at most the price of so many blocks. It's made of two running totals, which each count
+// two prices for a member, and of one more price for each member.
+const largest_rise = 5 * longest_list
+
+spec fn MemberTotals.is_within(self, members: Int) -> Bool {
+  0 <= @accesses <= members * most_accesses_with_copy and @rise.is_difference_within(2 * members)
 }

@@ -26,9 +26,12 @@ internal fn cycles_saved(needs: Needs, from: Memory, to: Memory) -> i128 {
   gain - copying
 }
 
+// A block's accesses fit in a u32, and so do those of its copy.
+internal const most_accesses_with_copy = 1 << 33
+
 // What a move gives its new zone to do, so that each cycle more there saves this many less.
 internal fn accesses_with_copy(needs: Needs) -> Int {
-  claim 0 <= result <= 1 << 33
+  claim 0 <= result <= most_accesses_with_copy
 
   Int(needs.accesses) + needs.size.ceil_div(word_size)
 }

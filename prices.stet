@@ -43,16 +43,18 @@ internal inline fn price_of(needs: Needs, from: Memory, to: Memory) -> Price {
 
 // What follows is only for proofs, and is never compiled.
 
+// What one block's push can cost or save, rounded up. That's fewer than 2^33 accesses, counting its
+// copy, at fewer than 2^33 cycles in its two zones together.
+internal const most_cycles_per_push: i128 = 1 << 66
+
 // Whether so many blocks could have this price. That's why no sum of prices overflows.
 internal spec fn Price.is_within(self, blocks: Int) -> Bool {
-  0 <= @stuck <= blocks
-    and 0 <= @losses <= blocks
-    and -blocks * (1 << 66) <= @cycles <= blocks * (1 << 66)
+  @stuck >= 0 and @losses >= 0 and @is_difference_within(blocks)
 }
 
-// The same for a difference between prices, which may be negative.
-internal spec fn Price.is_about(self, blocks: Int) -> Bool {
+// The same for a difference between prices, any of whose fields may be negative.
+internal spec fn Price.is_difference_within(self, blocks: Int) -> Bool {
   -blocks <= @stuck <= blocks
     and -blocks <= @losses <= blocks
-    and -blocks * (1 << 66) <= @cycles <= blocks * (1 << 66)
+    and -blocks * most_cycles_per_push <= @cycles <= blocks * most_cycles_per_push
 }

@@ -1,4 +1,21 @@
 // Pushes a group of neighboring blocks out of a zone, to make room there for another.
+//
+// The rule is short: try every group, and take the one with the lowest price. These modules decide
+// the answer:
+//
+//   survey.stet      lists a zone's groups, and gives one a trial, which yields a plan.
+//   trial_gaps.stet  is the copy of a zone's gaps in which a trial places blocks.
+//   prices.stet      says what a push costs, and so which plan is better.
+//   plans.stet       carries out the plan that's chosen. Nothing else here changes the heap.
+//
+// Trying every group would take too long, so the rest find each group's floor, which is the least
+// that it could cost, and skip those that can't win. They only save time, and no answer depends on
+// them so long as no floor is too high. That isn't proved, but pushing.tests checks it.
+//
+//   shortlist.stet   says which group to try next, and when it pays to raise the floors.
+//   floors.stet      gives each group a first floor, in constant time.
+//   kinds.stet       raises the floors, at some cost, by following one kind of block at a time.
+//   units.stet       measures room for those two.
 import ./floors { Floors }
 import ./layout { Layout, Needs, out_of_slots }
 import ./placement { Ranking }
@@ -63,6 +80,8 @@ internal fn Search.best_plan(
     }
 
     group = shortlist.next(bar, @floors, @survey, layout, ranking) else return best
+
+    // A trial that stops early is stuck or has more losses than the bar, so it can't be chosen.
     (plan, gaps_changed) = @survey.try_out(layout, ranking, group, bar.0.losses)
     shortlist.spend(plan, gaps_changed)
     @floors.learn(group.first, plan)

@@ -1,10 +1,15 @@
-// A measure of room that allows for padding, and for gaps that are too small.
+// A measure of room that allows for padding, and for gaps that are too small. The floors use it,
+// so it only saves time.
 import ./layout { AlignmentBits, Needs, aligned }
 import ./trial_gaps { TrialGaps }
 
 // Room for a block of this size and alignment. Whatever unit is chosen, some blocks can't all leave
 // if they take more units than the gaps hold. But only one that suits the blocks says much.
 internal data Unit { size: u32, alignment_bits: AlignmentBits } where size > 0
+
+// Far more units than a zone holds. It only has to show that no sum of them overflows an i128, and
+// it's easy to prove from the most gaps and the most units in each.
+internal const most_units_in_zone: i128 = 1 << 90
 
 // The smallest block at the commonest alignment. A few odd blocks don't change what that counts.
 internal fn Unit.suiting(blocks: [Needs]) -> Unit {
@@ -33,7 +38,7 @@ fn Unit.count_in(self, bytes: Int) -> Int {
 // How many units a zone's open part holds.
 internal fn Unit.count_free(self, gaps: TrialGaps) -> i128 {
   claim never panics
-  claim 0 <= result <= 1 << 90
+  claim 0 <= result <= most_units_in_zone
 
   gaps.real_gaps().sum(gap => i128(@count_in(gap.fit(@alignment_bits))))
 }
@@ -50,7 +55,7 @@ internal fn Unit.least_taken_by(self, needs: Needs) -> Int {
 // alignment, which may be past the unit's.
 internal fn Unit.most_taken_by(self, needs: Needs) -> Int {
   claim never panics
-  claim 0 <= result <= 1 << 33
+  claim 0 <= result <= 1 << 33  // Neither its size nor its padding spoils more than 2^32.
 
   stride = aligned(@size, @alignment_bits)
   skipped = max(min(1 << needs.alignment_bits, stride) - (1 << @alignment_bits), 0)
