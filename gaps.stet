@@ -2,8 +2,16 @@
 //
 // It keeps lists of gaps of about the same size, and a bitmap of the lists that aren't empty, as
 // TLSF does. Unlike TLSF, it looks through the lists before it gives up, so it never misses a gap.
+//
+// trial_gaps.stet has to find the very same gaps in an open part, with lists of its own that are
+// quicker to undo. The two share bins.stet, but these have to be kept in step by hand, which
+// trial_gaps.tests checks:
+// - `Gaps.add` keeps a gap that reaches the reserve as the border, and puts any other at the front
+//   of its bin.
+// - `Gaps.find` tries the first gap of each bin, then the border, and then the rest of each bin.
 part proofs/gaps
 
+import ./bins { FilledBins, bin_count, bin_of, bins_are_in_order }
 import ./zones { Memory }
 
 // Ends a list.
@@ -13,22 +21,14 @@ internal const no_slot: u32 = 0xffff_ffff
 // one table of links.
 internal data Link { previous: u32 = no_slot, next: u32 = no_slot }
 
-// Sizes below 16 have a bin each. From there on, there are eight bins for each power of two.
-internal fn bin_of(size: u32) -> Int {
-  claim 0 <= result < 240
-
-  shift = (size | 8).bit_width() - 4
-  shift * 8 + Int(size >> shift)
-}
-
 type Bins {
   heads: List<u32>,
-  filled: [u64; 4] = [0; 4],
+  filled: FilledBins = FilledBins.none_yet(),
   listed: ProofOnly<Listed> = proof_only(Listed { gaps: SpecMap(), turns: 0 }),
 }
-  claim @heads.size <= 240 and @listed.turns >= 0
+  claim @heads.size <= bin_count and @listed.turns >= 0
   claim every bin, head in @heads { head == no_slot or @bin_with(head) == bin }
-  claim every bin in 0..256 { is_set(@filled, bin) == @is_filled(bin) }
+  claim every bin in 0..256 { @filled.has(bin) == @is_filled(bin) }
 
 fn Bins.new(largest_gap: u32) -> Bins {
   claim result.heads.size == bin_of(largest_gap) + 1
@@ -55,7 +55,7 @@ inline fn Bins.add(edit self, edit links: [Link], slot: u32, size: u32) {
   next = replace(edit @heads[bin], slot)
   links[slot] = Link { next }
   if next != no_slot { links[next].previous = slot }
-  @filled[bin >> 6] |= u64(1) << (bin & 63)
+  @filled.set(bin, true)
 }
 
 inline fn Bins.remove(edit self, edit links: [Link], slot: u32, size: u32) {
@@ -79,39 +79,34 @@ inline fn Bins.remove(edit self, edit links: [Link], slot: u32, size: u32) {
 
   bin = bin_of(size)
   @heads[bin] = next
-  if next == no_slot { @filled[bin >> 6] &= ~(u64(1) << (bin & 63)) }
+  if next == no_slot { @filled.set(bin, false) }
 }
 
-// Returns the first bin from this one on that holds a gap.
-inline fn Bins.filled_from(self, bin: Int) -> Int? {
-  proved require 0 <= bin <= 240
-  claim if result is some(found) { bin <= found and @is_filled(found) }
-  claim every skipped in bin..(result else 256) { not @is_filled(skipped) }
-
-  first_bit_from(@filled, bin)
-}
-
-// Returns the first bit that's set in a bitmap of bins, from this one on.
-internal inline fn first_bit_from(words: [u64; 4], from: Int) -> Int? {
-  proved require 0 <= from < 256
-  claim if result is some(found) { from <= found < 256 and is_set(words, found) }
-  claim every skipped in from..(result else 256) { not is_set(words, skipped) }
-
-  var word = from >> 6
-  var bits = words[word] & (u64.max_value() <<% (from & 63))
-  while bits == 0 {
-    invariant every bit in 0..64 {
-      has_bit(bits, bit) == (word * 64 + bit >= from and is_set(words, word * 64 + bit))
+// Returns a gap behind the first of a bin that `fits` accepts.
+inline fn Bins.find_behind_head(self, links: [Link], bin: Int, fits: fn(u32) -> Bool) -> u32? {
+  proved require @is_linked_by(links) and @is_filled(bin)
+  claim if result is some(slot) { @bin_with(slot) is not none and fits(slot) }
+  claim if result is none {
+    every id: u32 {
+      if @is_behind_head(id, bin) { not fits(id) }
     }
-
-    invariant every skipped in from..word * 64 { not is_set(words, skipped) }
-
-    word += 1
-    if word >= words.size { return none }
-    bits = words[word]
   }
 
-  word * 64 + bits.trailing_zeros()
+  prove @heads[bin] < links.size
+  var slot = links[@heads[bin]].next
+  while slot != no_slot {
+    decreases @turn_of(slot) + 1
+    invariant slot == no_slot or @bin_with(slot) == bin
+    invariant every id: u32 {
+      if @is_behind_head(id, bin) and @turn_of(id) > @turn_of(slot) { not fits(id) }
+    }
+
+    if fits(slot) { return slot }
+    prove slot < links.size
+    slot = links[slot].next
+  }
+
+  none
 }
 
 // Tries the first gap of each bin that's large enough, which almost always settles it.
@@ -123,18 +118,7 @@ inline fn Bins.find_quickly(self, size: u32, fits: fn(u32) -> Bool) -> u32? {
     }
   }
 
-  var bin = try @filled_from(bin_of(size))
-  while not fits(@heads[bin]) {
-    decreases 256 - bin
-    invariant @is_filled(bin)
-    invariant every tried in bin_of(size)..bin {
-      if @is_filled(tried) { not fits(@heads[tried]) }
-    }
-
-    bin = try @filled_from(bin + 1)
-  }
-
-  @heads[bin]
+  @filled.search(size, bin => if fits(@heads[bin]) { @heads[bin] } else { none })
 }
 
 // Tries the gaps that `find_quickly` leaves out.
@@ -142,35 +126,22 @@ fn Bins.find_slowly(self, links: [Link], size: u32, fits: fn(u32) -> Bool) -> u3
   proved require @is_linked_by(links)
   claim if result is some(slot) { @bin_with(slot) is not none and fits(slot) }
   claim if result is none {
-    every id: u32 {
-      if @is_behind_head(id, bin_of(size), 256) { not fits(id) }
-    }
-  }
-
-  var bin = try @filled_from(bin_of(size))
-  loop {
-    decreases 256 - bin
-    invariant @is_filled(bin)
-    invariant every id: u32 {
-      if @is_behind_head(id, bin_of(size), bin) { not fits(id) }
-    }
-
-    prove @heads[bin] < links.size
-    var slot = links[@heads[bin]].next
-    while slot != no_slot {
-      decreases @turn_of(slot) + 1
-      invariant slot == no_slot or @bin_with(slot) == bin
-      invariant every id: u32 {
-        if @is_behind_head(id, bin, bin + 1) and @turn_of(id) > @turn_of(slot) { not fits(id) }
+    every bin in bin_of(size)..@heads.size {
+      every id: u32 {
+        if @is_behind_head(id, bin) { not fits(id) }
       }
+    }
+  }
 
-      if fits(slot) { return slot }
-      prove slot < links.size
-      slot = links[slot].next
+  @filled.search(size, bin => {
+    invariant every tried in bin_of(size)..bin {
+      every id: u32 {
+        if @is_behind_head(id, tried) { not fits(id) }
+      }
     }
 
-    bin = try @filled_from(bin + 1)
-  }
+    @find_behind_head(links, bin, fits)
+  })
 }
 
 // Which part of a zone a search may reach.
@@ -307,10 +278,6 @@ internal fn Gaps.in_open_part(self, links: [Link]) -> List<u32> {
 internal fn Gaps.table_bytes(self) -> Int { 4 * (@open.heads.size + @reserved.heads.size) }
 
 // What follows is only for proofs, and is never compiled.
-
-internal spec fn is_set(words: [u64; 4], bit: Int) -> Bool {
-  0 <= bit < 256 and has_bit(words[bit / 64], bit % 64)
-}
 
 // Where a zone's index keeps a gap.
 internal spec type Place = open(Int) | border | reserved(Int)

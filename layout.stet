@@ -6,10 +6,8 @@
 part proofs/layout
 
 import ./abilities { Abilities }
-import ./gaps {
-  Gaps, Link, Place, Reach, bins_are_in_order, is_searched, gaps_stay_linked, has_room_for_gap,
-  no_slot,
-}
+import ./bins { bins_are_in_order }
+import ./gaps { Gaps, Link, Place, Reach, is_searched, gaps_stay_linked, has_room_for_gap, no_slot }
 import ./zones { Memory, are_apart, max_zones }
 
 // Refers to a block for as long as it's allocated, wherever it's moved. Nothing ties it to one
@@ -503,6 +501,7 @@ fn Layout.grow(edit self) {
 }
 
 // Splits a gap around a block, and gives the block and the gap after it to a vacant slot.
+// `TrialGaps.place` has to list the two gaps in the same order.
 inline fn Layout.carve(edit self, id: u32, spot: Spot, needs: Needs) {
   proved require is_allowed(@memories, spot.zone, spot.start, needs) and @is_spare(id)
   proved require @is_spot_for(spot, needs)

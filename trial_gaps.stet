@@ -2,7 +2,14 @@
 //
 // It gives each block the very place that `Layout.find` would. But it keeps no blocks and its gaps
 // never merge, so a trial is quick, and is undone by restoring just the gaps that it changed.
-import ./gaps { bin_of, bins_are_in_order, first_bit_from, is_set }
+//
+// It shares bins.stet with the heap's index in gaps.stet. These have to be kept in step by hand,
+// which trial_gaps.tests checks:
+// - `Lists.add` lists a gap where `Gaps.add` does.
+// - `TrialGaps.find` tries the gaps in the order that `Gaps.find` does.
+// - `TrialGaps.place` starts a block where `Layout.find` does, and then lists the gap before it and
+//   the gap after it, in the order that `Layout.carve` does.
+import ./bins { FilledBins, bin_of, bins_are_in_order }
 import ./layout { AlignmentBits, Layout, Location, Needs, Spot, aligned, out_of_slots }
 import ./misses { Misses }
 import ./zones { Memory }
@@ -15,7 +22,8 @@ internal data Gap {
   end: u32 = 0,
   // The slot that would own it after the trial's moves so far.
   after: u32 = 0,
-  // The gap behind it in its bin. One that's used is emptied, and stays linked.
+  // The gap behind it in its bin. One that's used is emptied, and stays in its list or as the
+  // border.
   next: u32 = no_gap,
   shortcut: Shortcut = Shortcut {},
   is_changed: Bool = false,
@@ -35,24 +43,30 @@ inline fn Gap.next_for(self, needs: Needs) -> u32 {
   if needs.size >= size and needs.alignment_bits >= alignment_bits { to } else { @next }
 }
 
-// Gaps in the bins that the layout's index has, and one more bin for a gap that reaches the
-// reserve.
-type Lists { memory: Memory, gaps: List<Gap>, heads: List<u32>, filled: [u64; 4] = [0; 4] }
+// Gaps, kept as `Gaps` keeps those of an open part.
+type Lists {
+  memory: Memory,
+  gaps: List<Gap>,
+  // The first gap of each bin.
+  heads: List<u32>,
+  filled: FilledBins = FilledBins.none_yet(),
+  // The one gap that may run up to the reserve, which is in no bin.
+  border: u32 = no_gap,
+}
   claim 1 <= @gaps.size <= 1 << 32
-    and @heads.size == bin_of(@memory.reserve_start - @memory.start) + 2
-  claim every head in @heads { head < @gaps.size }
-  claim every bin in @heads.size..256 { not is_set(@filled, bin) }
+    and @heads.size == bin_of(@memory.reserve_start - @memory.start) + 1
+  claim @border < @gaps.size and every head in @heads { head < @gaps.size }
+  claim every bin in @heads.size..256 { not @filled.has(bin) }
   claim every at, gap in @gaps { gap.next < max(at, 1) and gap.shortcut.to < max(at, 1) }
 
 inline fn Lists.set_head(edit self, bin: Int, head: u32) {
   proved require 0 <= bin < @heads.size and head < @gaps.size
 
   @heads[bin] = head
-  others = @filled[bin >> 6] & ~(u64(1) << (bin & 63))
-  @filled[bin >> 6] = others | (u64(head != no_gap) << (bin & 63))
+  @filled.set(bin, head != no_gap)
 }
 
-// Puts the bytes start..end at the front of their bin, unless there are none.
+// Lists the bytes start..end where `Gaps.add` would, unless there are none.
 inline fn Lists.add(edit self, start: u32, end: u32, after: u32) {
   proved require @memory.start <= start and end <= @memory.reserve_start
   claim never panics except [out_of_slots]
@@ -62,9 +76,15 @@ inline fn Lists.add(edit self, start: u32, end: u32, after: u32) {
   }
 
   if start >= end { return }
-  proof bins_are_in_order(end - start, @memory.reserve_start - @memory.start)
-  bin = if end == @memory.reserve_start { @heads.size - 1 } else { bin_of(end - start) }
   at = u32.of(@gaps.size) else out_of_slots()
+  if end == @memory.reserve_start {
+    @gaps.push(Gap { start, end, after })
+    @border = at
+    return
+  }
+
+  proof bins_are_in_order(end - start, @memory.reserve_start - @memory.start)
+  bin = bin_of(end - start)
   @gaps.push(Gap { start, end, after, next: @heads[bin] })
   @set_head(bin, at)
 }
@@ -76,14 +96,6 @@ inline fn Lists.drop_empty_heads(edit self, bin: Int) {
   var head = @heads[bin]
   while head != no_gap and @gaps[head].start == @gaps[head].end { head = @gaps[head].next }
   @set_head(bin, head)
-}
-
-// Returns the first bin from this one on that holds a gap.
-inline fn Lists.filled_from(self, bin: Int) -> Int? {
-  proved require 0 <= bin <= 241
-  claim if result is some(found) { bin <= found < @heads.size }
-
-  first_bit_from(@filled, bin)
 }
 
 internal type TrialGaps {
@@ -115,7 +127,7 @@ fn TrialGaps.new(layout: Layout, zone: u8) -> TrialGaps {
   claim result.is_of(layout, zone)
 
   memory = layout.memories[zone]
-  bins = bin_of(memory.reserve_start - memory.start) + 2
+  bins = bin_of(memory.reserve_start - memory.start) + 1
   var real = Lists { memory, gaps: [Gap {}], heads: List.filled(bins, no_gap) }
   ids = layout.open_gaps(zone)
   for at, id in reverse ids {
@@ -185,7 +197,7 @@ internal inline fn TrialGaps.place(edit self, id: u32, needs: Needs) -> Spot? {
   }
 
   if @misses.rules_out(needs) { return none }
-  (bin, at) = @find_quickly(needs) else @find_slowly(needs) else {
+  Found { bin, at } = @find(needs) else {
     @misses.add(needs)
     return none
   }
@@ -194,7 +206,7 @@ internal inline fn TrialGaps.place(edit self, id: u32, needs: Needs) -> Spot? {
   @note_change(at)
   @left.gaps[at].end = gap.start
   @is_used = true
-  @left.drop_empty_heads(bin)
+  if bin is some(it) { @left.drop_empty_heads(it) }
 
   start = u32(aligned(gap.start, needs.alignment_bits))
   @left.add(gap.start, start, gap.after)
@@ -202,38 +214,34 @@ internal inline fn TrialGaps.place(edit self, id: u32, needs: Needs) -> Spot? {
   Spot { zone: @zone, after: gap.after, start }
 }
 
-// Tries the first gap of each bin that's large enough. Returns the bin and the gap.
-inline fn TrialGaps.find_quickly(self, needs: Needs) -> (Int, u32)? {
-  claim if result is some((bin, at)) { 0 <= bin < @left.heads.size and @holds(at, needs) }
+// A gap, and its bin unless it's the border.
+data Found { bin: Int?, at: u32 }
 
-  var bin = try @left.filled_from(bin_of(needs.size))
-  while not @left.gaps[@left.heads[bin]].holds(needs) {
-    decreases 256 - bin
-
-    bin = try @left.filled_from(bin + 1)
-  }
-
-  (bin, @left.heads[bin])
-}
-
-// Tries all the gaps of those bins.
-inline fn TrialGaps.find_slowly(edit self, needs: Needs) -> (Int, u32)? {
+// Returns the gap that `Gaps.find` would.
+inline fn TrialGaps.find(edit self, needs: Needs) -> Found? {
+  proved require needs.size > 0
   claim @has_gaps_of(old self)
-  claim if result is some((bin, at)) { 0 <= bin < @left.heads.size and @holds(at, needs) }
-
-  var bin = try @left.filled_from(bin_of(needs.size))
-  loop {
-    decreases 256 - bin
-
-    at = @search(@left.heads[bin], needs)
-    if at != no_gap { return (bin, at) }
-    bin = try @left.filled_from(bin + 1)
+  claim if result is some(Found { bin, at }) {
+    0 <= (bin else 0) < @left.heads.size and @holds(at, needs)
   }
+
+  filled = @left.filled
+  at_a_head = filled.search(needs.size, bin => {
+    head = @left.heads[bin]
+    if @left.gaps[head].holds(needs) { Found { bin, at: head } } else { none }
+  })
+
+  if at_a_head is some(found) { return found }
+  if @left.gaps[@left.border].holds(needs) { return Found { bin: none, at: @left.border } }
+  filled.search(needs.size, bin => {
+    at = @find_in_list(@left.heads[bin], needs)
+    if at != no_gap { Found { bin, at } } else { none }
+  })
 }
 
 // Finds the first gap of a list that holds a block. It leaves shortcuts past those that don't, or
 // a group would pass them again with each of its blocks.
-fn TrialGaps.search(edit self, head: u32, needs: Needs) -> u32 {
+fn TrialGaps.find_in_list(edit self, head: u32, needs: Needs) -> u32 {
   proved require head < @left.gaps.size
   claim never panics
   claim terminates
@@ -276,6 +284,7 @@ internal fn TrialGaps.restore(edit self) {
   @left.gaps.truncate(@real.gaps.size)
   @left.heads.copy_from(@real.heads)
   @left.filled = @real.filled
+  @left.border = @real.border
   for at in @changed { @left.gaps[at] = @real.gaps[at] }
   @changed.clear()
   @misses = Misses.new()

@@ -1,3 +1,4 @@
+// gaps.stet and trial_gaps.stet each search lists of their own. This checks that they stay in step.
 import random
 import ./layout { Block }
 import ./zones { Memory }

@@ -16,9 +16,9 @@ spec fn Bins.turn_of(self, id: u32) -> Int { @listed.gaps.get(id)?.turn else -1 
 
 spec fn Bins.is_filled(self, bin: Int) -> Bool { 0 <= bin < @heads.size and @heads[bin] != no_slot }
 
-// Whether a gap is in one of these bins, and isn't its first.
-spec fn Bins.is_behind_head(self, id: u32, from: Int, to: Int) -> Bool {
-  @bin_with(id) is some(bin) and from <= bin < to and @heads.get(bin) != id
+// Whether a gap is in this bin, and isn't its first.
+spec fn Bins.is_behind_head(self, id: u32, bin: Int) -> Bool {
+  @bin_with(id) == bin and @heads.get(bin) != id
 }
 
 // Whether following a bin's links from its head visits just the gaps that are listed in it.
@@ -69,12 +69,6 @@ spec fn Gaps.changes_only(self, slot: u32, links: [Link], before: Gaps, old_link
     and (every id: u32 {
       links.get(id) == old_links.get(id) or @place_of(id) is not none
     })
-}
-
-// A larger gap is never in an earlier bin.
-internal proof fn bins_are_in_order(smaller: u32, larger: u32) {
-  require smaller <= larger
-  claim bin_of(smaller) <= bin_of(larger)
 }
 
 // Bins don't depend on the links of gaps that are listed elsewhere.
