@@ -7,7 +7,8 @@ part proofs/layout
 
 import ./abilities { Abilities }
 import ./bins { bins_are_in_order }
-import ./gaps { Gaps, Link, Place, Reach, is_searched, gaps_stay_linked, has_room_for_gap, no_slot }
+import ./gap_index { GapIndex }
+import ./gaps { Gaps, Link, Place, Reach, is_searched, no_slot }
 import ./zones { Memory, are_apart, max_zones }
 
 // Refers to a block for as long as it's allocated, wherever it's moved. Nothing ties it to one
@@ -66,24 +67,33 @@ internal data Spot { zone: u8, after: u32, start: u32 }
 // How many bytes of a zone are free, on each side of where its reserve starts.
 pub data FreeBytes { open: Int, reserved: Int }
 
+// Counts the bytes that a block takes as its end moves up, or gives back as it moves down. A new
+// block's end moves up from its start, and a freed block's moves back there.
+inline fn FreeBytes.move_block_end(edit self, memory: Memory, from: u32, to: u32) {
+  in_reserve = Int(max(to, memory.reserve_start)) - max(from, memory.reserve_start)
+  @open -= Int(to) - from - in_reserve
+  @reserved -= in_reserve
+}
+
 internal type Layout {
   internal readonly memories: List<Memory>,
   internal readonly free_bytes: List<FreeBytes>,
-  gaps: List<Gaps>,
+  index: GapIndex,
   // Slot n, for each zone n, has no block and owns the gap at the start of that zone.
   internal readonly slots: List<Slot>,
   // Each zone's slots form a ring, in order of address. Vacant slots are chained by `next`.
   neighbors: List<Link>,
-  bin_links: List<Link>,
   first_vacant: u32 = no_slot,
-  // How many slots those three lists have memory for.
+  // How many slots those two lists and the index have memory for.
   capacity: Size,
   // The chain of vacant slots, from its end to `first_vacant`.
   vacant: ProofOnly<List<u32>> = proof_only([]),
 }
   claim 1 <= @memories.size <= min(@slots.size, max_zones) and are_apart(@memories)
-  claim @free_bytes.size == @memories.size and @gaps.size == @memories.size
-  claim @neighbors.size == @slots.size and @bin_links.size == @slots.size and @slots.size <= no_slot
+  claim @free_bytes.size == @memories.size and @index.is_for(@memories)
+  claim @neighbors.size == @slots.size
+    and @index.links.size == @slots.size
+    and @slots.size <= no_slot
   claim every slot in @slots {
     slot.zone < @memories.size and slot.start + slot.needs.size <= slot.gap_end
   }
@@ -120,11 +130,8 @@ internal type Layout {
   }
   claim @first_vacant == (@vacant.last() else no_slot)
   // Each zone's index has just that zone's gaps, each in the right place.
-  claim every zone, gaps in @gaps {
-    gaps.is_for(@memories[zone]) and gaps.is_linked_by(@bin_links)
-  }
-  claim every zone, gaps in @gaps {
-    every id: u32 { gaps.place_of(id) == @place_for(zone, id) }
+  claim every zone in 0..@memories.size {
+    every id: u32 { @index.place_of(zone, id) == @place_for(zone, id) }
   }
   // The free bytes are those that no block has, which are those of the gaps.
   claim every zone, memory in @memories {
@@ -144,30 +151,23 @@ internal type Layout {
 internal fn Layout.new(take memories: List<Memory>) -> Layout {
   proved require are_apart(memories) and 1 <= memories.size <= max_zones
 
-  var gaps = memories.map(memory => Gaps.new(memory))
-  var bin_links = List.filled(memories.size, Link {})
-  for zone, memory in memories {
-    invariant gaps.size == memories.size and bin_links.size == memories.size
-    invariant every at, it in gaps { it.is_for(memories[at]) and it.is_linked_by(bin_links) }
-    invariant every at, it in gaps {
+  slots = List.filled_by(memories.size, zone => Slot {
+    start: memories[zone].start,
+    gap_end: memories[zone].end,
+    zone: u8(zone),
+  })
+
+  var index = GapIndex.new(memories)
+  for zone, slot in slots {
+    invariant index.is_for(memories) and index.links.size == memories.size
+    invariant every at in 0..memories.size {
       every id: u32 {
-        it.place_of(id)
-          == if id == at and at < zone {
-            it.place_for(memories[at].start, memories[at].end)
-          } else {
-            none
-          }
+        index.place_of(at, id)
+          == if id == at and at < zone { index.place_for(slots[at]) } else { none }
       }
     }
 
-    spec (old_gaps, old_links) = (gaps, bin_links)
-    proof has_room_for_gap(gaps[zone], memory, memory.start, memory.end)
-    gaps[zone].add(edit bin_links, u32(zone), memory.start, memory.end)
-    prove every at, it in old_gaps {
-      if at != zone { it.is_linked_by(bin_links) }
-    } by {
-      gaps_stay_linked(it, old_links, bin_links)
-    }
+    index.add(u32(zone), slot)
   }
 
   Layout {
@@ -175,21 +175,16 @@ internal fn Layout.new(take memories: List<Memory>) -> Layout {
       open: memory.reserve_start - memory.start,
       reserved: memory.end - memory.reserve_start,
     }),
-    gaps,
-    slots: List.filled_by(memories.size, zone => Slot {
-      start: memories[zone].start,
-      gap_end: memories[zone].end,
-      zone: u8(zone),
-    }),
+    index,
+    slots,
     neighbors: List.filled_by(memories.size, zone => Link { previous: u32(zone), next: u32(zone) }),
-    bin_links,
     capacity: memories.size,
     memories,
   }
 }
 
 internal fn Layout.table_bytes(self) -> Int {
-  @capacity * bytes_per_slot + @gaps.sum(gaps => bytes_per_zone + gaps.table_bytes())
+  @capacity * bytes_per_slot + @index.zones.sum(gaps => bytes_per_zone + gaps.table_bytes())
 }
 
 // Returns none if the block has been freed.
@@ -238,7 +233,7 @@ internal fn Layout.open_gaps(self, zone: u8) -> List<u32> {
     every i in 0..j { result[i] != result[j] }
   }
 
-  @gaps[zone].in_open_part(@bin_links)
+  @index.zones[zone].in_open_part(@index.links)
 }
 
 // Finds a place in a zone, if there is one. A search of the reserve returns a place that begins in
@@ -275,18 +270,18 @@ internal inline fn Layout.find(self, zone: u8, reach: Reach, needs: Needs) -> Sp
   }
 
   prove every id: u32 {
-    @gaps[zone].place_of(id) is none
+    @index.zones[zone].place_of(id) is none
       or (id < @slots.size and @slots[id].zone == zone and @is_in_use(id))
   }
 
   var bounds = bounds_of(memory, reach)
-  var found = find_gap(@gaps[zone], @bin_links, @slots, reach, needs, bounds)
+  var found = find_gap(@index.zones[zone], @index.links, @slots, reach, needs, bounds)
 
   // This comes last, since a block across the reserve's start shifts those after it, and can leave
   // a reserve that's sized for several without room for them all.
   if found is none and reach == :reserve {
     bounds.start = memory.start
-    found = @gaps[zone].find_at_border(id => @slots[id].has_gap_for(needs, bounds))
+    found = @index.zones[zone].find_at_border(id => @slots[id].has_gap_for(needs, bounds))
   }
 
   after = try found
@@ -309,7 +304,7 @@ internal fn Layout.spot_at(self, zone: u8, start: u32, needs: Needs, likely: u32
   }
 
   proof room_is_in_a_searched_gap(self, zone, :open_part, needs, start)
-  found = find_gap(@gaps[zone], @bin_links, @slots, :open_part, needs, bounds)
+  found = find_gap(@index.zones[zone], @index.links, @slots, :open_part, needs, bounds)
   Spot { zone, after: found else panic("a free place is in a gap"), start }
 }
 
@@ -442,26 +437,10 @@ internal fn Layout.set_size(edit self, id: u32, size: u32) {
     slot == if other == id { Slot { ..was, needs: Needs { ..was.needs, size } } } else { was }
   }
 
-  slot = @slots[id]
-  memory = @memories[slot.zone]
-  end = slot.start + size
+  was = @slots[id]
   @slots[id].needs.size = size
-
-  edit gaps = @gaps[slot.zone]
-  gaps.remove(edit @bin_links, id, slot.end(), slot.gap_end)
-  proof has_room_for_gap(gaps, memory, end, slot.gap_end)
-  gaps.add(edit @bin_links, id, end, slot.gap_end)
-  prove every at, it in old @gaps {
-    if at != slot.zone { it.is_linked_by(@bin_links) }
-  } by {
-    gaps_stay_linked(it, old @bin_links, @bin_links)
-  }
-
-  added = Int(size) - slot.needs.size
-  reserved =
-    bytes_in_reserve(memory, slot.start, end) - bytes_in_reserve(memory, slot.start, slot.end())
-  @free_bytes[slot.zone].open -= added - reserved
-  @free_bytes[slot.zone].reserved -= reserved
+  @index.update(id, was, @slots[id])
+  @free_bytes[was.zone].move_block_end(@memories[was.zone], was.end(), was.start + size)
 }
 
 inline fn Layout.take_vacant_slot(edit self) -> u32 {
@@ -478,11 +457,7 @@ inline fn Layout.take_vacant_slot(edit self) -> u32 {
   if @slots.size == @capacity { @grow() }
   @slots.push(Slot {})
   @neighbors.push(Link {})
-  @bin_links.push(Link {})
-  prove every gaps in @gaps { gaps.is_linked_by(@bin_links) } by {
-    gaps_stay_linked(gaps, old @bin_links, @bin_links)
-  }
-
+  @index.add_slot()
   u32(@slots.size - 1)
 }
 
@@ -496,7 +471,7 @@ fn Layout.grow(edit self) {
   extra = @slots.size / 8 + 8
   @slots.reserve_exact(extra)
   @neighbors.reserve_exact(extra)
-  @bin_links.reserve_exact(extra)
+  @index.reserve_slots(extra)
   @capacity = @slots.size + extra
 }
 
@@ -513,34 +488,20 @@ inline fn Layout.carve(edit self, id: u32, spot: Spot, needs: Needs) {
   if start < before.end() or end > before.gap_end { panic("a spot is inside its gap") }
   if @slots[id].needs.size > 0 { panic("a vacant slot has no block") }
 
+  // Neither slot is on the chain of vacant ones, so that stays as it is.
+  prove every it in @vacant { it != id and it != after }
+
+  slot = Slot { start, gap_end: before.gap_end, generation: @slots[id].generation, zone, needs }
   @slots[after].gap_end = start
-  @slots[id] = Slot {
-    start,
-    gap_end: before.gap_end,
-    generation: @slots[id].generation,
-    zone,
-    needs,
-  }
+  @slots[id] = slot
 
   next = replace(edit @neighbors[after].next, id)
   @neighbors[next].previous = id
   @neighbors[id] = Link { previous: after, next }
 
-  edit gaps = @gaps[zone]
-  gaps.remove(edit @bin_links, after, before.end(), before.gap_end)
-  proof has_room_for_gap(gaps, @memories[zone], before.end(), start)
-  gaps.add(edit @bin_links, after, before.end(), start)
-  proof has_room_for_gap(gaps, @memories[zone], end, before.gap_end)
-  gaps.add(edit @bin_links, id, end, before.gap_end)
-  prove every at, it in old @gaps {
-    if at != zone { it.is_linked_by(@bin_links) }
-  } by {
-    gaps_stay_linked(it, old @bin_links, @bin_links)
-  }
-
-  reserved = bytes_in_reserve(@memories[zone], start, end)
-  @free_bytes[zone].open -= needs.size - reserved
-  @free_bytes[zone].reserved -= reserved
+  @index.update(after, before, Slot { ..before, gap_end: start })
+  @index.add(id, slot)
+  @free_bytes[zone].move_block_end(@memories[zone], start, end)
 }
 
 // Adds a block and its gap to the gap before it, which leaves its slot vacant.
@@ -562,24 +523,9 @@ inline fn Layout.merge(edit self, id: u32) {
   @neighbors[previous].next = next
   @neighbors[next].previous = previous
 
-  edit gaps = @gaps[slot.zone]
-  gaps.remove(edit @bin_links, previous, before.end(), before.gap_end)
-  gaps.remove(edit @bin_links, id, slot.end(), slot.gap_end)
-  proof has_room_for_gap(gaps, @memories[slot.zone], before.end(), slot.gap_end)
-  gaps.add(edit @bin_links, previous, before.end(), slot.gap_end)
-  prove every at, it in old @gaps {
-    if at != slot.zone { it.is_linked_by(@bin_links) }
-  } by {
-    gaps_stay_linked(it, old @bin_links, @bin_links)
-  }
-
-  reserved = bytes_in_reserve(@memories[slot.zone], slot.start, slot.end())
-  @free_bytes[slot.zone].open += slot.needs.size - reserved
-  @free_bytes[slot.zone].reserved += reserved
-}
-
-fn bytes_in_reserve(memory: Memory, start: u32, end: u32) -> Int {
-  Int(max(end, memory.reserve_start)) - max(start, memory.reserve_start)
+  @index.remove(id, slot)
+  @index.update(previous, before, Slot { ..before, gap_end: slot.gap_end })
+  @free_bytes[slot.zone].move_block_end(@memories[slot.zone], slot.end(), slot.start)
 }
 
 // What follows is only for proofs, and is never compiled.

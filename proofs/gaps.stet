@@ -60,7 +60,13 @@ spec fn Bins.is_in_turn(self, links: [Link], a: u32, b: u32) -> Bool {
 }
 
 // Whether every other gap is where it was, and no link has changed but those of this zone's gaps.
-spec fn Gaps.changes_only(self, slot: u32, links: [Link], before: Gaps, old_links: [Link]) -> Bool {
+internal spec fn Gaps.changes_only(
+  self,
+  slot: u32,
+  links: [Link],
+  before: Gaps,
+  old_links: [Link],
+) -> Bool {
   @reserve_start == before.reserve_start
     and @open.heads.size == before.open.heads.size
     and @reserved.heads.size == before.reserved.heads.size

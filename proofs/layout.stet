@@ -40,7 +40,7 @@ spec fn Layout.is_spare(self, id: u32) -> Bool {
 spec fn Layout.place_for(self, zone: Int, id: u32) -> Place? {
   slot = try @slots.get(id)
   if slot.zone != zone { return none }
-  (try @gaps.get(zone)).place_for(slot.start + slot.needs.size, slot.gap_end)
+  @index.place_for(slot)
 }
 
 // Whether a search tries this slot's gap, and finds a place there that's no later than this one.
@@ -54,7 +54,7 @@ spec fn Layout.is_found_in(
 ) -> Bool {
   @slots.get(id) is some(slot)
     and @memories.get(zone) is some(memory)
-    and @gaps.get(zone) is some(gaps)
+    and @index.zones.get(zone) is some(gaps)
     and start + needs.size <= slot.gap_end
     and if start >= bounds_of(memory, reach).start {
       is_searched(gaps.place_of(id), reach, needs.size)
