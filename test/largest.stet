@@ -1,12 +1,9 @@
 // Uses the largest region and the most zones that a heap allows, with many blocks in them.
 import zoneheap { Block, Request, Zone, ZoneHeap }
+import ./support/checks { check, in_time }
 
 const region_size = 0xffff_ffff
 const zone_size = 1 << 24
-
-fn check(is_true: Bool, what: Str) {
-  if not is_true { panic("expected that {what}") }
-}
 
 fn main() {
   // The last zone is fast, and ends at the last address.
@@ -37,10 +34,10 @@ fn main() {
   check(heap.free(heap.allocate(frame)), "the frame is placed")
 
   // Resizing needs a few milliseconds. If it looked through the blocks, it would need many seconds.
-  start = Clock.monotonic()
-  for block in blocks { heap.resize(block, 1) }
-  for block in blocks { heap.resize(block, 200) }
-  check(Clock.monotonic() - start < 1s, "resizing is quick among many blocks")
+  in_time("resizing among many blocks", () => {
+    for block in blocks { heap.resize(block, 1) }
+    for block in blocks { heap.resize(block, 200) }
+  })
 
   for number, block in blocks {
     check(heap.bytes(block)?.le32(196) == u32(number), "a block keeps its contents")

@@ -4,8 +4,7 @@
 // blocks of any other size and alignment are among them.
 import random
 import zoneheap { Abilities, Block, Request, Zone, ZoneHeap }
-
-const time_limit = 1s
+import ./support/checks { in_time }
 
 data Crowd { count: Int, least: Int, most: Int, alignment: Int, percent_preferring: Int }
 
@@ -58,14 +57,6 @@ fn crowded_heap(edit rng: random.Rng, crowd: Crowd, plain_size: Int, spare: Int)
   heap
 }
 
-fn check_time(start: MonotonicTime, what: Str) {
-  time = Clock.monotonic() - start
-  if time > time_limit {
-    Log.line("{what} took {time}")
-    panic("expected that groups which almost work are ruled out in time")
-  }
-}
-
 // Small blocks, which are exchanged, take turns with large ones that need a little too much room.
 fn time_rebalancing(seed: Int) {
   var rng = random.new(seed)
@@ -85,9 +76,7 @@ fn time_rebalancing(seed: Int) {
     _ = heap.allocate(request) catch _ {}
   }
 
-  start = Clock.monotonic()
-  _ = heap.rebalance()
-  check_time(start, "rebalancing heap {seed}")
+  _ = in_time("rebalancing heap {seed}", () => heap.rebalance())
 }
 
 // The request needs a little more room than the other zones have together.
@@ -97,10 +86,7 @@ fn time_making_room(seed: Int) {
   (plain_size, spare) = (crowd.bytes() * (30 + rng.below(20)) / 100, 1 + rng.below(10_000))
   var heap = crowded_heap(edit rng, crowd, plain_size, spare)
   request = Request { size: plain_size + spare + rng.below(400), required: :fast }
-
-  start = Clock.monotonic()
-  _ = heap.make_room(request) catch _ {}
-  check_time(start, "making room in heap {seed}")
+  _ = in_time("making room in heap {seed}", () => heap.make_room(request) catch _ { [] })
 }
 
 fn main() {

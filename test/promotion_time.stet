@@ -2,6 +2,7 @@
 // sorting and copying them would. Their padding leaves gaps there that almost hold the rest.
 import random
 import zoneheap { Request, Zone, ZoneHeap }
+import ./support/checks { check, in_time }
 
 const count = 100_000
 
@@ -29,13 +30,9 @@ fn time_promotion(sizes: [Int], alignments: [Int]) {
     })
   }
 
-  start = Clock.monotonic()
-  moves = heap.promote()
-  time = Clock.monotonic() - start
-  if moves.is_empty() or time > time_limit {
-    Log.line("{moves.size} moves took {time}, for sizes to {sizes.max() else 0} at {alignments}")
-    panic("expected that promotion moves blocks in time")
-  }
+  what = "promoting sizes to {sizes.max() else 0} at {alignments}"
+  moves = in_time(what, () => heap.promote(), time_limit)
+  check(not moves.is_empty(), "{what} moves blocks")
 }
 
 fn main() {

@@ -4,6 +4,7 @@
 import random
 import unix { Process }
 import zoneheap { Block, Move, Request, Zone, ZoneHeap }
+import ./support/checks { check }
 
 const count = 20_000
 const fast_size = 100 * count
@@ -46,11 +47,8 @@ fn push_out(sizes: [Int], blocks: Int, is_exchange: Bool, idle_peak: Int) -> Lis
 
   region_size = fast_size + sizes.sum(size => size + 4) + if is_exchange { busy.size } else { 0 }
   used = peak_bytes() - idle_peak - region_size - heap.bookkeeping_bytes()
-  if moves.size != blocks + Int(is_exchange) or used > 20_000_000 {
-    Log.line("{moves.size} moves took {used} bytes")
-    panic("expected that blocks are pushed out in little memory")
-  }
-
+  check(moves.size == blocks + Int(is_exchange), "{blocks} blocks leave in {moves.size} moves")
+  check(used <= 20_000_000, "{moves.size} moves take at most 20 MB, and not {used} bytes")
   moves
 }
 
@@ -83,10 +81,7 @@ fn compare_many_groups(idle_peak: Int) {
   for at in blocks * 7 / 10..blocks by 6 { _ = heap.free(all[at]) }
   _ = heap.make_room(Request { size: 40_000 })
   used = peak_bytes() - idle_peak - 10 * part - heap.bookkeeping_bytes()
-  if used > 450 * (blocks * 7 / 10) {
-    Log.line("comparing groups took {used} bytes")
-    panic("expected that a few hundred bytes for each block are enough")
-  }
+  check(used <= 450 * (blocks * 7 / 10), "450 bytes a block are enough, and not {used} in all")
 }
 
 fn main() {
@@ -95,13 +90,10 @@ fn main() {
 
   // Each gap that fits is listed behind 20,000 that don't.
   sizes = List.filled(count, 100) + List.filled(count, 96)
-  if push_out(sizes, count, false, idle_peak).any(move => move.saving != -275) {
-    panic("expected that each push costs just its copy")
-  }
-
-  if push_out(sizes, count, true, idle_peak).sum(move => move.saving) != 169_000_000 {
-    panic("expected that the exchange saves 169,000,000 cycles")
-  }
+  are_copies = push_out(sizes, count, false, idle_peak).all(move => move.saving == -275)
+  check(are_copies, "each push costs just its copy")
+  saving = push_out(sizes, count, true, idle_peak).sum(move => move.saving)
+  check(saving == 169_000_000, "the exchange saves 169,000,000 cycles")
 
   compare_many_groups(idle_peak)
 }

@@ -1,9 +1,9 @@
 // Makes room and rebalances in many heaps, and fails if a call takes a second.
 import random
 import zoneheap { Abilities, Block, Request, Zone, ZoneHeap }
+import ./support/checks { check, in_time }
 
 const count = 2000
-const time_limit = 1s
 
 type Mix =
   // The benchmark's sizes.
@@ -40,14 +40,6 @@ fn controller(load: Load, taken: Int) -> ZoneHeap {
   ])
 }
 
-fn check_time(start: MonotonicTime, what: Str) {
-  time = Clock.monotonic() - start
-  if time > time_limit {
-    Log.line("{what} took {time}")
-    panic("expected that blocks are pushed out in time")
-  }
-}
-
 // The first half of the blocks are busy in the first match, the rest in the second, and then any.
 fn time_season(load: Load) {
   var rng = random.new(1), blocks = List<Block>()
@@ -64,16 +56,11 @@ fn time_season(load: Load) {
       _ = heap.set_accesses(block, u32(rng.below(if is_busy { 100_000 } else { 10 })))
     }
 
-    start = Clock.monotonic()
-    _ = heap.rebalance()
-    check_time(start, "rebalancing {load}")
-
+    _ = in_time("rebalancing {load}", () => heap.rebalance())
     for parts in [2, 20, 200] {
       var other = copy heap
       request = Request { size: taken * load.fast_percent / 100 / parts, required: :fast }
-      asked = Clock.monotonic()
-      _ = other.make_room(request) catch _ {}
-      check_time(asked, "making room in {load}")
+      _ = in_time("making room in {load}", () => other.make_room(request) catch _ { [] })
     }
   }
 }
@@ -102,21 +89,14 @@ fn time_near_misses(alignment: Int, preferred: Abilities) {
     _ = heap.allocate(Request { ..small, size: large, accesses: u32(100 * large) })
   }
 
-  start = Clock.monotonic()
-  if heap.rebalance().size != count / 2 { panic("expected that each small block is exchanged") }
-  check_time(start, "rebalancing near misses at an alignment of {alignment}")
-}
-
-fn check(is_true: Bool, what: Str) {
-  if not is_true { panic("expected that {what}") }
+  moves = in_time("rebalancing at an alignment of {alignment}", () => heap.rebalance())
+  check(moves.size == count / 2, "each small block is exchanged")
 }
 
 // Rebalances, and checks the time, the number of moves, their saving and the cost before and after.
 fn check_rebalancing(edit heap: ZoneHeap, count_and_saving: (Int, i128), costs: (i128, i128)) {
   cost = heap.estimated_cost()
-  start = Clock.monotonic()
-  moves = heap.rebalance()
-  check_time(start, "rebalancing by {moves.size} moves")
+  moves = in_time("rebalancing by {count_and_saving.0} moves", () => heap.rebalance())
   check((moves.size, moves.sum(move => move.saving)) == count_and_saving, "it makes the best moves")
   check((cost, heap.estimated_cost()) == costs, "the cost falls by as much as it should")
 }
@@ -152,14 +132,12 @@ fn time_refusing_around_one_byte(is_movable: Bool) {
   for _ in 0..20_000 { _ = heap.allocate(small) }
   _ = heap.allocate(Request { size: 1, required: :fast, is_movable })
 
-  start = Clock.monotonic()
-  _ = heap.make_room(Request { size: 160_200, required: :fast }) catch e {
-    check_time(start, "refusing to make room")
-    check(e.reason == :full(159_999), "the zone is said to be full")
-    return
-  }
+  reason = in_time("refusing to make room", () => {
+    _ = heap.make_room(Request { size: 160_200, required: :fast }) catch e { return e.reason }
+    panic("expected that no group can leave")
+  })
 
-  panic("expected that no group can leave")
+  check(reason == :full(159_999), "the zone is said to be full")
 }
 
 fn hold_a_million_blocks(edit heap: ZoneHeap, size: Int) {
@@ -203,11 +181,11 @@ fn time_any_old_heap(seed: Int) {
   blocks = List.filled_by(count / 2, at => heap.allocate(mix.request(edit rng, 2 * at)))
   for _ in 0..2 {
     for block in blocks { _ = heap.set_accesses(block, u32(rng.below(100_000))) }
-    start = Clock.monotonic()
-    _ = heap.promote()
-    _ = heap.rebalance()
-    _ = heap.make_room(Request { size: size / 2, required: :fast })
-    check_time(start, "moving blocks in old heap {seed}")
+    in_time("moving blocks in old heap {seed}", () => {
+      _ = heap.promote()
+      _ = heap.rebalance()
+      _ = heap.make_room(Request { size: size / 2, required: :fast })
+    })
   }
 }
 

@@ -2,13 +2,9 @@
 // takes a second.
 import random
 import zoneheap { Block, Move, Request, Zone, ZoneHeap }
+import ./support/checks { check, in_time }
 
-const time_limit = 1s
 const plain_zone = 2
-
-fn check(is_true: Bool, what: Str) {
-  if not is_true { panic("expected that {what}") }
-}
 
 // The benchmark's controller, whose fast zone has `part` bytes.
 fn controller(part: Int) -> ZoneHeap {
@@ -21,15 +17,7 @@ fn controller(part: Int) -> ZoneHeap {
 
 // Returns no moves for a refusal.
 fn make_room_in_time(edit heap: ZoneHeap, request: Request, what: Str) -> List<Move> {
-  start = Clock.monotonic()
-  moves = heap.make_room(request) catch _ { [] }
-  time = Clock.monotonic() - start
-  if time > time_limit {
-    Log.line("{what} took {time}")
-    panic("expected that room is made in time")
-  }
-
-  moves
+  in_time("making room in {what}", () => heap.make_room(request) catch _ { [] })
 }
 
 // Any block could gain by the one gap in fast memory, but none of them gets it.
@@ -88,7 +76,7 @@ fn time_any_heap(seed: Int, mix: Mix) {
 
   for request in requests {
     var other = copy heap
-    _ = make_room_in_time(edit other, request, "{request.size} bytes in {mix} heap {seed}")
+    _ = make_room_in_time(edit other, request, "{mix} heap {seed} for {request.size} bytes")
   }
 }
 
@@ -131,7 +119,8 @@ fn time_gaps_that_almost_fit() {
   }
 
   for at in 0..records.size by 2 { _ = heap.free(records[at]) }
-  moves = make_room_in_time(edit heap, Request { size: 200, required: :fast }, "passing gaps")
+  moves =
+    make_room_in_time(edit heap, Request { size: 200, required: :fast }, "gaps that almost fit")
   check(moves.map(move => move.from.start) == [0, 100], "the first of equal groups leaves")
 }
 
