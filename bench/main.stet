@@ -1,16 +1,7 @@
 // Times the heap on a controller's load, on a far larger one, and on its worst case.
 import random
 import zoneheap { Abilities, Block, Request, Zone, ZoneHeap }
-
-// A sixteenth of the region is fast, and three sixteenths can be reached by the camera.
-fn controller(size: Size) -> ZoneHeap {
-  part = size / 16
-  ZoneHeap.new(List.filled(size, u8(0)), [
-    Zone { start: 0, size: part, abilities: :fast, cycles: 1, reserve: part / 4 },
-    Zone { start: part, size: 3 * part, abilities: :device, cycles: 4, reserve: part },
-    Zone { start: 4 * part, size: 12 * part, cycles: 10 },
-  ])
-}
+import ./controller { controller }
 
 fn any_request(edit rng: random.Rng) -> Request {
   kind = rng.below(64)

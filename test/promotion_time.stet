@@ -1,7 +1,8 @@
 // Promotes many more blocks than fit in the cheaper zones, and fails if that takes far longer than
 // sorting and copying them would. Their padding leaves gaps there that almost hold the rest.
 import random
-import zoneheap { Request, Zone, ZoneHeap }
+import zoneheap { Request }
+import /bench/controller { controller }
 import ./support/checks { check, in_time }
 
 const count = 100_000
@@ -9,18 +10,9 @@ const count = 100_000
 // Promotion needs about 0.1 s. One that tries every gap for each block needs up to a minute.
 const time_limit = 3s
 
-fn controller() -> ZoneHeap {
-  part = count * 16
-  ZoneHeap.new(List.filled(16 * part, u8(0)), [
-    Zone { start: 0, size: part, abilities: :fast, cycles: 1, reserve: part / 4 },
-    Zone { start: part, size: 3 * part, abilities: :device, cycles: 4, reserve: part },
-    Zone { start: 4 * part, size: 12 * part, cycles: 10 },
-  ])
-}
-
 // Each block's size and alignment are drawn from these.
 fn time_promotion(sizes: [Int], alignments: [Int]) {
-  var heap = controller(), rng = random.new(1)
+  var heap = controller(256 * count), rng = random.new(1)
   for _ in 0..count {
     _ = heap.allocate(Request {
       size: sizes[rng.below(sizes.size)],

@@ -3,50 +3,34 @@
 // A process's peak never falls, so the heaps are made one at a time, and the largest comes last.
 import random
 import unix { Process }
-import zoneheap { Block, Move, Request, Zone, ZoneHeap }
+import zoneheap { Move, Request, Zone, ZoneHeap }
 import ./support/checks { check }
+import ./support/gapped_heap { GappedHeap }
 
 const count = 20_000
-const fast_size = 100 * count
 
 fn peak_bytes() -> Int {
   :ok(_, _, peak) = Process.resource_usage() else panic("the system tells of its memory")
   peak
 }
 
-// Its fast zone is full of idle blocks of 100 bytes, and its plain zone has these gaps. It also has
-// any busy block, after the gaps.
-fn heap_with_gaps(sizes: [Int], busy: Request?) -> ZoneHeap {
-  plain_size = sizes.sum(size => size + 4) + (busy?.size else 0)
-  var heap = ZoneHeap.new(List.filled(fast_size + plain_size, u8(0)), [
-    Zone { start: 0, size: fast_size, abilities: :fast, cycles: 1 },
-    Zone { start: fast_size, size: plain_size, cycles: 10 },
-  ])
-
-  var records = List<Block>()
-  for size in sizes {
-    records.push(heap.allocate(Request { size }))
-    _ = heap.allocate(Request { size: 4 })
-  }
-
-  if busy is some(request) { _ = heap.allocate(request) }
-  for _ in 0..count { _ = heap.allocate(Request { size: 100, is_movable: true }) }
-  for block in records { _ = heap.free(block) }
-  heap
-}
-
 // Makes room for so many of the fast zone's blocks, or exchanges them for one that's busy.
 fn push_out(sizes: [Int], blocks: Int, is_exchange: Bool, idle_peak: Int) -> List<Move> {
   busy = Request { size: 100 * blocks, accesses: 20_000_000, is_movable: true }
-  var heap = heap_with_gaps(sizes, if is_exchange { busy } else { none })
+  shape = GappedHeap {
+    idle_blocks: count,
+    gaps: sizes,
+    last: if is_exchange { busy } else { none },
+  }
+
+  var heap = shape.build()
   moves = if is_exchange {
     heap.rebalance()
   } else {
     heap.make_room(Request { size: busy.size, required: :fast })
   }
 
-  region_size = fast_size + sizes.sum(size => size + 4) + if is_exchange { busy.size } else { 0 }
-  used = peak_bytes() - idle_peak - region_size - heap.bookkeeping_bytes()
+  used = peak_bytes() - idle_peak - shape.region_size() - heap.bookkeeping_bytes()
   check(moves.size == blocks + Int(is_exchange), "{blocks} blocks leave in {moves.size} moves")
   check(used <= 20_000_000, "{moves.size} moves take at most 20 MB, and not {used} bytes")
   moves

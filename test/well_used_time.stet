@@ -2,18 +2,11 @@
 // takes a second.
 import random
 import zoneheap { Block, Move, Request, Zone, ZoneHeap }
+import /bench/controller { controller }
 import ./support/checks { check, in_time }
+import ./support/gapped_heap { GappedHeap }
 
 const plain_zone = 2
-
-// The benchmark's controller, whose fast zone has `part` bytes.
-fn controller(part: Int) -> ZoneHeap {
-  ZoneHeap.new(List.filled(16 * part, u8(0)), [
-    Zone { start: 0, size: part, abilities: :fast, cycles: 1, reserve: part / 4 },
-    Zone { start: part, size: 3 * part, abilities: :device, cycles: 4, reserve: part },
-    Zone { start: 4 * part, size: 12 * part, cycles: 10 },
-  ])
-}
 
 // Returns no moves for a refusal.
 fn make_room_in_time(edit heap: ZoneHeap, request: Request, what: Str) -> List<Move> {
@@ -22,7 +15,7 @@ fn make_room_in_time(edit heap: ZoneHeap, request: Request, what: Str) -> List<M
 
 // Any block could gain by the one gap in fast memory, but none of them gets it.
 fn time_one_fast_gap() {
-  var heap = controller(128 << 10)
+  var heap = controller(2 << 20)
   blocks = List.filled_by(241_664, at => {
     heap.allocate(Request { size: 8, alignment: 8, is_movable: true, accesses: u32(at % 1000) })
   })
@@ -55,8 +48,8 @@ fn Mix.request(self, edit rng: random.Rng) -> Request {
 // Frees much of the plain zone, and a few blocks of the others. Then it asks for any size.
 fn time_any_heap(seed: Int, mix: Mix) {
   var rng = random.new(seed), blocks = List<Block>()
-  part = 64 << 10 << rng.below(2)
-  var heap = controller(part)
+  size = 1 << 20 << rng.below(2)
+  var heap = controller(size)
   loop {
     blocks.push(heap.allocate(mix.request(edit rng))) catch _ { break }
   }
@@ -68,6 +61,7 @@ fn time_any_heap(seed: Int, mix: Mix) {
     if rng.below(odds) == 0 { _ = heap.free(block) }
   }
 
+  part = size / 16
   requests = [
     Request { size: part + rng.below(part / 2), required: :device },
     Request { size: 1 + rng.below(3 * part), required: :device },
@@ -82,7 +76,7 @@ fn time_any_heap(seed: Int, mix: Mix) {
 
 // Equal blocks of the plain zone fill the device zone's gaps, and then go on to the fast zone's.
 fn time_overflow(seed: Int) {
-  var rng = random.new(seed), heap = controller(128 << 10)
+  var rng = random.new(seed), heap = controller(2 << 20)
   blocks = List.filled_by(241_664, _ => heap.allocate(Mix.equal.request(edit rng)))
   for block in blocks {
     if rng.below(6) == 0 { _ = heap.free(block) }
@@ -104,23 +98,9 @@ fn time_many_zones() {
 // The groups are short, but each trial passes 40,000 gaps that almost fit.
 fn time_gaps_that_almost_fit() {
   count = 40_000
-  var heap = ZoneHeap.new(List.filled(304 * count + 100, u8(0)), [
-    Zone { start: 0, size: 100 * count, abilities: :fast, cycles: 1 },
-    Zone { start: 100 * count, size: 204 * count, cycles: 10 },
-    Zone { start: 304 * count, size: 100, abilities: :device, cycles: 4 },
-  ])
-
-  records = List.filled_by(4 * count, at => {
-    heap.allocate(Request { size: if at % 2 == 1 { 4 } else if at < 2 * count { 100 } else { 96 } })
-  })
-
-  for _ in 0..count {
-    _ = heap.allocate(Request { size: 100, preferred: :fast, is_movable: true })
-  }
-
-  for at in 0..records.size by 2 { _ = heap.free(records[at]) }
-  moves =
-    make_room_in_time(edit heap, Request { size: 200, required: :fast }, "gaps that almost fit")
+  gaps = List.filled(count, 100) + List.filled(count, 96)
+  var heap = GappedHeap { idle_blocks: count, preferred: :fast, gaps, device_size: 100 }.build()
+  moves = make_room_in_time(edit heap, Request { size: 200, required: :fast }, "a gapped heap")
   check(moves.map(move => move.from.start) == [0, 100], "the first of equal groups leaves")
 }
 
