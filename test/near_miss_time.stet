@@ -1,10 +1,78 @@
-// Draws heaps in which many long groups almost work, and fails if a call takes a second.
+// Times rebalancing and making room in heaps where many long groups almost work.
 //
-// A fast zone is full of small blocks, and the other zones have room for only some of them. A few
-// blocks of any other size and alignment are among them.
+// A fast zone is full of small blocks, and the other zones have room for only some of them. The
+// first heaps are fixed, and the rest are drawn at random.
 import random
-import zoneheap { Abilities, Block, Request, Zone, ZoneHeap }
-import ./support/checks { in_time }
+import zoneheap { Abilities, Request, Zone, ZoneHeap }
+import ./support/checks { check, check_rebalancing, in_time }
+
+// Small blocks, which are exchanged, take turns with large ones, whose groups all fail at their
+// last few blocks. Those find no room, or none that they prefer.
+fn time_rebalancing_equal_blocks(alignment: Int, preferred: Abilities) {
+  count = 2000
+  fast = count / 2 * alignment
+  spare = count / 4 * alignment
+  large = spare + 12 * alignment
+  slow = count / 4 * (alignment + large) + if preferred == :plain { 0 } else { fast }
+  var heap = ZoneHeap.new(List.filled(fast + slow + spare, u8(0)), [
+    Zone { start: 0, size: fast, abilities: :fast, cycles: 1 },
+    Zone { start: fast, size: slow, cycles: 10 },
+    Zone { start: fast + slow, size: spare, abilities: :fast, cycles: 10 },
+  ])
+
+  small = Request { size: 8, accesses: 800, is_movable: true, alignment }
+  for _ in 0..count / 2 {
+    _ = heap.allocate(Request { ..small, accesses: 10, preferred })
+  }
+
+  _ = heap.promote()
+  for _ in 0..count / 4 {
+    _ = heap.allocate(small)
+    _ = heap.allocate(Request { ..small, size: large, accesses: u32(100 * large) })
+  }
+
+  moves = in_time("rebalancing at an alignment of {alignment}", () => heap.rebalance())
+  check(moves.size == count / 2, "each small block is exchanged")
+}
+
+// Each large block's groups fail at their last few blocks, and one block is far smaller than the
+// rest.
+fn time_rebalancing_around_one_byte(is_movable: Bool) {
+  var heap = ZoneHeap.new(List.filled(4_200_000, u8(0)), [
+    Zone { start: 0, size: 16_000, abilities: :fast, cycles: 1 },
+    Zone { start: 16_000, size: 4_104_000, cycles: 10 },
+    Zone { start: 4_120_000, size: 8000, abilities: :fast, cycles: 10 },
+  ])
+
+  small = Request { size: 8, alignment: 16, is_movable: true, accesses: 10 }
+  for _ in 0..1000 { _ = heap.allocate(small) }
+  _ = heap.promote()
+  _ = heap.allocate(Request { size: 1, required: :fast, is_movable })
+  for _ in 0..500 {
+    _ = heap.allocate(Request { ..small, accesses: 800 })
+    _ = heap.allocate(Request { ..small, size: 8192, accesses: 819_200 })
+  }
+
+  check_rebalancing(edit heap, (1000, 3_533_000), (4_100_010_000, 4_096_455_000))
+}
+
+fn time_refusing_around_one_byte(is_movable: Bool) {
+  var heap = ZoneHeap.new(List.filled(480_000, u8(0)), [
+    Zone { start: 0, size: 320_000, abilities: :fast, cycles: 1 },
+    Zone { start: 320_000, size: 160_000, cycles: 10 },
+  ])
+
+  small = Request { size: 8, preferred: :fast, is_movable: true, alignment: 16 }
+  for _ in 0..20_000 { _ = heap.allocate(small) }
+  _ = heap.allocate(Request { size: 1, required: :fast, is_movable })
+
+  reason = in_time("refusing to make room", () => {
+    _ = heap.make_room(Request { size: 160_200, required: :fast }) catch e { return e.reason }
+    panic("expected that no group can leave")
+  })
+
+  check(reason == :full(159_999), "the zone is said to be full")
+}
 
 data Crowd { count: Int, least: Int, most: Int, alignment: Int, percent_preferring: Int }
 
@@ -33,7 +101,8 @@ fn Crowd.request(self, edit rng: random.Rng) -> Request {
   }
 }
 
-// The crowd is in the first zone. The last is fast too, and has `spare` bytes.
+// The crowd is in the first zone, among a few blocks of any other size and alignment. The last zone
+// is fast too, and has `spare` bytes.
 fn crowded_heap(edit rng: random.Rng, crowd: Crowd, plain_size: Int, spare: Int) -> ZoneHeap {
   end = crowd.bytes() + plain_size
   abilities = [Abilities.fast, :fast_and_device][rng.below(2)]
@@ -58,7 +127,7 @@ fn crowded_heap(edit rng: random.Rng, crowd: Crowd, plain_size: Int, spare: Int)
 }
 
 // Small blocks, which are exchanged, take turns with large ones that need a little too much room.
-fn time_rebalancing(seed: Int) {
+fn time_rebalancing_a_crowd(seed: Int) {
   var rng = random.new(seed)
   crowd = any_crowd(edit rng, 1000)
   spare = crowd.bytes() * (20 + rng.below(50)) / 100
@@ -80,7 +149,7 @@ fn time_rebalancing(seed: Int) {
 }
 
 // The request needs a little more room than the other zones have together.
-fn time_making_room(seed: Int) {
+fn time_making_room_in_a_crowd(seed: Int) {
   var rng = random.new(seed)
   crowd = any_crowd(edit rng, 20_000)
   (plain_size, spare) = (crowd.bytes() * (30 + rng.below(20)) / 100, 1 + rng.below(10_000))
@@ -90,8 +159,19 @@ fn time_making_room(seed: Int) {
 }
 
 fn main() {
+  for alignment in [8, 16] {
+    for preferred in [Abilities.plain, :fast] {
+      time_rebalancing_equal_blocks(alignment, preferred)
+    }
+  }
+
+  for is_movable in [false, true] {
+    time_rebalancing_around_one_byte(is_movable)
+    time_refusing_around_one_byte(is_movable)
+  }
+
   for seed in 0..30 {
-    time_rebalancing(seed)
-    time_making_room(seed)
+    time_rebalancing_a_crowd(seed)
+    time_making_room_in_a_crowd(seed)
   }
 }
