@@ -135,32 +135,32 @@ fn Run.change_use(edit self) {
   expect @heap.set_accesses(held.block, held.request.accesses)
 }
 
-fn Run.promote(edit self) {
-  moves = @heap.promote()
-  for move in moves {
-    index = @model.held.find_where(it => it.block == move.block) else panic("only blocks move")
-    held = copy @model.held[index]
-    expect move.from == held.at and move.to.size == held.at.size
-    expect move.saving > 0 and move.saving == @model.saving(held, @model.zones[move.to.zone])
-    expect @model.may_move_to(held, move.to)
-    expect not @model.has_better_move(move)
-    expect not @model.wastes_scarce_memory(held, @model.zones[move.to.zone])
-    expect moves.count(other => other.block == move.block) == 1
-    @model.held[index].at = move.to
-  }
-
-  expect not @model.held.any(held => @model.could_promote(held))
+fn Run.position_of(self, block: Block) -> Int {
+  @model.held.find_where(it => it.block == block) else panic("only blocks move")
 }
 
 // Checks that a move is allowed and truly told, and makes it. Returns the block as it was.
 fn Run.follow(edit self, move: Move) -> Held {
-  index = @model.held.find_where(it => it.block == move.block) else panic("only blocks move")
+  index = @position_of(move.block)
   held = copy @model.held[index]
   expect move.from == held.at and move.to.size == held.at.size and move.to.zone != held.at.zone
   expect move.saving == @model.net_saving(held, @model.zones[move.to.zone])
   expect @model.may_move_to(held, move.to)
   @model.held[index].at = move.to
   held
+}
+
+fn Run.promote(edit self) {
+  moves = @heap.promote()
+  for move in moves {
+    (held, to) = (@model.held[@position_of(move.block)], @model.zones[move.to.zone])
+    expect move.saving > 0 and move.saving == @model.saving(held, to)
+    expect not @model.has_better_move(move) and not @model.wastes_scarce_memory(held, to)
+    expect moves.count(other => other.block == move.block) == 1
+    _ = @follow(move)
+  }
+
+  expect not @model.held.any(held => @model.could_promote(held))
 }
 
 fn Run.rebalance(edit self) {

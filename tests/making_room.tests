@@ -1,10 +1,10 @@
 import zoneheap { Abilities, Refusal, Request, Zone }
 import ./club {
-  full_size_controller, heap_of, idle_at_start, in_brief, movable, reserved_camera_controller,
-  small_heap_of, starts_of, two_zone_controller,
+  frame, full_size_controller, heap_of, idle_at_start, in_brief, movable,
+  reserved_camera_controller, small_heap_of, starts_of, two_zone_controller,
 }
 
-const large_frame = Request { size: 12_000, required: :device, alignment: 64 }
+const large_frame = Request { ..frame, size: 12_000 }
 
 fn preferring(preferred: Abilities, size: Int) -> Request { Request { ..movable(size), preferred } }
 
@@ -13,7 +13,7 @@ fn fast(size: Int) -> Request { Request { size, required: :fast } }
 test "nothing moves for a request that has room, even in a reserve or without its preference" {
   var heap = full_size_controller()
   for size in [2000, 1000, 1000] { _ = heap.allocate(preferring(:device, size)) }
-  expect heap.make_room(Request { ..large_frame, size: 9600 }).is_empty()
+  expect heap.make_room(frame).is_empty()
   expect heap.make_room(preferring(:device, 1000)).is_empty()
 }
 
@@ -26,8 +26,8 @@ test "just the blocks that are in a large frame's way are pushed out" {
   expect in_brief(heap.make_room(large_frame))
     == [(blocks[1], 16_384, -4000), (blocks[2], 17_384, -4000)]
   expect heap.bytes(blocks[2])?.last_items(5) == "robot".bytes
-  frame = heap.allocate(large_frame)
-  expect starts_of(heap, [frame]) == [4096]
+  placed = heap.allocate(large_frame)
+  expect starts_of(heap, [placed]) == [4096]
 }
 
 test "a block that isn't movable keeps a large frame out" {

@@ -1,9 +1,9 @@
 // Where a demanding block goes in a reserve, and what a reserve is sure to hold.
 import random
 import zoneheap { Abilities, Block, FreeBytes, Location, Refusal, Request, Zone, ZoneHeap }
-import ./club { address_for, camera_zone, full_size_controller, heap_of, small_heap_of, zone_of }
-
-const frame = Request { size: 9600, required: :device, alignment: 64 }
+import ./club {
+  address_for, camera_zone, frame, full_size_controller, heap_of, small_heap_of, zone_of,
+}
 
 fn for_device(size: Int) -> Request { Request { size, required: :device } }
 

@@ -2,12 +2,11 @@ import zoneheap {
   Abilities, Block, FreeBytes, Location, Refusal, Request, ResizeError, Zone, ZoneHeap,
 }
 import ./club {
-  address_for, camera_zone, controller, fast_zone, full_size_controller, heap_of, in_brief, movable,
-  small_heap_of, starts_of, two_zone_controller,
+  address_for, camera_zone, controller, fast_zone, frame, full_size_controller, heap_of, in_brief,
+  movable, small_heap_of, starts_of, two_zone_controller,
 }
 
 const plain_zone = 1
-const frame = Request { size: 9600, required: :device, alignment: 64 }
 
 fn numbers(count: Size) -> List<u8> { List.filled_by(count, at => u8(at + 1)) }
 
