@@ -28,8 +28,8 @@ internal inline fn FilledBins.set(edit self, bin: Int, is_filled: Bool) {
     @has(other) == if other == bin { is_filled } else { (old self).has(other) }
   }
 
-  others = @words[bin >> 6] & ~(u64(1) << (bin & 63))
-  @words[bin >> 6] = others | (u64(is_filled) << (bin & 63))
+  bit = u64(1) << (bin & 63)
+  if is_filled { @words[bin >> 6] |= bit } else { @words[bin >> 6] &= ~bit }
 }
 
 // Looks in each filled bin that could have a gap of this size, from the smallest on, until it finds

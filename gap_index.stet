@@ -32,40 +32,40 @@ internal fn GapIndex.new(memories: [Memory]) -> GapIndex {
 }
 
 // Lists a slot's gap, unless it's empty.
-internal inline fn GapIndex.add(edit self, id: u32, slot: Slot) {
-  proved require id < @links.size and @is_inside(slot)
-  proved require every zone in 0..@zones.size { @place_of(zone, id) is none }
+internal inline fn GapIndex.add(edit self, zone: u8, id: u32, slot: Slot) {
+  proved require id < @links.size and @is_inside(zone, slot)
+  proved require every at in 0..@zones.size { @place_of(at, id) is none }
   proved require @place_for(slot) != :border
-    or every other: u32 { @place_of(slot.zone, other) != :border }
-  claim @changes_only(slot.zone, id, old self) and @place_of(slot.zone, id) == @place_for(slot)
+    or every other: u32 { @place_of(zone, other) != :border }
+  claim @changes_only(zone, id, old self) and @place_of(zone, id) == @place_for(slot)
 
-  proof has_room_for_gap(@zones[slot.zone], @memories[slot.zone], slot.end(), slot.gap_end)
-  @zones[slot.zone].add(edit @links, id, slot.end(), slot.gap_end)
-  proof other_zones_stay_linked(old self, slot.zone, id, @zones[slot.zone], @links)
+  proof has_room_for_gap(@zones[zone], @memories[zone], slot.end(), slot.gap_end)
+  @zones[zone].add(edit @links, id, slot.end(), slot.gap_end)
+  proof other_zones_stay_linked(old self, zone, id, @zones[zone], @links)
 }
 
 // The slot has to be as it was when its gap was listed.
-internal inline fn GapIndex.remove(edit self, id: u32, slot: Slot) {
-  proved require @is_inside(slot) and @place_of(slot.zone, id) == @place_for(slot)
-  claim @changes_only(slot.zone, id, old self) and @place_of(slot.zone, id) is none
+internal inline fn GapIndex.remove(edit self, zone: u8, id: u32, slot: Slot) {
+  proved require @is_inside(zone, slot) and @place_of(zone, id) == @place_for(slot)
+  claim @changes_only(zone, id, old self) and @place_of(zone, id) is none
 
-  @zones[slot.zone].remove(edit @links, id, slot.end(), slot.gap_end)
-  proof other_zones_stay_linked(old self, slot.zone, id, @zones[slot.zone], @links)
+  @zones[zone].remove(edit @links, id, slot.end(), slot.gap_end)
+  proof other_zones_stay_linked(old self, zone, id, @zones[zone], @links)
 }
 
 // Lists a slot's gap again, now that its bounds have changed.
-internal inline fn GapIndex.update(edit self, id: u32, was: Slot, now: Slot) {
-  proved require id < @links.size and now.zone == was.zone and @is_inside(was) and @is_inside(now)
-  proved require every zone in 0..@zones.size {
-    @place_of(zone, id) == if zone == was.zone { @place_for(was) } else { none }
+internal inline fn GapIndex.update(edit self, zone: u8, id: u32, was: Slot, now: Slot) {
+  proved require id < @links.size and @is_inside(zone, was) and @is_inside(zone, now)
+  proved require every at in 0..@zones.size {
+    @place_of(at, id) == if at == zone { @place_for(was) } else { none }
   }
 
   proved require @place_for(now) != :border
-    or every other: u32 { other == id or @place_of(now.zone, other) != :border }
-  claim @changes_only(now.zone, id, old self) and @place_of(now.zone, id) == @place_for(now)
+    or every other: u32 { other == id or @place_of(zone, other) != :border }
+  claim @changes_only(zone, id, old self) and @place_of(zone, id) == @place_for(now)
 
-  @remove(id, was)
-  @add(id, now)
+  @remove(zone, id, was)
+  @add(zone, id, now)
 }
 
 // Adds a link for one more slot.
@@ -105,9 +105,10 @@ spec fn lists_no_gap_twice(zones: [Gaps]) -> Bool {
   }
 }
 
-// Whether a slot's gap is inside its zone.
-spec fn GapIndex.is_inside(self, slot: Slot) -> Bool {
-  @memories.get(slot.zone) is some(memory)
+// Whether a slot's gap is inside this zone.
+spec fn GapIndex.is_inside(self, zone: u8, slot: Slot) -> Bool {
+  slot.zone == zone
+    and @memories.get(zone) is some(memory)
     and memory.start <= slot.start + slot.needs.size <= slot.gap_end <= memory.end
 }
 

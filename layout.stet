@@ -167,7 +167,7 @@ internal fn Layout.new(take memories: List<Memory>) -> Layout {
       }
     }
 
-    index.add(u32(zone), slot)
+    index.add(u8(zone), u32(zone), slot)
   }
 
   Layout {
@@ -439,7 +439,7 @@ internal fn Layout.set_size(edit self, id: u32, size: u32) {
 
   was = @slots[id]
   @slots[id].needs.size = size
-  @index.update(id, was, @slots[id])
+  @index.update(was.zone, id, was, @slots[id])
   @free_bytes[was.zone].move_block_end(@memories[was.zone], was.end(), was.start + size)
 }
 
@@ -499,8 +499,8 @@ inline fn Layout.carve(edit self, id: u32, spot: Spot, needs: Needs) {
   @neighbors[next].previous = id
   @neighbors[id] = Link { previous: after, next }
 
-  @index.update(after, before, Slot { ..before, gap_end: start })
-  @index.add(id, slot)
+  @index.update(zone, after, before, Slot { ..before, gap_end: start })
+  @index.add(zone, id, slot)
   @free_bytes[zone].move_block_end(@memories[zone], start, end)
 }
 
@@ -523,8 +523,8 @@ inline fn Layout.merge(edit self, id: u32) {
   @neighbors[previous].next = next
   @neighbors[next].previous = previous
 
-  @index.remove(id, slot)
-  @index.update(previous, before, Slot { ..before, gap_end: slot.gap_end })
+  @index.remove(slot.zone, id, slot)
+  @index.update(slot.zone, previous, before, Slot { ..before, gap_end: slot.gap_end })
   @free_bytes[slot.zone].move_block_end(@memories[slot.zone], slot.end(), slot.start)
 }
 
