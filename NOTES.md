@@ -19,26 +19,23 @@
 ## Other rules
 **Zones and reserves**
 - A zone with no abilities can't have a reserve, since no request could use it.
-- The reserve that's used is that of the best zone with room, even if the block lies across its start and would fit wholly inside another's. What such a block leaves of the reserve stays closed to requests that aren't demanding.
-- Inside a reserve, a block may go in any free stretch that holds it. A gap that begins in the open part counts only from the reserve's start.
+- The reserve that's used is that of the best zone with room, by what the request requires alone. That's so even if the block lies across its start and would fit wholly inside another's. What such a block leaves of the reserve stays closed to requests that aren't demanding.
+- Inside a reserve, a block starts at the first multiple of its alignment in a free stretch, which may be any that holds it. A gap that begins in the open part counts only from the reserve's start.
+- A request's preference can fill an open part that a later request needed.
+- A refusal is `:full` or `:fragmented` only if freeing blocks could make room.
 
 **Resizing**
 - A block that shrinks has no hold on the bytes that it gave up, so it may not be able to grow back.
-- A demanding block may grow across a reserve's start, even if a move brought it to that zone, or a new block of that size would go elsewhere. The one exception is README.md's, for a zone with both abilities.
+- A demanding block may grow across a reserve's start, even if a move brought it to that zone, or a new block of that size would go elsewhere. The one exception is README.md's, for a zone with both abilities, which applies however the block got there and however full the other zone is.
+- Resizing never adds to the bookkeeping, and resizing to the same size changes nothing.
 
 **Moves**
 - A preference counts as granted whenever the block's zone has that ability, however the block got there. A block that prefers both abilities loses a preference if it trades one for the other, and counts once if it loses both.
-- No move is made in order to grant a preference or to keep one. Promotion doesn't try to grant any. A pushed block goes where a new request like it would, and if that loses it a preference, rebalancing can't use its group.
+- No move is made in order to grant a preference or to keep one. Promotion doesn't try to grant any. If the place that a pushed block would get loses it a preference, rebalancing can't use its group.
+- Of equally cheap zones, a block is promoted to the least scarce.
 - Promotion doesn't look for the best set of moves, so a small block can take the room of a large one that would save more in all.
-- A movable block that's in a reserve, or across its start, can be pushed out like any other.
+- A group has no block to spare. Its blocks leave in order of address, and if one finds no room, the group can't be used and no other packing is tried.
+- A request's own preferences have no say in where room is made for it.
 - A group's address is that of its first block, whatever order the zones were described in.
 - A group leaves before the block that replaces it does, so it can't use that block's place. Two blocks never swap directly, and nothing moves within a zone.
 - Rebalancing lists the blocks that would gain by a zone as that zone's turn starts. One that's pushed out during the turn can come back only in the next round.
-
-**Blocks and bookkeeping**
-- A new block isn't zeroed. It holds whatever the region held there.
-- A `Block` belongs to the heap that made it. Another heap may take it for one of its own.
-- Expected use has no say in where a new block goes. It counts only in choosing moves and in the estimated cost. So a busy block that can't move should prefer fast memory.
-- An alignment is counted from the start of the region, and not of the zone.
-- A zone with two scarce abilities has one reserve for both, so requests for fast memory can use up what the camera needs.
-- The bookkeeping grows with the most blocks that there have been at once. It has no cap, and never shrinks.

@@ -19,11 +19,4 @@ stet add "$package" club/zoneheap
 stet test
 
 stet run src/main.stet > printed
-diff - printed <<'END'
-saved 86336 cycles
-can't place 4,096 bytes in fast memory: no zone could ever give it more than 2,048
-moved 0 to 17408
-moved 16384 to 0
-pushed 0 to 16384
-can't resize the block: it has room for only 48,128 bytes where it is
-END
+sed -n '/^```text$/,/^```$/p' "$package/README.md" | grep -v '^```' | diff - printed

@@ -5,7 +5,7 @@ pub const fast_zone = 0
 pub const camera_zone = 1
 pub const slow_zone = 2
 
-// It just fills the camera's reserve in the README's controller.
+// It exactly fills the camera's reserve in the README's controller.
 pub const frame = Request { size: 9600, required: :device, alignment: 64 }
 
 pub fn heap_of(zones: [Zone]) -> ZoneHeap {
