@@ -32,9 +32,7 @@ internal fn Plan.carry_out(self, edit layout: Layout, edit region: [u8]) -> List
   var moves = List<Move>()
   for at, push in @pushes {
     invariant are_made(@pushes[..at], old layout, layout)
-    invariant accounts_for(moves, old layout, layout)
     invariant moves.sum(move => move.saving) == total_saving(@pushes[..at], old layout)
-    invariant @price.losses > 0 or every move in moves { keeps_preferences(move, old layout) }
 
     spec before = layout
     proof next_push_has_room(@pushes, at, old layout, layout)

@@ -94,7 +94,6 @@ fn fill_zone(
   limit = layout.memories[zone].reserve_start
   var moves = List<Move>(), kept: Search? = none
   for candidate in candidates {
-    invariant if moves.is_empty() { identical(layout, old layout) and region == old region }
     invariant keeps_contents(old layout, old region, layout, region)
     invariant if kept is some(it) { it.is_of(layout, zone) }
 

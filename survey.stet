@@ -36,11 +36,8 @@ internal fn Survey.new(layout: Layout, take trial_gaps: List<TrialGaps>, zone: u
 
   ids = layout.blocks_in(zone)
   var largest = List.filled(63, List<Int>())
-  for at, id in ids {
+  for id in ids {
     invariant every it in largest { it.is_empty() or it.size == trial_gaps.size }
-    invariant every done in 0..at {
-      not largest[layout.slots[ids[done]].needs.alignment_bits].is_empty()
-    }
 
     bits = layout.slots[id].needs.alignment_bits
     if largest[bits].is_empty() { largest[bits] = trial_gaps.map(it => it.largest_fit(bits)) }
@@ -177,7 +174,6 @@ internal fn Survey.try_out(
 
   var plan = Plan {}
   for at in group.first..group.end {
-    invariant @is_of(layout) and @zone == old @zone and @ids == old @ids
     invariant plan.pushes.size == at - group.first
     invariant plan.price.stuck == 0 and plan.price.is_within(plan.pushes.size)
     invariant plan.is_priced(layout) and can_be_made(plan.pushes, layout, @zone)

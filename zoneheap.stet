@@ -123,9 +123,7 @@ pub fn ZoneHeap.allocate(edit self, request: Request) -> Block fails Refusal {
   needs = request.needs() else fail refusals.explain(@layout, request)
   proof places_are_room(self, request, needs)
   spot = @ranking.choose(@layout, needs) else fail refusals.explain(@layout, request)
-  prove @may_place(request, spot.zone, spot.start) by {
-    spot_is_a_place(self, request, needs, spot)
-  }
+  prove @may_place(request, spot.zone, spot.start)
 
   @layout.add(spot, needs)
 }

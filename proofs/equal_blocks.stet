@@ -98,6 +98,8 @@ proof fn a_cell_is_free_or_held(heap: ZoneHeap, zone: Int, count: Int, kept: Req
   }
 
   cells = heap.cells_for(zone, kept)
+
+  // The first cell and the stride are aligned, so every cell is.
   cells_are_aligned(cells, kept.alignment, start)
   blocks_are_in_cells(heap, zone, count, kept)
   prove every slot in heap.layout.slots {

@@ -42,6 +42,8 @@ proof fn move_makes_no_chances(move: Move, before: Layout, after: Layout) {
   was = before.slots[move.block.slot]
   from = before.memories[was.zone]
   to = before.memories[move.to.zone]
+
+  // If a second move would pay, so would have going straight there.
   prove every memory in before.memories {
     if would_gain(was.needs, to, memory) { would_gain(was.needs, from, memory) }
   }
