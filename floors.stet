@@ -143,6 +143,7 @@ internal fn Floors.new(
   unit = Unit.suiting(survey.blocks(layout))
   bulk = bulk_of(survey, layout, most_needed)
   var prices: List<Price> = [Price {}], known = Map<Needs, u8?>()
+  prices.reserve_exact(survey.ids.size)
   for at, id in survey.ids {
     invariant prices.size == at + 1 and every price in prices { price.is_within(at) }
     invariant every _, it in known { (it else 0) < layout.memories.size }

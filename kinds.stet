@@ -186,6 +186,10 @@ fn Members.new(blocks: [Needs], kind: Needs, unit: Unit, floors: Floors, home: M
   var before_member = List<MemberTotals>()
   var total = MemberTotals {}
   var most_accesses = 0
+
+  // These are the search's largest lists. If they grew, their old copies would add to its peak.
+  before_block.reserve_exact(blocks.size)
+  before_member.reserve_exact(blocks.count(it => it.kind() == kind) + 1)
   for at, needs in blocks {
     invariant total.is_within(before_member.size) and 0 <= most_accesses <= most_accesses_with_copy
 
