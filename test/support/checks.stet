@@ -2,7 +2,11 @@
 import zoneheap { ZoneHeap }
 
 pub fn check(is_true: Bool, what: Str) {
-  if not is_true { panic("expected that {what}") }
+  if is_true { return }
+
+  // A built program's panic doesn't print the values in its message.
+  Log.line("expected that {what}")
+  panic("a check failed")
 }
 
 // Makes some calls and returns their result, unless they take too long.
